@@ -1,12 +1,14 @@
 // Who is calling, and which rows they may reach. A statement takes each table from one of these
 // functions, so a handler can't forget the rule.
 
+import error
 import json { Json }
 import keys
 import sql { Row }
 import server/auth
-import server/http { Staff }
+import server/http { SignedIn, Staff }
 import server/tables
+import server/verbs
 
 // ## Callers
 
@@ -18,13 +20,38 @@ pub Role is Row
 // Whoever runs the service. They manage accounts, and have none of their own.
 pub type Operator = Staff<Text>
 
-// The operator's token is a setting.
+// One of the university's research administrators.
+pub check Administrator { pub readonly id: Int }
+
+pub Administrator is verbs.Caller<Text> {
+  checks = ["administrator"]
+  fn admit(take by: SignedIn<Text>, _given: (), edit _tx: verbs.NoDatabase) -> Administrator {
+    Administrator { id: account_id(by, :administrator) }
+  }
+}
+
+// Roles aren't ranks: nobody can do another role's job.
+fn account_id(caller: SignedIn<Text>, role: Role) -> Int {
+  if caller.role != Int(role) { fail error.forbidden("your role can't do that") }
+  caller.id.to_int() else panic("only the operator has no account")
+}
+
+data TokenOwner is Row { id: Int, role: Role }
+
+// The operator's token is a setting. Every other is stored, as its hash.
 pub fn sign_in(request: http.SignInRequest, operator_token: keys.Key) -> auth.SignIn<Text> {
   proof = auth.verify_key("OPERATOR_TOKEN", request.bearer(), operator_token) catch e {
     return auth.key_unavailable(e)
   }
 
-  auth.by_proof_lookup(proof, _ => :found("operator", Int(Role.operator)))
+  if proof is not none {
+    return auth.by_proof_lookup(proof, _ => :found("operator", Int(Role.operator)))
+  }
+
+  auth.by_hash(request.bearer(), hash => {
+    owner = Accounts.whole().find_by_token<TokenOwner>("token_hash", hash) else return :unknown
+    :found("{owner.id}", Int(owner.role))
+  })
 }
 
 // ## Tables
@@ -37,3 +64,5 @@ Accounts is tables.Shared {
 }
 
 pub fn accounts(_: Operator) -> sql.Writable<Accounts, sql.Everyone> { Accounts.rows() }
+
+pub fn officers() -> sql.Rows<Accounts> { Accounts.rows().where("role = 'officer'").read_only() }

@@ -1,6 +1,6 @@
 import keys
 import server/scenarios { anonymous }
-import ./scene { operator, post_account, with_server, with_token }
+import ./scene { add_person, operator, post_account, with_server, with_token }
 
 with scenarios
 with Keys, keys.KeyChecks = scene.test_keys()
@@ -20,5 +20,37 @@ test "an account needs a name, an address and a role other than operator" {
     expect post_account(operator(), " ", "a@example.edu", "officer").text_at("field") == "name"
     expect post_account(operator(), "Ann", "ann", "officer").text_at("field") == "email"
     expect post_account(operator(), "Ann", "a@example.edu", "operator").text_at("field") == "role"
+  })
+}
+
+test "only the operator manages accounts" {
+  with_server(() => {
+    for role in ["administrator", "officer"] {
+      person = add_person(role, role)
+      expect post_account(person.client, "Eve", "eve@example.com", "officer").status() == 403
+      expect person.client.post("/accounts/{person.id}/token", "").status() == 403
+      expect person.client.get("/accounts").status() == 403
+    }
+
+    expect operator().get("/accounts").int_at("items.size") == 2
+  })
+}
+
+test "a new token ends the last one" {
+  with_server(() => {
+    ann = add_person("ann", "administrator")
+    expect ann.client.get("/officers").status() == 200
+    expect operator().post("/accounts/{ann.id}/token", "").status() == 201
+    expect ann.client.get("/officers").status() == 401
+    expect operator().post("/accounts/99/token", "").status() == 404
+  })
+}
+
+test "only administrators list the officers" {
+  with_server(() => {
+    (ann, oz) = (add_person("ann", "administrator"), add_person("oz", "officer"))
+    expect ann.client.get("/officers").json_at("items")
+      == `[{"id":2,"name":"oz","email":"oz@example.org","role":"officer"}]`
+    expect oz.client.get("/officers").status() == 403
   })
 }

@@ -1,6 +1,10 @@
-// The kinds of text that callers send.
+// The values that callers send to more than one route.
 import smtp
 import unicode
+import server/owned
+
+// A list's `after` and `limit`, from the query string.
+pub type Paging = owned.Wanted<100>
 
 // One line, which is safe in a mail's subject.
 pub type Name = Text

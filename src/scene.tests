@@ -26,3 +26,12 @@ pub fn post_account(client: TestClient, name: Str, email: Str, role: Str) -> Rep
   body = json.object().put("name", name).put("email", email).put("role", role)
   client.post("/accounts", body.finish())
 }
+
+pub data Person { id: Int, client: TestClient }
+
+// Their address is NAME@example.org.
+pub fn add_person(name: Str, role: Str) -> Person {
+  id = post_account(operator(), name, "{name}@example.org", role).int_at("id")
+  token = operator().post("/accounts/{id}/token", "").text_at("token")
+  Person { id, client: with_token(name, token) }
+}
