@@ -7,6 +7,7 @@ import keys
 import sql { Row }
 import server/auth
 import server/http { SignedIn, Staff }
+import server/row_ids
 import server/tables
 import server/verbs
 
@@ -27,6 +28,17 @@ pub Administrator is verbs.Caller<Text> {
   checks = ["administrator"]
   fn admit(take by: SignedIn<Text>, _given: (), edit _tx: verbs.NoDatabase) -> Administrator {
     Administrator { id: account_id(by, :administrator) }
+  }
+}
+
+// Someone who may look at awards. An administrator sees them all, and has no `officer_id`.
+pub check Viewer { officer_id: Int? }
+
+pub Viewer is verbs.Caller<Text> {
+  checks = ["administrator or officer"]
+  fn admit(take by: SignedIn<Text>, _given: (), edit _tx: verbs.NoDatabase) -> Viewer {
+    if by.role == Int(Role.administrator) { return Viewer { officer_id: none } }
+    Viewer { officer_id: account_id(by, :officer) }
   }
 }
 
@@ -66,3 +78,29 @@ Accounts is tables.Shared {
 pub fn accounts(_: Operator) -> sql.Writable<Accounts, sql.Everyone> { Accounts.rows() }
 
 pub fn officers() -> sql.Rows<Accounts> { Accounts.rows().where("role = 'officer'").read_only() }
+
+pub type Awards {}
+Awards is tables.Shared { name = "award" }
+
+pub Awards is row_ids.Table {
+  Key = Int
+  fn column() -> row_ids.Column { Awards.whole().ids_in("id") }
+}
+
+pub fn awards(viewer: Viewer) -> sql.Rows<Awards> {
+  officer_id = viewer.officer_id else return Awards.rows().read_only()
+  Awards.rows().where("officer_id = {officer_id}").read_only()
+}
+
+pub fn new_awards(_: Administrator) -> sql.Writable<Awards, sql.Everyone> { Awards.rows() }
+
+pub type Categories {}
+Categories is tables.Shared { name = "category" }
+
+pub fn categories(viewer: Viewer) -> sql.Rows<Categories> {
+  Categories.rows().where("award_id in (select award.id from {awards(viewer)})").read_only()
+}
+
+pub fn new_categories(_: Administrator) -> sql.Writable<Categories, sql.Everyone> {
+  Categories.rows()
+}

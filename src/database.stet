@@ -1,5 +1,6 @@
 // The tables.
 import server/db
+import server/db_rules
 import server/idempotency_sql
 
 pub type Migrations {}
@@ -20,6 +21,30 @@ pub Migrations is db.Schema {
           role text not null check (role in ('administrator', 'officer')),
           token_hash bytea unique)
         """,
+    ),
+    db.step(
+      "create_award",
+      """
+        create table award (
+          id bigserial primary key,
+          title text not null,
+          sponsor text not null,
+          total numeric(14, 2) not null check (total > 0),
+          officer_id bigint not null references account);
+        create index award_by_officer on award (officer_id, id);
+        create table category (
+          award_id bigint not null references award,
+          name text not null,
+          starting numeric(14, 2) not null check (starting >= 0),
+          balance numeric(14, 2) not null constraint no_overdraft check (balance >= 0),
+          is_restricted boolean not null,
+          primary key (award_id, name))
+        """,
+    ),
+    db_rules.always(
+      "award_adds_up",
+      "award",
+      "total = (select sum(balance) from category where award_id = award.id)",
     ),
   ]
 }

@@ -10,10 +10,12 @@ import server/db { Db }
 import server/http
 import ./access { Role }
 import ./accounts
+import ./awards
 import ./database
 
 fn add_routes(edit router: http.Router<Text>) {
   accounts.add_routes(edit router)
+  awards.add_routes(edit router)
   router.health("/healthz", () => true)
 }
 
@@ -28,7 +30,7 @@ pub fn main() {
     fail config.invalid("OPERATOR_TOKEN", "it's under 16 bytes, so it could be guessed")
   }
 
-  http_config = http.Config { max_body: 65_536, staff_role: Int(Role.operator) }
+  http_config = http.Config { max_body: 262_144, staff_role: Int(Role.operator) }
 
   // Check the settings first, since a migration can't be undone.
   http_config.validate(host)

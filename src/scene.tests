@@ -35,3 +35,18 @@ pub fn add_person(name: Str, role: Str) -> Person {
   token = operator().post("/accounts/{id}/token", "").text_at("token")
   Person { id, client: with_token(name, token) }
 }
+
+// An award of 100,000, so its threshold is 10,000.
+pub fn award_json(officer_id: Int) -> Text {
+  `{"title":"Coral reefs","sponsor":"NSF","total":100000,"categories":[`
+    + `{"name":"salaries","starting":85000,"is_restricted":false},`
+    + `{"name":"travel","starting":5000,"is_restricted":false},`
+    + `{"name":"participants","starting":10000,"is_restricted":true}],`
+    + `"officer_id":`
+    + "{officer_id}}"
+}
+
+// Returns the award's path.
+pub fn add_award(administrator: Person, officer: Person) -> Text {
+  "/awards/{administrator.client.post("/awards", award_json(officer.id)).int_at("id")}"
+}

@@ -1,0 +1,65 @@
+import keys
+import server/scenarios { anonymous }
+import server/test_db
+import ./scene { add_person, award_json, add_award, operator, with_server }
+
+with scenarios
+with Keys, keys.KeyChecks = scene.test_keys()
+
+test "an award is shown as it was opened" {
+  with_server(() => {
+    (ann, oz) = (add_person("ann", "administrator"), add_person("oz", "officer"))
+    opened = ann.client.post("/awards", award_json(oz.id))
+    expect opened.status() == 201
+    expect opened.body
+      == `{"id":1,"title":"Coral reefs","sponsor":"NSF","total":100000.00,`
+        + `"officer_id":2,"categories":[`
+        + `{"name":"participants","starting":10000.00,"balance":10000.00,"is_restricted":true},`
+        + `{"name":"salaries","starting":85000.00,"balance":85000.00,"is_restricted":false},`
+        + `{"name":"travel","starting":5000.00,"balance":5000.00,"is_restricted":false}]}`
+    expect ann.client.get("/awards/1").body == opened.body
+    expect ann.client.get("/awards/2").status() == 404
+  })
+}
+
+test "an award that's wrong is refused, and nothing is saved" {
+  with_server(() => {
+    (ann, oz) = (add_person("ann", "administrator"), add_person("oz", "officer"))
+    post = award_json(oz.id)
+    for (body, code) in [
+      (post.replace("100000", "100000.01"), "total_mismatch"),
+      (post.replace("travel", "salaries"), "duplicate_category"),
+      (award_json(ann.id), "unknown_officer"),
+      (award_json(99), "unknown_officer"),
+    ] {
+      refused = ann.client.post("/awards", body)
+      expect refused.status() == 422 and refused.text_at("code") == code
+    }
+
+    for body in [
+      post.replace("100000", "0"),
+      post.replace("100000", "1000000000000"),
+      post.replace("85000", "-85000"),
+      post.replace("85000", "85000.001"),
+      post.replace(`,"is_restricted":true`, ""),
+    ] {
+      expect ann.client.post("/awards", body).status() == 400
+    }
+
+    expect test_db.rows("select id from award").is_empty()
+  })
+}
+
+test "administrators see every award, and an officer only their own" {
+  with_server(() => {
+    (ann, bo) = (add_person("ann", "administrator"), add_person("bo", "administrator"))
+    (oz, pat) = (add_person("oz", "officer"), add_person("pat", "officer"))
+    (of_oz, of_pat) = (add_award(ann, oz), add_award(ann, pat))
+
+    expect bo.client.get("/awards").int_at("items.size") == 2
+    expect oz.client.get("/awards").int_at("items.size") == 1
+    expect oz.client.get(of_oz).status() == 200 and oz.client.get(of_pat).status() == 404
+    expect operator().get(of_oz).status() == 403 and anonymous().get(of_oz).status() == 401
+    expect oz.client.post("/awards", award_json(oz.id)).status() == 403
+  })
+}
