@@ -1,5 +1,6 @@
 // One award's budget as a plain value, and the changes that can be made to it. rules.stet says what
 // every change has to keep true.
+import json { Json }
 import maps
 import sql { Row }
 
@@ -17,10 +18,63 @@ pub Award is Row
 pub data Category { starting: Amount, balance: Usd, is_restricted: Bool }
 pub Category is Row
 
-// A category's key is its name.
-pub data Budget { award: Award, categories: Map<Text, Category> }
+// What an administrator asks for.
+pub data Request {
+  from_category: Text,
+  to_category: Text,
+  amount: PositiveAmount,
+  justification: Text,
+}
 
-pub type Refusal = duplicate_category | total_mismatch
+pub Request is Row
+
+// An `applied` transfer was within the threshold, and moved its money with no approval.
+pub type Status = applied | pending
+pub Status is Json
+pub Status is Row
+
+pub data Transfer { request: Request, recorded_by: Int, recorded_at: Moment, status: Status }
+pub Transfer is Row
+
+// A category's key is its name, and a transfer's is its id.
+pub data Budget {
+  award: Award,
+  categories: Map<Text, Category> = Map(),
+  transfers: Map<Int, Transfer> = Map(),
+}
+
+pub type Refusal =
+  | duplicate_category
+  | total_mismatch
+  | unknown_category
+  | same_category
+  | restricted_category
+  | insufficient_funds
+  | too_many_transfers
+
+// Each change loads all of its award's transfers, so they need a limit.
+pub const max_transfers = 2_000
+
+// ## Totals
+
+// The award's cumulative movement. Money that's moved back counts again.
+pub fn Budget.moved_cents(self) -> i128 {
+  maps.sum(@transfers, transfer => {
+    if transfer.status is :applied { transfer.request.amount.units } else { 0 }
+  })
+}
+
+// The most that can move with no approval. Rounding down loses nothing, as amounts are whole cents.
+pub fn Budget.threshold_cents(self) -> Int { @award.total.units / 10 }
+
+// How much of a category's balance is promised to pending transfers. Nothing else may take that
+// money, so that whatever the sponsor approves can be carried out.
+pub fn Budget.held_cents(self, name: Str) -> i128 {
+  maps.sum(@transfers, transfer => {
+    is_held = transfer.status is :pending and transfer.request.from_category == name
+    if is_held { transfer.request.amount.units } else { 0 }
+  })
+}
 
 // ## Opening an award
 
@@ -43,4 +97,31 @@ pub fn open(award: Award, lines: [Line]) -> Budget {
   }
 
   Budget { award, categories }
+}
+
+// ## Transfers
+
+// Moves the money at once, unless that would take the award's movement past its threshold.
+pub fn Budget.record(edit self, request: Request, by: Int, now: Moment) -> Status {
+  source = @categories.get(request.from_category) else fail Refusal.unknown_category
+  target = @categories.get(request.to_category) else fail Refusal.unknown_category
+  if target.is_restricted { fail Refusal.restricted_category }
+  if request.from_category == request.to_category { fail Refusal.same_category }
+
+  cents = request.amount.units
+  if @held_cents(request.from_category) + cents > source.balance.units {
+    fail Refusal.insufficient_funds
+  }
+
+  if @transfers.size >= max_transfers { fail Refusal.too_many_transfers }
+
+  status: Status = if @moved_cents() + cents > @threshold_cents() { :pending } else { :applied }
+  if status is :applied { move_money(edit @categories, request) }
+  maps.add(edit @transfers, Transfer { request, recorded_by: by, recorded_at: now, status })
+  status
+}
+
+fn move_money(edit categories: Map<Text, Category>, request: Request) {
+  categories[request.from_category].balance -= request.amount
+  categories[request.to_category].balance += request.amount
 }

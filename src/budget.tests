@@ -22,3 +22,81 @@ test "the starting budget has to equal the total, to the cent" {
 test "a category can't be listed twice" {
   expect open(award_of(100), [line("travel", 0), line("travel", 100)]) fails :duplicate_category
 }
+
+const administrator_id = 3
+
+// Its total is 1,000, so its threshold is 100.
+fn sample() -> Budget {
+  open(award_of(1_000), [
+    line("salaries", 850),
+    line("travel", 50),
+    Line { name: "participants", starting: 100, is_restricted: true },
+  ])
+}
+
+fn Budget.send(edit self, from_category: Str, to_category: Str, amount: PositiveAmount) -> Status {
+  request = Request { from_category, to_category, amount, justification: "Plans changed." }
+  status = @record(request, administrator_id, Moment.epoch())
+  expect rules.is_sound(self)
+  status
+}
+
+fn Budget.balances(self) -> List<Usd> { @categories.values().map(category => category.balance) }
+
+test "transfers apply at once up to exactly ten percent, and wait from the next cent" {
+  var budget = sample()
+  expect budget.send("salaries", "travel", 60) == :applied
+  expect budget.send("salaries", "travel", 40) == :applied
+  expect budget.send("salaries", "travel", 0.01) == :pending
+  expect budget.balances() == [750, 150, 100]
+}
+
+test "the transfer that would cross the threshold waits, and doesn't count as movement" {
+  var budget = sample()
+  expect budget.send("salaries", "travel", 100.01) == :pending
+  expect budget.balances() == [850, 50, 100]
+  expect budget.send("salaries", "travel", 100) == :applied
+}
+
+test "a threshold between two cents isn't rounded up" {
+  var budget = open(award_of(0.19), [line("salaries", 0.19), line("travel", 0)])
+  expect budget.send("salaries", "travel", 0.02) == :pending
+  expect budget.send("salaries", "travel", 0.01) == :applied
+}
+
+test "moving money back counts as movement" {
+  var budget = sample()
+  expect budget.send("salaries", "travel", 60) == :applied
+  expect budget.send("travel", "salaries", 60) == :pending
+}
+
+test "a restricted category gives money, and never takes even its own back" {
+  var budget = sample()
+  expect budget.send("participants", "travel", 10) == :applied
+  expect budget.send("travel", "participants", 10) fails :restricted_category
+  expect budget.send("salaries", "participants", 500) fails :restricted_category
+  expect budget.balances() == [850, 60, 90]
+}
+
+test "a category can be emptied, but not overdrawn" {
+  var budget = sample()
+  expect budget.send("travel", "salaries", 50.01) fails :insufficient_funds
+  expect budget.send("travel", "salaries", 50) == :applied
+  expect budget.balances() == [900, 0, 100]
+}
+
+test "a pending transfer's money can't be used at either end" {
+  var budget = sample()
+  expect budget.send("salaries", "travel", 840) == :pending
+  expect budget.send("salaries", "travel", 10.01) fails :insufficient_funds
+  expect budget.send("travel", "salaries", 50.01) fails :insufficient_funds
+  expect budget.send("salaries", "travel", 10) == :applied
+}
+
+test "a transfer needs two of the award's categories" {
+  var budget = sample()
+  expect budget.send("travel", "travel", 1) fails :same_category
+  expect budget.send("travel", "Salaries", 1) fails :unknown_category
+  expect budget.send("rent", "travel", 1) fails :unknown_category
+  expect budget == sample()
+}

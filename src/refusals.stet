@@ -7,5 +7,15 @@ pub fn to_error(refusal: Refusal) -> error.Error {
     :duplicate_category => error.new(422, "a category is listed twice", code: "duplicate_category")
     :total_mismatch =>
       error.new(422, "the categories don't add up to the total", code: "total_mismatch")
+    :unknown_category => error.new(422, "the award has no such category", code: "unknown_category")
+    :same_category => error.new(422, "a transfer needs two categories", code: "same_category")
+    :restricted_category =>
+      error.new(422, "a restricted category can't receive money", code: "restricted_category")
+    :insufficient_funds => error.conflict(
+      "that's more than the category has, apart from what's held for pending transfers",
+      code: "insufficient_funds",
+    )
+    :too_many_transfers =>
+      error.conflict("the award has as many transfers as it may", code: "too_many_transfers")
   }
 }
