@@ -8,4 +8,4 @@ limits src/main.stet
   // One file says which rows a statement can reach.
   only src/access may use server/tables
   only src/ledger may use src/access.new_awards, src/access.new_categories
-  nobody may use db.unchecked
+  only src/ledger may use db.unchecked

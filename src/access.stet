@@ -42,6 +42,8 @@ pub Viewer is verbs.Caller<Text> {
   }
 }
 
+pub fn Administrator.viewer(self) -> Viewer { Viewer { officer_id: none } }
+
 // Roles aren't ranks: nobody can do another role's job.
 fn account_id(caller: SignedIn<Text>, role: Role) -> Int {
   if caller.role != Int(role) { fail error.forbidden("your role can't do that") }
@@ -103,4 +105,16 @@ pub fn categories(viewer: Viewer) -> sql.Rows<Categories> {
 
 pub fn new_categories(_: Administrator) -> sql.Writable<Categories, sql.Everyone> {
   Categories.rows()
+}
+
+pub type Transfers {}
+Transfers is tables.Shared { name = "transfer" }
+
+pub Transfers is row_ids.Table {
+  Key = Int
+  fn column() -> row_ids.Column { Transfers.whole().ids_in("id") }
+}
+
+pub fn transfers(viewer: Viewer) -> sql.Rows<Transfers> {
+  Transfers.rows().where("award_id in (select award.id from {awards(viewer)})").read_only()
 }

@@ -62,13 +62,21 @@ fn show_award(viewer: Viewer, edit tx: Tx, id: Int) -> AwardView {
   view(id, error.found(ledger.find(edit tx, viewer, id)))
 }
 
-data CategoryView is Json { name: Text, starting: Usd, balance: Usd, is_restricted: Bool }
+data CategoryView is Json {
+  name: Text,
+  starting: Usd,
+  balance: Usd,
+  held: Usd,
+  is_restricted: Bool,
+}
 
 data AwardView is Json {
   id: Id<Awards>,
   title: Text,
   sponsor: Text,
   total: Usd,
+  threshold: Usd,
+  moved: Usd,
   officer_id: Int,
   categories: List<CategoryView>,
 }
@@ -82,6 +90,7 @@ fn view(id: Int, shown: Budget) -> AwardView {
     name,
     starting: category.starting,
     balance: category.balance,
+    held: Usd.units(Int(shown.held_cents(name))),
     is_restricted: category.is_restricted,
   })
 
@@ -90,6 +99,8 @@ fn view(id: Int, shown: Budget) -> AwardView {
     title,
     sponsor,
     total,
+    threshold: Usd.units(shown.threshold_cents()),
+    moved: Usd.units(Int(shown.moved_cents())),
     officer_id,
     categories: categories.sorted_by(category => category.name[..]),
   }

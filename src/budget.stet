@@ -3,6 +3,7 @@
 import json { Json }
 import maps
 import sql { Row }
+import ./rules
 
 pub type Usd = Decimal(2)
 
@@ -82,8 +83,12 @@ pub fn Budget.held_cents(self, name: Str) -> i128 {
 pub data Line { name: Text, starting: Amount, is_restricted: Bool }
 
 pub fn open(award: Award, lines: [Line]) -> Budget {
+  claim if succeeds { rules.is_sound(result) }
+
   var categories = Map<Text, Category>()
   for line in lines {
+    invariant every _, category in categories { category.balance == category.starting }
+
     if categories.has(line.name) { fail Refusal.duplicate_category }
     categories[line.name] = Category {
       starting: line.starting,

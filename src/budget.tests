@@ -1,5 +1,3 @@
-import ./rules
-
 fn award_of(total: PositiveAmount) -> Award {
   Award { title: "Coral reefs", sponsor: "NSF", total, officer_id: 7 }
 }

@@ -1,5 +1,6 @@
 // The tables.
 import server/db
+import server/db_group
 import server/db_rules
 import server/idempotency_sql
 
@@ -45,6 +46,26 @@ pub Migrations is db.Schema {
       "award_adds_up",
       "award",
       "total = (select sum(balance) from category where award_id = award.id)",
+    ),
+    db_group.create_table,
+    db.step(
+      "create_transfer",
+      """
+        create table transfer (
+          id bigserial primary key,
+          award_id bigint not null references award,
+          from_category text not null,
+          to_category text not null check (to_category <> from_category),
+          amount numeric(14, 2) not null check (amount > 0),
+          justification text not null,
+          recorded_by bigint not null references account,
+          recorded_at timestamptz not null,
+          status text not null,
+          foreign key (award_id, from_category) references category,
+          foreign key (award_id, to_category) references category);
+        create index transfer_by_award on transfer (award_id, id);
+        create index transfer_by_status on transfer (status, id)
+        """,
     ),
   ]
 }

@@ -10,6 +10,8 @@ pub type Paging = owned.Wanted<100>
 pub type Name = Text
   where is_line(it, 200), "must be one line of 1 to 200 characters, with no space around it"
 
+pub type Prose = Text where is_prose(it), "must be 1 to 2,000 characters of plain text"
+
 pub type Email = Text where smtp.Address.parse(it) is not none, "must be an email address"
 
 fn is_line(text: Str, max_chars: Int) -> Bool {
@@ -18,5 +20,12 @@ fn is_line(text: Str, max_chars: Int) -> Bool {
     and not text.char_list().any(char => char.is_unsafe_to_print())
 }
 
+fn is_prose(text: Str) -> Bool {
+  text.char_count() <= 2_000
+    and not unicode.trim(text).is_empty()
+    and text.char_list().all(char => char is '\n' | '\r' | '\t' or not char.is_unsafe_to_print())
+}
+
+expect is_prose("Two lines:\r\n\tthe second.\n") and not is_prose("\u{1b}[2J")
 expect is_line("Participant support", 19) and is_line("é", 1)
 expect not is_line(each("", " ", " a", "a\u{a0}", "a\nb", "abcd"), 3)

@@ -1,12 +1,15 @@
 // Keeps budgets in the database. Every write to an award goes through here.
 import sql { Row }
 import server/db { Tx }
+import server/db_group
 import server/row
 import ./access { Administrator, Viewer }
-import ./budget { Award, Budget, Category }
+import ./budget { Award, Budget, Category, Refusal, Transfer }
+import ./refusals
 import ./rules
 
 data CategoryRow is Row { award_id: Int, name: Text, category: Category }
+data TransferRow is Row { id: Int, transfer: Transfer }
 
 // Saves a new award, and returns its id.
 pub fn open(edit tx: Tx, by: Administrator, opened: Budget) -> Int {
@@ -27,5 +30,33 @@ pub fn find(edit tx: Tx, viewer: Viewer, award_id: Int) -> Budget? {
   award = try tx.one<Award>("select * from {access.awards(viewer)} where id = {award_id}")
   categories =
     tx.all<CategoryRow>("select * from {access.categories(viewer)} where award_id = {award_id}")
-  Budget { award, categories: Map.of(categories, row => (row.name, row.category)) }
+  transfers =
+    tx.all<TransferRow>("select * from {access.transfers(viewer)} where award_id = {award_id}")
+  Budget {
+    award,
+    categories: Map.of(categories, row => (row.name, row.category)),
+    transfers: Map.of(transfers, row => (row.id, row.transfer)),
+  }
+}
+
+// Locks an award with its categories and transfers, makes the change, and returns the budget as
+// it's now stored. This reaches any award, so check the caller first.
+pub fn update(edit tx: Tx, award_id: Int, change: pure fn(edit Budget) fails Refusal) -> Budget {
+  key = db_group.key(["{award_id}"])
+  (_, saved) = db_group.update(edit tx, key, unloaded(), declare_tables, rules.is_sound, stored => {
+    rules.keep(edit stored, change) catch refusal { fail refusals.to_error(refusal) }
+  })
+
+  saved
+}
+
+// The stored award replaces this one, and if there's none the update fails with 404.
+fn unloaded() -> Budget {
+  Budget { award: Award { title: "", sponsor: "", total: 1, officer_id: 0 } }
+}
+
+fn declare_tables(edit stored: Budget, edit tables: db_group.Tables) {
+  tables.required_row("award (id)", edit stored.award)
+  tables.rows_by_text("category (award_id, name)", edit stored.categories)
+  tables.rows("transfer (award_id, id)", edit stored.transfers)
 }

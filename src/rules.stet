@@ -1,7 +1,14 @@
 // The rules of NOTES.md, stated over a Budget. They use budget.stet's types and none of its
 // functions, so that a slip there can't change the rules too.
 import maps
-import ./budget { Budget, Transfer }
+import ./budget { Budget, Refusal, Transfer }
+
+// Every change to a stored budget is made through this, so its claims are proved of each one.
+pub fn keep(edit budget: Budget, change: pure fn(edit Budget) fails Refusal) {
+  claim if succeeds and is_sound(old budget) { is_sound(budget) }
+
+  change(edit budget)
+}
 
 // What's true of every stored budget.
 pub fn is_sound(budget: Budget) -> Bool {

@@ -50,3 +50,32 @@ pub fn award_json(officer_id: Int) -> Text {
 pub fn add_award(administrator: Person, officer: Person) -> Text {
   "/awards/{administrator.client.post("/awards", award_json(officer.id)).int_at("id")}"
 }
+
+// An administrator, a sponsor's officer, and the path of their award.
+pub data Office { ann: Person, oz: Person, award: Text }
+
+pub fn office() -> Office {
+  (ann, oz) = (add_person("ann", "administrator"), add_person("oz", "officer"))
+  Office { award: add_award(ann, oz), ann, oz }
+}
+
+// `amount` is JSON, so that a test can send one that's wrong.
+pub fn transfer_json(
+  from_category: Str,
+  to_category: Str,
+  amount: Str,
+  justification: Str = "Fieldwork moved to Palau.",
+) -> Text {
+  "\{\"from_category\":\"{from_category}\",\"to_category\":\"{to_category}\","
+    + "\"amount\":{amount},\"justification\":{json.quote(justification)}}"
+}
+
+pub fn Office.send(self, from_category: Str, to_category: Str, amount: Str) -> Reply {
+  @ann.client.post("{@award}/transfers", transfer_json(from_category, to_category, amount))
+}
+
+// Those of participants, salaries and travel.
+pub fn balances(at: Office) -> List<Text> {
+  award = at.ann.client.get(at.award)
+  [0, 1, 2].map(index => award.json_at("categories.{index}.balance"))
+}

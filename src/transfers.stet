@@ -1,0 +1,68 @@
+// The routes that record transfers and show them.
+import error
+import json { Json }
+import maps
+import sql { Row }
+import server/db { Page, Tx }
+import server/http { Created }
+import server/row_ids { Id }
+import server/verbs { Verbs }
+import ./access { Administrator, Transfers, Viewer }
+import ./budget { PositiveAmount, Request, Status, Usd }
+import ./fields { Name, Paging, Prose }
+import ./ledger
+
+pub fn add_routes(edit router: http.Router<Text>) {
+  router.change("POST /awards/:award_id/transfers", record_transfer)
+  router.read("GET /transfers", list_transfers)
+  router.query("GET /transfers/:id", show_transfer)
+}
+
+data TransferView is Json, Row {
+  id: Id<Transfers>,
+  award_id: Int,
+  from_category: Text,
+  to_category: Text,
+  amount: Usd,
+  justification: Text,
+  status: Status,
+  recorded_by: Int,
+  recorded_at: Moment,
+}
+
+fn show_transfer(viewer: Viewer, edit tx: Tx, id: Int) -> TransferView {
+  error.found(tx.find<TransferView>(access.transfers(viewer), id))
+}
+
+data Filter is http.Query { award_id: Int? = none, status: Status? = none }
+
+fn list_transfers(viewer: Viewer, filter: Filter, paging: Paging) -> Page<TransferView> {
+  var rows = access.transfers(viewer)
+  if filter.award_id is some(award_id) { rows = rows.where("award_id = {award_id}") }
+  if filter.status is some(status) { rows = rows.where("status = {status}") }
+  db.page<TransferView>(rows, "id", paging.page())
+}
+
+data NewTransfer is Json {
+  from_category: Name,
+  to_category: Name,
+  amount: PositiveAmount,
+  justification: Prose,
+}
+
+fn record_transfer(
+  administrator: Administrator,
+  edit tx: Tx,
+  award_id: Int,
+  new: NewTransfer,
+) -> Created<TransferView> {
+  NewTransfer { from_category, to_category, amount, justification } = new
+  request = Request { from_category, to_category, amount, justification }
+  now = Clock.now()
+  saved = ledger.update(edit tx, award_id, budget => {
+    _ = budget.record(request, administrator.id, now)
+  })
+
+  id = maps.last_key(saved.transfers)
+  Created(show_transfer(administrator.viewer(), edit tx, id))
+}

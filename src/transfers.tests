@@ -1,0 +1,87 @@
+import keys
+import server/scenarios
+import ./scene { add_award, add_person, balances, office, operator, transfer_json, with_server }
+
+with scenarios
+with Keys, keys.KeyChecks = scene.test_keys()
+
+test "a transfer within the threshold is saved with its justification, and moves money" {
+  with_server(() => {
+    at = office()
+    recorded = at.send("salaries", "travel", "2500.50")
+    expect recorded.status() == 201 and recorded.text_at("status") == "applied"
+    expect recorded.json_at("amount") == "2500.50" and recorded.int_at("recorded_by") == at.ann.id
+    expect recorded.text_at("justification") == "Fieldwork moved to Palau."
+    expect recorded.is_time_near("recorded_at", 0s)
+    expect at.oz.client.get("/transfers/{recorded.int_at("id")}").body == recorded.body
+    expect balances(at) == ["10000.00", "82499.50", "7500.50"]
+  })
+}
+
+test "a transfer past the threshold is pending, and its money is held" {
+  with_server(() => {
+    at = office()
+    expect at.send("salaries", "travel", "10000").text_at("status") == "applied"
+    expect at.send("salaries", "travel", "0.01").text_at("status") == "pending"
+    expect balances(at) == ["10000.00", "75000.00", "15000.00"]
+
+    award = at.ann.client.get(at.award)
+    expect award.json_at("moved") == "10000.00" and award.json_at("threshold") == "10000.00"
+    expect award.json_at("categories.1.held") == "0.01"
+    expect award.json_at("categories.2.held") == "0.00"
+  })
+}
+
+test "a transfer that's refused leaves no trace" {
+  with_server(() => {
+    at = office()
+    for (from_category, to_category, amount, status, code) in [
+      ("salaries", "participants", "1", 422, "restricted_category"),
+      ("salaries", "salaries", "1", 422, "same_category"),
+      ("salaries", "rent", "1", 422, "unknown_category"),
+      ("travel", "salaries", "5000.01", 409, "insufficient_funds"),
+    ] {
+      refused = at.send(from_category, to_category, amount)
+      expect refused.status() == status and refused.text_at("code") == code
+    }
+
+    for amount in ["0", "-1", "0.001", "1e30", "null"] {
+      expect at.send("salaries", "travel", amount).text_at("field") == "amount"
+    }
+
+    for justification in ["", " \n", "a\u{0}b", "a".repeat(2_001)] {
+      body = transfer_json("salaries", "travel", "1", justification)
+      expect at.ann.client.post("{at.award}/transfers", body).text_at("field") == "justification"
+    }
+
+    expect at.ann.client.get("/transfers").int_at("items.size") == 0
+    expect balances(at) == ["10000.00", "85000.00", "5000.00"]
+  })
+}
+
+test "only an administrator records a transfer, and only on an award that exists" {
+  with_server(() => {
+    (at, body) = (office(), transfer_json("salaries", "travel", "1"))
+    expect at.oz.client.post("{at.award}/transfers", body).status() == 403
+    expect operator().post("{at.award}/transfers", body).status() == 403
+    expect at.ann.client.post("/awards/99/transfers", body).status() == 404
+  })
+}
+
+test "transfers are listed by award and status, and an officer sees only their own" {
+  with_server(() => {
+    (at, pat) = (office(), add_person("pat", "officer"))
+    other = add_award(at.ann, pat)
+    _ = at.send("salaries", "travel", "10000")
+    _ = at.send("salaries", "travel", "1")
+    elsewhere = at.ann.client.post("{other}/transfers", transfer_json("salaries", "travel", "1"))
+    expect elsewhere.text_at("status") == "applied"
+
+    expect at.ann.client.get("/transfers").int_at("items.size") == 3
+    expect at.ann.client.get("/transfers?award_id=1").int_at("items.size") == 2
+    expect at.oz.client.get("/transfers?status=pending").int_at("items.0.id") == 2
+    expect pat.client.get("/transfers").int_at("items.size") == 1
+    expect pat.client.get("/transfers?award_id=1").int_at("items.size") == 0
+    expect pat.client.get("/transfers/1").status() == 404
+  })
+}
