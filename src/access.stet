@@ -31,6 +31,16 @@ pub Administrator is verbs.Caller<Text> {
   }
 }
 
+// A sponsor's officer.
+pub check Officer { pub readonly id: Int }
+
+pub Officer is verbs.Caller<Text> {
+  checks = ["officer"]
+  fn admit(take by: SignedIn<Text>, _given: (), edit _tx: verbs.NoDatabase) -> Officer {
+    Officer { id: account_id(by, :officer) }
+  }
+}
+
 // Someone who may look at awards. An administrator sees them all, and has no `officer_id`.
 pub check Viewer { officer_id: Int? }
 
@@ -43,6 +53,7 @@ pub Viewer is verbs.Caller<Text> {
 }
 
 pub fn Administrator.viewer(self) -> Viewer { Viewer { officer_id: none } }
+pub fn Officer.viewer(self) -> Viewer { Viewer { officer_id: @id } }
 
 // Roles aren't ranks: nobody can do another role's job.
 fn account_id(caller: SignedIn<Text>, role: Role) -> Int {

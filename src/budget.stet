@@ -30,11 +30,21 @@ pub data Request {
 pub Request is Row
 
 // An `applied` transfer was within the threshold, and moved its money with no approval.
-pub type Status = applied | pending
+pub type Status = applied | pending | approved | denied
 pub Status is Json
 pub Status is Row
 
-pub data Transfer { request: Request, recorded_by: Int, recorded_at: Moment, status: Status }
+// The `closed_` fields say who ended a pending transfer's wait, when, and what they said.
+pub data Transfer {
+  request: Request,
+  recorded_by: Int,
+  recorded_at: Moment,
+  status: Status,
+  closed_by: Int? = none,
+  closed_at: Moment? = none,
+  closed_note: Text? = none,
+}
+
 pub Transfer is Row
 
 // A category's key is its name, and a transfer's is its id.
@@ -52,6 +62,9 @@ pub type Refusal =
   | restricted_category
   | insufficient_funds
   | too_many_transfers
+  | unknown_transfer
+  | not_pending
+  | not_the_officer
 
 // Each change loads all of its award's transfers, so they need a limit.
 pub const max_transfers = 2_000
@@ -61,7 +74,7 @@ pub const max_transfers = 2_000
 // The award's cumulative movement. Money that's moved back counts again.
 pub fn Budget.moved_cents(self) -> i128 {
   maps.sum(@transfers, transfer => {
-    if transfer.status is :applied { transfer.request.amount.units } else { 0 }
+    if transfer.status is :applied | :approved { transfer.request.amount.units } else { 0 }
   })
 }
 
@@ -108,6 +121,8 @@ pub fn open(award: Award, lines: [Line]) -> Budget {
 
 // Moves the money at once, unless that would take the award's movement past its threshold.
 pub fn Budget.record(edit self, request: Request, by: Int, now: Moment) -> Status {
+  claim if succeeds and rules.is_sound(old self) { rules.is_sound(self) }
+
   source = @categories.get(request.from_category) else fail Refusal.unknown_category
   target = @categories.get(request.to_category) else fail Refusal.unknown_category
   if target.is_restricted { fail Refusal.restricted_category }
@@ -122,8 +137,56 @@ pub fn Budget.record(edit self, request: Request, by: Int, now: Moment) -> Statu
 
   status: Status = if @moved_cents() + cents > @threshold_cents() { :pending } else { :applied }
   if status is :applied { move_money(edit @categories, request) }
-  maps.add(edit @transfers, Transfer { request, recorded_by: by, recorded_at: now, status })
+  transfer = Transfer { request, recorded_by: by, recorded_at: now, status }
+  maps.add(edit @transfers, transfer)
+  prove every name, _ in @categories {
+    rules.net_cents(@transfers, name)
+      == rules.net_cents(old @transfers, name) + rules.effect_on(name, transfer)
+  }
+
+  prove every name, _ in @categories {
+    rules.pending_cents(@transfers, name)
+      == rules.pending_cents(old @transfers, name) + rules.pending_from(name, transfer)
+  }
+
+  prove (old self).held_cents(request.from_category)
+    == rules.pending_cents(old @transfers, request.from_category)
+  prove if rules.is_sound(old self) { rules.balances_follow_transfers(self) }
+  prove if rules.is_sound(old self) { rules.pending_is_covered(self) }
   status
+}
+
+pub type Decision = approve | deny
+pub Decision is Json
+
+// Records the sponsor's reply to a pending transfer, and moves the money if it's an approval.
+pub fn Budget.reply(edit self, id: Int, decision: Decision, note: Text?, by: Int, now: Moment) {
+  claim if succeeds and rules.is_sound(old self) { rules.is_sound(self) }
+
+  if by != @award.officer_id { fail Refusal.not_the_officer }
+  transfer = @transfers.get(id) else fail Refusal.unknown_transfer
+  if transfer.status is not :pending { fail Refusal.not_pending }
+
+  status: Status = if decision is :approve { :approved } else { :denied }
+  if status is :approved { move_money(edit @categories, transfer.request) }
+  @transfers[id] = Transfer { ..transfer, status, closed_by: by, closed_at: now, closed_note: note }
+  prove every name, _ in @categories {
+    rules.net_cents(@transfers, name)
+      == rules.net_cents(old @transfers, name) + rules.effect_on(name, @transfers[id])
+  }
+
+  prove every name, _ in @categories {
+    rules.pending_cents(@transfers, name)
+      == rules.pending_cents(old @transfers, name) - rules.pending_from(name, old @transfers[id])
+  }
+
+  prove every name, _ in @categories { rules.pending_cents(@transfers, name) >= 0 }
+  prove if rules.is_sound(old self) { rules.adds_up(self) }
+  prove if rules.is_sound(old self) { rules.respects_restrictions(self) }
+  prove if rules.is_sound(old self) { rules.unapproved_is_within_threshold(self) }
+  prove if rules.is_sound(old self) { rules.balances_follow_transfers(self) }
+  prove if rules.is_sound(old self) { rules.pending_is_covered(self) }
+  prove if rules.is_sound(old self) { rules.has_no_overdraft(self) }
 }
 
 fn move_money(edit categories: Map<Text, Category>, request: Request) {

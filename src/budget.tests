@@ -98,3 +98,12 @@ test "a transfer needs two of the award's categories" {
   expect budget.send("rent", "travel", 1) fails :unknown_category
   expect budget == sample()
 }
+
+test "a budget takes a reply only from its own officer" {
+  var budget = sample()
+  expect budget.send("salaries", "travel", 200) == :pending
+  id = maps.last_key(budget.transfers)
+  expect budget.reply(id, :approve, none, administrator_id, Moment.epoch()) fails :not_the_officer
+  budget.reply(id, :approve, none, budget.award.officer_id, Moment.epoch())
+  expect budget.balances() == [650, 250, 100]
+}

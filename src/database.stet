@@ -67,5 +67,14 @@ pub Migrations is db.Schema {
         create index transfer_by_status on transfer (status, id)
         """,
     ),
+    db.step(
+      "add_replies",
+      """
+        alter table transfer
+          add closed_by bigint references account,
+          add closed_at timestamptz,
+          add closed_note text
+        """,
+    ),
   ]
 }

@@ -20,16 +20,16 @@ pub fn is_sound(budget: Budget) -> Bool {
     and pending_is_covered(budget)
 }
 
-fn adds_up(budget: Budget) -> Bool {
+pub fn adds_up(budget: Budget) -> Bool {
   maps.sum(budget.categories, category => category.balance.units) == budget.award.total.units
 }
 
-fn has_no_overdraft(budget: Budget) -> Bool {
+pub fn has_no_overdraft(budget: Budget) -> Bool {
   every _, category in budget.categories { category.balance >= 0 }
 }
 
 // Not even a pending transfer is into a restricted category.
-fn respects_restrictions(budget: Budget) -> Bool {
+pub fn respects_restrictions(budget: Budget) -> Bool {
   every _, transfer in budget.transfers {
     budget.categories.has(transfer.request.from_category)
       and budget.categories.get(transfer.request.to_category) is some(target)
@@ -38,7 +38,7 @@ fn respects_restrictions(budget: Budget) -> Bool {
 }
 
 // All that has moved with no approval is at most ten percent of the total.
-fn unapproved_is_within_threshold(budget: Budget) -> Bool {
+pub fn unapproved_is_within_threshold(budget: Budget) -> Bool {
   unapproved = maps.sum(budget.transfers, transfer => {
     if transfer.status is :applied { transfer.request.amount.units } else { 0 }
   })
@@ -47,17 +47,18 @@ fn unapproved_is_within_threshold(budget: Budget) -> Bool {
 }
 
 // A balance is its starting budget, changed once by each transfer that took effect and by no other.
-fn balances_follow_transfers(budget: Budget) -> Bool {
+pub fn balances_follow_transfers(budget: Budget) -> Bool {
   every name, category in budget.categories {
-    net = maps.sum(budget.transfers, transfer => effect_on(name, transfer))
-    category.balance.units == category.starting.units + net
+    category.balance.units == category.starting.units + net_cents(budget.transfers, name)
   }
 }
 
-fn took_effect(transfer: Transfer) -> Bool { transfer.status is :applied }
+pub fn net_cents(transfers: Map<Int, Transfer>, name: Str) -> i128 {
+  maps.sum(transfers, transfer => effect_on(name, transfer))
+}
 
-fn effect_on(name: Str, transfer: Transfer) -> Int {
-  if not took_effect(transfer) { return 0 }
+pub fn effect_on(name: Str, transfer: Transfer) -> Int {
+  if transfer.status is not :applied | :approved { return 0 }
   request = transfer.request
   received = if request.to_category == name { request.amount.units } else { 0 }
   given = if request.from_category == name { request.amount.units } else { 0 }
@@ -65,17 +66,18 @@ fn effect_on(name: Str, transfer: Transfer) -> Int {
 }
 
 // The sponsor could approve every pending transfer, in any order, with no overdraft.
-fn pending_is_covered(budget: Budget) -> Bool {
+pub fn pending_is_covered(budget: Budget) -> Bool {
   every name, category in budget.categories {
-    maps.sum(budget.transfers, transfer => pending_from(name, transfer)) <= category.balance.units
+    pending_cents(budget.transfers, name) <= category.balance.units
   }
 }
 
-fn pending_from(name: Str, transfer: Transfer) -> Int {
+pub fn pending_cents(transfers: Map<Int, Transfer>, name: Str) -> i128 {
+  maps.sum(transfers, transfer => pending_from(name, transfer))
+}
+
+pub fn pending_from(name: Str, transfer: Transfer) -> Int {
   request = transfer.request
-  if transfer.status is :pending and request.from_category == name {
-    request.amount.units
-  } else {
-    0
-  }
+  is_pending = transfer.status is :pending and request.from_category == name
+  if is_pending { request.amount.units } else { 0 }
 }

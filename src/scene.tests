@@ -79,3 +79,7 @@ pub fn balances(at: Office) -> List<Text> {
   award = at.ann.client.get(at.award)
   [0, 1, 2].map(index => award.json_at("categories.{index}.balance"))
 }
+
+pub fn reply(client: TestClient, id: Int, decision: Str) -> Reply {
+  client.post("/transfers/{id}/reply", json.object().put("decision", decision).finish())
+}

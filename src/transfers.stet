@@ -1,4 +1,4 @@
-// The routes that record transfers and show them.
+// The routes that record transfers and the sponsor's replies, and show them.
 import error
 import json { Json }
 import maps
@@ -7,8 +7,8 @@ import server/db { Page, Tx }
 import server/http { Created }
 import server/row_ids { Id }
 import server/verbs { Verbs }
-import ./access { Administrator, Transfers, Viewer }
-import ./budget { PositiveAmount, Request, Status, Usd }
+import ./access { Administrator, Officer, Transfers, Viewer }
+import ./budget { Decision, PositiveAmount, Request, Status, Usd }
 import ./fields { Name, Paging, Prose }
 import ./ledger
 
@@ -16,6 +16,7 @@ pub fn add_routes(edit router: http.Router<Text>) {
   router.change("POST /awards/:award_id/transfers", record_transfer)
   router.read("GET /transfers", list_transfers)
   router.query("GET /transfers/:id", show_transfer)
+  router.change("POST /transfers/:id/reply", record_reply)
 }
 
 data TransferView is Json, Row {
@@ -28,6 +29,9 @@ data TransferView is Json, Row {
   status: Status,
   recorded_by: Int,
   recorded_at: Moment,
+  closed_by: Int?,
+  closed_at: Moment?,
+  closed_note: Text?,
 }
 
 fn show_transfer(viewer: Viewer, edit tx: Tx, id: Int) -> TransferView {
@@ -65,4 +69,16 @@ fn record_transfer(
 
   id = maps.last_key(saved.transfers)
   Created(show_transfer(administrator.viewer(), edit tx, id))
+}
+
+data NewReply is Json { decision: Decision, note: Prose? = none }
+
+fn record_reply(officer: Officer, edit tx: Tx, id: Int, new: NewReply) -> TransferView {
+  award_id = show_transfer(officer.viewer(), edit tx, id).award_id
+  now = Clock.now()
+  _ = ledger.update(edit tx, award_id, budget => {
+    budget.reply(id, new.decision, new.note, officer.id, now)
+  })
+
+  show_transfer(officer.viewer(), edit tx, id)
 }

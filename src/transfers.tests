@@ -1,6 +1,8 @@
 import keys
 import server/scenarios
-import ./scene { add_award, add_person, balances, office, operator, transfer_json, with_server }
+import ./scene {
+  add_award, add_person, balances, office, operator, reply, transfer_json, with_server,
+}
 
 with scenarios
 with Keys, keys.KeyChecks = scene.test_keys()
@@ -83,5 +85,52 @@ test "transfers are listed by award and status, and an officer sees only their o
     expect pat.client.get("/transfers").int_at("items.size") == 1
     expect pat.client.get("/transfers?award_id=1").int_at("items.size") == 0
     expect pat.client.get("/transfers/1").status() == 404
+  })
+}
+
+test "an approval is recorded, moves the money once, and doesn't lift the threshold" {
+  with_server(() => {
+    at = office()
+    id = at.send("salaries", "travel", "20000").int_at("id")
+    approved = at.oz.client.post("/transfers/{id}/reply", `{"decision":"approve","note":"Fine."}`)
+    expect approved.text_at("status") == "approved" and approved.text_at("closed_note") == "Fine."
+    expect approved.int_at("closed_by") == at.oz.id and approved.is_time_near("closed_at", 0s)
+
+    for decision in ["approve", "deny"] {
+      expect reply(at.oz.client, id, decision).text_at("code") == "not_pending"
+    }
+
+    expect at.send("salaries", "travel", "0.01").text_at("status") == "pending"
+    expect balances(at) == ["10000.00", "65000.00", "25000.00"]
+    expect at.ann.client.get(at.award).json_at("moved") == "20000.00"
+  })
+}
+
+test "a denial is final, changes no balance, and frees the money that was held" {
+  with_server(() => {
+    at = office()
+    id = at.send("salaries", "travel", "85000").int_at("id")
+    expect at.send("salaries", "travel", "1").text_at("code") == "insufficient_funds"
+
+    expect reply(at.oz.client, id, "deny").text_at("status") == "denied"
+    expect reply(at.oz.client, id, "approve").status() == 409
+    expect balances(at) == ["10000.00", "85000.00", "5000.00"]
+    expect at.send("salaries", "travel", "1").text_at("status") == "applied"
+  })
+}
+
+test "only the award's own officer replies, and only to a pending transfer" {
+  with_server(() => {
+    (at, pat) = (office(), add_person("pat", "officer"))
+    applied = at.send("salaries", "travel", "10000").int_at("id")
+    pending = at.send("salaries", "travel", "1").int_at("id")
+
+    expect reply(at.ann.client, pending, "approve").status() == 403
+    expect reply(operator(), pending, "approve").status() == 403
+    expect reply(pat.client, pending, "approve").body == reply(pat.client, 99, "approve").body
+    expect reply(pat.client, pending, "approve").status() == 404
+    expect reply(at.oz.client, pending, "maybe").status() == 400
+    expect reply(at.oz.client, applied, "deny").text_at("code") == "not_pending"
+    expect balances(at) == ["10000.00", "75000.00", "15000.00"]
   })
 }
