@@ -30,7 +30,7 @@ pub data Request {
 pub Request is Row
 
 // An `applied` transfer was within the threshold, and moved its money with no approval.
-pub type Status = applied | pending | approved | denied
+pub type Status = applied | pending | approved | denied | withdrawn
 pub Status is Json
 pub Status is Row
 
@@ -161,13 +161,23 @@ pub Decision is Json
 
 // Records the sponsor's reply to a pending transfer, and moves the money if it's an approval.
 pub fn Budget.reply(edit self, id: Int, decision: Decision, note: Text?, by: Int, now: Moment) {
+  if by != @award.officer_id { fail Refusal.not_the_officer }
+  @close(id, if decision is :approve { :approved } else { :denied }, note, by, now)
+}
+
+// Takes back a transfer that the sponsor hasn't answered, which frees the money that it held.
+pub fn Budget.withdraw(edit self, id: Int, by: Int, now: Moment) {
+  @close(id, :withdrawn, none, by, now)
+}
+
+type Outcome = Status where it is :approved | :denied | :withdrawn
+
+fn Budget.close(edit self, id: Int, status: Outcome, note: Text?, by: Int, now: Moment) {
   claim if succeeds and rules.is_sound(old self) { rules.is_sound(self) }
 
-  if by != @award.officer_id { fail Refusal.not_the_officer }
   transfer = @transfers.get(id) else fail Refusal.unknown_transfer
   if transfer.status is not :pending { fail Refusal.not_pending }
 
-  status: Status = if decision is :approve { :approved } else { :denied }
   if status is :approved { move_money(edit @categories, transfer.request) }
   @transfers[id] = Transfer { ..transfer, status, closed_by: by, closed_at: now, closed_note: note }
   prove every name, _ in @categories {

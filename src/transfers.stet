@@ -17,6 +17,7 @@ pub fn add_routes(edit router: http.Router<Text>) {
   router.read("GET /transfers", list_transfers)
   router.query("GET /transfers/:id", show_transfer)
   router.change("POST /transfers/:id/reply", record_reply)
+  router.change("POST /transfers/:id/withdraw", withdraw)
 }
 
 data TransferView is Json, Row {
@@ -81,4 +82,11 @@ fn record_reply(officer: Officer, edit tx: Tx, id: Int, new: NewReply) -> Transf
   })
 
   show_transfer(officer.viewer(), edit tx, id)
+}
+
+fn withdraw(administrator: Administrator, edit tx: Tx, id: Int) -> TransferView {
+  award_id = show_transfer(administrator.viewer(), edit tx, id).award_id
+  now = Clock.now()
+  _ = ledger.update(edit tx, award_id, budget => budget.withdraw(id, administrator.id, now))
+  show_transfer(administrator.viewer(), edit tx, id)
 }

@@ -134,3 +134,19 @@ test "only the award's own officer replies, and only to a pending transfer" {
     expect balances(at) == ["10000.00", "75000.00", "15000.00"]
   })
 }
+
+test "withdrawing a pending transfer frees its money, and it can't then be approved" {
+  with_server(() => {
+    (at, bo) = (office(), add_person("bo", "administrator"))
+    id = at.send("salaries", "travel", "85000").int_at("id")
+    expect at.oz.client.post("/transfers/{id}/withdraw", "").status() == 403
+
+    withdrawn = bo.client.post("/transfers/{id}/withdraw", "")
+    expect withdrawn.text_at("status") == "withdrawn" and withdrawn.int_at("closed_by") == bo.id
+    expect reply(at.oz.client, id, "approve").text_at("code") == "not_pending"
+    expect balances(at) == ["10000.00", "85000.00", "5000.00"]
+
+    applied = at.send("salaries", "travel", "1").int_at("id")
+    expect bo.client.post("/transfers/{applied}/withdraw", "").text_at("code") == "not_pending"
+  })
+}
