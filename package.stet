@@ -4,8 +4,10 @@ stet 55 sha384:26ddffcae810c9e652173bd82c143449b901fbec22662ef3d37be99e9c436ea6b
 limits src/main.stet
   may listen on ($HOST or 127.0.0.1):($PORT or 8080)
   may connect to $DATABASE_URL
+  may connect to $SMTP
 
   // One file says which rows a statement can reach.
   only src/access may use server/tables
   only src/ledger may use src/access.new_awards, src/access.new_categories
+  only src/approval_mail may use src/access.awards_for_mail, src/access.transfers_for_mail
   only src/ledger may use db.unchecked

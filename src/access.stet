@@ -129,3 +129,7 @@ pub Transfers is row_ids.Table {
 pub fn transfers(viewer: Viewer) -> sql.Rows<Transfers> {
   Transfers.rows().where("award_id in (select award.id from {awards(viewer)})").read_only()
 }
+
+// These have no caller. package.stet lets only approval_mail.stet use them.
+pub fn awards_for_mail() -> sql.Rows<Awards> { Awards.rows().read_only() }
+pub fn transfers_for_mail() -> sql.Writable<Transfers, sql.Everyone> { Transfers.rows() }

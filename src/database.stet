@@ -3,6 +3,7 @@ import server/db
 import server/db_group
 import server/db_rules
 import server/idempotency_sql
+import server/jobs_sql
 
 pub type Migrations {}
 
@@ -76,5 +77,7 @@ pub Migrations is db.Schema {
           add closed_note text
         """,
     ),
+    jobs_sql.create_calls_table,
+    db.step("add_asked_at", "alter table transfer add asked_at timestamptz"),
   ]
 }

@@ -8,8 +8,10 @@ import system
 import server/config
 import server/db { Db }
 import server/http
+import server/mail
 import ./access { Role }
 import ./accounts
+import ./approval_mail
 import ./awards
 import ./database
 import ./transfers
@@ -19,6 +21,11 @@ fn add_routes(edit router: http.Router<Text>) {
   awards.add_routes(edit router)
   transfers.add_routes(edit router)
   router.health("/healthz", () => true)
+}
+
+fn mail_relay() -> mail.Relay {
+  relay = mail.relay("SMTP")
+  if settings.has("SMTP_LOGIN") { relay.with_login_from_env("SMTP_LOGIN") } else { relay }
 }
 
 // HOSTS lists the names that the server answers to, and DATABASE_URL names the database.
@@ -32,6 +39,8 @@ pub fn main() {
     fail config.invalid("OPERATOR_TOKEN", "it's under 16 bytes, so it could be guessed")
   }
 
+  mail_config = approval_mail.config_from_settings()
+  _ = mail_relay()  // This only checks its settings. Each core makes its own.
   http_config = http.Config { max_body: 262_144, staff_role: Int(Role.operator) }
 
   // Check the settings first, since a migration can't be undone.
@@ -42,6 +51,7 @@ pub fn main() {
   opened.migrate<database.Migrations>()
 
   cores.each(config.core_count(port), _ => {
+    relay = mail_relay()
     with Db = opened {
       http.serve(
         host,
@@ -49,7 +59,10 @@ pub fn main() {
         http_config,
         request => access.sign_in(request, operator_token),
         http.json_errors,
-        add_routes,
+        router => {
+          add_routes(edit router)
+          router.background(() => approval_mail.send_queued(relay, mail_config))
+        },
       )
     }
   })

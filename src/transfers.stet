@@ -8,6 +8,7 @@ import server/http { Created }
 import server/row_ids { Id }
 import server/verbs { Verbs }
 import ./access { Administrator, Officer, Transfers, Viewer }
+import ./approval_mail
 import ./budget { Decision, PositiveAmount, Request, Status, Usd }
 import ./fields { Name, Paging, Prose }
 import ./ledger
@@ -30,6 +31,7 @@ data TransferView is Json, Row {
   status: Status,
   recorded_by: Int,
   recorded_at: Moment,
+  asked_at: Moment?,
   closed_by: Int?,
   closed_at: Moment?,
   closed_note: Text?,
@@ -69,6 +71,7 @@ fn record_transfer(
   })
 
   id = maps.last_key(saved.transfers)
+  if saved.transfers[id].status is :pending { approval_mail.queue(edit tx, award_id, id) }
   Created(show_transfer(administrator.viewer(), edit tx, id))
 }
 
