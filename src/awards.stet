@@ -1,4 +1,4 @@
-// The routes that open awards and show their budgets.
+// The routes that open awards, replace their officers and show their budgets.
 import error
 import json { Json }
 import sql { Row }
@@ -6,7 +6,8 @@ import server/db { Page, Tx }
 import server/http { Created }
 import server/row_ids { Id }
 import server/verbs { Verbs }
-import ./access { Administrator, Awards, Viewer }
+import ./access { Administrator, Awards, Operator, Viewer }
+import ./approval_mail
 import ./budget { Amount, Award, Budget, PositiveAmount, Usd }
 import ./fields { Name, Paging }
 import ./ledger
@@ -16,6 +17,7 @@ pub fn add_routes(edit router: http.Router<Text>) {
   router.change("POST /awards", open_award)
   router.read("GET /awards", list_awards)
   router.query("GET /awards/:id", show_award)
+  router.change("PUT /awards/:id/officer", replace_officer)
 }
 
 const max_categories = 200
@@ -44,6 +46,17 @@ fn open_award(administrator: Administrator, edit tx: Tx, new: NewAward) -> Creat
   }
 
   Created(view(ledger.open(edit tx, administrator, opened), opened))
+}
+
+data NewOfficer is Json { officer_id: Int }
+
+// Administrators can't do this, or they could take a pending transfer to a more willing officer.
+fn replace_officer(_: Operator, edit tx: Tx, id: Int, new: NewOfficer) {
+  require_officer(edit tx, new.officer_id)
+  saved = ledger.update(edit tx, id, stored => stored.award.officer_id = new.officer_id)
+  for transfer_id, transfer in saved.transfers {
+    if transfer.status is :pending { approval_mail.queue(edit tx, id, transfer_id) }
+  }
 }
 
 fn require_officer(edit tx: Tx, id: Int) {

@@ -1,7 +1,7 @@
 import keys
-import server/scenarios { anonymous }
+import server/scenarios { anonymous, becomes_true, checkpoint, consistently, wait }
 import server/test_db
-import ./scene { add_person, award_json, add_award, operator, with_server }
+import ./scene { add_person, award_json, add_award, office, operator, reply, with_server }
 
 with scenarios
 with Keys, keys.KeyChecks = scene.test_keys()
@@ -64,5 +64,30 @@ test "administrators see every award, and an officer only their own" {
     expect oz.client.get(of_oz).status() == 200 and oz.client.get(of_pat).status() == 404
     expect operator().get(of_oz).status() == 403 and anonymous().get(of_oz).status() == 401
     expect oz.client.post("/awards", award_json(oz.id)).status() == 403
+  })
+}
+
+test "a new officer takes over the pending transfers, and the last one loses the award" {
+  with_server(() => {
+    (at, pat) = (office(), add_person("pat", "officer"))
+    denied = at.send("salaries", "travel", "20000").int_at("id")
+    pending = at.send("salaries", "travel", "30000").int_at("id")
+    expect reply(at.oz.client, denied, "deny").status() == 200
+    wait(10s)
+
+    (path, since) = ("{at.award}/officer", checkpoint())
+    to_pat = json.object().put("officer_id", pat.id).finish()
+    to_ann = json.object().put("officer_id", at.ann.id).finish()
+    for person in [at.ann, at.oz, pat] { expect person.client.put(path, to_pat).status() == 403 }
+    expect operator().put(path, to_ann).text_at("code") == "unknown_officer"
+    expect operator().put("/awards/99/officer", to_pat).status() == 404
+    expect operator().put(path, to_pat).status() == 204
+
+    expect becomes_true(20s, () => since.outgoing_calls("MAIL pat@example.org").size == 1)
+    expect consistently(20s, () => since.outgoing_calls("MAIL").size == 1)
+    expect at.oz.client.get(at.award).status() == 404
+    expect reply(at.oz.client, pending, "approve").status() == 404
+    expect reply(pat.client, pending, "approve").int_at("closed_by") == pat.id
+    expect pat.client.get("/transfers/{denied}").int_at("closed_by") == at.oz.id
   })
 }
