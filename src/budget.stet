@@ -97,9 +97,13 @@ pub data Line { name: Text, starting: Amount, is_restricted: Bool }
 
 pub fn open(award: Award, lines: [Line]) -> Budget {
   claim if succeeds { rules.is_sound(result) }
+  claim if succeeds {
+    result.award == award and every line in lines { has_line(result.categories, line) }
+  }
 
   var categories = Map<Text, Category>()
-  for line in lines {
+  for at, line in lines {
+    invariant every done in lines[..at] { has_line(categories, done) }
     invariant every _, category in categories { category.balance == category.starting }
 
     if categories.has(line.name) { fail Refusal.duplicate_category }
@@ -117,11 +121,33 @@ pub fn open(award: Award, lines: [Line]) -> Budget {
   Budget { award, categories }
 }
 
+spec fn has_line(categories: Map<Text, Category>, line: Line) -> Bool {
+  categories.get(line.name) is some(category)
+    and category.starting == line.starting
+    and category.is_restricted == line.is_restricted
+}
+
 // ## Transfers
 
 // Moves the money at once, unless that would take the award's movement past its threshold.
 pub fn Budget.record(edit self, request: Request, by: Int, now: Moment) -> Status {
   claim if succeeds and rules.is_sound(old self) { rules.is_sound(self) }
+  claim succeeds == is_acceptable(old self, request)
+  claim if succeeds {
+    movement = rules.movement_cents(old self) + request.amount.units
+    result == if 10 * movement > @award.total.units { :pending } else { :applied }
+  }
+
+  // It adds one transfer, which is the one that was asked for.
+  claim if succeeds { @transfers.size == (old @transfers).size + 1 }
+  claim every id, added in @transfers {
+    (old @transfers).has(id) or (succeeds and added.request == request and added.status == result)
+  }
+
+  // Once an award is past ten percent, recording a transfer never moves money.
+  claim if 10 * rules.movement_cents(old self) > @award.total.units {
+    identical(@categories, old @categories)
+  }
 
   source = @categories.get(request.from_category) else fail Refusal.unknown_category
   target = @categories.get(request.to_category) else fail Refusal.unknown_category
@@ -156,11 +182,29 @@ pub fn Budget.record(edit self, request: Request, by: Int, now: Moment) -> Statu
   status
 }
 
+spec fn is_acceptable(budget: Budget, request: Request) -> Bool {
+  budget.categories.get(request.from_category) is some(source)
+    and budget.categories.get(request.to_category) is some(target)
+    and request.from_category != request.to_category
+    and not target.is_restricted
+    and request.amount.units
+      <= source.balance.units - rules.pending_cents(budget.transfers, request.from_category)
+    and budget.transfers.size < max_transfers
+}
+
 pub type Decision = approve | deny
 pub Decision is Json
 
 // Records the sponsor's reply to a pending transfer, and moves the money if it's an approval.
 pub fn Budget.reply(edit self, id: Int, decision: Decision, note: Text?, by: Int, now: Moment) {
+  // The officer can always answer a pending transfer, and nobody else ever can.
+  claim succeeds == (by == @award.officer_id and (old @transfers).get(id)?.status == some(:pending))
+  claim if succeeds {
+    @transfers[id].status == if decision is :approve { :approved } else { :denied }
+  }
+
+  claim if decision is :deny { identical(@categories, old @categories) }
+
   if by != @award.officer_id { fail Refusal.not_the_officer }
   @close(id, if decision is :approve { :approved } else { :denied }, note, by, now)
 }

@@ -7,8 +7,61 @@ import ./budget { Budget, Refusal, Transfer }
 pub fn keep(edit budget: Budget, change: pure fn(edit Budget) fails Refusal) {
   claim if succeeds and is_sound(old budget) { is_sound(budget) }
 
+  // The sponsor's terms stay as they are.
+  claim if succeeds { budget.award.total == (old budget).award.total }
+  claim every name: Text {
+    if succeeds and (old budget).categories.get(name) is some(was) {
+      budget.categories.get(name) is some(now)
+        and now.starting == was.starting
+        and now.is_restricted == was.is_restricted
+    }
+  }
+
+  // A restricted balance never rises.
+  claim if succeeds and is_sound(old budget) {
+    every name, was in (old budget).categories {
+      not was.is_restricted or budget.categories[name].balance <= was.balance
+    }
+  }
+
+  // A transfer is never removed or rewritten, and only a pending one changes its status.
+  claim every id: Int {
+    if succeeds and (old budget).transfers.get(id) is some(was) {
+      budget.transfers.get(id) is some(now) and may_become(was, now, (old budget).award.officer_id)
+    }
+  }
+
+  // A new transfer waits, unless the movement is still within ten percent once it's counted.
+  claim every id: Int {
+    if succeeds and not (old budget).transfers.has(id) and budget.transfers.get(id) is some(new) {
+      new.status is :pending
+        or (new.status is :applied and 10 * movement_cents(budget) <= budget.award.total.units)
+    }
+  }
+
   change(edit budget)
 }
+
+fn may_become(was: Transfer, now: Transfer, officer_id: Int) -> Bool {
+  if was.status is not :pending { return now == was }
+
+  is_same_request = now.request == was.request
+    and now.recorded_by == was.recorded_by
+    and now.recorded_at == was.recorded_at
+  is_same_request and match now.status {
+    :pending | :withdrawn => true
+    :approved | :denied => now.closed_by == some(officer_id)
+    :applied => false
+  }
+}
+
+pub fn movement_cents(budget: Budget) -> i128 {
+  maps.sum(budget.transfers, transfer => {
+    if took_effect(transfer) { transfer.request.amount.units } else { 0 }
+  })
+}
+
+fn took_effect(transfer: Transfer) -> Bool { transfer.status is :applied | :approved }
 
 // What's true of every stored budget.
 pub fn is_sound(budget: Budget) -> Bool {
@@ -58,7 +111,7 @@ pub fn net_cents(transfers: Map<Int, Transfer>, name: Str) -> i128 {
 }
 
 pub fn effect_on(name: Str, transfer: Transfer) -> Int {
-  if transfer.status is not :applied | :approved { return 0 }
+  if not took_effect(transfer) { return 0 }
   request = transfer.request
   received = if request.to_category == name { request.amount.units } else { 0 }
   given = if request.from_category == name { request.amount.units } else { 0 }
