@@ -1,0 +1,99 @@
+// What the proofs take on trust: that changes to an award take turns, and are saved whole and once.
+import keys
+import tasks
+import server/db { Db }
+import server/scenarios { becomes_true, checkpoint, wait }
+import server/test_db
+import ./scene { balances, office, reply, transfer_json, with_server }
+
+with scenarios
+with Keys, keys.KeyChecks = scene.test_keys()
+
+test "transfers sent at once can't slip past the threshold together" {
+  with_server(() => {
+    at = office()
+    statuses = tasks.map_index(6, _ => at.send("salaries", "travel", "4000").text_at("status"))
+    expect statuses.sorted() == ["applied", "applied", "pending", "pending", "pending", "pending"]
+    expect balances(at) == ["10000.00", "77000.00", "13000.00"]
+  })
+}
+
+test "transfers sent at once can't overdraw a category together" {
+  with_server(() => {
+    at = office()
+    statuses = tasks.map_index(4, _ => at.send("travel", "salaries", "2000").status())
+    expect statuses.sorted() == [201, 201, 409, 409]
+    expect balances(at) == ["10000.00", "89000.00", "1000.00"]
+  })
+}
+
+test "when replies and a withdrawal race, one of them wins" {
+  with_server(() => {
+    at = office()
+    id = at.send("salaries", "travel", "20000").int_at("id")
+    first = each(0..4)
+    replies = tasks.map_index(4, index => match (first + index) % 4 {
+      0 | 1 => reply(at.oz.client, id, "approve")
+      2 => reply(at.oz.client, id, "deny")
+      else => at.ann.client.post("/transfers/{id}/withdraw", "")
+    })
+
+    expect replies.map(answer => answer.status()).sorted() == [200, 409, 409, 409]
+    status = at.ann.client.get("/transfers/{id}").text_at("status")
+    expect replies.any(answer => answer.status() == 200 and answer.text_at("status") == status)
+    expect balances(at)[2] == if status == "approved" { "25000.00" } else { "5000.00" }
+  })
+}
+
+test "whatever fails, a retried transfer is recorded once and its officer is asked" {
+  set_time_limit(5m)
+  with_server(() => {
+    (at, since) = (office(), checkpoint())
+    ann = at.ann.client.with_header("idempotency-key", "boat")
+    (path, body) = ("{at.award}/transfers", transfer_json("salaries", "travel", "20000"))
+    simulate(() => {
+      _ = ann.post(path, body)
+      wait(1s)  // The mail is sent in this time.
+    })
+
+    expect ann.post(path, body).text_at("status") == "pending"
+    expect ann.get("/transfers").int_at("items.size") == 1
+    expect becomes_true(15m, () => not since.outgoing_calls("MAIL oz@example.org").is_empty())
+  })
+}
+
+test "whatever fails, an approval and its money are saved together" {
+  set_time_limit(5m)
+  with_server(() => {
+    at = office()
+    id = at.send("salaries", "travel", "20000").int_at("id")
+    answer = simulate(() => reply(at.oz.client, id, "approve"))
+
+    if at.ann.client.get("/transfers/{id}").text_at("status") == "pending" {
+      expect answer.end is not :status(200)
+      expect balances(at) == ["10000.00", "85000.00", "5000.00"]
+      expect reply(at.oz.client, id, "approve").status() == 200
+    }
+
+    expect balances(at) == ["10000.00", "65000.00", "25000.00"]
+  })
+}
+
+test "the database refuses another program's overdraft, or balances that don't add up" {
+  with_server(() => {
+    at = office()
+    (salaries, travel, rule) = each((85_001, 5_000, "award_adds_up"), (90_001, -1, "no_overdraft"))
+    var refusal = ""
+    with db.Pool = db.new_pool(), Db = test_db.of_scene() {
+      db.transaction(tx => {
+        tx.execute("update category set balance = {salaries} where name = 'salaries'")
+        tx.execute("update category set balance = {travel} where name = 'travel'")
+      }) catch e {
+        refusal = "{e.detail()}"
+      }
+    }
+
+    expect refusal.contains(rule)
+    expect balances(at) == ["10000.00", "85000.00", "5000.00"]
+  })
+}
