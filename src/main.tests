@@ -1,0 +1,145 @@
+// Tests of all the routes together.
+import keys
+import server/access_test { Customer }
+import server/scenarios { kill, start }
+import ./scene { Office, add_person, office, reply, with_server }
+
+with scenarios
+with Keys, keys.KeyChecks = scene.test_keys()
+
+// ## A plain model, from SPEC.md and NOTES.md
+// It counts in whole dollars, on the award that `office` opens.
+
+type Pot = participants | salaries | travel
+
+// Sizes that reach the threshold and empty a category in a few steps.
+table Sum | dollars: Int {
+  small   | 1
+  half    | 5_000
+  tenth   | 10_000
+  large   | 40_000
+}
+
+type Action = send(Pot, Pot, Sum) | approve(u8) | deny(u8) | withdraw(u8) | crash
+type Actions = List<Action> where it.size <= 16
+
+data Entry { source: Pot, target: Pot, dollars: Int, status: Text }
+data Model { entries: List<Entry> = [] }
+
+fn Model.total(self, is_counted: fn(Entry) -> Bool) -> Int {
+  @entries.filter(is_counted).sum(entry => entry.dollars)
+}
+
+fn Entry.has_moved(self) -> Bool { @status == "applied" or @status == "approved" }
+
+fn Model.balance(self, pot: Pot) -> Int {
+  [10_000, 85_000, 5_000][Int(pot)]
+    + @total(entry => entry.has_moved() and entry.target == pot)
+    - @total(entry => entry.has_moved() and entry.source == pot)
+}
+
+fn Model.held(self, pot: Pot) -> Int {
+  @total(entry => entry.status == "pending" and entry.source == pot)
+}
+
+// Each of these returns the HTTP status that the server should give.
+fn Model.send(edit self, source: Pot, target: Pot, dollars: Int) -> Int {
+  if target == :participants or source == target { return 422 }
+  if dollars > @balance(source) - @held(source) { return 409 }
+  status = if @total(Entry.has_moved) + dollars > 10_000 { "pending" } else { "applied" }
+  @entries.push(Entry { source, target, dollars, status })
+  201
+}
+
+fn Model.close(edit self, id: Int, status: Str) -> Int {
+  edit entry = @entries.get(id - 1) else return 404
+  if entry.status != "pending" { return 409 }
+  entry.status = status
+  200
+}
+
+// Picks a transfer's id, or the one after the last.
+fn Model.pick(self, choice: u8) -> Int { Int(choice) % (@entries.size + 1) + 1 }
+
+test "the server agrees with a plain model" (actions: Actions) {
+  with_server(() => {
+    at = office()
+    var model = Model {}
+    for action in actions {
+      match action {
+        :send(source, target, sum) => {
+          sent = at.send(source.name, target.name, "{sum.dollars}")
+          expect sent.status() == model.send(source, target, sum.dollars)
+        }
+        :approve(choice) => {
+          id = model.pick(choice)
+          expect reply(at.oz.client, id, "approve").status() == model.close(id, "approved")
+        }
+        :deny(choice) => {
+          id = model.pick(choice)
+          expect reply(at.oz.client, id, "deny").status() == model.close(id, "denied")
+        }
+        :withdraw(choice) => {
+          id = model.pick(choice)
+          withdrawn = at.ann.client.post("/transfers/{id}/withdraw", "")
+          expect withdrawn.status() == model.close(id, "withdrawn")
+        }
+        :crash => {
+          kill()
+          start([])
+        }
+      }
+
+      expect_same(at, model)
+    }
+  })
+}
+
+fn expect_same(at: Office, model: Model) {
+  award = at.ann.client.get(at.award)
+  expect award.json_at("moved") == "{model.total(Entry.has_moved)}.00"
+  for pot in Pot.all {
+    expect award.json_at("categories.{Int(pot)}.balance") == "{model.balance(pot)}.00"
+    expect award.json_at("categories.{Int(pot)}.held") == "{model.held(pot)}.00"
+  }
+
+  listed = at.ann.client.get("/transfers")
+  expect listed.int_at("items.size") == model.entries.size
+  for index, entry in model.entries {
+    expect listed.text_at("items.{index}.status") == entry.status
+  }
+}
+
+// ## Access
+
+// A sponsor's officer is the customer, and the university's administrators are the staff.
+fn set_up_sponsor(name: Str) -> Customer {
+  (ann, officer) = (add_person("clerk", "administrator"), add_person(name, "officer"))
+  award = ann.client.post("/awards", scene.award_json(officer.id).replace("Coral", name))
+  body = scene.transfer_json("salaries", "travel", "11000", "A boat for {name}.")
+  ids = [0, 1, 2, 3].map(_ => {
+    ann.client.post("/awards/{award.int_at("id")}/transfers", body).int_at("id")
+  })
+
+  _ = reply(officer.client, ids[0], "approve")
+  Customer {
+    people: [officer.client],
+    staff: [ann.client],
+    staff_only: [
+      "GET /officers",
+      "POST /awards",
+      "POST /awards/:award_id/transfers",
+      "POST /transfers/:id/withdraw",
+    ],
+  }
+}
+
+// This finds each route by itself, including any that's added later.
+test "each route keeps sponsors apart" {
+  set_time_limit(5m)
+  access_test.run(with_server, set_up_sponsor, [
+    // Only the operator can call these, which accounts.tests and awards.tests try.
+    :untested("/accounts/*"),
+    :untested("PUT /awards/:id/officer"),
+  ])
+}
