@@ -130,6 +130,7 @@ pub fn transfers(viewer: Viewer) -> sql.Rows<Transfers> {
   Transfers.rows().where("award_id in (select award.id from {awards(viewer)})").read_only()
 }
 
-// These have no caller. package.stet lets only approval_mail.stet use them.
+// These have no caller. package.stet lets only the module that each names use it.
+pub fn transfers_for_ledger() -> sql.Writable<Transfers, sql.Everyone> { Transfers.rows() }
 pub fn awards_for_mail() -> sql.Rows<Awards> { Awards.rows().read_only() }
 pub fn transfers_for_mail() -> sql.Writable<Transfers, sql.Everyone> { Transfers.rows() }

@@ -20,12 +20,7 @@ pub data Category { starting: Amount, balance: Usd, is_restricted: Bool }
 pub Category is Row
 
 // What an administrator asks for.
-pub data Request {
-  from_category: Text,
-  to_category: Text,
-  amount: PositiveAmount,
-  justification: Text,
-}
+pub data Request { from_category: Text, to_category: Text, amount: PositiveAmount }
 
 pub Request is Row
 
@@ -34,7 +29,8 @@ pub type Status = applied | pending | approved | denied | withdrawn
 pub Status is Json
 pub Status is Row
 
-// The `closed_` fields say who ended a pending transfer's wait, when, and what they said.
+// The `closed_` fields say who ended a pending transfer's wait, and when. Its justification and the
+// officer's note are left in the database, since every change to the award would load them all.
 pub data Transfer {
   request: Request,
   recorded_by: Int,
@@ -42,7 +38,6 @@ pub data Transfer {
   status: Status,
   closed_by: Int? = none,
   closed_at: Moment? = none,
-  closed_note: Text? = none,
 }
 
 pub Transfer is Row
@@ -196,7 +191,7 @@ pub type Decision = approve | deny
 pub Decision is Json
 
 // Records the sponsor's reply to a pending transfer, and moves the money if it's an approval.
-pub fn Budget.reply(edit self, id: Int, decision: Decision, note: Text?, by: Int, now: Moment) {
+pub fn Budget.reply(edit self, id: Int, decision: Decision, by: Int, now: Moment) {
   // The officer can always answer a pending transfer, and nobody else ever can.
   claim succeeds == (by == @award.officer_id and (old @transfers).get(id)?.status == some(:pending))
   claim if succeeds {
@@ -206,24 +201,22 @@ pub fn Budget.reply(edit self, id: Int, decision: Decision, note: Text?, by: Int
   claim if decision is :deny { identical(@categories, old @categories) }
 
   if by != @award.officer_id { fail Refusal.not_the_officer }
-  @close(id, if decision is :approve { :approved } else { :denied }, note, by, now)
+  @close(id, if decision is :approve { :approved } else { :denied }, by, now)
 }
 
 // Takes back a transfer that the sponsor hasn't answered, which frees the money that it held.
-pub fn Budget.withdraw(edit self, id: Int, by: Int, now: Moment) {
-  @close(id, :withdrawn, none, by, now)
-}
+pub fn Budget.withdraw(edit self, id: Int, by: Int, now: Moment) { @close(id, :withdrawn, by, now) }
 
 type Outcome = Status where it is :approved | :denied | :withdrawn
 
-fn Budget.close(edit self, id: Int, status: Outcome, note: Text?, by: Int, now: Moment) {
+fn Budget.close(edit self, id: Int, status: Outcome, by: Int, now: Moment) {
   claim if succeeds and rules.is_sound(old self) { rules.is_sound(self) }
 
   transfer = @transfers.get(id) else fail Refusal.unknown_transfer
   if transfer.status is not :pending { fail Refusal.not_pending }
 
   if status is :approved { move_money(edit @categories, transfer.request) }
-  @transfers[id] = Transfer { ..transfer, status, closed_by: by, closed_at: now, closed_note: note }
+  @transfers[id] = Transfer { ..transfer, status, closed_by: by, closed_at: now }
   prove every name, _ in @categories {
     rules.net_cents(@transfers, name)
       == rules.net_cents(old @transfers, name) + rules.effect_on(name, @transfers[id])

@@ -33,7 +33,7 @@ fn sample() -> Budget {
 }
 
 fn Budget.send(edit self, from_category: Str, to_category: Str, amount: PositiveAmount) -> Status {
-  request = Request { from_category, to_category, amount, justification: "Plans changed." }
+  request = Request { from_category, to_category, amount }
   status = @record(request, administrator_id, Moment.epoch())
   expect rules.is_sound(self)
   status
@@ -103,7 +103,7 @@ test "a budget takes a reply only from its own officer" {
   var budget = sample()
   expect budget.send("salaries", "travel", 200) == :pending
   id = maps.last_key(budget.transfers)
-  expect budget.reply(id, :approve, none, administrator_id, Moment.epoch()) fails :not_the_officer
-  budget.reply(id, :approve, none, budget.award.officer_id, Moment.epoch())
+  expect budget.reply(id, :approve, administrator_id, Moment.epoch()) fails :not_the_officer
+  budget.reply(id, :approve, budget.award.officer_id, Moment.epoch())
   expect budget.balances() == [650, 250, 100]
 }

@@ -79,5 +79,17 @@ pub Migrations is db.Schema {
     ),
     jobs_sql.create_calls_table,
     db.step("add_asked_at", "alter table transfer add asked_at timestamptz"),
+
+    // A transfer's row is inserted first, and gets its justification before the commit.
+    db.step("justify_later", "alter table transfer alter justification set default ''"),
+    db_rules.always("transfer_is_justified", "transfer", "justification <> ''"),
+    db_rules.on_update(
+      "transfer_texts_are_final",
+      "transfer",
+      """
+        (old.justification = '' or new.justification = old.justification)
+          and (old.closed_note is null or new.closed_note = old.closed_note)
+        """,
+    ),
   ]
 }

@@ -30,8 +30,11 @@ pub fn find(edit tx: Tx, viewer: Viewer, award_id: Int) -> Budget? {
   award = try tx.one<Award>("select * from {access.awards(viewer)} where id = {award_id}")
   categories =
     tx.all<CategoryRow>("select * from {access.categories(viewer)} where award_id = {award_id}")
-  transfers =
-    tx.all<TransferRow>("select * from {access.transfers(viewer)} where award_id = {award_id}")
+  transfers = tx.all<TransferRow>("""
+    select id, from_category, to_category, amount, recorded_by, recorded_at, status, closed_by,
+      closed_at
+    from {access.transfers(viewer)} where award_id = {award_id}
+    """)
   Budget {
     award,
     categories: Map.of(categories, row => (row.name, row.category)),
@@ -59,4 +62,17 @@ fn declare_tables(edit stored: Budget, edit tables: db_group.Tables) {
   tables.required_row("award (id)", edit stored.award)
   tables.rows_by_text("category (award_id, name)", edit stored.categories)
   tables.rows("transfer (award_id, id)", edit stored.transfers)
+}
+
+// The database refuses to commit a new transfer until this has been called for it.
+pub fn add_justification(edit tx: Tx, transfer_id: Int, text: Str) {
+  tx.must_change(
+    "update {access.transfers_for_ledger()} set justification = {text} where id = {transfer_id}"
+  )
+}
+
+pub fn add_note(edit tx: Tx, transfer_id: Int, text: Str) {
+  tx.must_change(
+    "update {access.transfers_for_ledger()} set closed_note = {text} where id = {transfer_id}"
+  )
 }

@@ -41,7 +41,7 @@ pub fn main() {
 
   mail_config = approval_mail.config_from_settings()
   _ = mail_relay()  // This only checks its settings. Each core makes its own.
-  http_config = http.Config { max_body: 262_144, staff_role: Int(Role.operator) }
+  http_config = http.Config { max_body: 524_288, staff_role: Int(Role.operator) }
 
   // Check the settings first, since a migration can't be undone.
   http_config.validate(host)

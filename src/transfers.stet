@@ -64,13 +64,14 @@ fn record_transfer(
   new: NewTransfer,
 ) -> Created<TransferView> {
   NewTransfer { from_category, to_category, amount, justification } = new
-  request = Request { from_category, to_category, amount, justification }
+  request = Request { from_category, to_category, amount }
   now = Clock.now()
   saved = ledger.update(edit tx, award_id, budget => {
     _ = budget.record(request, administrator.id, now)
   })
 
   id = maps.last_key(saved.transfers)
+  ledger.add_justification(edit tx, id, justification)
   if saved.transfers[id].status is :pending { approval_mail.queue(edit tx, award_id, id) }
   Created(show_transfer(administrator.viewer(), edit tx, id))
 }
@@ -80,10 +81,8 @@ data NewReply is Json { decision: Decision, note: Prose? = none }
 fn record_reply(officer: Officer, edit tx: Tx, id: Int, new: NewReply) -> TransferView {
   award_id = show_transfer(officer.viewer(), edit tx, id).award_id
   now = Clock.now()
-  _ = ledger.update(edit tx, award_id, budget => {
-    budget.reply(id, new.decision, new.note, officer.id, now)
-  })
-
+  _ = ledger.update(edit tx, award_id, budget => budget.reply(id, new.decision, officer.id, now))
+  if new.note is some(note) { ledger.add_note(edit tx, id, note) }
   show_transfer(officer.viewer(), edit tx, id)
 }
 
