@@ -59,3 +59,19 @@ test "a request outlasts a restart and days with no relay, unless it was withdra
     expect not was_asked(at, withdrawn)
   })
 }
+
+test "the longest and oddest texts still make a mail that the relay takes" {
+  with_server(() => {
+    (at, since) = (office(), checkpoint())
+    unit = each("x", "🐟", "=?", "<,")
+    (name, prose) = (unit.repeat(200 / unit.char_count()), unit.repeat(2_000 / unit.char_count()))
+    officer_id =
+      scene.post_account(scene.operator(), name, "pat@example.org", "officer").int_at("id")
+    award = at.ann.client.post("/awards", scene.award_json(officer_id).replace("Coral reefs", name))
+    body = transfer_json("salaries", "travel", "20000", prose)
+    id = at.ann.client.post("/awards/{award.int_at("id")}/transfers", body).int_at("id")
+
+    expect becomes_true(20s, () => was_asked(at, id))
+    expect last_as_reply(since.outgoing_calls("MAIL pat@example.org")).contains(prose)
+  })
+}
