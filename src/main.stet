@@ -14,7 +14,19 @@ import ./accounts
 import ./approval_mail
 import ./awards
 import ./database
+import ./ledger
 import ./transfers
+
+// Only these write to the database, so no route can change a balance but through `ledger.update`.
+claim never uses Db.write except [
+  ledger.open,
+  ledger.update,
+  ledger.add_justification,
+  ledger.add_note,
+  approval_mail.note_sent,
+  accounts.add_account,
+  accounts.replace_token,
+]
 
 fn add_routes(edit router: http.Router<Text>) {
   accounts.add_routes(edit router)
