@@ -160,6 +160,8 @@ pub fn Budget.record(edit self, request: Request, by: Int, now: Moment) -> Statu
   if status is :applied { move_money(edit @categories, request) }
   transfer = Transfer { request, recorded_by: by, recorded_at: now, status }
   maps.add(edit @transfers, transfer)
+
+  // Each category's sums grow by just this transfer's part, which keeps the rules about them.
   prove every name, _ in @categories {
     rules.net_cents(@transfers, name)
       == rules.net_cents(old @transfers, name) + rules.effect_on(name, transfer)
@@ -217,6 +219,9 @@ fn Budget.close(edit self, id: Int, status: Outcome, by: Int, now: Moment) {
 
   if status is :approved { move_money(edit @categories, transfer.request) }
   @transfers[id] = Transfer { ..transfer, status, closed_by: by, closed_at: now }
+
+  // The amount leaves the pending sum as it leaves the balance. That sum was covered and stays at
+  // or above zero, so there's no overdraft.
   prove every name, _ in @categories {
     rules.net_cents(@transfers, name)
       == rules.net_cents(old @transfers, name) + rules.effect_on(name, @transfers[id])
