@@ -7,7 +7,7 @@
    take movement past the line. One that lands exactly on the line doesn't wait.
 2. **Is cumulative movement gross or net?** It's gross here: the sum of every transfer that has
    changed balances, approved ones included. Moving money back counts again, and an approval doesn't
-   reset the count. Pending and denied transfers don't count.
+   reset the count. Pending, denied and withdrawn transfers don't count.
 
 ## Rules that must always hold
 1. An award's category balances always add up to its total.
@@ -15,7 +15,28 @@
 3. A restricted category never receives money.
 4. Past ten percent of the total, money moves only with the recorded approval of the award's own
    sponsor officer.
-5. A transfer that's pending or denied never changes a balance, and any other changes it just once.
+5. A transfer that's pending, denied or withdrawn never changes a balance, and any other takes effect
+   just once.
 6. The record is never rewritten: a transfer keeps its amount and its justification, and the
    sponsor's reply is final.
 7. A sponsor's officer sees only their own awards.
+
+## Other rules
+- A pending transfer *holds* its amount in the category that it's from. The balance doesn't change,
+  but no other transfer can take that money, so an approval never finds it gone. Money on its way
+  in can't be used until it's approved.
+- While a large transfer is pending, a smaller one that still fits under the threshold applies at
+  once.
+- A pending transfer never expires. Any administrator may withdraw it, which is final.
+- An award's total, categories and restrictions are fixed when it's opened. There are no amendments,
+  and nothing is ever deleted.
+- Category names are compared exactly, so "Travel" isn't "travel".
+- All administrators work on all awards, and whoever opens one picks its officer. After that only
+  the operator can replace the officer, who then gets a mail for each pending transfer. Naming the
+  same officer again sends those mails again.
+- An account has one role and one token. To shut someone out, issue a new token and discard it.
+- A request for approval is retried until the relay takes it, unless the relay refuses it for good
+  or the transfer stops being pending. After a crash it may arrive twice. The officer can reply
+  whether or not it arrived.
+- An award has at most 200 categories and 2,000 transfers of any status. An amount is whole cents,
+  up to 999,999,999,999.99. A name has up to 200 characters, and a justification or a note 2,000.
