@@ -1,14 +1,23 @@
 // The rules of NOTES.md, stated over a Budget. They use budget.stet's types and none of its
 // functions, so that a slip there can't change the rules too.
 import maps
-import ./budget { Budget, Refusal, Transfer }
+import ./budget { Award, Budget, Refusal, Transfer }
 
 // Every change to a stored budget is made through this, so its claims are proved of each one.
 pub fn keep(edit budget: Budget, change: pure fn(edit Budget) fails Refusal) {
   claim if succeeds and is_sound(old budget) { is_sound(budget) }
 
-  // The sponsor's terms stay as they are.
-  claim if succeeds { budget.award.total == (old budget).award.total }
+  // The award stays as it was opened, apart from its officer. No category comes or goes.
+  claim if succeeds {
+    budget.award == Award { ..(old budget).award, officer_id: budget.award.officer_id }
+  }
+
+  claim every name: Text {
+    if succeeds {
+      budget.categories.has(name) == (old budget).categories.has(name)
+    }
+  }
+
   claim every name: Text {
     if succeeds and (old budget).categories.get(name) is some(was) {
       budget.categories.get(name) is some(now)
@@ -24,7 +33,8 @@ pub fn keep(edit budget: Budget, change: pure fn(edit Budget) fails Refusal) {
     }
   }
 
-  // A transfer is never removed or rewritten, and only a pending one changes its status.
+  // A transfer is never removed or rewritten. All that can happen to one is that it's closed while
+  // it's pending, with a name and a time.
   claim every id: Int {
     if succeeds and (old budget).transfers.get(id) is some(was) {
       budget.transfers.get(id) is some(now) and may_become(was, now, (old budget).award.officer_id)
@@ -39,19 +49,26 @@ pub fn keep(edit budget: Budget, change: pure fn(edit Budget) fails Refusal) {
     }
   }
 
+  // A new transfer doesn't say that anyone has closed it.
+  claim every id: Int {
+    if succeeds and not (old budget).transfers.has(id) and budget.transfers.get(id) is some(new) {
+      new.closed_by is none and new.closed_at is none
+    }
+  }
+
   change(edit budget)
 }
 
 fn may_become(was: Transfer, now: Transfer, officer_id: Int) -> Bool {
-  if was.status is not :pending { return now == was }
+  if was.status is not :pending or now.status is :pending { return now == was }
 
   is_same_request = now.request == was.request
     and now.recorded_by == was.recorded_by
     and now.recorded_at == was.recorded_at
-  is_same_request and match now.status {
-    :pending | :withdrawn => true
+  is_same_request and now.closed_at is not none and match now.status {
+    :withdrawn => now.closed_by is not none
     :approved | :denied => now.closed_by == some(officer_id)
-    :applied => false
+    :applied | :pending => false
   }
 }
 
