@@ -92,14 +92,30 @@ pub data Line { name: Text, starting: Amount, is_restricted: Bool }
 
 pub fn open(award: Award, lines: [Line]) -> Budget {
   claim if succeeds { rules.is_sound(result) }
+
+  // It's accepted whenever its lines have different names and add up to its total.
+  claim succeeds == (has_distinct_names(lines) and starting_cents(lines) == award.total.units)
+
+  // It has the categories that were asked for, and nothing else.
   claim if succeeds {
     result.award == award and every line in lines { has_line(result.categories, line) }
+  }
+
+  claim if succeeds {
+    result.categories.size == lines.size and result.transfers.is_empty()
   }
 
   var categories = Map<Text, Category>()
   for at, line in lines {
     invariant every done in lines[..at] { has_line(categories, done) }
     invariant every _, category in categories { category.balance == category.starting }
+    invariant every name, _ in categories {
+      any done in lines[..at] { done.name == name }
+    }
+
+    invariant has_distinct_names(lines[..at]) and categories.size == at
+    invariant maps.sum(categories, category => category.balance.units)
+      == starting_cents(lines[..at])
 
     if categories.has(line.name) { fail Refusal.duplicate_category }
     categories[line.name] = Category {
@@ -115,6 +131,14 @@ pub fn open(award: Award, lines: [Line]) -> Budget {
 
   Budget { award, categories }
 }
+
+spec fn has_distinct_names(lines: [Line]) -> Bool {
+  every at in 0..lines.size {
+    every before in 0..at { lines[before].name != lines[at].name }
+  }
+}
+
+spec fn starting_cents(lines: [Line]) -> Int { lines.sum(line => line.starting.units) }
 
 spec fn has_line(categories: Map<Text, Category>, line: Line) -> Bool {
   categories.get(line.name) is some(category)
@@ -136,7 +160,9 @@ pub fn Budget.record(edit self, request: Request, by: Int, now: Moment) -> Statu
   // It adds one transfer, which is the one that was asked for.
   claim if succeeds { @transfers.size == (old @transfers).size + 1 }
   claim every id, added in @transfers {
-    (old @transfers).has(id) or (succeeds and added.request == request and added.status == result)
+    (old @transfers).has(id)
+      or (succeeds
+        and added == Transfer { request, recorded_by: by, recorded_at: now, status: result })
   }
 
   // Once an award is past ten percent, recording a transfer never moves money.
@@ -186,7 +212,7 @@ spec fn is_acceptable(budget: Budget, request: Request) -> Bool {
     and not target.is_restricted
     and request.amount.units
       <= source.balance.units - rules.pending_cents(budget.transfers, request.from_category)
-    and budget.transfers.size < max_transfers
+    and budget.transfers.size < 2_000  // from NOTES.md, so that a slip in `max_transfers` shows
 }
 
 pub type Decision = approve | deny
@@ -197,7 +223,7 @@ pub fn Budget.reply(edit self, id: Int, decision: Decision, by: Int, now: Moment
   // The officer can always answer a pending transfer, and nobody else ever can.
   claim succeeds == (by == @award.officer_id and (old @transfers).get(id)?.status == some(:pending))
   claim if succeeds {
-    @transfers[id].status == if decision is :approve { :approved } else { :denied }
+    is_closed(old self, self, id, if decision is :approve { :approved } else { :denied }, by, now)
   }
 
   claim if decision is :deny { identical(@categories, old @categories) }
@@ -207,7 +233,29 @@ pub fn Budget.reply(edit self, id: Int, decision: Decision, by: Int, now: Moment
 }
 
 // Takes back a transfer that the sponsor hasn't answered, which frees the money that it held.
-pub fn Budget.withdraw(edit self, id: Int, by: Int, now: Moment) { @close(id, :withdrawn, by, now) }
+pub fn Budget.withdraw(edit self, id: Int, by: Int, now: Moment) {
+  claim succeeds == ((old @transfers).get(id)?.status == some(:pending))
+  claim if succeeds { is_closed(old self, self, id, :withdrawn, by, now) }
+  claim identical(@categories, old @categories)
+
+  @close(id, :withdrawn, by, now)
+}
+
+// This transfer has ended in this way, and every other is as it was.
+spec fn is_closed(
+  before: Budget,
+  after: Budget,
+  id: Int,
+  status: Status,
+  by: Int,
+  now: Moment,
+) -> Bool {
+  before.transfers.get(id) is some(was)
+    and after.transfers.get(id) == some(Transfer { ..was, status, closed_by: by, closed_at: now })
+    and every other: Int {
+      other == id or after.transfers.get(other) == before.transfers.get(other)
+    }
+}
 
 type Outcome = Status where it is :approved | :denied | :withdrawn
 

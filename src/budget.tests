@@ -107,3 +107,17 @@ test "a budget takes a reply only from its own officer" {
   budget.reply(id, :approve, budget.award.officer_id, Moment.epoch())
   expect budget.balances() == [650, 250, 100]
 }
+
+test "only a pending transfer is withdrawn, and that moves no money" {
+  var budget = sample()
+  expect budget.send("salaries", "travel", 10) == :applied
+  applied = maps.last_key(budget.transfers)
+  expect budget.send("salaries", "travel", 200) == :pending
+  id = maps.last_key(budget.transfers)
+  expect budget.withdraw(applied, administrator_id, Moment.epoch()) fails :not_pending
+  expect budget.withdraw(99, administrator_id, Moment.epoch()) fails :unknown_transfer
+
+  budget.withdraw(id, administrator_id, Moment.epoch())
+  expect budget.transfers[id].status == :withdrawn and budget.held_cents("salaries") == 0
+  expect budget.balances() == [840, 60, 100]
+}
