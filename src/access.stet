@@ -21,39 +21,50 @@ pub Role is Row
 // Whoever runs the service. They manage accounts, and have none of their own.
 pub type Operator = Staff<Text>
 
+// Whether the request was signed in as this account, and it has this role.
+spec fn is_account(by: SignedIn<Text>, role: Role, id: Int) -> Bool {
+  by.role == Int(role) and by.id.to_int() == some(id)
+}
+
 // One of the university's research administrators.
-pub check Administrator { pub readonly id: Int }
+pub type Administrator { pub readonly id: Int, by: SignedIn<Text> }
+  claim is_account(@by, :administrator, @id)
 
 pub Administrator is verbs.Caller<Text> {
   checks = ["administrator"]
   fn admit(take by: SignedIn<Text>, _given: (), edit _tx: verbs.NoDatabase) -> Administrator {
-    Administrator { id: account_id(by, :administrator) }
+    Administrator { id: account_id(by, :administrator), by }
   }
 }
 
 // A sponsor's officer.
-pub check Officer { pub readonly id: Int }
+pub type Officer { pub readonly id: Int, by: SignedIn<Text> }
+  claim is_account(@by, :officer, @id)
 
 pub Officer is verbs.Caller<Text> {
   checks = ["officer"]
   fn admit(take by: SignedIn<Text>, _given: (), edit _tx: verbs.NoDatabase) -> Officer {
-    Officer { id: account_id(by, :officer) }
+    Officer { id: account_id(by, :officer), by }
   }
 }
 
 // Someone who may look at awards. An administrator sees them all, and has no `officer_id`.
-pub check Viewer { officer_id: Int? }
+pub type Viewer { officer_id: Int?, by: SignedIn<Text> }
+  claim match @officer_id {
+    some(id) => is_account(@by, :officer, id)
+    none => @by.role == Int(Role.administrator)
+  }
 
 pub Viewer is verbs.Caller<Text> {
   checks = ["administrator or officer"]
   fn admit(take by: SignedIn<Text>, _given: (), edit _tx: verbs.NoDatabase) -> Viewer {
-    if by.role == Int(Role.administrator) { return Viewer { officer_id: none } }
-    Viewer { officer_id: account_id(by, :officer) }
+    if by.role == Int(Role.administrator) { return Viewer { officer_id: none, by } }
+    Viewer { officer_id: account_id(by, :officer), by }
   }
 }
 
-pub fn Administrator.viewer(self) -> Viewer { Viewer { officer_id: none } }
-pub fn Officer.viewer(self) -> Viewer { Viewer { officer_id: @id } }
+pub fn Administrator.viewer(self) -> Viewer { Viewer { officer_id: none, by: @by } }
+pub fn Officer.viewer(self) -> Viewer { Viewer { officer_id: @id, by: @by } }
 
 // Roles aren't ranks: nobody can do another role's job.
 fn account_id(caller: SignedIn<Text>, role: Role) -> Int {
