@@ -10,6 +10,7 @@ import server/http { SignedIn, Staff }
 import server/row_ids
 import server/tables
 import server/verbs
+import ./budget { Actor }
 
 // ## Callers
 
@@ -65,6 +66,23 @@ pub Viewer is verbs.Caller<Text> {
 
 pub fn Administrator.viewer(self) -> Viewer { Viewer { officer_id: none, by: @by } }
 pub fn Officer.viewer(self) -> Viewer { Viewer { officer_id: @id, by: @by } }
+
+// The caller who is changing an award. The claims in rules.stet say what each actor may change.
+pub type Author { pub readonly actor: Actor, by: SignedIn<Text> }
+  claim match @actor {
+    :officer(id) => is_account(@by, :officer, id)
+    :administrator(id) => is_account(@by, :administrator, id)
+    :operator => @by.role == Int(Role.operator)
+  }
+
+pub fn Administrator.author(self) -> Author { Author { actor: :administrator(@id), by: @by } }
+pub fn Officer.author(self) -> Author { Author { actor: :officer(@id), by: @by } }
+
+pub fn operator_as_author(operator: Operator) -> Author {
+  by = http.caller_of_staff(operator)
+  if by.role != Int(Role.operator) { panic("only the operator is staff") }
+  Author { actor: :operator, by }
+}
 
 // Roles aren't ranks: nobody can do another role's job.
 fn account_id(caller: SignedIn<Text>, role: Role) -> Int {

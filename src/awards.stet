@@ -50,10 +50,11 @@ fn open_award(administrator: Administrator, edit tx: Tx, new: NewAward) -> Creat
 
 data NewOfficer is Json { officer_id: Int }
 
-// Administrators can't do this, or they could take a pending transfer to a more willing officer.
-fn replace_officer(_: Operator, edit tx: Tx, id: Int, new: NewOfficer) {
+fn replace_officer(operator: Operator, edit tx: Tx, id: Int, new: NewOfficer) {
   require_officer(edit tx, new.officer_id)
-  saved = ledger.update(edit tx, id, stored => stored.award.officer_id = new.officer_id)
+  author = access.operator_as_author(operator)
+  saved =
+    ledger.update(edit tx, author, id, (stored, by) => stored.replace_officer(new.officer_id, by))
   for transfer_id, transfer in saved.transfers {
     if transfer.status is :pending { approval_mail.queue(edit tx, id, transfer_id) }
   }

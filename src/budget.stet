@@ -49,6 +49,9 @@ pub data Budget {
   transfers: Map<Int, Transfer> = Map(),
 }
 
+// Who makes a change, with their account's id.
+pub type Actor = officer(Int) | administrator(Int) | operator
+
 pub type Refusal =
   | duplicate_category
   | total_mismatch
@@ -60,6 +63,7 @@ pub type Refusal =
   | unknown_transfer
   | not_pending
   | not_the_officer
+  | wrong_role
 
 // Each change loads all of its award's transfers, so they need a limit.
 pub const max_transfers = 2_000
@@ -146,12 +150,23 @@ spec fn has_line(categories: Map<Text, Category>, line: Line) -> Bool {
     and category.is_restricted == line.is_restricted
 }
 
+// ## The officer
+
+// Administrators can't do this, or they could take a pending transfer to a more willing officer.
+pub fn Budget.replace_officer(edit self, officer_id: Int, by: Actor) {
+  claim succeeds == (by is :operator)
+  claim if succeeds { @award.officer_id == officer_id }
+
+  if by is not :operator { fail Refusal.wrong_role }
+  @award.officer_id = officer_id
+}
+
 // ## Transfers
 
 // Moves the money at once, unless that would take the award's movement past its threshold.
-pub fn Budget.record(edit self, request: Request, by: Int, now: Moment) -> Status {
+pub fn Budget.record(edit self, request: Request, by: Actor, now: Moment) -> Status {
   claim if succeeds and rules.is_sound(old self) { rules.is_sound(self) }
-  claim succeeds == is_acceptable(old self, request)
+  claim succeeds == (by is :administrator(_) and is_acceptable(old self, request))
   claim if succeeds {
     movement = rules.movement_cents(old self) + request.amount.units
     result == if 10 * movement > @award.total.units { :pending } else { :applied }
@@ -160,9 +175,11 @@ pub fn Budget.record(edit self, request: Request, by: Int, now: Moment) -> Statu
   // It adds one transfer, which is the one that was asked for.
   claim if succeeds { @transfers.size == (old @transfers).size + 1 }
   claim every id, added in @transfers {
-    (old @transfers).has(id)
-      or (succeeds
-        and added == Transfer { request, recorded_by: by, recorded_at: now, status: result })
+    if not (old @transfers).has(id) {
+      succeeds
+        and by is :administrator(recorded_by)
+        and added == Transfer { request, recorded_by, recorded_at: now, status: result }
+    }
   }
 
   // Once an award is past ten percent, recording a transfer never moves money.
@@ -170,6 +187,7 @@ pub fn Budget.record(edit self, request: Request, by: Int, now: Moment) -> Statu
     identical(@categories, old @categories)
   }
 
+  :administrator(recorded_by) = by else fail Refusal.wrong_role
   source = @categories.get(request.from_category) else fail Refusal.unknown_category
   target = @categories.get(request.to_category) else fail Refusal.unknown_category
   if target.is_restricted { fail Refusal.restricted_category }
@@ -184,7 +202,7 @@ pub fn Budget.record(edit self, request: Request, by: Int, now: Moment) -> Statu
 
   status: Status = if @moved_cents() + cents > @threshold_cents() { :pending } else { :applied }
   if status is :applied { move_money(edit @categories, request) }
-  transfer = Transfer { request, recorded_by: by, recorded_at: now, status }
+  transfer = Transfer { request, recorded_by, recorded_at: now, status }
   maps.add(edit @transfers, transfer)
 
   // Each category's sums grow by just this transfer's part, which keeps the rules about them.
@@ -219,26 +237,32 @@ pub type Decision = approve | deny
 pub Decision is Json
 
 // Records the sponsor's reply to a pending transfer, and moves the money if it's an approval.
-pub fn Budget.reply(edit self, id: Int, decision: Decision, by: Int, now: Moment) {
+pub fn Budget.reply(edit self, id: Int, decision: Decision, by: Actor, now: Moment) {
   // The officer can always answer a pending transfer, and nobody else ever can.
-  claim succeeds == (by == @award.officer_id and (old @transfers).get(id)?.status == some(:pending))
+  claim succeeds
+    == (by == :officer(@award.officer_id) and (old @transfers).get(id)?.status == some(:pending))
   claim if succeeds {
-    is_closed(old self, self, id, if decision is :approve { :approved } else { :denied }, by, now)
+    status: Status = if decision is :approve { :approved } else { :denied }
+    is_closed(old self, self, id, status, @award.officer_id, now)
   }
 
   claim if decision is :deny { identical(@categories, old @categories) }
 
-  if by != @award.officer_id { fail Refusal.not_the_officer }
-  @close(id, if decision is :approve { :approved } else { :denied }, by, now)
+  if by != :officer(@award.officer_id) { fail Refusal.not_the_officer }
+  @close(id, if decision is :approve { :approved } else { :denied }, @award.officer_id, now)
 }
 
 // Takes back a transfer that the sponsor hasn't answered, which frees the money that it held.
-pub fn Budget.withdraw(edit self, id: Int, by: Int, now: Moment) {
-  claim succeeds == ((old @transfers).get(id)?.status == some(:pending))
-  claim if succeeds { is_closed(old self, self, id, :withdrawn, by, now) }
+pub fn Budget.withdraw(edit self, id: Int, by: Actor, now: Moment) {
+  claim succeeds == (by is :administrator(_) and (old @transfers).get(id)?.status == some(:pending))
+  claim if succeeds and by is :administrator(closed_by) {
+    is_closed(old self, self, id, :withdrawn, closed_by, now)
+  }
+
   claim identical(@categories, old @categories)
 
-  @close(id, :withdrawn, by, now)
+  :administrator(closed_by) = by else fail Refusal.wrong_role
+  @close(id, :withdrawn, closed_by, now)
 }
 
 // This transfer has ended in this way, and every other is as it was.

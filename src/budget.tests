@@ -21,7 +21,7 @@ test "a category can't be listed twice" {
   expect open(award_of(100), [line("travel", 0), line("travel", 100)]) fails :duplicate_category
 }
 
-const administrator_id = 3
+const administrator: Actor = :administrator(3)
 
 // Its total is 1,000, so its threshold is 100.
 fn sample() -> Budget {
@@ -34,7 +34,7 @@ fn sample() -> Budget {
 
 fn Budget.send(edit self, from_category: Str, to_category: Str, amount: PositiveAmount) -> Status {
   request = Request { from_category, to_category, amount }
-  status = @record(request, administrator_id, Moment.epoch())
+  status = @record(request, administrator, Moment.epoch())
   expect rules.is_sound(self)
   status
 }
@@ -103,8 +103,11 @@ test "a budget takes a reply only from its own officer" {
   var budget = sample()
   expect budget.send("salaries", "travel", 200) == :pending
   id = maps.last_key(budget.transfers)
-  expect budget.reply(id, :approve, administrator_id, Moment.epoch()) fails :not_the_officer
-  budget.reply(id, :approve, budget.award.officer_id, Moment.epoch())
+  for other in [administrator, :administrator(7), :officer(8), :operator] {
+    expect budget.reply(id, :approve, other, Moment.epoch()) fails :not_the_officer
+  }
+
+  budget.reply(id, :approve, :officer(7), Moment.epoch())
   expect budget.balances() == [650, 250, 100]
 }
 
@@ -114,10 +117,23 @@ test "only a pending transfer is withdrawn, and that moves no money" {
   applied = maps.last_key(budget.transfers)
   expect budget.send("salaries", "travel", 200) == :pending
   id = maps.last_key(budget.transfers)
-  expect budget.withdraw(applied, administrator_id, Moment.epoch()) fails :not_pending
-  expect budget.withdraw(99, administrator_id, Moment.epoch()) fails :unknown_transfer
+  expect budget.withdraw(applied, administrator, Moment.epoch()) fails :not_pending
+  expect budget.withdraw(99, administrator, Moment.epoch()) fails :unknown_transfer
 
-  budget.withdraw(id, administrator_id, Moment.epoch())
+  budget.withdraw(id, administrator, Moment.epoch())
   expect budget.transfers[id].status == :withdrawn and budget.held_cents("salaries") == 0
   expect budget.balances() == [840, 60, 100]
+}
+
+test "nobody does another role's job" {
+  var budget = sample()
+  request = Request { from_category: "salaries", to_category: "travel", amount: 200 }
+  expect budget.record(request, administrator, Moment.epoch()) == :pending
+  id = maps.last_key(budget.transfers)
+  for other in [Actor.officer(7), :operator] {
+    expect budget.record(request, other, Moment.epoch()) fails :wrong_role
+    expect budget.withdraw(id, other, Moment.epoch()) fails :wrong_role
+  }
+
+  expect budget.replace_officer(8, each(administrator, :officer(7))) fails :wrong_role
 }

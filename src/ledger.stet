@@ -3,8 +3,8 @@ import sql { Row }
 import server/db { Tx }
 import server/db_group
 import server/row
-import ./access { Administrator, Viewer }
-import ./budget { Award, Budget, Category, Refusal, Transfer }
+import ./access { Administrator, Author, Viewer }
+import ./budget { Actor, Award, Budget, Category, Refusal, Transfer }
 import ./refusals
 import ./rules
 
@@ -43,11 +43,18 @@ pub fn find(edit tx: Tx, viewer: Viewer, award_id: Int) -> Budget? {
 }
 
 // Locks an award with its categories and transfers, makes the change, and returns the budget as
-// it's now stored. This reaches any award, so check the caller first.
-pub fn update(edit tx: Tx, award_id: Int, change: pure fn(edit Budget) fails Refusal) -> Budget {
+// it's now stored. `change` has to refuse an actor who may not make it, or rules.stet isn't proved.
+pub fn update(
+  edit tx: Tx,
+  author: Author,
+  award_id: Int,
+  change: pure fn(edit Budget, Actor) fails Refusal,
+) -> Budget {
+  claim before rules.keep(_, actor, _) { actor == author.actor }
+
   key = db_group.key(["{award_id}"])
   (_, saved) = db_group.update(edit tx, key, unloaded(), declare_tables, rules.is_sound, stored => {
-    rules.keep(edit stored, change) catch refusal { fail refusals.to_error(refusal) }
+    rules.keep(edit stored, author.actor, change) catch refusal { fail refusals.to_error(refusal) }
   })
 
   saved

@@ -18,6 +18,7 @@ pub fn to_error(refusal: Refusal) -> error.Error {
     :too_many_transfers =>
       error.conflict("the award has as many transfers as it may", code: "too_many_transfers")
     :not_pending => error.conflict("the transfer isn't pending", code: "not_pending")
+    :wrong_role => error.forbidden("your role can't do that")
 
     // An officer can't learn that another's transfer exists.
     :unknown_transfer | :not_the_officer => error.not_found()

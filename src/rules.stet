@@ -1,10 +1,10 @@
 // The rules of NOTES.md, stated over a Budget. They use budget.stet's types and none of its
 // functions, so that a slip there can't change the rules too.
 import maps
-import ./budget { Award, Budget, Refusal, Transfer }
+import ./budget { Actor, Award, Budget, Refusal, Transfer }
 
 // Every change to a stored budget is made through this, so its claims are proved of each one.
-pub fn keep(edit budget: Budget, change: pure fn(edit Budget) fails Refusal) {
+pub fn keep(edit budget: Budget, actor: Actor, change: pure fn(edit Budget, Actor) fails Refusal) {
   claim if succeeds and is_sound(old budget) { is_sound(budget) }
 
   // The award stays as it was opened, apart from its officer. No category comes or goes.
@@ -34,10 +34,11 @@ pub fn keep(edit budget: Budget, change: pure fn(edit Budget) fails Refusal) {
   }
 
   // A transfer is never removed or rewritten. All that can happen to one is that it's closed while
-  // it's pending, with a name and a time.
+  // it's pending, with a time, by someone who may close it and in their own name.
   claim every id: Int {
     if succeeds and (old budget).transfers.get(id) is some(was) {
-      budget.transfers.get(id) is some(now) and may_become(was, now, (old budget).award.officer_id)
+      budget.transfers.get(id) is some(now)
+        and may_become(was, now, actor, (old budget).award.officer_id)
     }
   }
 
@@ -56,18 +57,35 @@ pub fn keep(edit budget: Budget, change: pure fn(edit Budget) fails Refusal) {
     }
   }
 
-  change(edit budget)
+  // Only an administrator records a transfer, and only in their own name.
+  claim every id: Int {
+    if succeeds and not (old budget).transfers.has(id) and budget.transfers.get(id) is some(new) {
+      actor == :administrator(new.recorded_by)
+    }
+  }
+
+  // Only the operator replaces the officer.
+  claim if succeeds and actor is not :operator {
+    budget.award.officer_id == (old budget).award.officer_id
+  }
+
+  // Another award's officer gets the same refusal whatever this budget holds, and so learns
+  // nothing.
+  claim if actor is :officer(id) and id != (old budget).award.officer_id { fails :not_the_officer }
+
+  if actor is :officer(id) and id != budget.award.officer_id { fail Refusal.not_the_officer }
+  change(edit budget, actor)
 }
 
-fn may_become(was: Transfer, now: Transfer, officer_id: Int) -> Bool {
+fn may_become(was: Transfer, now: Transfer, actor: Actor, officer_id: Int) -> Bool {
   if was.status is not :pending or now.status is :pending { return now == was }
 
   is_same_request = now.request == was.request
     and now.recorded_by == was.recorded_by
     and now.recorded_at == was.recorded_at
   is_same_request and now.closed_at is not none and match now.status {
-    :withdrawn => now.closed_by is not none
-    :approved | :denied => now.closed_by == some(officer_id)
+    :withdrawn => actor is :administrator(id) and now.closed_by == some(id)
+    :approved | :denied => actor == :officer(officer_id) and now.closed_by == some(officer_id)
     :applied | :pending => false
   }
 }

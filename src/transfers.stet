@@ -9,7 +9,7 @@ import server/row_ids { Id }
 import server/verbs { Verbs }
 import ./access { Administrator, Officer, Transfers, Viewer }
 import ./approval_mail
-import ./budget { Decision, PositiveAmount, Request, Status, Usd }
+import ./budget { Budget, Decision, PositiveAmount, Request, Status, Usd }
 import ./fields { Name, Paging, Prose }
 import ./ledger
 
@@ -66,8 +66,8 @@ fn record_transfer(
   NewTransfer { from_category, to_category, amount, justification } = new
   request = Request { from_category, to_category, amount }
   now = Clock.now()
-  saved = ledger.update(edit tx, award_id, budget => {
-    _ = budget.record(request, administrator.id, now)
+  saved = ledger.update(edit tx, administrator.author(), award_id, (budget, by) => {
+    _ = budget.record(request, by, now)
   })
 
   id = maps.last_key(saved.transfers)
@@ -79,9 +79,17 @@ fn record_transfer(
 data NewReply is Json { decision: Decision, note: Prose? = none }
 
 fn record_reply(officer: Officer, edit tx: Tx, id: Int, new: NewReply) -> TransferView {
+  // What's recorded is what the officer decided, about the transfer that they named.
+  claim before Budget.reply(_, replied_to, decision, _, _) {
+    replied_to == id and decision == new.decision
+  }
+
   award_id = show_transfer(officer.viewer(), edit tx, id).award_id
   now = Clock.now()
-  _ = ledger.update(edit tx, award_id, budget => budget.reply(id, new.decision, officer.id, now))
+  _ = ledger.update(edit tx, officer.author(), award_id, (budget, by) => {
+    budget.reply(id, new.decision, by, now)
+  })
+
   if new.note is some(note) { ledger.add_note(edit tx, id, note) }
   show_transfer(officer.viewer(), edit tx, id)
 }
@@ -89,6 +97,9 @@ fn record_reply(officer: Officer, edit tx: Tx, id: Int, new: NewReply) -> Transf
 fn withdraw(administrator: Administrator, edit tx: Tx, id: Int) -> TransferView {
   award_id = show_transfer(administrator.viewer(), edit tx, id).award_id
   now = Clock.now()
-  _ = ledger.update(edit tx, award_id, budget => budget.withdraw(id, administrator.id, now))
+  _ = ledger.update(edit tx, administrator.author(), award_id, (budget, by) => {
+    budget.withdraw(id, by, now)
+  })
+
   show_transfer(administrator.viewer(), edit tx, id)
 }
