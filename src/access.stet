@@ -122,7 +122,12 @@ pub fn accounts(_: Operator) -> sql.Writable<Accounts, sql.Everyone> { Accounts.
 pub fn officers() -> sql.Rows<Accounts> { Accounts.rows().where("role = 'officer'").read_only() }
 
 pub type Awards {}
-Awards is tables.Shared { name = "award" }
+
+// No statement may set a `fixed` column. Only `ledger.update` changes those, under the proof.
+Awards is tables.Shared {
+  name = "award"
+  fixed = ["id", "title", "sponsor", "total", "officer_id"]
+}
 
 pub Awards is row_ids.Table {
   Key = Int
@@ -137,7 +142,11 @@ pub fn awards(viewer: Viewer) -> sql.Rows<Awards> {
 pub fn new_awards(_: Administrator) -> sql.Writable<Awards, sql.Everyone> { Awards.rows() }
 
 pub type Categories {}
-Categories is tables.Shared { name = "category" }
+
+Categories is tables.Shared {
+  name = "category"
+  fixed = ["award_id", "name", "starting", "balance", "is_restricted"]
+}
 
 pub fn categories(viewer: Viewer) -> sql.Rows<Categories> {
   Categories.rows().where("award_id in (select award.id from {awards(viewer)})").read_only()
@@ -148,7 +157,15 @@ pub fn new_categories(_: Administrator) -> sql.Writable<Categories, sql.Everyone
 }
 
 pub type Transfers {}
-Transfers is tables.Shared { name = "transfer" }
+
+// This leaves the two texts and `asked_at`.
+Transfers is tables.Shared {
+  name = "transfer"
+  fixed = [
+    "id", "award_id", "from_category", "to_category", "amount", "recorded_by", "recorded_at",
+    "status", "closed_by", "closed_at",
+  ]
+}
 
 pub Transfers is row_ids.Table {
   Key = Int

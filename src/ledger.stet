@@ -50,6 +50,8 @@ pub fn update(
   award_id: Int,
   change: pure fn(edit Budget, Actor) fails Refusal,
 ) -> Budget {
+  // The change goes through the rules, as the caller's own.
+  claim if succeeds { rules.keep returned _ }
   claim before rules.keep(_, actor, _) { actor == author.actor }
 
   key = db_group.key(["{award_id}"])
