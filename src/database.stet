@@ -91,5 +91,56 @@ pub Migrations is db.Schema {
           and (old.closed_note is null or new.closed_note = old.closed_note)
         """,
     ),
+
+    // The proofs don't cover a plain statement or another program, so these repeat the main rules.
+    // First, the record is never rewritten.
+    db_rules.on_delete("award_is_kept", "award", "false"),
+    db_rules.on_delete("category_is_kept", "category", "false"),
+    db_rules.on_delete("transfer_is_kept", "transfer", "false"),
+    db_rules.on_update(
+      "award_is_fixed",
+      "award",
+      "(new.id, new.title, new.sponsor, new.total) = (old.id, old.title, old.sponsor, old.total)",
+    ),
+    db_rules.on_update(
+      "category_is_fixed",
+      "category",
+      """
+        (new.award_id, new.name, new.starting, new.is_restricted)
+          = (old.award_id, old.name, old.starting, old.is_restricted)
+        """,
+    ),
+    db_rules.on_update(
+      "transfer_is_fixed",
+      "transfer",
+      """
+        (new.id, new.award_id, new.from_category, new.to_category, new.amount)
+          = (old.id, old.award_id, old.from_category, old.to_category, old.amount)
+          and (new.recorded_by, new.recorded_at) = (old.recorded_by, old.recorded_at)
+        """,
+    ),
+    db_rules.on_update(
+      "transfer_closes_once",
+      "transfer",
+      """
+        (old.status = 'pending' and new.status in ('approved', 'denied', 'withdrawn'))
+          or (new.status, new.closed_by, new.closed_at)
+            is not distinct from (old.status, old.closed_by, old.closed_at)
+        """,
+    ),
+    db.step(
+      "check_closed_fields",
+      """
+        alter table transfer add constraint closed_fields_fit_status check (case
+          when status in ('applied', 'pending') then num_nonnulls(closed_by, closed_at, closed_note) = 0
+          when status in ('approved', 'denied') then num_nulls(closed_by, closed_at) = 0
+          else status = 'withdrawn' and num_nulls(closed_by, closed_at) = 0 and closed_note is null
+        end) not valid
+        """,
+    ),
+    db.step(
+      "validate_closed_fields",
+      "alter table transfer validate constraint closed_fields_fit_status",
+    ),
   ]
 }

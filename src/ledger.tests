@@ -1,9 +1,7 @@
 // What the proofs take on trust: that changes to an award take turns, and are saved whole and once.
 import keys
 import tasks
-import server/db { Db }
 import server/scenarios { becomes_true, checkpoint, wait }
-import server/test_db
 import ./scene { balances, office, reply, transfer_json, with_server }
 
 with scenarios
@@ -76,45 +74,5 @@ test "whatever fails, an approval and its money are saved together" {
     }
 
     expect balances(at) == ["10000.00", "65000.00", "25000.00"]
-  })
-}
-
-// Why the scene's database refuses these as one transaction, or "" if it doesn't.
-fn refusal_of(statements: [sql.Statement]) -> Text {
-  with db.Pool = db.new_pool(), Db = test_db.of_scene() {
-    db.transaction(tx => for statement in statements { tx.execute(statement) }) catch e {
-      return "{e.detail()}"
-    }
-  }
-
-  ""
-}
-
-test "the database refuses another program's overdraft, or balances that don't add up" {
-  with_server(() => {
-    at = office()
-    expect refusal_of(["update category set balance = balance + 1"]).contains("award_adds_up")
-    expect refusal_of([
-      "update category set balance = 90001 where name = 'salaries'",
-      "update category set balance = -1 where name = 'travel'",
-    ]).contains("no_overdraft")
-    expect balances(at) == ["10000.00", "85000.00", "5000.00"]
-  })
-}
-
-test "the database refuses a transfer with no justification, and a text that's rewritten" {
-  with_server(() => {
-    at = office()
-    id = at.send("salaries", "travel", "20000").int_at("id")
-    _ = at.oz.client.post("/transfers/{id}/reply", `{"decision":"deny","note":"No."}`)
-
-    expect refusal_of(["update transfer set justification = 'Other.'"]).contains("texts_are_final")
-    expect refusal_of(["update transfer set closed_note = null"]).contains("texts_are_final")
-    unjustified: sql.Statement = """
-      insert into transfer
-        (award_id, from_category, to_category, amount, recorded_by, recorded_at, status)
-      values (1, 'salaries', 'travel', 1, 1, now(), 'pending')
-      """
-    expect refusal_of([unjustified]).contains("transfer_is_justified")
   })
 }

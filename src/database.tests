@@ -1,0 +1,129 @@
+// What Postgres refuses by itself, whichever program asks.
+import keys
+import sql
+import server/db { Db }
+import server/scenarios
+import server/test_db
+import ./scene { Office, balances, office, reply, with_server }
+
+with scenarios
+with Keys, keys.KeyChecks = scene.test_keys()
+
+// Why the scene's database refuses these as one transaction, or "" if it doesn't.
+fn refusal_of(statements: [sql.Statement]) -> Text {
+  with db.Pool = db.new_pool(), Db = test_db.of_scene() {
+    db.transaction(tx => for statement in statements { tx.execute(statement) }) catch e {
+      return "{e.detail()}"
+    }
+  }
+
+  ""
+}
+
+test "the database refuses another program's overdraft, or balances that don't add up" {
+  with_server(() => {
+    at = office()
+    expect refusal_of(["update category set balance = balance + 1"]).contains("award_adds_up")
+    expect refusal_of([
+      "update category set balance = 90001 where name = 'salaries'",
+      "update category set balance = -1 where name = 'travel'",
+    ]).contains("no_overdraft")
+    expect balances(at) == ["10000.00", "85000.00", "5000.00"]
+  })
+}
+
+test "the database refuses a transfer with no justification, and a text that's rewritten" {
+  with_server(() => {
+    at = office()
+    id = at.send("salaries", "travel", "20000").int_at("id")
+    _ = at.oz.client.post("/transfers/{id}/reply", `{"decision":"deny","note":"No."}`)
+
+    expect refusal_of(["update transfer set justification = 'Other.'"]).contains("texts_are_final")
+    expect refusal_of(["update transfer set closed_note = null"]).contains("texts_are_final")
+    unjustified: sql.Statement = """
+      insert into transfer
+        (award_id, from_category, to_category, amount, recorded_by, recorded_at, status)
+      values (1, 'salaries', 'travel', 1, 1, now(), 'pending')
+      """
+    expect refusal_of([unjustified]).contains("transfer_is_justified")
+  })
+}
+
+// Ann's account is 1 and Oz's is 2. Transfer 1 is applied, 2 is pending, 3 is approved, 4 is denied
+// and 5 is withdrawn.
+fn office_with_each_status() -> Office {
+  at = office()
+  _ = at.send("salaries", "travel", "1000")
+  for _ in 0..4 { _ = at.send("salaries", "travel", "10000") }
+  _ = reply(at.oz.client, 3, "approve")
+  _ = reply(at.oz.client, 4, "deny")
+  _ = at.ann.client.post("/transfers/5/withdraw", "")
+  expect test_db.rows("select status from transfer order by id")
+    == [["applied"], ["pending"], ["approved"], ["denied"], ["withdrawn"]]
+  at
+}
+
+fn expect_refused(rule: Str, statements: [sql.Statement]) {
+  for statement in statements { expect refusal_of([statement]).contains(rule) }
+}
+
+test "the database refuses to delete anything of an award, or to change its terms" {
+  with_server(() => {
+    _ = office()
+    expect refusal_of(["delete from category", "delete from award"]).contains("_is_kept")
+    expect refusal_of([
+      "insert into category values (1, 'rent', 0, 0, false)",
+      "delete from category where name = 'rent'",
+    ]).contains("category_is_kept")
+    expect_refused("award_is_fixed", [
+      "update award set title = 'Kelp'",
+      "update award set sponsor = 'NIH'",
+    ])
+    expect_refused("category_is_fixed", [
+      "update category set is_restricted = false",
+      "update category set name = 'trips' where name = 'travel'",
+    ])
+
+    // These leave the sums right.
+    expect refusal_of([
+      "update award set total = total * 2",
+      "update category set starting = starting * 2, balance = balance * 2",
+    ]).contains("_is_fixed")
+  })
+}
+
+test "the database refuses to delete a transfer, or to change what was asked for" {
+  with_server(() => {
+    _ = office_with_each_status()
+    expect_refused("transfer_is_kept", ["delete from transfer where id = 4"])
+    expect_refused("transfer_is_fixed", [
+      "update transfer set amount = 1 where id = 2",
+      "update transfer set from_category = 'participants' where id = 2",
+      "update transfer set to_category = 'participants' where id = 2",
+      "update transfer set recorded_by = 2 where id = 2",
+      "update transfer set recorded_at = recorded_at - interval '1 day' where id = 2",
+      "update transfer set id = 99 where id = 2",
+    ])
+  })
+}
+
+test "the database lets a transfer be closed once, with a name and a time" {
+  with_server(() => {
+    _ = office_with_each_status()
+    expect_refused("transfer_closes_once", [
+      "update transfer set status = 'withdrawn' where id = 4",
+      "update transfer set status = 'denied' where id = 5",
+      "update transfer set status = 'pending', closed_by = null, closed_at = null where id = 4",
+      "update transfer set closed_by = 1 where id = 3",
+      "update transfer set closed_at = closed_at - interval '1 day' where id = 3",
+    ])
+    expect_refused("closed_fields_fit_status", [
+      "update transfer set status = 'denied', closed_by = 2 where id = 2",
+      "update transfer set status = 'withdrawn', closed_at = now() where id = 2",
+      "update transfer set status = 'lost', closed_by = 1, closed_at = now() where id = 2",
+      "update transfer set closed_by = 2 where id = 2",
+      "update transfer set closed_note = 'Soon.' where id = 2",
+      "update transfer set closed_note = 'Sorry.' where id = 5",
+    ])
+  })
+}
