@@ -142,5 +142,46 @@ pub Migrations is db.Schema {
       "validate_closed_fields",
       "alter table transfer validate constraint closed_fields_fit_status",
     ),
+
+    // Money moves only by a transfer that's within the threshold, or that the officer approved.
+    db_rules.always(
+      "balances_follow_transfers",
+      "category",
+      """
+        balance = starting
+          + (select coalesce(sum(amount), 0) from transfer
+            where award_id = category.award_id and to_category = category.name
+              and status in ('applied', 'approved'))
+          - (select coalesce(sum(amount), 0) from transfer
+            where award_id = category.award_id and from_category = category.name
+              and status in ('applied', 'approved'))
+        """,
+    ),
+    db_rules.on_insert(
+      "new_transfer_waits",
+      "transfer",
+      """
+        new.status = 'pending' or (new.status = 'applied'
+          and (select total from award where id = new.award_id) >= 10 * (
+            select sum(amount) from transfer
+            where award_id = new.award_id and status in ('applied', 'approved')))
+        """,
+    ),
+    db_rules.on_insert(
+      "restricted_never_receives",
+      "transfer",
+      """
+        not (select is_restricted from category
+          where award_id = new.award_id and name = new.to_category)
+        """,
+    ),
+    db_rules.on_update(
+      "reply_names_the_officer",
+      "transfer",
+      """
+        old.status <> 'pending' or new.status not in ('approved', 'denied')
+          or new.closed_by = (select officer_id from award where id = new.award_id)
+        """,
+    ),
   ]
 }

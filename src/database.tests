@@ -4,6 +4,7 @@ import sql
 import server/db { Db }
 import server/scenarios
 import server/test_db
+import ./budget { Usd }
 import ./scene { Office, balances, office, reply, with_server }
 
 with scenarios
@@ -125,5 +126,66 @@ test "the database lets a transfer be closed once, with a name and a time" {
       "update transfer set closed_note = 'Soon.' where id = 2",
       "update transfer set closed_note = 'Sorry.' where id = 5",
     ])
+  })
+}
+
+// These are the statements that would record a transfer from salaries, and move its money.
+fn insert_transfer(to_category: Str, amount: Usd, status: Str) -> sql.Statement {
+  """
+    insert into transfer
+      (award_id, from_category, to_category, amount, justification, recorded_by, recorded_at, status)
+    values (1, 'salaries', {to_category}, {amount}, 'A boat.', 1, now(), {status})
+    """
+}
+
+fn move_to_travel(amount: Usd) -> sql.Statement {
+  """
+    update category set balance = balance + case name when 'travel' then 1 else -1 end * {amount}
+    where name in ('salaries', 'travel')
+    """
+}
+
+test "the database refuses money with no transfer, and a transfer with no money" {
+  with_server(() => {
+    at = office()
+    _ = at.send("salaries", "travel", "20000")
+    approve: sql.Statement =
+      "update transfer set status = 'approved', closed_by = 2, closed_at = now()"
+    expect_refused("balances_follow_transfers", [
+      move_to_travel(20_000),
+      insert_transfer("travel", 1, "applied"),
+      approve,
+    ])
+    expect refusal_of([approve, move_to_travel(20_000)]) == ""
+  })
+}
+
+test "the database refuses a transfer into a restricted category, or unapproved past the threshold" {
+  with_server(() => {
+    at = office()
+    _ = at.send("salaries", "travel", "4000")
+    expect_refused("restricted_never_receives", [insert_transfer("participants", 1, "pending")])
+    expect refusal_of([insert_transfer("travel", 6_000.01, "applied"), move_to_travel(6_000.01)])
+      .contains("new_transfer_waits")
+    expect refusal_of([insert_transfer("travel", 6_000, "applied"), move_to_travel(6_000)]) == ""
+
+    born_approved: sql.Statement = """
+      insert into transfer (award_id, from_category, to_category, amount, justification,
+        recorded_by, recorded_at, status, closed_by, closed_at)
+      values (1, 'salaries', 'travel', 1, 'A boat.', 1, now(), 'approved', 1, now())
+      """
+    expect refusal_of([born_approved, move_to_travel(1)]).contains("new_transfer_waits")
+  })
+}
+
+test "the database refuses a reply in any name but the officer's" {
+  with_server(() => {
+    _ = office().send("salaries", "travel", "20000")
+    status = each("approved", "denied")
+    amount: Usd = if status == "approved" { 20_000 } else { 0 }
+    expect refusal_of([
+      "update transfer set status = {status}, closed_by = 1, closed_at = now()",
+      move_to_travel(amount),
+    ]).contains("reply_names_the_officer")
   })
 }

@@ -92,11 +92,14 @@ def largest():
     # Sending these one at a time would take a minute. They move the whole total back and forth.
     fill = f"""
         insert into transfer (award_id, from_category, to_category, amount, justification,
-          recorded_by, recorded_at, status, closed_by, closed_at, closed_note)
+          recorded_by, recorded_at, status)
         select {award}, pair[1 + n % 2], pair[2 - n % 2], {most}, '{prose}',
-          {ann_id}, now(), 'approved', {oz_id}, now(), '{prose}'
+          {ann_id}, now(), 'pending'
         from generate_series(0, {MAX_TRANSFERS - 3}) n,
-          (values (array['{names[0]}', '{names[1]}'])) names (pair)"""
+          (values (array['{names[0]}', '{names[1]}'])) names (pair);
+        update transfer
+        set status = 'approved', closed_by = {oz_id}, closed_at = now(), closed_note = '{prose}'
+        where award_id = {award}"""
     psql = ["psql", "-qX", "-v", "ON_ERROR_STOP=1", os.environ["DATABASE_URL"]]
     subprocess.run(psql, input=f"set client_encoding = 'UTF8'; {fill}".encode(), check=True)
 
