@@ -183,5 +183,30 @@ pub Migrations is db.Schema {
           or new.closed_by = (select officer_id from award where id = new.award_id)
         """,
     ),
+
+    // A note is saved just after its reply, in another statement. So each row keeps the id of the
+    // transaction that closed it, which is the only one that may add a note. This is a trigger of
+    // its own because db_rules can't ask for that id.
+    db.step(
+      "note_comes_with_reply",
+      """
+        alter table transfer add closed_in xid8;
+        create function note_comes_with_reply() returns trigger language plpgsql as $$
+          begin
+            new.closed_in := case
+              when old.status = 'pending' and new.status <> 'pending' then pg_current_xact_id()
+              else old.closed_in
+            end;
+            if old.status in ('approved', 'denied')
+                and old.closed_note is null and new.closed_note is not null
+                and new.closed_in is distinct from pg_current_xact_id() then
+              raise check_violation using constraint = 'note_comes_with_reply';
+            end if;
+            return new;
+          end $$;
+        create trigger note_comes_with_reply before insert or update on transfer
+          for each row execute function note_comes_with_reply()
+        """,
+    ),
   ]
 }

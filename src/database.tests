@@ -189,3 +189,19 @@ test "the database refuses a reply in any name but the officer's" {
     ]).contains("reply_names_the_officer")
   })
 }
+
+test "the database refuses a note that's added after its reply" {
+  with_server(() => {
+    at = office_with_each_status()
+    expect_refused("note_comes_with_reply", [
+      "update transfer set closed_note = 'On one condition.' where id = 3",
+      "update transfer set closed_note = 'Try again.' where id = 4",
+      "update transfer set closed_note = 'Forged.', closed_in = pg_current_xact_id() where id = 3",
+    ])
+
+    // The mail may be taken after the reply, and that's still recorded.
+    expect refusal_of(["update transfer set asked_at = now() where id = 3"]) == ""
+    denied = at.oz.client.post("/transfers/2/reply", `{"decision":"deny","note":"No."}`)
+    expect denied.text_at("closed_note") == "No."
+  })
+}

@@ -80,6 +80,7 @@ pub fn add_justification(edit tx: Tx, transfer_id: Int, text: Str) {
   )
 }
 
+// The database refuses this unless the same transaction recorded the reply.
 pub fn add_note(edit tx: Tx, transfer_id: Int, text: Str) {
   tx.must_change(
     "update {access.transfers_for_ledger()} set closed_note = {text} where id = {transfer_id}"
