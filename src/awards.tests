@@ -1,4 +1,5 @@
 import keys
+import tasks
 import server/scenarios { anonymous, becomes_true, checkpoint, consistently, wait }
 import server/test_db
 import ./scene { add_person, award_json, add_award, office, operator, reply, with_server }
@@ -89,5 +90,47 @@ test "a new officer takes over the pending transfers, and the last one loses the
     expect reply(at.oz.client, pending, "approve").status() == 404
     expect reply(pat.client, pending, "approve").int_at("closed_by") == pat.id
     expect pat.client.get("/transfers/{denied}").int_at("closed_by") == at.oz.id
+  })
+}
+
+// An award with a dollar in each category.
+fn award_with_categories(count: Int, officer_id: Int) -> Text {
+  categories = List.filled_by(count, index => {
+    "\{\"name\":\"part {index}\",\"starting\":1,\"is_restricted\":false}"
+  })
+
+  "\{\"title\":\"Kelp\",\"sponsor\":\"NSF\",\"total\":{count},\"officer_id\":{officer_id},"
+    + "\"categories\":[{categories.join(",")}]}"
+}
+
+test "an award may have 200 categories, and not 201" {
+  with_server(() => {
+    (ann, oz) = (add_person("ann", "administrator"), add_person("oz", "officer"))
+    refused = ann.client.post("/awards", award_with_categories(201, oz.id))
+    expect refused.status() == 400 and refused.text_at("field") == "categories"
+    expect test_db.rows("select id from award").is_empty()
+
+    id = ann.client.post("/awards", award_with_categories(200, oz.id)).int_at("id")
+    expect ann.client.get("/awards/{id}").int_at("categories.size") == 200
+  })
+}
+
+test "a repeated request opens one award, and its key is good for no other" {
+  with_server(() => {
+    (ann, bo) = (add_person("ann", "administrator"), add_person("bo", "administrator"))
+    body = award_json(add_person("oz", "officer").id)
+    keyed = ann.client.with_header("idempotency-key", "reefs")
+    at_once = tasks.map_index(3, _ => keyed.post("/awards", body))
+    again = keyed.post("/awards", body)
+    expect again.status() == 201
+    expect at_once.all(answer => answer.body == again.body)
+
+    expect keyed.post("/awards", body.replace("Coral reefs", "Kelp")).text_at("code")
+      == "key_reused"
+    expect ann.client.get("/awards").int_at("items.size") == 1
+
+    // Someone else's key is their own, even if it's spelled the same.
+    other = bo.client.with_header("idempotency-key", "reefs").post("/awards", body)
+    expect other.int_at("id") != again.int_at("id")
   })
 }

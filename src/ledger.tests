@@ -2,7 +2,7 @@
 import keys
 import tasks
 import server/scenarios { becomes_true, checkpoint, wait }
-import ./scene { balances, office, reply, transfer_json, with_server }
+import ./scene { add_person, award_json, balances, office, reply, transfer_json, with_server }
 
 with scenarios
 with Keys, keys.KeyChecks = scene.test_keys()
@@ -40,6 +40,21 @@ test "when replies and a withdrawal race, one of them wins" {
     status = at.ann.client.get("/transfers/{id}").text_at("status")
     expect replies.any(answer => answer.status() == 200 and answer.text_at("status") == status)
     expect balances(at)[2] == if status == "approved" { "25000.00" } else { "5000.00" }
+  })
+}
+
+test "whatever fails, a retried award is opened once, with all of its categories" {
+  set_time_limit(5m)
+  with_server(() => {
+    ann = add_person("ann", "administrator").client.with_header("idempotency-key", "reefs")
+    body = award_json(add_person("oz", "officer").id)
+    first = simulate(() => ann.post("/awards", body))
+
+    retried = ann.post("/awards", body)
+    expect retried.status() == 201
+    if first.end is :status(201) { expect retried.body == first.body }
+    expect ann.get("/awards").int_at("items.size") == 1
+    expect ann.get("/awards/{retried.int_at("id")}").body == retried.body
   })
 }
 

@@ -1,7 +1,8 @@
 // Tests of all the routes together.
+import json
 import keys
 import server/access_test { Customer }
-import server/scenarios { kill, start }
+import server/scenarios { TestClient, kill, start }
 import ./scene { Office, add_person, office, reply, with_server }
 
 with scenarios
@@ -108,6 +109,57 @@ fn expect_same(at: Office, model: Model) {
   for index, entry in model.entries {
     expect listed.text_at("items.{index}.status") == entry.status
   }
+}
+
+// ## Pages
+
+// The ids on each page of a list. `path` ends where another parameter can follow.
+fn pages(client: TestClient, path: Str) -> List<List<Int>> {
+  var found = List<List<Int>>(), page = client.get(path)
+  loop {
+    found.push(List.filled_by(page.int_at("items.size"), index => page.int_at("items.{index}.id")))
+    next = json.parse(page.body).at("next").opt_text() else return found
+    page = client.get("{path}after={next.percent_encode()}")
+  }
+}
+
+test "a list has 100 items, and the rest are on the next page" {
+  with_server(() => {
+    at = office()
+    ids = List.filled_by(101, _ => at.send("salaries", "travel", "1").int_at("id"))
+    expect pages(at.ann.client, "/transfers?") == [copy ids[..100], copy ids[100..]]
+  })
+}
+
+test "every page keeps to the filter, and to what the caller may see" {
+  with_server(() => {
+    (at, pat) = (office(), add_person("pat", "officer"))
+    _ = add_person("quin", "officer")
+
+    // Oz has the odd awards and Pat the even ones. Each gets an applied transfer, then a pending
+    // one.
+    for officer in [pat, at.oz, pat, at.oz] { _ = scene.add_award(at.ann, officer) }
+    for id in 1..=5 {
+      for amount in ["1", "20000"] {
+        body = scene.transfer_json("salaries", "travel", amount)
+        _ = at.ann.client.post("/awards/{id}/transfers", body)
+      }
+    }
+
+    expect pages(at.ann.client, "/awards?limit=2&") == [[1, 2], [3, 4], [5]]
+    expect pages(at.oz.client, "/awards?limit=2&") == [[1, 3], [5]]
+    expect pages(at.oz.client, "/transfers?limit=4&") == [[1, 2, 5, 6], [9, 10]]
+    expect pages(at.oz.client, "/transfers?status=pending&limit=2&") == [[2, 6], [10]]
+    expect pages(pat.client, "/transfers?award_id=2&limit=1&") == [[3], [4]]
+    expect pages(at.ann.client, "/officers?limit=2&") == [[2, 3], [4]]
+    expect pages(scene.operator(), "/accounts?limit=3&") == [[1, 2, 3], [4]]
+
+    // Nor does an administrator's cursor show an officer any more.
+    next = at.ann.client.get("/awards?limit=2").text_at("next")
+    borrowed = pat.client.get("/awards?after={next.percent_encode()}")
+    expect borrowed.int_at("items.size") == 1 and borrowed.int_at("items.0.id") == 4
+    expect pat.client.get("/awards?after=nonsense").status() == 400
+  })
 }
 
 // ## Access
