@@ -1,7 +1,9 @@
+import json
 import keys
 import server/scenarios {
   becomes_true, checkpoint, consistently, day, kill, last_as_reply, set_peer, start, wait,
 }
+import server/test_db
 import ./scene { Office, office, transfer_json, with_server }
 
 with scenarios
@@ -73,5 +75,61 @@ test "the longest and oddest texts still make a mail that the relay takes" {
 
     expect becomes_true(20s, () => was_asked(at, id))
     expect last_as_reply(since.outgoing_calls("MAIL pat@example.org")).contains(prose)
+  })
+}
+
+fn name_officer(at: Office, officer_id: Int) {
+  body = json.object().put("officer_id", officer_id).finish()
+  expect scene.operator().put("{at.award}/officer", body).status() == 204
+}
+
+test "a mail that the relay refuses for good is given up, until the officer is named again" {
+  with_server(() => {
+    (at, since) = (office(), checkpoint())
+    set_peer("smtp", :status(550))
+    id = at.send("salaries", "travel", "20000").int_at("id")
+    answered = at.send("salaries", "travel", "30000").int_at("id")
+    expect becomes_true(
+      1m,
+      () => test_db.rows("select status from st_jobs") == [["given_up"], ["given_up"]],
+    )
+
+    // A later request isn't held up, and these two aren't tried again.
+    set_peer("smtp", :ok)
+    later = at.send("salaries", "travel", "11000").int_at("id")
+    expect becomes_true(20s, () => was_asked(at, later))
+    wait(1h, jumps: 10)
+    expect since.outgoing_calls("MAIL").size == 1 and not was_asked(at, id)
+    expect scene.reply(at.oz.client, answered, "approve").text_at("status") == "approved"
+
+    name_officer(at, at.oz.id)
+    expect becomes_true(20s, () => was_asked(at, id))
+    expect not was_asked(at, answered)
+  })
+}
+
+test "a mail that the relay only puts off is tried again" {
+  with_server(() => {
+    at = office()
+    set_peer("smtp", :status(451))
+    id = at.send("salaries", "travel", "20000").int_at("id")
+    expect consistently(1m, () => not was_asked(at, id))
+    set_peer("smtp", :ok)
+    expect becomes_true(15m, () => was_asked(at, id))
+  })
+}
+
+test "a mail that's still waiting doesn't go to an officer who has been replaced" {
+  with_server(() => {
+    (at, pat, since) = (office(), scene.add_person("pat", "officer"), checkpoint())
+    set_peer("smtp", :down)
+    id = at.send("salaries", "travel", "20000").int_at("id")
+    wait(10s)
+    name_officer(at, pat.id)
+
+    set_peer("smtp", :ok)
+    expect becomes_true(15m, () => test_db.rows("select id from st_jobs").is_empty())
+    expect was_asked(at, id) and not since.outgoing_calls("MAIL pat@example.org").is_empty()
+    expect since.outgoing_calls("MAIL oz@example.org").is_empty()
   })
 }
