@@ -1,4 +1,3 @@
-import json
 import keys
 import server/scenarios {
   becomes_true, checkpoint, consistently, day, kill, last_as_reply, set_peer, start, wait,
@@ -78,11 +77,6 @@ test "the longest and oddest texts still make a mail that the relay takes" {
   })
 }
 
-fn name_officer(at: Office, officer_id: Int) {
-  body = json.object().put("officer_id", officer_id).finish()
-  expect scene.operator().put("{at.award}/officer", body).status() == 204
-}
-
 test "a mail that the relay refuses for good is given up, until the officer is named again" {
   with_server(() => {
     (at, since) = (office(), checkpoint())
@@ -102,7 +96,7 @@ test "a mail that the relay refuses for good is given up, until the officer is n
     expect since.outgoing_calls("MAIL").size == 1 and not was_asked(at, id)
     expect scene.reply(at.oz.client, answered, "approve").text_at("status") == "approved"
 
-    name_officer(at, at.oz.id)
+    expect scene.name_officer(at, at.oz.id).status() == 204
     expect becomes_true(20s, () => was_asked(at, id))
     expect not was_asked(at, answered)
   })
@@ -125,7 +119,7 @@ test "a mail that's still waiting doesn't go to an officer who has been replaced
     set_peer("smtp", :down)
     id = at.send("salaries", "travel", "20000").int_at("id")
     wait(10s)
-    name_officer(at, pat.id)
+    expect scene.name_officer(at, pat.id).status() == 204
 
     set_peer("smtp", :ok)
     expect becomes_true(15m, () => test_db.rows("select id from st_jobs").is_empty())

@@ -43,6 +43,25 @@ test "when replies and a withdrawal race, one of them wins" {
   })
 }
 
+test "an officer's reply that races their replacement counts in full or not at all" {
+  with_server(() => {
+    (at, pat) = (office(), add_person("pat", "officer"))
+    id = at.send("salaries", "travel", "20000").int_at("id")
+    (named, answer) = simulate(only: [], () => {
+      tasks.all(() => scene.name_officer(at, pat.id), () => reply(at.oz.client, id, "approve"))
+    })
+
+    expect named.status() == 204
+    shown = pat.client.get("/transfers/{id}")
+    if answer.status() == 200 {
+      expect shown.int_at("closed_by") == at.oz.id and balances(at)[2] == "25000.00"
+    } else {
+      expect answer.status() == 404
+      expect shown.text_at("status") == "pending" and balances(at)[2] == "5000.00"
+    }
+  })
+}
+
 test "whatever fails, a retried award is opened once, with all of its categories" {
   set_time_limit(5m)
   with_server(() => {

@@ -2,7 +2,8 @@
 import json
 import keys
 import server/access_test { Customer }
-import server/scenarios { TestClient, kill, start }
+import server/scenarios { TestClient, anonymous, checkpoint, kill, start, wait }
+import server/two_worlds
 import ./scene { Office, add_person, office, reply, with_server }
 
 with scenarios
@@ -194,4 +195,58 @@ test "each route keeps sponsors apart" {
     :untested("/accounts/*"),
     :untested("PUT /awards/:id/officer"),
   ])
+}
+
+// Ids count up, so the secret comes last. NOTES.md has the question of what their gaps give away.
+test "an officer can't tell that another sponsor's award or transfer exists" {
+  set_time_limit(5m)
+  two_worlds.run(with_server, worlds => {
+    (at, pat) = (office(), add_person("pat", "officer"))
+    _ = at.send("salaries", "travel", "20000")
+    wait(10s)
+    _ = worlds.secretly(owner: pat.client, outsiders: [at.oz.client, anonymous()], () => {
+      award = scene.add_award(at.ann, pat)
+      at.ann.client.post("{award}/transfers", scene.transfer_json("salaries", "travel", "30000"))
+    })
+
+    _ = reply(at.oz.client, 2, "approve")
+    worlds.also_get(["/awards/2", "/awards?limit=1", "/transfers?limit=1", "/transfers?award_id=2"])
+  })
+}
+
+test "an officer who has been replaced can't tell how the next one replied" {
+  set_time_limit(5m)
+  two_worlds.run(with_server, worlds => {
+    (at, pat) = (office(), add_person("pat", "officer"))
+    answered = at.send("salaries", "travel", "20000").int_at("id")
+    pending = at.send("salaries", "travel", "30000").int_at("id")
+    _ = reply(at.oz.client, answered, "deny")
+    expect scene.name_officer(at, pat.id).status() == 204
+    _ = worlds.secretly_either(
+      owner: pat.client,
+      outsiders: [at.oz.client],
+      () => reply(pat.client, pending, "approve"),
+      () => reply(pat.client, pending, "deny"),
+    )
+
+    expect reply(at.oz.client, pending, "approve").status() == 404
+    expect at.oz.client.get("/transfers").int_at("items.size") == 0
+    worlds.also_get(["/transfers?status=approved", "/transfers?award_id=1"])
+  })
+}
+
+test "tokens are never stored or logged, and a justification goes only to its officer" {
+  with_server(() => {
+    (since, at) = (checkpoint(), office())
+    token = scene.operator().post("/accounts/{at.oz.id}/token", "").text_at("token")
+    id = at.send("salaries", "travel", "20000").int_at("id")
+    expect at.send("salaries", "participants", "1").status() == 422
+    wait(10s)
+    expect reply(scene.with_token("oz", token), id, "deny").status() == 200
+    since.check_places_reached([("a token", token), ("a justification", "Fieldwork moved")], """
+      a token: nowhere
+      a justification: mail to oz@example.org
+      a justification: peer sql
+      """)
+  })
 }

@@ -91,3 +91,7 @@ pub fn balances(at: Office) -> List<Text> {
 pub fn reply(client: TestClient, id: Int, decision: Str) -> Reply {
   client.post("/transfers/{id}/reply", json.object().put("decision", decision).finish())
 }
+
+pub fn name_officer(at: Office, officer_id: Int) -> Reply {
+  operator().put("{at.award}/officer", json.object().put("officer_id", officer_id).finish())
+}
