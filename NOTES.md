@@ -8,6 +8,9 @@
 2. **Is cumulative movement gross or net?** It's gross here: the sum of every transfer that has
    changed balances, approved ones included. Moving money back counts again, and an approval doesn't
    reset the count. Pending, denied and withdrawn transfers don't count.
+3. **May a sponsor learn how busy the university is?** Awards, transfers and accounts are numbered in
+   order, so the gaps between an officer's own ids show how many others there are, though nothing
+   else about them. That's accepted here. Hiding it would take random ids.
 
 ## Rules that must always hold
 1. An award's category balances always add up to its total.
@@ -18,8 +21,9 @@
 5. A transfer that's pending, denied or withdrawn never changes a balance, and any other takes effect
    just once.
 6. The record is never rewritten: a transfer keeps its amount and its justification, and the
-   sponsor's reply is final.
+   sponsor's reply is final. A note comes with its reply or not at all.
 7. A sponsor's officer sees only their own awards.
+8. A transfer, a reply or a withdrawal is recorded with its time, in the name of whoever made it.
 
 ## Other rules
 - A pending transfer *holds* its amount in the category that it's from. The balance doesn't change,
