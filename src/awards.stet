@@ -16,8 +16,10 @@ import ./refusals
 pub fn add_routes(edit router: http.Router<Text>) {
   router.change("POST /awards", open_award)
   router.read("GET /awards", list_awards)
-  router.query("GET /awards/:id", show_award)
-  router.change("PUT /awards/:id/officer", replace_officer)
+  router.with(ledger.route_options, group => {
+    group.query("GET /awards/:id", show_award)
+    group.change("PUT /awards/:id/officer", replace_officer)
+  })
 }
 
 const max_categories = 200

@@ -2,11 +2,16 @@
 import sql { Row }
 import server/db { Tx }
 import server/db_group
+import server/http
 import server/row
 import ./access { Administrator, Author, Viewer }
 import ./budget { Actor, Award, Budget, Category, Refusal, Transfer }
 import ./refusals
 import ./rules
+
+// For the routes that load a whole budget. Its sums take a step for each pair of a category and a
+// transfer. For the largest award, that can pass the usual limit of 250 ms on a busy machine.
+pub const route_options = http.Options { cpu: 2s }
 
 data CategoryRow is Row { award_id: Int, name: Text, category: Category }
 data TransferRow is Row { id: Int, transfer: Transfer }

@@ -14,11 +14,13 @@ import ./fields { Name, Paging, Prose }
 import ./ledger
 
 pub fn add_routes(edit router: http.Router<Text>) {
-  router.change("POST /awards/:award_id/transfers", record_transfer)
   router.read("GET /transfers", list_transfers)
   router.query("GET /transfers/:id", show_transfer)
-  router.change("POST /transfers/:id/reply", record_reply)
-  router.change("POST /transfers/:id/withdraw", withdraw)
+  router.with(ledger.route_options, group => {
+    group.change("POST /awards/:award_id/transfers", record_transfer)
+    group.change("POST /transfers/:id/reply", record_reply)
+    group.change("POST /transfers/:id/withdraw", withdraw)
+  })
 }
 
 data TransferView is Json, Row {
