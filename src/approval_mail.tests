@@ -113,7 +113,7 @@ test "a mail that the relay only puts off is tried again" {
   })
 }
 
-test "a mail that's still waiting doesn't go to an officer who has been replaced" {
+test "a mail that's still waiting goes once to the new officer, and not to the one replaced" {
   with_server(() => {
     (at, pat, since) = (office(), scene.add_person("pat", "officer"), checkpoint())
     set_peer("smtp", :down)
@@ -123,7 +123,7 @@ test "a mail that's still waiting doesn't go to an officer who has been replaced
 
     set_peer("smtp", :ok)
     expect becomes_true(15m, () => test_db.rows("select id from st_jobs").is_empty())
-    expect was_asked(at, id) and not since.outgoing_calls("MAIL pat@example.org").is_empty()
+    expect was_asked(at, id) and since.outgoing_calls("MAIL pat@example.org").size == 1
     expect since.outgoing_calls("MAIL oz@example.org").is_empty()
   })
 }
