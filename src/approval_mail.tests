@@ -127,3 +127,42 @@ test "a mail that's still waiting goes once to the new officer, and not to the o
     expect since.outgoing_calls("MAIL oz@example.org").is_empty()
   })
 }
+
+type Event = send | withdraw_last | name_oz | name_pat
+type Events = List<Event> where it.size <= 6
+
+test "after an outage, each pending transfer gets one mail, to its award's officer" (
+  events: Events,
+) {
+  with_server(() => {
+    (at, pat) = (office(), scene.add_person("pat", "officer"))
+    other = Office { ..at, award: scene.add_award(at.ann, scene.add_person("quin", "officer")) }
+    since = checkpoint()
+    set_peer("smtp", :down, optional: true)
+
+    _ = other.send("salaries", "travel", "11000")
+    var pending = List<Int>(), officer: Str = "oz"
+    for event in events {
+      match event {
+        :send => pending.push(at.send("salaries", "travel", "11000").int_at("id"))
+        :withdraw_last => if pending.pop() is some(id) {
+          expect at.ann.client.post("/transfers/{id}/withdraw", "").status() == 200
+        }
+        :name_oz | :name_pat => {
+          officer = if event is :name_oz { "oz" } else { "pat" }
+          expect scene.name_officer(at, if event is :name_oz { at.oz.id } else { pat.id }).status()
+            == 204
+        }
+      }
+    }
+
+    set_peer("smtp", :ok)
+    expect becomes_true(15m, () => test_db.rows("select id from st_jobs").is_empty())
+    expect since.outgoing_calls("MAIL").size == pending.size + 1
+    expect since.outgoing_calls("MAIL quin@example.org").size == 1
+    mails = since.outgoing_calls("MAIL {officer}@example.org")
+    for id in pending {
+      expect mails.count(mail => mail.text.contains("/transfers/{id}/reply")) == 1
+    }
+  })
+}
