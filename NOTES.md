@@ -36,7 +36,7 @@
   and nothing is ever deleted.
 - Category names are compared exactly, so "Travel" isn't "travel".
 - All administrators work on all awards, and whoever opens one picks its officer. After that only
-  the operator can replace the officer, who then gets a mail for each pending transfer. Naming the
+  the operator can replace the officer, who then gets one mail for each pending transfer. Naming the
   same officer again sends those mails again.
 - An account has one role and one token. To shut someone out, issue a new token and discard it.
 - A request for approval is retried until the relay takes it, unless the relay refuses it for good

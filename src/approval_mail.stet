@@ -7,7 +7,7 @@ import server/jobs
 import server/jobs_sql
 import server/mail
 import ./access
-import ./budget { Usd }
+import ./budget { Budget, Usd }
 
 pub data Config { sender: smtp.Address, public_url: Text }
 
@@ -25,6 +25,15 @@ Requests is jobs_sql.Queue<Text> { name = "approval_requests" }
 // The request is saved in the transfer's own transaction, so a crash can't lose it.
 pub fn queue(edit tx: Tx, award_id: Int, transfer_id: Int) {
   Requests {}.add(edit tx, "{award_id}", "{transfer_id}")
+}
+
+// Asks about each pending transfer again, in place of the requests that are still waiting. The
+// caller holds the award's lock, so `saved` has every transfer that one of those could be for.
+pub fn queue_afresh(edit tx: Tx, award_id: Int, saved: Budget) {
+  Requests {}.remove_for(edit tx, "{award_id}")
+  for transfer_id, transfer in saved.transfers {
+    if transfer.status is :pending { queue(edit tx, award_id, transfer_id) }
+  }
 }
 
 // A request is tried until the relay takes it or refuses it for good.

@@ -57,9 +57,7 @@ fn replace_officer(operator: Operator, edit tx: Tx, id: Int, new: NewOfficer) {
   author = access.operator_as_author(operator)
   saved =
     ledger.update(edit tx, author, id, (stored, by) => stored.replace_officer(new.officer_id, by))
-  for transfer_id, transfer in saved.transfers {
-    if transfer.status is :pending { approval_mail.queue(edit tx, id, transfer_id) }
-  }
+  approval_mail.queue_afresh(edit tx, id, saved)
 }
 
 fn require_officer(edit tx: Tx, id: Int) {
