@@ -1,6 +1,7 @@
 import keys
 import server/scenarios {
-  becomes_true, checkpoint, consistently, day, kill, last_as_reply, set_peer, start, wait,
+  becomes_true, checkpoint, close, consistently, day, kill, last_as_reply, listen_at, set_peer,
+  start, wait, write_bytes,
 }
 import server/test_db
 import ./scene { Office, office, transfer_json, with_server }
@@ -164,5 +165,51 @@ test "after an outage, each pending transfer gets one mail, to its award's offic
     for id in pending {
       expect mails.count(mail => mail.text.contains("/transfers/{id}/reply")) == 1
     }
+  })
+}
+
+// ## A slow relay
+// The fake relay is only ever slow once it has a whole mail, so these tests play one themselves.
+
+fn with_slow_relay(steps: fn()) {
+  scene.with_relay_at("127.0.0.1:2525", () => {
+    listen_at("relay", 2525)
+    steps()
+  })
+}
+
+// What a relay says, from its greeting until it's ready for the mail's text.
+const relay_lines: List<Text> = [
+  "220 hello",
+  "250-hello\r\n250 STARTTLS",
+  "220 go on",
+  "250 hello",
+  "250 ok",
+  "250 ok",
+  "354 go on",
+]
+
+// Serves one connection, and calls `meanwhile` before it says the line at `slow_step`. Returns what
+// the server sent, if that was a whole mail.
+fn take_mail(slow_step: Int, meanwhile: fn()) -> Text? {
+  _ = write_bytes("relay", "", 2s)
+  var heard = ""
+  for step, line in relay_lines {
+    if step == slow_step { meanwhile() }
+    heard.add(write_bytes("relay", "{line}\r\n", 2s).body)
+  }
+
+  is_whole = heard.ends_with("\r\n.\r\n")
+  if is_whole { _ = write_bytes("relay", "250 taken\r\n", 2s) }
+  close("relay")
+  if is_whole { heard } else { none }
+}
+
+test "an officer who is replaced while the relay is slow to greet isn't mailed" {
+  with_slow_relay(() => {
+    (at, pat) = (office(), scene.add_person("pat", "officer"))
+    _ = at.send("salaries", "travel", "20000")
+    taken = take_mail(0, () => { expect scene.name_officer(at, pat.id).status() == 204 })
+    expect taken is none
   })
 }

@@ -14,8 +14,10 @@ pub fn test_keys() -> FakeKeys {
   FakeKeys.with_keys([("DATABASE_URL", "".bytes), ("OPERATOR_TOKEN", operator_token.bytes)])
 }
 
-pub fn with_server(scene: fn()) {
-  relay = "SMTP={mail_relay_address("smtp")}"
+pub fn with_server(scene: fn()) { with_relay_at(mail_relay_address("smtp"), scene) }
+
+pub fn with_relay_at(address: Str, scene: fn()) {
+  relay = "SMTP={address}"
   test_db.run(
     main.main,
     database.Migrations.steps,
