@@ -213,3 +213,36 @@ test "an officer who is replaced while the relay is slow to greet isn't mailed" 
     expect taken is none
   })
 }
+
+type Change = nothing | other_transfer | replaced | approved | denied | withdrawn
+
+test "whenever the relay is slow, it's given a mail only if that's still true and for its reader" {
+  with_slow_relay(() => {
+    (at, pat) = (office(), scene.add_person("pat", "officer"))
+    (change, slow_step) = (each(Change.all), each(0..relay_lines.size))
+    id = at.send("salaries", "travel", "20000").int_at("id")
+    taken = take_mail(slow_step, () => {
+      answer = match change {
+        :nothing => return
+        :other_transfer => at.send("salaries", "travel", "1")
+        :replaced => scene.name_officer(at, pat.id)
+        :approved => scene.reply(at.oz.client, id, "approve")
+        :denied => scene.reply(at.oz.client, id, "deny")
+        :withdrawn => at.ann.client.post("/transfers/{id}/withdraw", "")
+      }
+
+      expect answer.status() < 300
+    })
+
+    is_wanted = change is :nothing | :other_transfer
+    expect (taken is not none) == is_wanted and was_asked(at, id) == is_wanted
+
+    // The new officer's mail comes next, and one that was dropped isn't tried for ever.
+    if change is :replaced {
+      next = take_mail(0, () => {}) else ""
+      expect next.contains("RCPT TO:<pat@example.org>")
+    }
+
+    expect becomes_true(15m, () => test_db.rows("select id from st_jobs").is_empty())
+  })
+}
