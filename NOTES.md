@@ -40,7 +40,8 @@
   same officer again sends those mails again.
 - An account has one role and one token. To shut someone out, issue a new token and discard it.
 - A request for approval is retried until the relay takes it, unless the relay refuses it for good
-  or the transfer stops being pending. After a crash it may arrive twice. The officer can reply
+  or the transfer stops being pending. Until the moment that the relay takes it, closing the transfer
+  or replacing its officer stops it. After a crash it may arrive twice. The officer can reply
   whether or not it arrived.
 - An award has at most 200 categories and 2,000 transfers of any status. An amount is whole cents,
   up to 999,999,999,999.99. A name has up to 200 characters, and a justification or a note 2,000.

@@ -60,18 +60,30 @@ data Pending is Row {
 
 // Returns false if the transfer is no longer pending, so that there's nothing to ask.
 fn send(relay: mail.Relay, config: Config, job: jobs.Job<Text>) -> Bool {
-  pending = db.one<Pending>("""
+  pending = find_pending(job.value) else return false
+
+  // The relay may be slow, so look again just before it commits to the mail. If the transfer has
+  // been closed or has a new officer, this try fails and the relay drops what it has.
+  verdict = mail.try_send_smtp_if(
+    relay,
+    job.idempotency_key,
+    compose(config, pending),
+    confirm: () => find_pending(job.value) == some(pending),
+  )
+
+  jobs.require_sent(verdict)
+  true
+}
+
+fn find_pending(transfer_id: Str) -> Pending? {
+  db.one<Pending>("""
     select transfer.id, from_category, to_category, amount, justification, title, total,
       account.name as officer_name, account.email as officer_email
     from {access.transfers_for_mail()}
       join {access.awards_for_mail()} on award.id = transfer.award_id
       join {access.officers()} on account.id = award.officer_id
-    where transfer.id = {job.value}::bigint and status = 'pending'
+    where transfer.id = {transfer_id}::bigint and status = 'pending'
     """)
-    else return false
-
-  jobs.require_sent(mail.try_send_smtp(relay, job.idempotency_key, compose(config, pending)))
-  true
 }
 
 fn note_sent(_award_id: Text, edit tx: Tx, transfer_id: Text, was_sent: Bool) {
