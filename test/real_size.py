@@ -7,6 +7,7 @@ import time
 import urllib.error
 import urllib.request
 from concurrent.futures import ThreadPoolExecutor
+from datetime import datetime
 from decimal import Decimal
 
 OPERATOR = "the-operator-token-for-this-script"
@@ -71,6 +72,11 @@ def race():
         sent = list(pool.map(lambda n: call(ann, "POST", path, body, n % 2), range(40)))
         outcomes = sorted(reply.get("status") or reply["code"] for _, reply in sent)
         assert outcomes == ["applied"] * 10 + ["insufficient_funds"] * 10 + ["pending"] * 20, sent
+
+        # Their times tell the same story: the threshold was reached, and then they waited.
+        recorded = sorted((r for status, r in sent if status == 201), key=lambda r: r["id"])
+        times = [datetime.fromisoformat(r["recorded_at"].replace("Z", "+00:00")) for r in recorded]
+        assert times == sorted(times), [(r["status"], r["recorded_at"]) for r in recorded]
 
         # Each pending transfer is approved on both copies at once.
         approvals = [
