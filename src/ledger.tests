@@ -1,7 +1,8 @@
 // What the proofs take on trust: that changes to an award take turns, and are saved whole and once.
 import keys
 import tasks
-import server/scenarios { becomes_true, checkpoint, wait }
+import time
+import server/scenarios { becomes_true, checkpoint, set_peer, wait }
 import ./scene { add_person, award_json, balances, office, reply, transfer_json, with_server }
 
 with scenarios
@@ -59,6 +60,34 @@ test "an officer's reply that races their replacement counts in full or not at a
       expect answer.status() == 404
       expect shown.text_at("status") == "pending" and balances(at)[2] == "5000.00"
     }
+  })
+}
+
+type Change = record | approve | deny | withdraw
+
+test "changes that race are dated in the order in which they took effect" {
+  with_server(() => {
+    at = office()
+    changes = [each(Change.all), each(Change.all), each(Change.all)]
+    ids = changes.map(_ => at.send("salaries", "travel", "20000").int_at("id"))
+
+    // Each change now takes a while, so the order of the answers is that of the commits.
+    set_peer("sql", :slow(20ms))
+    dated = tasks.map_index(changes.size, index => {
+      answer = match changes[index] {
+        :record => at.send("salaries", "travel", "1")
+        :approve | :deny => reply(at.oz.client, ids[index], changes[index].name)
+        :withdraw => at.ann.client.post("/transfers/{ids[index]}/withdraw", "")
+      }
+
+      (
+        Clock.now(),
+        answer.text_at(if changes[index] is :record { "recorded_at" } else { "closed_at" }),
+      )
+    })
+
+    times = dated.sorted().map(((_, text)) => time.parse(text) else panic("it's a time"))
+    expect times[0] < times[1] < times[2]
   })
 }
 
