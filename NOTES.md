@@ -24,6 +24,7 @@
    sponsor's reply is final. A note comes with its reply or not at all.
 7. A sponsor's officer sees only their own awards.
 8. A transfer, a reply or a withdrawal is recorded with its time, in the name of whoever made it.
+   An award's changes are dated in the order in which they took effect.
 
 ## Other rules
 - A pending transfer *holds* its amount in the category that it's from. The balance doesn't change,

@@ -177,6 +177,7 @@ pub fn transfers(viewer: Viewer) -> sql.Rows<Transfers> {
 }
 
 // These have no caller. package.stet lets only the module that each names use it.
+pub fn awards_for_ledger() -> sql.Writable<Awards, sql.Everyone> { Awards.rows() }
 pub fn transfers_for_ledger() -> sql.Writable<Transfers, sql.Everyone> { Transfers.rows() }
 pub fn awards_for_mail() -> sql.Rows<Awards> { Awards.rows().read_only() }
 pub fn transfers_for_mail() -> sql.Writable<Transfers, sql.Everyone> { Transfers.rows() }

@@ -55,8 +55,10 @@ data NewOfficer is Json { officer_id: Int }
 fn replace_officer(operator: Operator, edit tx: Tx, id: Int, new: NewOfficer) {
   require_officer(edit tx, new.officer_id)
   author = access.operator_as_author(operator)
-  saved =
-    ledger.update(edit tx, author, id, (stored, by) => stored.replace_officer(new.officer_id, by))
+  saved = ledger.update(edit tx, author, id, (stored, by, _) => {
+    stored.replace_officer(new.officer_id, by)
+  })
+
   approval_mail.queue_afresh(edit tx, id, saved)
 }
 

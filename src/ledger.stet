@@ -48,23 +48,37 @@ pub fn find(edit tx: Tx, viewer: Viewer, award_id: Int) -> Budget? {
 }
 
 // Locks an award with its categories and transfers, makes the change, and returns the budget as
-// it's now stored. `change` has to refuse an actor who may not make it, or rules.stet isn't proved.
+// it's now stored. `change` is told who makes it and when. It has to use that name and time, and
+// refuse an actor who may not make it, or rules.stet isn't proved.
 pub fn update(
   edit tx: Tx,
   author: Author,
   award_id: Int,
-  change: pure fn(edit Budget, Actor) fails Refusal,
+  change: pure fn(edit Budget, Actor, Moment) fails Refusal,
 ) -> Budget {
   // The change goes through the rules, as the caller's own.
   claim if succeeds { rules.keep returned _ }
-  claim before rules.keep(_, actor, _) { actor == author.actor }
+  claim before rules.keep(_, actor, _, _) { actor == author.actor }
 
+  now = wait_for_turn(edit tx, award_id)
   key = db_group.key(["{award_id}"])
   (_, saved) = db_group.update(edit tx, key, unloaded(), declare_tables, rules.is_sound, stored => {
-    rules.keep(edit stored, author.actor, change) catch refusal { fail refusals.to_error(refusal) }
+    rules.keep(edit stored, author.actor, now, change) catch refusal {
+      fail refusals.to_error(refusal)
+    }
   })
 
   saved
+}
+
+// Returns the time at which this change got its turn, so that an award's changes are dated in the
+// order in which they take effect. db_group can't read a clock under its own lock, so this one
+// comes first. The clock is the database's, which every copy of the server shares.
+fn wait_for_turn(edit tx: Tx, award_id: Int) -> Moment {
+  _ = tx.one<Int>(
+    "select id from {access.awards_for_ledger()} where id = {award_id} for no key update"
+  )
+  row.required(tx.one<Moment>("select clock_timestamp()"))
 }
 
 // The stored award replaces this one, and if there's none the update fails with 404.

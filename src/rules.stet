@@ -4,7 +4,12 @@ import maps
 import ./budget { Actor, Award, Budget, Refusal, Transfer }
 
 // Every change to a stored budget is made through this, so its claims are proved of each one.
-pub fn keep(edit budget: Budget, actor: Actor, change: pure fn(edit Budget, Actor) fails Refusal) {
+pub fn keep(
+  edit budget: Budget,
+  actor: Actor,
+  time: Moment,
+  change: pure fn(edit Budget, Actor, Moment) fails Refusal,
+) {
   claim if succeeds and is_sound(old budget) { is_sound(budget) }
 
   // The award stays as it was opened, apart from its officer. No category comes or goes.
@@ -34,11 +39,11 @@ pub fn keep(edit budget: Budget, actor: Actor, change: pure fn(edit Budget, Acto
   }
 
   // A transfer is never removed or rewritten. All that can happen to one is that it's closed while
-  // it's pending, with a time, by someone who may close it and in their own name.
+  // it's pending, at this time, by someone who may close it and in their own name.
   claim every id: Int {
     if succeeds and (old budget).transfers.get(id) is some(was) {
       budget.transfers.get(id) is some(now)
-        and may_become(was, now, actor, (old budget).award.officer_id)
+        and may_become(was, now, actor, time, (old budget).award.officer_id)
     }
   }
 
@@ -57,10 +62,10 @@ pub fn keep(edit budget: Budget, actor: Actor, change: pure fn(edit Budget, Acto
     }
   }
 
-  // Only an administrator records a transfer, and only in their own name.
+  // Only an administrator records a transfer, and only in their own name and at this time.
   claim every id: Int {
     if succeeds and not (old budget).transfers.has(id) and budget.transfers.get(id) is some(new) {
-      actor == :administrator(new.recorded_by)
+      actor == :administrator(new.recorded_by) and new.recorded_at == time
     }
   }
 
@@ -74,16 +79,16 @@ pub fn keep(edit budget: Budget, actor: Actor, change: pure fn(edit Budget, Acto
   claim if actor is :officer(id) and id != (old budget).award.officer_id { fails :not_the_officer }
 
   if actor is :officer(id) and id != budget.award.officer_id { fail Refusal.not_the_officer }
-  change(edit budget, actor)
+  change(edit budget, actor, time)
 }
 
-fn may_become(was: Transfer, now: Transfer, actor: Actor, officer_id: Int) -> Bool {
+fn may_become(was: Transfer, now: Transfer, actor: Actor, time: Moment, officer_id: Int) -> Bool {
   if was.status is not :pending or now.status is :pending { return now == was }
 
   is_same_request = now.request == was.request
     and now.recorded_by == was.recorded_by
     and now.recorded_at == was.recorded_at
-  is_same_request and now.closed_at is not none and match now.status {
+  is_same_request and now.closed_at == some(time) and match now.status {
     :withdrawn => actor is :administrator(id) and now.closed_by == some(id)
     :approved | :denied => actor == :officer(officer_id) and now.closed_by == some(officer_id)
     :applied | :pending => false

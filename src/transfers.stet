@@ -67,8 +67,7 @@ fn record_transfer(
 ) -> Created<TransferView> {
   NewTransfer { from_category, to_category, amount, justification } = new
   request = Request { from_category, to_category, amount }
-  now = Clock.now()
-  saved = ledger.update(edit tx, administrator.author(), award_id, (budget, by) => {
+  saved = ledger.update(edit tx, administrator.author(), award_id, (budget, by, now) => {
     _ = budget.record(request, by, now)
   })
 
@@ -87,8 +86,7 @@ fn record_reply(officer: Officer, edit tx: Tx, id: Int, new: NewReply) -> Transf
   }
 
   award_id = show_transfer(officer.viewer(), edit tx, id).award_id
-  now = Clock.now()
-  _ = ledger.update(edit tx, officer.author(), award_id, (budget, by) => {
+  _ = ledger.update(edit tx, officer.author(), award_id, (budget, by, now) => {
     budget.reply(id, new.decision, by, now)
   })
 
@@ -98,8 +96,7 @@ fn record_reply(officer: Officer, edit tx: Tx, id: Int, new: NewReply) -> Transf
 
 fn withdraw(administrator: Administrator, edit tx: Tx, id: Int) -> TransferView {
   award_id = show_transfer(administrator.viewer(), edit tx, id).award_id
-  now = Clock.now()
-  _ = ledger.update(edit tx, administrator.author(), award_id, (budget, by) => {
+  _ = ledger.update(edit tx, administrator.author(), award_id, (budget, by, now) => {
     budget.withdraw(id, by, now)
   })
 
