@@ -51,7 +51,7 @@ test "a transfer that's refused leaves no trace" {
       expect at.send("salaries", "travel", amount).text_at("field") == "amount"
     }
 
-    for justification in ["", " \n", "a\u{0}b", "a".repeat(2_001)] {
+    for justification in ["", " \n", "\u{200b}", "a\u{0}b", "a".repeat(2_001)] {
       body = transfer_json("salaries", "travel", "1", justification)
       expect at.ann.client.post("{at.award}/transfers", body).text_at("field") == "justification"
     }
