@@ -46,3 +46,5 @@
   whether or not it arrived.
 - An award has at most 200 categories and 2,000 transfers of any status. An amount is whole cents,
   up to 999,999,999,999.99. A name has up to 200 characters, and a justification or a note 2,000.
+  Each needs a character that shows, and can't have control characters or marks that change the
+  direction of text. A justification or a note may have line breaks and tabs.

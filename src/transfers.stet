@@ -10,7 +10,7 @@ import server/verbs { Verbs }
 import ./access { Administrator, Officer, Transfers, Viewer }
 import ./approval_mail
 import ./budget { Budget, Decision, PositiveAmount, Request, Status, Usd }
-import ./fields { Name, Paging, Prose }
+import ./fields { Paging, Prose }
 import ./ledger
 
 pub fn add_routes(edit router: http.Router<Text>) {
@@ -52,9 +52,10 @@ fn list_transfers(viewer: Viewer, filter: Filter, paging: Paging) -> Page<Transf
   db.page<TransferView>(rows, "id", paging.page())
 }
 
+// The categories aren't Names, since a stored one has to stay usable if that type gets stricter.
 data NewTransfer is Json {
-  from_category: Name,
-  to_category: Name,
+  from_category: Text,
+  to_category: Text,
   amount: PositiveAmount,
   justification: Prose,
 }
