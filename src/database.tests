@@ -178,6 +178,14 @@ test "the database refuses a transfer into a restricted category, or unapproved 
   })
 }
 
+test "the database refuses to hold more than a category has" {
+  with_server(() => {
+    _ = office().send("salaries", "travel", "80000")
+    expect_refused("holds_are_covered", [insert_transfer("travel", 5_000.01, "pending")])
+    expect refusal_of([insert_transfer("travel", 5_000, "pending")]) == ""
+  })
+}
+
 test "the database refuses a reply in any name but the officer's" {
   with_server(() => {
     _ = office().send("salaries", "travel", "20000")
