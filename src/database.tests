@@ -213,3 +213,45 @@ test "the database refuses a note that's added after its reply" {
     expect denied.text_at("closed_note") == "No."
   })
 }
+
+// What another program might write. Sizes are in thousands, on an award of 100 with 85 in salaries.
+type Thousands = Int where 1 <= it <= 90
+type Write = add_pending(Thousands) | add_applied(Thousands) | approve_all | deny_all
+type Writes = List<Write> where it.size <= 6
+
+fn statements_for(write: Write) -> List<sql.Statement> {
+  close: sql.Statement = """
+    update transfer set status = {if write is :approve_all { "approved" } else { "denied" }},
+      closed_by = 2, closed_at = now()
+    where status = 'pending'
+    """
+  move_pending: sql.Statement = """
+    update category set balance = balance + case name when 'travel' then 1 else -1 end
+      * (select coalesce(sum(amount), 0) from transfer where status = 'pending')
+    where name in ('salaries', 'travel')
+    """
+  match write {
+    :add_pending(size) => [insert_transfer("travel", Usd.units(size * 100_000), "pending")]
+    :add_applied(size) => {
+      amount = Usd.units(size * 10_000)  // a tenth as much, so that it may fit the threshold
+      [insert_transfer("travel", amount, "applied"), move_to_travel(amount)]
+    }
+    :approve_all => [move_pending, close]
+    :deny_all => [close]
+  }
+}
+
+test "whatever transfers the database lets another program write, the award still works" (
+  writes: Writes,
+) {
+  with_server(() => {
+    at = office()
+    _ = at.send("salaries", "travel", "80000")
+    for write in writes {
+      _ = refusal_of(statements_for(write))
+
+      // This loads the budget, and is saved only if that keeps every rule.
+      expect scene.name_officer(at, at.oz.id).status() == 204
+    }
+  })
+}
