@@ -208,5 +208,17 @@ pub Migrations is db.Schema {
           for each row execute function note_comes_with_reply()
         """,
     ),
+
+    // Only a new transfer can uncover a hold. An approval lowers the hold as much as the balance.
+    db_rules.on_insert(
+      "holds_are_covered",
+      "transfer",
+      """
+        (select balance from category where award_id = new.award_id and name = new.from_category)
+          >= (select coalesce(sum(amount), 0) from transfer
+            where award_id = new.award_id and from_category = new.from_category
+              and status = 'pending')
+        """,
+    ),
   ]
 }

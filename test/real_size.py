@@ -106,7 +106,7 @@ def largest():
         update transfer
         set status = 'approved', closed_by = {oz_id}, closed_at = now(), closed_note = '{prose}'
         where award_id = {award}"""
-    psql = ["psql", "-qX", "-v", "ON_ERROR_STOP=1", os.environ["DATABASE_URL"]]
+    psql = ["psql", "-qX1", "-f", "-", "-v", "ON_ERROR_STOP=1", os.environ["DATABASE_URL"]]
     subprocess.run(psql, input=f"set client_encoding = 'UTF8'; {fill}".encode(), check=True)
 
     path, body = f"/awards/{award}/transfers", transfer(names[0], names[-1], most, prose)
