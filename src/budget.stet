@@ -182,6 +182,11 @@ pub fn Budget.record(edit self, request: Request, by: Actor, now: Moment) -> Sta
     }
   }
 
+  // It leaves the others alone, though its caller would be allowed to withdraw one.
+  claim every id: Int {
+    if (old @transfers).get(id) is some(was) { @transfers.get(id) == some(was) }
+  }
+
   // Once an award is past ten percent, recording a transfer never moves money.
   claim if 10 * rules.movement_cents(old self) > @award.total.units {
     identical(@categories, old @categories)
