@@ -11,6 +11,27 @@
 3. **May a sponsor learn how busy the university is?** Awards, transfers and accounts are numbered in
    order, so the gaps between an officer's own ids show how many others there are, though nothing
    else about them. That's accepted here. Hiding it would take random ids.
+4. **Should an officer belong to a sponsor?** An award's sponsor is only a name, so an administrator
+   may open an NSF award with any officer, who then sees it and approves its transfers. The
+   alternative is for the operator to give each officer a sponsor, which the award has to match.
+5. **Should the operator be able to close an account?** Discarding an officer's token stops them from
+   signing in, but they're still mailed each request, with its amount and justification, until
+   they're replaced on every award. The operator can't list awards, so an administrator has to find
+   those. Administrators can also still pick that officer for a new award.
+6. **Who should hear that an officer wasn't reached?** A mail that the relay refuses for good is only
+   logged, and its transfer holds money until someone notices. `asked_at` stays as it was, so after
+   a replacement it may be the time of the last officer's mail. The alternative is to show the
+   failure on the transfer.
+7. **Should names that look alike count as one category?** They're compared exactly. So an award can
+   have a restricted "participants" beside an unrestricted "Participants", or one that differs only
+   by a character that doesn't show, and the second takes money. The alternative is to refuse such
+   an award.
+8. **Is 2,000 transfers enough for an award's whole life?** Denied and withdrawn ones count, so a
+   client that's stuck in a loop can use them up, and that award can never be rebudgeted again.
+   Lifting the limit would take running totals, since each change loads all of the transfers.
+9. **Will other programs write to the database?** It's assumed that any which do are trusted. One can
+   add an empty category, which then takes money, or make any account an award's officer. To stop
+   that, give them a database role that can't write those tables.
 
 ## Rules that must always hold
 1. An award's category balances always add up to its total.
@@ -39,7 +60,10 @@
 - All administrators work on all awards, and whoever opens one picks its officer. After that only
   the operator can replace the officer, who then gets one mail for each pending transfer. Naming the
   same officer again sends those mails again.
-- An account has one role and one token. To shut someone out, issue a new token and discard it.
+- An account has one role and one token. To shut someone out, issue a new token and discard it, and
+  replace an officer on each of their awards.
+- An officer who has been replaced and repeats a reply under its `Idempotency-Key` gets the answer
+  that they got the first time.
 - A request for approval is retried until the relay takes it, unless the relay refuses it for good
   or the transfer stops being pending. Until the moment that the relay takes it, closing the transfer
   or replacing its officer stops it. After a crash it may arrive twice. The officer can reply
