@@ -197,7 +197,7 @@ test "each route keeps sponsors apart" {
   ])
 }
 
-// Ids count up, so the secret comes last. NOTES.md has the question of what their gaps give away.
+// Ids count up, so the secret comes last. NOTES.md says what their gaps give away.
 test "an officer can't tell that another sponsor's award or transfer exists" {
   set_time_limit(5m)
   two_worlds.run(with_server, worlds => {
