@@ -1,3 +1,4 @@
+import json
 import keys
 import server/scenarios {
   becomes_true, checkpoint, close, consistently, day, kill, last_as_reply, listen_at, set_peer,
@@ -165,6 +166,79 @@ test "after an outage, each pending transfer gets one mail, to its award's offic
     for id in pending {
       expect mails.count(mail => mail.text.contains("/transfers/{id}/reply")) == 1
     }
+  })
+}
+
+// ## What a transfer shows of its mail
+
+type Shows = neither | asked | refused
+
+fn shown_by(transfer: json.Node) -> Shows {
+  (asked_at, refused_at) =
+    (transfer.at("asked_at").opt_text(), transfer.at("mail_refused_at").opt_text())
+  expect asked_at is none or refused_at is none
+  if asked_at is not none { :asked } else if refused_at is not none { :refused } else { :neither }
+}
+
+fn body_of(at: Office, id: Int) -> Text { at.ann.client.get("/transfers/{id}").body }
+
+fn shows(at: Office, id: Int) -> Shows { shown_by(json.parse(body_of(at, id)).root()) }
+
+// Oz is the first officer. The relay refuses whenever the mail is for Yan.
+test "a transfer shows whether its present officer was reached" {
+  with_server(() => {
+    (at, yan, zoe) =
+      (office(), scene.add_person("yan", "officer"), scene.add_person("zoe", "officer"))
+    first = at.send("salaries", "travel", "20000").int_at("id")
+    denied = at.send("salaries", "travel", "20000").int_at("id")
+    expect becomes_true(20s, () => shows(at, first) == :asked and shows(at, denied) == :asked)
+    as_denied = scene.reply(at.oz.client, denied, "deny").body
+
+    // Naming an officer clears a pending transfer at once, and a relay that's down sets nothing.
+    set_peer("smtp", :down)
+    expect scene.name_officer(at, yan.id).status() == 204
+    expect shows(at, first) == :neither
+    expect consistently(2m, () => shows(at, first) == :neither)
+    expect body_of(at, denied) == as_denied
+
+    // A refusal is shown, and the money stays held.
+    set_peer("smtp", :status(550))
+    expect becomes_true(15m, () => shows(at, first) == :refused)
+    listed = at.ann.client.get("/transfers?status=pending")
+    expect listed.int_at("items.size") == 1 and listed.json_at("items.0") == body_of(at, first)
+    award = at.ann.client.get(at.award)
+    expect award.json_at("categories.1.balance") == "85000.00"
+    expect award.json_at("categories.1.held") == "20000.00"
+
+    // The officer can still reply, and the closed transfer keeps its refusal.
+    approved = at.send("salaries", "travel", "15000").int_at("id")
+    expect becomes_true(20s, () => shows(at, approved) == :refused)
+    as_approved = scene.reply(yan.client, approved, "approve")
+    expect as_approved.text_at("status") == "approved"
+    expect as_approved.is_time_near("mail_refused_at", 0s)
+    expect scene.balances(at) == ["10000.00", "70000.00", "20000.00"]
+
+    set_peer("smtp", :ok)
+    since = checkpoint()
+    expect scene.name_officer(at, zoe.id).status() == 204
+    expect becomes_true(20s, () => shows(at, first) == :asked)
+    expect at.ann.client.get("/transfers/{first}").is_time_near("asked_at", 0s)
+    expect since.outgoing_calls("MAIL zoe@example.org").size == 1
+    expect body_of(at, approved) == as_approved.body
+
+    // The relay has all of Zoe's mail when Yan is named, and then says that it's taken.
+    set_peer("smtp", :slow(5s))
+    overtaken = at.send("salaries", "travel", "1000").int_at("id")
+    wait(2s)
+    expect shows(at, overtaken) == :neither
+    set_peer("smtp", :status(550))
+    expect scene.name_officer(at, yan.id).status() == 204
+    wait(10s)
+    expect since.outgoing_calls("MAIL zoe@example.org").size == 2
+    expect shows(at, overtaken) == :refused
+
+    withdrawn = at.ann.client.post("/transfers/{overtaken}/withdraw", "")
+    expect withdrawn.text_at("status") == "withdrawn" and shows(at, overtaken) == :refused
   })
 }
 
