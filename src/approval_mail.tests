@@ -1,8 +1,9 @@
 import json
 import keys
+import tasks
 import server/scenarios {
-  becomes_true, checkpoint, close, consistently, day, kill, last_as_reply, listen_at, set_peer,
-  start, wait, write_bytes,
+  PeerResponse, move_clock, becomes_true, checkpoint, close, consistently, day, kill, last_as_reply,
+  listen_at, set_peer, start, wait, write_bytes,
 }
 import server/test_db
 import ./scene { Office, office, transfer_json, with_server }
@@ -242,6 +243,86 @@ test "a transfer shows whether its present officer was reached" {
   })
 }
 
+table Relay | response: PeerResponse {
+  takes     | :ok
+  refuses   | :status(550)
+  puts_off  | :status(451)
+  is_down   | :down
+}
+
+type Step = send | deny_last | withdraw_last | name_oz | name_pat
+type Steps = List<(Step, Relay)> where it.size <= 5
+
+// The model: a pending transfer that shows neither field gets the relay's next final answer.
+data Modeled { id: Int, is_pending: Bool = true, shows: Shows = :neither }
+
+// Gives the relay time to answer each mail that's waiting, if it's going to.
+fn let_relay_answer(relay: Relay, edit model: List<Modeled>) {
+  set_peer("smtp", relay.response, optional: true)
+  move_clock(10m)  // the longest wait between tries
+  if relay is :puts_off | :is_down { return wait(2s) }
+  for edit transfer in model {
+    if transfer.is_pending and transfer.shows is :neither {
+      transfer.shows = if relay is :takes { :asked } else { :refused }
+    }
+  }
+
+  expect becomes_true(
+    15m,
+    () => test_db.rows("select id from st_jobs where ended_at is null").is_empty(),
+  )
+}
+
+test "a transfer shows the last word on its mail since the officer was named, and no money moves" (
+  steps: Steps,
+) {
+  set_time_limit(5m)
+  with_server(() => {
+    (at, pat) = (office(), scene.add_person("pat", "officer"))
+    other = Office { ..at, award: scene.add_award(at.ann, at.oz) }
+    elsewhere = other.send("salaries", "travel", "11000").int_at("id")
+    var model: List<Modeled> = [Modeled { id: at.send("salaries", "travel", "11000").int_at("id") }]
+    let_relay_answer(:takes, edit model)
+
+    var officer = copy at.oz
+    for (step, relay) in steps {
+      set_peer("smtp", :down, optional: true)  // So no mail goes out in the middle of a step.
+      match step {
+        :send => model.push(Modeled { id: at.send("salaries", "travel", "11000").int_at("id") })
+        :deny_last | :withdraw_last => if edit model.last_where(transfer => transfer.is_pending)
+            is some(last) {
+          closed = if step is :deny_last {
+            scene.reply(officer.client, last.id, "deny")
+          } else {
+            at.ann.client.post("/transfers/{last.id}/withdraw", "")
+          }
+
+          expect closed.status() == 200
+          last.is_pending = false
+        }
+        :name_oz | :name_pat => {
+          officer = if step is :name_oz { at.oz } else { pat }
+          expect scene.name_officer(at, officer.id).status() == 204
+          for edit transfer in model {
+            if transfer.is_pending { transfer.shows = :neither }
+          }
+        }
+      }
+
+      let_relay_answer(relay, edit model)
+      for transfer in model {
+        expect shows(at, transfer.id) == transfer.shows
+        expect body_of(at, transfer.id).contains(`"status":"pending"`) == transfer.is_pending
+      }
+
+      held = 11_000 * model.count(transfer => transfer.is_pending)
+      expect at.ann.client.get(at.award).json_at("categories.1.held") == "{held}.00"
+      expect scene.balances(at) == ["10000.00", "85000.00", "5000.00"]
+      expect shows(at, elsewhere) == :asked
+    }
+  })
+}
+
 // ## A slow relay
 // The fake relay is only ever slow once it has a whole mail, so these tests play one themselves.
 
@@ -318,5 +399,58 @@ test "whenever the relay is slow, it's given a mail only if that's still true an
     }
 
     expect becomes_true(15m, () => test_db.rows("select id from st_jobs").is_empty())
+  })
+}
+
+// Plays the relay up to where it would take the mail or refuse its address, and returns that line.
+fn hold_verdict(verdict: Shows) -> Text {
+  _ = write_bytes("relay", "", 2s)
+  for line in relay_lines[..if verdict is :asked { 7 } else { 5 }] {
+    _ = write_bytes("relay", "{line}\r\n", 2s)
+  }
+
+  if verdict is :asked { "250 taken\r\n" } else { "550 no such user\r\n" }
+}
+
+test "the answer to an earlier mail never shows once the officer is named, however close they are" {
+  set_time_limit(5m)
+  with_slow_relay(() => {
+    (at, pat) = (office(), scene.add_person("pat", "officer"))
+    (verdict, officer_id) = (each(Shows.asked, Shows.refused), each(at.oz.id, pat.id))
+    id = at.send("salaries", "travel", "20000").int_at("id")
+    line = hold_verdict(verdict)
+
+    // Each statement now takes a while, so the answer is saved before, during or after the naming.
+    // The relay never greets the new mail.
+    set_peer("sql", :slow(20ms))
+    answer_after = 60ms * each(0..12)
+    (_, named) = tasks.all(
+      () => {
+        wait(answer_after)
+        write_bytes("relay", line, 100ms)
+      },
+      () => {
+        wait(120ms)
+        scene.name_officer(at, officer_id)
+      },
+    )
+
+    expect named.status() == 204
+    expect consistently(2s, () => shows(at, id) == :neither)
+  })
+}
+
+test "the relay's answer is still shown if the transfer was closed while it had the mail" {
+  with_slow_relay(() => {
+    (at, verdict) = (office(), each(Shows.asked, Shows.refused))
+    id = at.send("salaries", "travel", "20000").int_at("id")
+    line = hold_verdict(verdict)
+    expect scene.reply(at.oz.client, id, "approve").status() == 200
+    _ = write_bytes("relay", line, 2s)
+    close("relay")
+
+    expect becomes_true(20s, () => shows(at, id) == verdict)
+    expect at.ann.client.get("/transfers/{id}").text_at("status") == "approved"
+    expect scene.balances(at) == ["10000.00", "65000.00", "25000.00"]
   })
 }
