@@ -1,11 +1,7 @@
 # Notes
 
 ## Open questions about the spec
-1. **Who should hear that an officer wasn't reached?** A mail that the relay refuses for good is only
-   logged, and its transfer holds money until someone notices. `asked_at` stays as it was, so after
-   a replacement it may be the time of the last officer's mail. The alternative is to show the
-   failure on the transfer.
-2. **Should names that look alike count as one category?** They're compared exactly. So an award can
+1. **Should names that look alike count as one category?** They're compared exactly. So an award can
    have a restricted "participants" beside an unrestricted "Participants", or one that differs only
    by a character that doesn't show, and the second takes money. The alternative is to refuse such
    an award.
@@ -23,6 +19,9 @@
 7. A sponsor's officer sees only their own awards.
 8. A transfer, a reply or a withdrawal is recorded with its time, in the name of whoever made it.
    An award's changes are dated in the order in which they took effect.
+9. A pending transfer's `asked_at` and `mail_refused_at` tell only of mail that was sent since its
+   award's officer was last named. No transfer shows both.
+10. What happens to a mail never changes a balance, a hold or a status.
 
 ## Other rules
 - A transfer waits if it would take the award's movement past ten percent, so the one that crosses
@@ -54,6 +53,13 @@
   or the transfer stops being pending. Until the moment that the relay takes it, closing the transfer
   or replacing its officer stops it. After a crash it may arrive twice. The officer can reply
   whether or not it arrived.
+- A relay that's down, slow or puts a mail off sets neither `asked_at` nor `mail_refused_at`. After a
+  refusal, the transfer stays pending and holds its money, and the relay's reason is logged.
+- Naming an award's officer, even the same one, clears both times on its pending transfers at once,
+  and no answer to an earlier mail is then recorded. Closed transfers keep what they show. If a
+  transfer is closed while the relay has its mail, the relay's answer is still recorded.
+- A transfer that was stored before `mail_refused_at` existed may show an earlier officer's
+  `asked_at`, or no sign of a refusal. Naming the award's officer again puts a pending one right.
 - An award has at most 200 categories, and 2,000 transfers in its whole life. Denied and withdrawn
   ones count, and an award that has used them all can't be rebudgeted again.
 - An amount is whole cents, up to 999,999,999,999.99. A name has up to 200 characters, and a

@@ -158,7 +158,7 @@ pub fn new_categories(_: Administrator) -> sql.Writable<Categories, sql.Everyone
 
 pub type Transfers {}
 
-// This leaves the two texts and `asked_at`.
+// This leaves the two texts, `asked_at` and `mail_refused_at`.
 Transfers is tables.Shared {
   name = "transfer"
   fixed = [

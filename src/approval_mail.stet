@@ -30,7 +30,14 @@ pub fn queue(edit tx: Tx, award_id: Int, transfer_id: Int) {
 // Asks about each pending transfer again, in place of the requests that are still waiting. The
 // caller holds the award's lock, so `saved` has every transfer that one of those could be for.
 pub fn queue_afresh(edit tx: Tx, award_id: Int, saved: Budget) {
+  // The jobs go first. That waits for an answer that's being saved, which is then cleared, and no
+  // later answer to a removed job is saved.
   Requests {}.remove_for(edit tx, "{award_id}")
+  tx.execute("""
+    update {access.transfers_for_mail()} set asked_at = null, mail_refused_at = null
+    where award_id = {award_id} and status = 'pending'
+    """)
+
   for transfer_id, transfer in saved.transfers {
     if transfer.status is :pending { queue(edit tx, award_id, transfer_id) }
   }
@@ -41,7 +48,7 @@ pub fn send_queued(relay: mail.Relay, config: Config) {
   Requests {}.run(
     :one_peer,
     (_: Text, job: jobs.Job<Text>) => send(relay, config, job),
-    note_sent,
+    note_outcome,
     jobs.Options { give_up: :not_ever },
   )
 }
@@ -58,9 +65,11 @@ data Pending is Row {
   officer_email: Text,
 }
 
-// Returns false if the transfer is no longer pending, so that there's nothing to ask.
-fn send(relay: mail.Relay, config: Config, job: jobs.Job<Text>) -> Bool {
-  pending = find_pending(job.value) else return false
+// How a request ends. There's nothing to ask about a transfer that's no longer pending.
+type Outcome = taken | refused | not_needed
+
+fn send(relay: mail.Relay, config: Config, job: jobs.Job<Text>) -> Outcome {
+  pending = find_pending(job.value) else return :not_needed
 
   // The relay may be slow, so look again just before it commits to the mail. If the transfer has
   // been closed or has a new officer, this try fails and the relay drops what it has.
@@ -71,8 +80,13 @@ fn send(relay: mail.Relay, config: Config, job: jobs.Job<Text>) -> Bool {
     confirm: () => find_pending(job.value) == some(pending),
   )
 
+  if verdict is :give_up(reason, _) {
+    Log.line("gave up asking about transfer {pending.id}: {reason}")
+    return :refused
+  }
+
   jobs.require_sent(verdict)
-  true
+  :taken
 }
 
 fn find_pending(transfer_id: Str) -> Pending? {
@@ -86,11 +100,15 @@ fn find_pending(transfer_id: Str) -> Pending? {
     """)
 }
 
-fn note_sent(_award_id: Text, edit tx: Tx, transfer_id: Text, was_sent: Bool) {
-  if not was_sent { return }
-  tx.execute(
-    "update {access.transfers_for_mail()} set asked_at = now() where id = {transfer_id}::bigint"
-  )
+// Both times are written, since a stored transfer may still have an earlier officer's `asked_at`.
+fn note_outcome(_award_id: Text, edit tx: Tx, transfer_id: Text, outcome: Outcome) {
+  if outcome is :not_needed { return }
+  tx.execute("""
+    update {access.transfers_for_mail()}
+    set asked_at = case when {outcome is :taken} then now() end,
+      mail_refused_at = case when {outcome is :refused} then now() end
+    where id = {transfer_id}::bigint
+    """)
 }
 
 // The justification is quoted line by line, so that it can't pose as the service's instructions.

@@ -5,6 +5,7 @@ import server/scenarios {
   PeerResponse, move_clock, becomes_true, checkpoint, close, consistently, day, kill, last_as_reply,
   listen_at, set_peer, start, wait, write_bytes,
 }
+import server/db { Db }
 import server/test_db
 import ./scene { Office, office, transfer_json, with_server }
 
@@ -86,10 +87,9 @@ test "a mail that the relay refuses for good is given up, until the officer is n
     set_peer("smtp", :status(550))
     id = at.send("salaries", "travel", "20000").int_at("id")
     answered = at.send("salaries", "travel", "30000").int_at("id")
-    expect becomes_true(
-      1m,
-      () => test_db.rows("select status from st_jobs") == [["given_up"], ["given_up"]],
-    )
+    expect becomes_true(1m, () => shows(at, id) == :refused and shows(at, answered) == :refused)
+    expect test_db.rows("select id from st_jobs").is_empty()
+    expect since.was_logged("transfer {id}: the mail was refused (550 at recipients)")
 
     // A later request isn't held up, and these two aren't tried again.
     set_peer("smtp", :ok)
@@ -243,6 +243,23 @@ test "a transfer shows whether its present officer was reached" {
   })
 }
 
+// An earlier build left `asked_at` as it was when it queued a mail to a new officer.
+test "a stored transfer keeps an earlier officer's time only until its waiting mail is refused" {
+  with_server(() => {
+    at = office()
+    set_peer("smtp", :status(451))
+    id = at.send("salaries", "travel", "20000").int_at("id")
+    with db.Pool = db.new_pool(), Db = test_db.of_scene() {
+      _ = db.execute("update transfer set asked_at = now()")
+    }
+
+    expect consistently(10s, () => shows(at, id) == :asked)
+    set_peer("smtp", :status(550))
+    move_clock(10m)
+    expect becomes_true(15m, () => shows(at, id) == :refused)
+  })
+}
+
 table Relay | response: PeerResponse {
   takes     | :ok
   refuses   | :status(550)
@@ -267,10 +284,7 @@ fn let_relay_answer(relay: Relay, edit model: List<Modeled>) {
     }
   }
 
-  expect becomes_true(
-    15m,
-    () => test_db.rows("select id from st_jobs where ended_at is null").is_empty(),
-  )
+  expect becomes_true(15m, () => test_db.rows("select id from st_jobs").is_empty())
 }
 
 test "a transfer shows the last word on its mail since the officer was named, and no money moves" (

@@ -220,5 +220,18 @@ pub Migrations is db.Schema {
               and status = 'pending')
         """,
     ),
+    db.step(
+      "add_mail_refused_at",
+      """
+        alter table transfer
+          add mail_refused_at timestamptz,
+          add constraint mail_has_one_outcome check (asked_at is null or mail_refused_at is null)
+            not valid
+        """,
+    ),
+    db.step(
+      "validate_mail_has_one_outcome",
+      "alter table transfer validate constraint mail_has_one_outcome",
+    ),
   ]
 }

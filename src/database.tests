@@ -214,6 +214,15 @@ test "the database refuses a note that's added after its reply" {
   })
 }
 
+test "the database refuses a mail that was both taken and refused" {
+  with_server(() => {
+    _ = office().send("salaries", "travel", "20000")
+    expect_refused("mail_has_one_outcome", [
+      "update transfer set asked_at = now(), mail_refused_at = now()",
+    ])
+  })
+}
+
 // What another program might write. Sizes are in thousands, on an award of 100 with 85 in salaries.
 type Thousands = Int where 1 <= it <= 90
 type Write = add_pending(Thousands) | add_applied(Thousands) | approve_all | deny_all

@@ -23,7 +23,8 @@ claim never uses Db.write except [
   ledger.update,
   ledger.add_justification,
   ledger.add_note,
-  approval_mail.note_sent,
+  approval_mail.queue_afresh,
+  approval_mail.note_outcome,
   accounts.add_account,
   accounts.replace_token,
 ]

@@ -34,6 +34,7 @@ data TransferView is Json, Row {
   recorded_by: Int,
   recorded_at: Moment,
   asked_at: Moment?,
+  mail_refused_at: Moment?,
   closed_by: Int?,
   closed_at: Moment?,
   closed_note: Text?,
