@@ -1,5 +1,7 @@
+import json
 import keys
 import tasks
+import server/db { Db }
 import server/scenarios { anonymous, becomes_true, checkpoint, consistently, wait }
 import server/test_db
 import ./scene { add_person, award_json, add_award, office, operator, reply, with_server }
@@ -54,6 +56,75 @@ test "an award that's wrong is refused, and nothing is saved" {
   })
 }
 
+// The usual award, with another name for its restricted category and for "travel".
+fn award_with_names(officer_id: Int, restricted: Str, unrestricted: Str) -> Text {
+  award_json(officer_id)
+    .replace(`"participants"`, json.quote(restricted))
+    .replace(`"travel"`, json.quote(unrestricted))
+}
+
+test "an award with two categories that look alike is refused, whatever their restrictions" {
+  with_server(() => {
+    (ann, oz) = (add_person("ann", "administrator"), add_person("oz", "officer"))
+    for (name, twin) in [
+      ("participants", "Participants"),
+      ("participants", "participants\u{200b}"),
+      ("participant support", "participant\u{a0}support"),
+      ("participant support", "participant  support"),
+      ("participant support", "participantsupport"),
+      ("caf\u{e9}", "CAFE\u{301}"),
+    ] {
+      body = award_with_names(oz.id, name, twin)
+      for sent in [body, body.replace("true", "false"), body.replace("false", "true")] {
+        refused = ann.client.post("/awards", sent)
+        expect refused.status() == 422 and refused.text_at("code") == "duplicate_category"
+      }
+    }
+
+    expect test_db.rows("select id from award").is_empty()
+  })
+}
+
+test "names that differ in any other way are kept as typed, and have to be given exactly" {
+  with_server(() => {
+    at = office()
+    names: List<Text> = [
+      "Sea  Time",
+      "cafe",
+      "caf\u{e9}",
+      "the\u{301}",
+      "travel",
+      "travel (foreign)",
+    ]
+    id = at.ann.client.post("/awards", award_with_categories(names, at.oz.id)).int_at("id")
+    opened = scene.Office { ..at, award: "/awards/{id}" }
+    shown = at.ann.client.get(opened.award)
+    for index, name in names { expect shown.text_at("categories.{index}.name") == name }
+
+    for name in ["Travel", "Sea Time", "th\u{e9}"] {
+      refused = opened.send("cafe", name, "0.01")
+      expect refused.status() == 422 and refused.text_at("code") == "unknown_category"
+    }
+
+    expect opened.send("cafe", "travel", "0.01").status() == 201
+  })
+}
+
+test "an award that's already stored with twins works as before" {
+  with_server(() => {
+    at = office()
+    with db.Pool = db.new_pool(), Db = test_db.of_scene() {
+      _ = db.execute("insert into category values (1, 'Participants', 0, 0, false)")
+    }
+
+    expect at.send("salaries", "Participants", "1").status() == 201
+    expect at.send("salaries", "participants", "1").text_at("code") == "restricted_category"
+    shown = at.ann.client.get(at.award)
+    expect shown.text_at("categories.0.name") == "Participants"
+    expect shown.text_at("categories.1.name") == "participants"
+  })
+}
+
 test "administrators see every award, and an officer only their own" {
   with_server(() => {
     (ann, bo) = (add_person("ann", "administrator"), add_person("bo", "administrator"))
@@ -94,23 +165,24 @@ test "a new officer takes over the pending transfers, and the last one loses the
 }
 
 // An award with a dollar in each category.
-fn award_with_categories(count: Int, officer_id: Int) -> Text {
-  categories = List.filled_by(count, index => {
-    "\{\"name\":\"part {index}\",\"starting\":1,\"is_restricted\":false}"
+fn award_with_categories(names: [Text], officer_id: Int) -> Text {
+  categories = names.map(name => {
+    "\{\"name\":{json.quote(name)},\"starting\":1,\"is_restricted\":false}"
   })
 
-  "\{\"title\":\"Kelp\",\"sponsor\":\"NSF\",\"total\":{count},\"officer_id\":{officer_id},"
+  "\{\"title\":\"Kelp\",\"sponsor\":\"NSF\",\"total\":{names.size},\"officer_id\":{officer_id},"
     + "\"categories\":[{categories.join(",")}]}"
 }
 
 test "an award may have 200 categories, and not 201" {
   with_server(() => {
     (ann, oz) = (add_person("ann", "administrator"), add_person("oz", "officer"))
-    refused = ann.client.post("/awards", award_with_categories(201, oz.id))
+    names = List.filled_by(201, index => "part {index}")
+    refused = ann.client.post("/awards", award_with_categories(names, oz.id))
     expect refused.status() == 400 and refused.text_at("field") == "categories"
     expect test_db.rows("select id from award").is_empty()
 
-    id = ann.client.post("/awards", award_with_categories(200, oz.id)).int_at("id")
+    id = ann.client.post("/awards", award_with_categories(names[..200], oz.id)).int_at("id")
     expect ann.client.get("/awards/{id}").int_at("categories.size") == 200
   })
 }
