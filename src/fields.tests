@@ -1,4 +1,6 @@
+import sim
 import unicode
+import ./budget { Award, Line }
 
 // Every character that Unicode calls white space, or says isn't shown.
 fn unseen_chars() -> List<Char> {
@@ -27,4 +29,70 @@ test "no name, justification or note may look empty" {
 test "unseen characters are fine beside ones that show" {
   text = each("می\u{200c}خواهم", "👩\u{200d}🔬", "Hearts ❤\u{fe0f}", "co\u{ad}operate", "0")
   expect Name.of(text) is not none and Prose.of(text) is not none
+}
+
+// ## Names that look alike
+
+// Whether an award with these two categories, and another between them, is refused.
+fn are_twins(first: Str, second: Str) -> Bool {
+  lines = [
+    Line { name: first, starting: 1, is_restricted: true },
+    Line { name: "in between", starting: 1, is_restricted: false },
+    Line { name: second, starting: 1, is_restricted: false },
+  ]
+
+  award = Award { title: "Coral reefs", sponsor: "NSF", total: 3, officer_id: 7 }
+  _ = budget.open(award, lines) catch :duplicate_category { return true }
+  false
+}
+
+test "no character that doesn't show makes a new category, even between a letter and its accent" {
+  // These are blank too, though Unicode doesn't list them.
+  for char in unseen_chars() + "\u{2800}\u{fff9}\u{fffa}\u{fffb}\u{1d159}".char_list() {
+    expect are_twins("caf\u{e9}", "{char}ca{char}fe{char}\u{301}{char}")
+  }
+}
+
+// Unicode's default rules don't pair the dotless i with I, which README.md says.
+test "no change of case or of normal form makes a new category" {
+  for code in 0..0x30000 {
+    name = "{Char.of(u32(code)) else continue}"
+    if name == "ı" { continue }
+    for twin in [unicode.upper(name), unicode.lower(name), unicode.nfd(name), unicode.nfc(name)] {
+      expect twin == name or are_twins(name, twin)
+    }
+  }
+}
+
+// Each of these differs from the rest in a way that counts, and has several ways to be typed.
+table Letter  | spellings: [Str; 3] {
+  e           | ["e", "E", "e"]
+  e_acute     | ["\u{e9}", "E\u{301}", "e\u{200b}\u{301}"]
+  e_two_marks | ["\u{1ec7}", "E\u{323}\u{302}", "e\u{302}\u{34f}\u{323}"]
+  cyrillic_e  | ["\u{435}", "\u{415}", "\u{435}"]
+  wide_e      | ["\u{ff45}", "\u{ff25}", "\u{ff45}"]
+  sigma       | ["σ", "Σ", "ς"]
+  hyphen      | ["-", "-", "-"]
+}
+
+const gaps: [Str; 5] = ["", " ", "\u{a0}", "  ", "\u{200d}"]
+
+type Word = List<Letter> where 1 <= it.size <= 3
+
+fn typed_somehow(word: Word) -> Text {
+  word.map(letter => "{sim.one_of(letter.spellings)}{sim.one_of(gaps)}").join("")
+}
+
+test "two names are one category just when they have the same letters, however they're typed" (
+  word: Word,
+  other: Word,
+) {
+  expect are_twins(typed_somehow(word), typed_somehow(word))
+  expect are_twins(typed_somehow(word), typed_somehow(other)) == (word == other)
+}
+
+test "an accent, punctuation or a letter of another alphabet makes a new category" {
+  (one, other) = (each(Letter.all), each(Letter.all))
+  expect are_twins("caf{one.spellings[0]}", "caf{other.spellings[1]}") == (one == other)
+  expect not are_twins("caf", "caf{one.spellings[0]}")
 }
