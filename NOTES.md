@@ -1,10 +1,7 @@
 # Notes
 
 ## Open questions about the spec
-1. **Should names that look alike count as one category?** They're compared exactly. So an award can
-   have a restricted "participants" beside an unrestricted "Participants", or one that differs only
-   by a character that doesn't show, and the second takes money. The alternative is to refuse such
-   an award.
+None.
 
 ## Rules that must always hold
 1. An award's category balances always add up to its total.
@@ -22,6 +19,7 @@
 9. A pending transfer's `asked_at` and `mail_refused_at` tell only of mail that was sent since its
    award's officer was last named. No transfer shows both.
 10. What happens to a mail never changes a balance, a hold or a status.
+11. No new award has two categories that look alike, as README.md defines that.
 
 ## Other rules
 - A transfer waits if it would take the award's movement past ten percent, so the one that crosses
@@ -37,7 +35,9 @@
 - A pending transfer never expires. Any administrator may withdraw it, which is final.
 - An award's total, categories and restrictions are fixed when it's opened. There are no amendments,
   and nothing is ever deleted.
-- Category names are compared exactly, so "Travel" isn't "travel".
+- Category names are stored and shown as typed, and a transfer has to give them exactly, so "Travel"
+  isn't "travel". An award that's already stored with names that look alike works as any other does.
+- A name that's malformed by itself, as with a space at its end, gets 400 even if it has a twin.
 - All administrators work on all awards, and whoever opens one picks its officer. After that only
   the operator can replace the officer, who then gets one mail for each pending transfer. Naming the
   same officer again sends those mails again.

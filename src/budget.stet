@@ -3,6 +3,7 @@
 import json { Json }
 import maps
 import sql { Row }
+import ./fields { look_key }
 import ./rules
 
 pub type Usd = Decimal(2)
@@ -95,9 +96,9 @@ pub fn Budget.held_cents(self, name: Str) -> i128 {
 pub data Line { name: Text, starting: Amount, is_restricted: Bool }
 
 pub fn open(award: Award, lines: [Line]) -> Budget {
-  claim if succeeds { rules.is_sound(result) }
+  claim if succeeds { rules.is_sound(result) and rules.has_no_twins(result) }
 
-  // It's accepted whenever its lines have different names and add up to its total.
+  // It's accepted whenever no two of its lines' names look alike, and they add up to its total.
   claim succeeds == (has_distinct_names(lines) and starting_cents(lines) == award.total.units)
 
   // It has the categories that were asked for, and nothing else.
@@ -109,7 +110,7 @@ pub fn open(award: Award, lines: [Line]) -> Budget {
     result.categories.size == lines.size and result.transfers.is_empty()
   }
 
-  var categories = Map<Text, Category>()
+  var categories = Map<Text, Category>(), keys = Set<Text>()
   for at, line in lines {
     invariant every done in lines[..at] { has_line(categories, done) }
     invariant every _, category in categories { category.balance == category.starting }
@@ -117,11 +118,16 @@ pub fn open(award: Award, lines: [Line]) -> Budget {
       any done in lines[..at] { done.name == name }
     }
 
+    invariant every done in lines[..at] { keys.has(look_key(done.name)) }
+    invariant every key in keys {
+      any done in lines[..at] { look_key(done.name) == key }
+    }
+
     invariant has_distinct_names(lines[..at]) and categories.size == at
     invariant maps.sum(categories, category => category.balance.units)
       == starting_cents(lines[..at])
 
-    if categories.has(line.name) { fail Refusal.duplicate_category }
+    if not keys.add(look_key(line.name)) { fail Refusal.duplicate_category }
     categories[line.name] = Category {
       starting: line.starting,
       balance: line.starting,
@@ -138,7 +144,7 @@ pub fn open(award: Award, lines: [Line]) -> Budget {
 
 spec fn has_distinct_names(lines: [Line]) -> Bool {
   every at in 0..lines.size {
-    every before in 0..at { lines[before].name != lines[at].name }
+    every before in 0..at { look_key(lines[before].name) != look_key(lines[at].name) }
   }
 }
 

@@ -18,7 +18,7 @@ data TransferRow is Row { id: Int, transfer: Transfer }
 
 // Saves a new award, and returns its id.
 pub fn open(edit tx: Tx, by: Administrator, opened: Budget) -> Int {
-  proved require rules.is_sound(opened)
+  proved require rules.is_sound(opened) and rules.has_no_twins(opened)
 
   award = opened.award
   award_id = row.required(tx.execute_one<Int>("""

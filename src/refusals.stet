@@ -4,7 +4,11 @@ import ./budget { Refusal }
 
 pub fn to_error(refusal: Refusal) -> error.Error {
   match refusal {
-    :duplicate_category => error.new(422, "a category is listed twice", code: "duplicate_category")
+    :duplicate_category => error.new(
+      422,
+      "two categories have the same name, or names that look alike",
+      code: "duplicate_category",
+    )
     :total_mismatch =>
       error.new(422, "the categories don't add up to the total", code: "total_mismatch")
     :unknown_category => error.new(422, "the award has no such category", code: "unknown_category")

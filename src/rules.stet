@@ -2,6 +2,7 @@
 // functions, so that a slip there can't change the rules too.
 import maps
 import ./budget { Actor, Award, Budget, Refusal, Transfer }
+import ./fields { look_key }
 
 // Every change to a stored budget is made through this, so its claims are proved of each one.
 pub fn keep(
@@ -102,6 +103,13 @@ pub fn movement_cents(budget: Budget) -> i128 {
 }
 
 fn took_effect(transfer: Transfer) -> Bool { transfer.status is :applied | :approved }
+
+// This is only asked of a new budget, since an older one may have twins and has to keep working.
+pub spec fn has_no_twins(budget: Budget) -> Bool {
+  every name, _ in budget.categories {
+    every other, _ in budget.categories { name == other or look_key(name) != look_key(other) }
+  }
+}
 
 // What's true of every stored budget.
 pub fn is_sound(budget: Budget) -> Bool {
