@@ -1,5 +1,5 @@
 #!/usr/bin/env python3
-"""Runs two copies of the built server on one database: a race, and then the largest award."""
+"""Runs two copies of the built server on one database: a race, and then the largest awards."""
 import json
 import os
 import subprocess
@@ -9,6 +9,7 @@ import urllib.request
 from concurrent.futures import ThreadPoolExecutor
 from datetime import datetime
 from decimal import Decimal
+from urllib.parse import quote
 
 OPERATOR = "the-operator-token-for-this-script"
 PORTS = [int(os.environ["PORT"]), int(os.environ["PORT"]) + 1]
@@ -90,6 +91,11 @@ def race():
     assert [category["balance"] for category in shown["categories"]] == [0, 1000], shown
 
 
+def run_sql(statements):
+    psql = ["psql", "-qX1", "-f", "-", "-v", "ON_ERROR_STOP=1", os.environ["DATABASE_URL"]]
+    subprocess.run(psql, input=f"set client_encoding = 'UTF8'; {statements}".encode(), check=True)
+
+
 def largest():
     names = [f"{WIDE * 197}{n:03}" for n in range(MAX_CATEGORIES)]
     most, prose = 999_999_999_999.99, WIDE * 2000
@@ -106,8 +112,7 @@ def largest():
         update transfer
         set status = 'approved', closed_by = {oz_id}, closed_at = now(), closed_note = '{prose}'
         where award_id = {award}"""
-    psql = ["psql", "-qX1", "-f", "-", "-v", "ON_ERROR_STOP=1", os.environ["DATABASE_URL"]]
-    subprocess.run(psql, input=f"set client_encoding = 'UTF8'; {fill}".encode(), check=True)
+    run_sql(fill)
 
     path, body = f"/awards/{award}/transfers", transfer(names[0], names[-1], most, prose)
     first = expect(201, ann, "POST", path, body)["id"]
@@ -130,6 +135,27 @@ def largest():
     assert shown["moved"] == Decimal(str(most)) * (MAX_TRANSFERS - 1)
 
 
+def most_pending():
+    # To be compared, each of these Greek letters is taken apart into four characters.
+    names = [f"{chr(0x1F82) * 197}{n:03}" for n in range(MAX_CATEGORIES)]
+    award = open_award("Waiting", MAX_TRANSFERS, {name: 10 for name in names})
+    run_sql(f"""
+        insert into transfer (award_id, from_category, to_category, amount, justification,
+          recorded_by, recorded_at, status, mail_refused_at)
+        select {award}, name, case name when '{names[0]}' then '{names[1]}' else '{names[0]}' end,
+          1, 'A boat.', {ann_id}, now(), 'pending', now()
+        from category, generate_series(1, 10) where award_id = {award}""")
+
+    # The second time, both copies are saving the first one's mails.
+    for _ in range(2):
+        expect(204, OPERATOR, "PUT", f"/awards/{award}/officer", {"officer_id": oz_id})
+        shown, after = [], ""
+        while after is not None:
+            page = call(ann, "GET", f"/transfers?award_id={award}&after={quote(after)}")[1]
+            shown, after = shown + page["items"], page.get("next")
+        assert len(shown) == MAX_TRANSFERS and not any("mail_refused_at" in item for item in shown)
+
+
 settings = {
     "OPERATOR_TOKEN": OPERATOR,
     "SMTP": "log",
@@ -147,6 +173,7 @@ try:
     oz_id, oz = add_person("oz", "officer")
     race()
     largest()
+    most_pending()
 finally:
     for server in servers:
         server.terminate()
