@@ -1,7 +1,11 @@
 # Notes
 
 ## Open questions about the spec
-None.
+1. **Is every 5xx from the relay a refusal for good?** Here it's only one that blames the address or
+   the message, such as a plain 550, "550 5.1.1" or 553. One that may mean a spent quota or a wrong
+   setting, such as "550 5.7.1" or a plain 554, is logged and retried, and its transfer shows neither
+   time. Counting those would show them, but one bad setting would then end every waiting request,
+   until the operator had named each award's officer again.
 
 ## Rules that must always hold
 1. An award's category balances always add up to its total.
