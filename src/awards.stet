@@ -8,7 +8,7 @@ import server/row_ids { Id }
 import server/verbs { Verbs }
 import ./access { Administrator, Awards, Operator, Viewer }
 import ./approval_mail
-import ./budget { Amount, Award, Budget, PositiveAmount, Usd }
+import ./budget { Amount, Award, Budget, PositiveAmount, Usd, max_categories }
 import ./fields { Name, Paging }
 import ./ledger
 import ./refusals
@@ -21,8 +21,6 @@ pub fn add_routes(edit router: http.Router<Text>) {
     group.change("PUT /awards/:id/officer", replace_officer)
   })
 }
-
-const max_categories = 200
 
 // `is_restricted` has no default, so that a restriction can't be lost by leaving it out.
 data NewCategory is Json { name: Name, starting: Amount, is_restricted: Bool }

@@ -1,5 +1,7 @@
 // One award's budget as a plain value, and the changes that can be made to it. rules.stet says what
 // every change has to keep true.
+part amending
+
 import json { Json }
 import maps
 import sql { Row }
@@ -43,11 +45,14 @@ pub data Transfer {
 
 pub Transfer is Row
 
-// A category's key is its name, and a transfer's is its id.
+// A category's key is its name, and a transfer's or an amendment's is its id. `proposed` has what
+// the pending amendment would do to each category that it names, and is empty if there's none.
 pub data Budget {
   award: Award,
   categories: Map<Text, Category> = Map(),
   transfers: Map<Int, Transfer> = Map(),
+  amendments: Map<Int, Amendment> = Map(),
+  proposed: Map<Text, Change> = Map(),
 }
 
 // Who makes a change, with their account's id.
@@ -63,6 +68,12 @@ pub type Refusal =
   | too_many_transfers
   | unknown_transfer
   | not_pending
+  | mixed_amendment
+  | total_out_of_range
+  | amendment_pending
+  | duplicate_reference
+  | too_many_categories
+  | too_many_amendments
   | not_the_officer
   | wrong_role
 
@@ -81,10 +92,16 @@ pub fn Budget.moved_cents(self) -> i128 {
 // The most that can move with no approval. Rounding down loses nothing, as amounts are whole cents.
 pub fn Budget.threshold_cents(self) -> Int { @award.total.units / 10 }
 
-// How much of a category's balance is promised to pending transfers. Nothing else may take that
-// money, so that whatever the sponsor approves can be carried out.
+// How much of a category's balance is promised to pending transfers and a pending cut. Nothing else
+// may take that money, so that whatever the sponsor approves can be carried out.
 pub fn Budget.held_cents(self, name: Str) -> i128 {
-  maps.sum(@transfers, transfer => {
+  cut = if @proposed.get(name) is some(change) and change.amount < 0 {
+    -change.amount.units
+  } else {
+    0
+  }
+
+  cut + maps.sum(@transfers, transfer => {
     is_held = transfer.status is :pending and transfer.request.from_category == name
     if is_held { transfer.request.amount.units } else { 0 }
   })

@@ -137,3 +137,78 @@ test "nobody does another role's job" {
 
   expect budget.replace_officer(8, each(administrator, :officer(7))) fails :wrong_role
 }
+
+// ## Amendments
+
+fn change(category: Str, amount: SignedAmount, target: Target = :existing) -> NoticeLine {
+  NoticeLine { category, change: Change { target, amount } }
+}
+
+// Returns the amendment's id.
+fn Budget.propose(edit self, lines: List<NoticeLine>, reference: Str = "Mod 1") -> Int {
+  @amend(Notice { reference, lines }, administrator, Moment.epoch())
+  expect rules.is_sound(self)
+  maps.last_key(@amendments)
+}
+
+test "a pending amendment's money and categories can't be used, and the threshold stays" {
+  var budget = sample()
+  id = budget.propose([change("travel", 1_000), change("equipment", 500, :new_unrestricted)])
+  expect budget.amendments[id].total_before == 1_000 and budget.amendments[id].total_after == 2_500
+  expect budget.award == sample().award and budget.categories == sample().categories
+
+  expect budget.send("travel", "salaries", 50.01) fails :insufficient_funds
+  expect budget.send("salaries", "equipment", 1) fails :unknown_category
+  expect budget.send("salaries", "travel", 100.01) == :pending
+  expect budget.propose([change("travel", 1)], "Mod 2") fails :amendment_pending
+}
+
+test "a cut and a pending transfer can't hold the same money, whichever comes first" {
+  var budget = sample()
+  expect budget.send("salaries", "travel", 200) == :pending
+  expect budget.propose([change("salaries", -650.01)]) fails :insufficient_funds
+  expect budget.propose([change("travel", -50.01)]) fails :insufficient_funds
+
+  _ = budget.propose([change("salaries", -640)])
+  expect budget.held_cents("salaries") == 84_000 and budget.balances() == [850, 50, 100]
+  expect budget.send("salaries", "travel", 10.01) fails :insufficient_funds
+  expect budget.send("salaries", "travel", 10) == :applied
+}
+
+test "an amendment that's refused changes nothing" {
+  var budget = sample()
+  (cut, stipends) = (change("salaries", -1), change("stipends", 1, :new_restricted))
+  expect budget.propose([cut, change("participants", 1)]) fails :mixed_amendment
+  expect budget.propose([stipends, cut]) fails :mixed_amendment
+  expect budget.propose([change("Travel", 1)]) fails :unknown_category
+  expect budget.propose([stipends, change("stipends", 1)]) fails :unknown_category
+  expect budget.propose([cut, cut]) fails :duplicate_category
+  expect budget.propose([
+    change(each("travel", "Tra vel"), 0, :new_restricted),
+  ]) fails :duplicate_category
+  expect budget.propose([
+    stipends,
+    change("STIPENDS", 1, :new_unrestricted),
+  ]) fails :duplicate_category
+  expect budget.propose([change("rent", -1, :new_unrestricted)]) fails :insufficient_funds
+  expect budget.propose([change("salaries", 999_999_999_000)]) fails :total_out_of_range
+  expect budget.propose([
+    change("salaries", -850),
+    change("travel", -50),
+    change("participants", -100),
+  ]) fails :total_out_of_range
+  expect budget.amend(
+    Notice { reference: "Mod 1", lines: [cut] },
+    each(Actor.officer(7), :operator),
+    Moment.epoch(),
+  ) fails :wrong_role
+  expect budget == sample()
+}
+
+test "an amendment may reach the largest total and 200 categories" {
+  var budget = sample()
+  added = List.filled_by(198, index => change("part {index}", 0, :new_unrestricted))
+  expect budget.propose(added) fails :too_many_categories
+  id = budget.propose(added[1..] + [change("salaries", 999_999_998_999.99)])
+  expect budget.amendments[id].total_after == 999_999_999_999.99
+}

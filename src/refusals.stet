@@ -16,12 +16,27 @@ pub fn to_error(refusal: Refusal) -> error.Error {
     :restricted_category =>
       error.new(422, "a restricted category can't receive money", code: "restricted_category")
     :insufficient_funds => error.conflict(
-      "that's more than the category has, apart from what's held for pending transfers",
+      "that's more than the category has, apart from what's held for pending transfers and cuts",
       code: "insufficient_funds",
     )
     :too_many_transfers =>
       error.conflict("the award has as many transfers as it may", code: "too_many_transfers")
     :not_pending => error.conflict("the transfer isn't pending", code: "not_pending")
+    :mixed_amendment =>
+      error.new(422, "an amendment can't both add and cut money", code: "mixed_amendment")
+    :total_out_of_range => error.new(
+      422,
+      "the total has to stay between 0.01 and 999,999,999,999.99",
+      code: "total_out_of_range",
+    )
+    :amendment_pending =>
+      error.conflict("the award already has an amendment waiting", code: "amendment_pending")
+    :duplicate_reference =>
+      error.conflict("an approved amendment has that reference", code: "duplicate_reference")
+    :too_many_categories =>
+      error.conflict("the award would have too many categories", code: "too_many_categories")
+    :too_many_amendments =>
+      error.conflict("the award has as many amendments as it may", code: "too_many_amendments")
     :wrong_role => error.forbidden("your role can't do that")
 
     // An officer can't learn that another's transfer exists.

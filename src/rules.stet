@@ -119,6 +119,9 @@ pub fn is_sound(budget: Budget) -> Bool {
     and unapproved_is_within_threshold(budget)
     and balances_follow_transfers(budget)
     and pending_is_covered(budget)
+    and proposal_is_pending(budget)
+    and proposal_fits_categories(budget)
+    and proposal_goes_one_way(budget)
 }
 
 pub fn adds_up(budget: Budget) -> Bool {
@@ -166,11 +169,17 @@ pub fn effect_on(name: Str, transfer: Transfer) -> Int {
   received - given
 }
 
-// The sponsor could approve every pending transfer, in any order, with no overdraft.
+// The sponsor could approve everything that's pending, in any order, with no overdraft.
 pub fn pending_is_covered(budget: Budget) -> Bool {
   every name, category in budget.categories {
-    pending_cents(budget.transfers, name) <= category.balance.units
+    pending_cents(budget.transfers, name) + cut_cents(budget, name) <= category.balance.units
   }
+}
+
+pub fn cut_cents(budget: Budget, name: Str) -> Int { max(-proposed_cents(budget, name), 0) }
+
+pub fn proposed_cents(budget: Budget, name: Str) -> Int {
+  if budget.proposed.get(name) is some(change) { change.amount.units } else { 0 }
 }
 
 pub fn pending_cents(transfers: Map<Int, Transfer>, name: Str) -> i128 {
@@ -181,4 +190,32 @@ pub fn pending_from(name: Str, transfer: Transfer) -> Int {
   request = transfer.request
   is_pending = transfer.status is :pending and request.from_category == name
   if is_pending { request.amount.units } else { 0 }
+}
+
+// The proposed changes belong to the one pending amendment, whose totals say what they'd do.
+pub fn proposal_is_pending(budget: Budget) -> Bool {
+  sum = maps.sum(budget.proposed, change => change.amount.units)
+  waiting = maps.count(budget.amendments, amendment => amendment.status is :pending)
+  (waiting == 1 or (waiting == 0 and budget.proposed.is_empty()))
+    and every _, amendment in budget.amendments {
+      amendment.status is not :pending
+        or (amendment.total_before == budget.award.total
+          and amendment.total_after.units == budget.award.total.units + sum)
+    }
+}
+
+// A change is to a category that's there, and a new category replaces none and isn't overdrawn.
+pub fn proposal_fits_categories(budget: Budget) -> Bool {
+  every name, change in budget.proposed {
+    if change.target is :existing {
+      budget.categories.has(name)
+    } else {
+      not budget.categories.has(name) and change.amount >= 0
+    }
+  }
+}
+
+pub fn proposal_goes_one_way(budget: Budget) -> Bool {
+  (every _, change in budget.proposed { change.amount >= 0 })
+    or every _, change in budget.proposed { change.amount <= 0 }
 }
