@@ -176,8 +176,52 @@ pub fn transfers(viewer: Viewer) -> sql.Rows<Transfers> {
   Transfers.rows().where("award_id in (select award.id from {awards(viewer)})").read_only()
 }
 
+pub type Amendments {}
+
+// As for a transfer, this leaves the two texts and the times of its mail.
+Amendments is tables.Shared {
+  name = "amendment"
+  fixed = [
+    "id", "award_id", "reference", "total_before", "total_after", "recorded_by", "recorded_at",
+    "status", "closed_by", "closed_at",
+  ]
+}
+
+pub Amendments is row_ids.Table {
+  Key = Int
+  fn column() -> row_ids.Column { Amendments.whole().ids_in("id") }
+}
+
+pub fn amendments(viewer: Viewer) -> sql.Rows<Amendments> {
+  Amendments.rows().where("award_id in (select award.id from {awards(viewer)})").read_only()
+}
+
+pub type AmendmentLines {}
+
+AmendmentLines is tables.Shared {
+  name = "amendment_line"
+  fixed = ["award_id", "amendment_id", "position", "category", "target", "amount"]
+}
+
+pub fn amendment_lines(viewer: Viewer) -> sql.Rows<AmendmentLines> {
+  AmendmentLines.rows().where("award_id in (select award.id from {awards(viewer)})").read_only()
+}
+
+pub type ProposedChanges {}
+
+ProposedChanges is tables.Shared {
+  name = "proposed_change"
+  fixed = ["award_id", "name", "target", "amount"]
+}
+
+pub fn proposed_changes(viewer: Viewer) -> sql.Rows<ProposedChanges> {
+  ProposedChanges.rows().where("award_id in (select award.id from {awards(viewer)})").read_only()
+}
+
 // These have no caller. package.stet lets only the module that each names use it.
 pub fn awards_for_ledger() -> sql.Writable<Awards, sql.Everyone> { Awards.rows() }
 pub fn transfers_for_ledger() -> sql.Writable<Transfers, sql.Everyone> { Transfers.rows() }
+pub fn amendments_for_ledger() -> sql.Writable<Amendments, sql.Everyone> { Amendments.rows() }
+pub fn lines_for_ledger() -> sql.Writable<AmendmentLines, sql.Everyone> { AmendmentLines.rows() }
 pub fn awards_for_mail() -> sql.Rows<Awards> { Awards.rows().read_only() }
 pub fn transfers_for_mail() -> sql.Writable<Transfers, sql.Everyone> { Transfers.rows() }

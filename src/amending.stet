@@ -16,6 +16,7 @@ pub data Change { target: Target, amount: SignedAmount }
 pub Change is Row
 
 pub data NoticeLine { category: Text, change: Change }
+pub NoticeLine is Row
 
 // The sponsor's notice, as an administrator enters it.
 pub data Notice { reference: Text, lines: List<NoticeLine> }

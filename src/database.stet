@@ -233,5 +233,46 @@ pub Migrations is db.Schema {
       "validate_mail_has_one_outcome",
       "alter table transfer validate constraint mail_has_one_outcome",
     ),
+
+    // `amendment_line` is the record of what was sent. `proposed_change` repeats the pending
+    // amendment's lines, so that a change to the award needn't load the others'. An older build
+    // would let a transfer take a cut's money, so it mustn't start.
+    db.step(
+      "create_amendment",
+      """
+        create table amendment (
+          id bigserial primary key,
+          award_id bigint not null references award,
+          reference text not null,
+          justification text not null default '',
+          total_before numeric(14, 2) not null,
+          total_after numeric(14, 2) not null check (total_after > 0),
+          recorded_by bigint not null references account,
+          recorded_at timestamptz not null,
+          status text not null,
+          asked_at timestamptz,
+          mail_refused_at timestamptz,
+          closed_by bigint references account,
+          closed_at timestamptz,
+          closed_note text);
+        create index amendment_by_award on amendment (award_id, id);
+        create index amendment_by_status on amendment (status, id);
+        create unique index one_amendment_waits on amendment (award_id) where status = 'pending';
+        create table amendment_line (
+          award_id bigint not null references award,
+          amendment_id bigint not null references amendment,
+          position integer not null,
+          category text not null,
+          target text not null check (target in ('existing', 'new_unrestricted', 'new_restricted')),
+          amount numeric(14, 2) not null,
+          primary key (amendment_id, position));
+        create table proposed_change (
+          award_id bigint not null references award,
+          name text not null,
+          target text not null,
+          amount numeric(14, 2) not null,
+          primary key (award_id, name))
+        """,
+    ).block_rollback(),
   ]
 }

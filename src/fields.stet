@@ -1,10 +1,16 @@
 // The values that callers send to more than one route.
 import smtp
 import unicode
+import server/http
 import server/owned
+import ./budget { Status }
 
 // A list's `after` and `limit`, from the query string.
 pub type Paging = owned.Wanted<100>
+
+// Narrows a list of transfers or amendments.
+pub data Filter { award_id: Int? = none, status: Status? = none }
+pub Filter is http.Query
 
 // One line, which is safe in a mail's subject.
 pub type Name = Text

@@ -5,7 +5,7 @@ import server/db_group
 import server/http
 import server/row
 import ./access { Administrator, Author, Viewer }
-import ./budget { Actor, Award, Budget, Category, Refusal, Transfer }
+import ./budget { Actor, Amendment, Award, Budget, Category, NoticeLine, Refusal, Transfer }
 import ./refusals
 import ./rules
 
@@ -15,6 +15,9 @@ pub const route_options = http.Options { cpu: 2s }
 
 data CategoryRow is Row { award_id: Int, name: Text, category: Category }
 data TransferRow is Row { id: Int, transfer: Transfer }
+data AmendmentRow is Row { id: Int, amendment: Amendment }
+data ProposedRow is Row { name: Text, change: budget.Change }
+data LineRow is Row { award_id: Int, amendment_id: Int, position: Int, line: NoticeLine }
 
 // Saves a new award, and returns its id.
 pub fn open(edit tx: Tx, by: Administrator, opened: Budget) -> Int {
@@ -40,16 +43,26 @@ pub fn find(edit tx: Tx, viewer: Viewer, award_id: Int) -> Budget? {
       closed_at
     from {access.transfers(viewer)} where award_id = {award_id}
     """)
+  amendments = tx.all<AmendmentRow>("""
+    select id, reference, total_before, total_after, recorded_by, recorded_at, status, closed_by,
+      closed_at
+    from {access.amendments(viewer)} where award_id = {award_id}
+    """)
+  proposed = tx.all<ProposedRow>(
+    "select * from {access.proposed_changes(viewer)} where award_id = {award_id}"
+  )
   Budget {
     award,
     categories: Map.of(categories, row => (row.name, row.category)),
     transfers: Map.of(transfers, row => (row.id, row.transfer)),
+    amendments: Map.of(amendments, row => (row.id, row.amendment)),
+    proposed: Map.of(proposed, row => (row.name, row.change)),
   }
 }
 
-// Locks an award with its categories and transfers, makes the change, and returns the budget as
-// it's now stored. `change` is told who makes it and when. It has to use that name and time, and
-// refuse an actor who may not make it, or rules.stet isn't proved.
+// Locks an award with its categories, transfers and amendments, makes the change, and returns the
+// budget as it's now stored. `change` is told who makes it and when. It has to use that name and
+// time, and refuse an actor who may not make it, or rules.stet isn't proved.
 pub fn update(
   edit tx: Tx,
   author: Author,
@@ -90,6 +103,8 @@ fn declare_tables(edit stored: Budget, edit tables: db_group.Tables) {
   tables.required_row("award (id)", edit stored.award)
   tables.rows_by_text("category (award_id, name)", edit stored.categories)
   tables.rows("transfer (award_id, id)", edit stored.transfers)
+  tables.rows("amendment (award_id, id)", edit stored.amendments)
+  tables.rows_by_text("proposed_change (award_id, name)", edit stored.proposed)
 }
 
 // The database refuses to commit a new transfer until this has been called for it.
@@ -104,4 +119,23 @@ pub fn add_note(edit tx: Tx, transfer_id: Int, text: Str) {
   tx.must_change(
     "update {access.transfers_for_ledger()} set closed_note = {text} where id = {transfer_id}"
   )
+}
+
+// Saves the parts of a new amendment that a budget doesn't keep.
+pub fn complete_amendment(
+  edit tx: Tx,
+  award_id: Int,
+  amendment_id: Int,
+  justification: Str,
+  lines: [NoticeLine],
+) {
+  tx.must_change("""
+    update {access.amendments_for_ledger()} set justification = {justification}
+    where id = {amendment_id}
+    """)
+  rows = List.filled_by(lines.size, position => {
+    LineRow { award_id, amendment_id, position, line: lines[position] }
+  })
+
+  _ = tx.insert_all(access.lines_for_ledger(), rows)
 }

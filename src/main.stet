@@ -11,6 +11,7 @@ import server/http
 import server/mail
 import ./access { Role }
 import ./accounts
+import ./amendments
 import ./approval_mail
 import ./awards
 import ./database
@@ -23,6 +24,7 @@ claim never uses Db.write except [
   ledger.update,
   ledger.add_justification,
   ledger.add_note,
+  ledger.complete_amendment,
   approval_mail.queue_afresh,
   approval_mail.note_outcome,
   accounts.add_account,
@@ -33,6 +35,7 @@ fn add_routes(edit router: http.Router<Text>) {
   accounts.add_routes(edit router)
   awards.add_routes(edit router)
   transfers.add_routes(edit router)
+  amendments.add_routes(edit router)
   router.health("/healthz", () => true)
 }
 

@@ -175,6 +175,8 @@ fn set_up_sponsor(name: Str) -> Customer {
   })
 
   _ = reply(officer.client, ids[0], "approve")
+  at = Office { ann, oz: officer, award: "/awards/{award.int_at("id")}" }
+  _ = at.amend("Mod for {name}", [scene.change("travel", "1")], [scene.new_category(name, "1")])
   Customer {
     people: [officer.client],
     staff: [ann.client],
@@ -183,6 +185,7 @@ fn set_up_sponsor(name: Str) -> Customer {
       "POST /awards",
       "POST /awards/:award_id/transfers",
       "POST /transfers/:id/withdraw",
+      "POST /awards/:award_id/amendments",
     ],
   }
 }

@@ -97,3 +97,26 @@ pub fn reply(client: TestClient, id: Int, decision: Str) -> Reply {
 pub fn name_officer(at: Office, officer_id: Int) -> Reply {
   operator().put("{at.award}/officer", json.object().put("officer_id", officer_id).finish())
 }
+
+// These two make an amendment's lines. As in a transfer, `amount` is JSON.
+pub fn change(category: Str, amount: Str) -> Text {
+  "\{\"category\":{json.quote(category)},\"amount\":{amount}}"
+}
+
+pub fn new_category(name: Str, amount: Str, is_restricted: Bool = false) -> Text {
+  "\{\"name\":{json.quote(name)},\"amount\":{amount},\"is_restricted\":{is_restricted}}"
+}
+
+pub fn amendment_json(
+  reference: Str,
+  changes: [Text],
+  new_categories: [Text],
+  justification: Str = "The sponsor's notice.",
+) -> Text {
+  "\{\"reference\":{json.quote(reference)},\"justification\":{json.quote(justification)},"
+    + "\"changes\":[{changes.join(",")}],\"new_categories\":[{new_categories.join(",")}]}"
+}
+
+pub fn Office.amend(self, reference: Str, changes: [Text], new_categories: [Text] = []) -> Reply {
+  @ann.client.post("{@award}/amendments", amendment_json(reference, changes, new_categories))
+}

@@ -10,7 +10,7 @@ import server/verbs { Verbs }
 import ./access { Administrator, Officer, Transfers, Viewer }
 import ./approval_mail
 import ./budget { Budget, Decision, PositiveAmount, Request, Status, Usd }
-import ./fields { Paging, Prose }
+import ./fields { Filter, Paging, Prose }
 import ./ledger
 
 pub fn add_routes(edit router: http.Router<Text>) {
@@ -43,8 +43,6 @@ data TransferView is Json, Row {
 fn show_transfer(viewer: Viewer, edit tx: Tx, id: Int) -> TransferView {
   error.found(tx.find<TransferView>(access.transfers(viewer), id))
 }
-
-data Filter is http.Query { award_id: Int? = none, status: Status? = none }
 
 fn list_transfers(viewer: Viewer, filter: Filter, paging: Paging) -> Page<TransferView> {
   var rows = access.transfers(viewer)

@@ -1,0 +1,130 @@
+// The routes that record amendments and the sponsor's replies, and show them.
+import error
+import json { AsText, Json }
+import maps
+import sql { Row }
+import server/db { Page, Tx }
+import server/http { Created }
+import server/row_ids { Id }
+import server/verbs { Verbs }
+import ./access { Administrator, Amendments, Viewer }
+import ./budget { Amount, Change, Notice, NoticeLine, SignedAmount, Status, Usd, max_categories }
+import ./fields { Filter, Name, Paging, Prose }
+import ./ledger
+
+// A page may have 20,000 lines, and a body 400 of the longest names, written as escapes.
+const route_options = http.Options { ..ledger.route_options, max_body: 1 << 20 }
+
+pub fn add_routes(edit router: http.Router<Text>) {
+  router.with(route_options, group => {
+    group.read("GET /amendments", list_amendments)
+    group.query("GET /amendments/:id", show_amendment)
+    group.change("POST /awards/:award_id/amendments", record_amendment)
+  })
+}
+
+data ChangeView is Json { category: Text, amount: Usd }
+data NewCategoryView is Json { name: Text, amount: Usd, is_restricted: Bool }
+
+data AmendmentView is Json, Row {
+  id: Id<Amendments>,
+  award_id: Int,
+  reference: Text,
+  justification: Text,
+  changes: AsText<List<ChangeView>>,
+  new_categories: AsText<List<NewCategoryView>>,
+  total_before: Usd,
+  total_after: Usd,
+  status: Status,
+  recorded_by: Int,
+  recorded_at: Moment,
+  asked_at: Moment?,
+  mail_refused_at: Moment?,
+  closed_by: Int?,
+  closed_at: Moment?,
+  closed_note: Text?,
+}
+
+// A line lasts as long as its amendment.
+AmendmentView is row_ids.Searchable { skip changes, new_categories }
+
+// Each amendment that the viewer may see, with its lines in the order in which they were sent.
+fn views(viewer: Viewer) -> sql.Rows<AmendmentView> {
+  """
+    select amendment.*,
+      (select coalesce(json_agg(
+          json_build_object('category', category, 'amount', amount) order by position), '[]')
+        from {access.amendment_lines(viewer)}
+        where amendment_id = amendment.id and target = 'existing') as changes,
+      (select coalesce(json_agg(
+          json_build_object('name', category, 'amount', amount,
+            'is_restricted', target = 'new_restricted') order by position), '[]')
+        from {access.amendment_lines(viewer)}
+        where amendment_id = amendment.id and target <> 'existing') as new_categories
+    from {access.amendments(viewer)}
+    """
+}
+
+fn show_amendment(viewer: Viewer, edit tx: Tx, id: Int) -> AmendmentView {
+  error.found(tx.one<AmendmentView>("select * from {views(viewer)} where id = {id}"))
+}
+
+fn list_amendments(viewer: Viewer, filter: Filter, paging: Paging) -> Page<AmendmentView> {
+  var rows = views(viewer)
+  if filter.award_id is some(award_id) { rows = rows.where("award_id = {award_id}") }
+  if filter.status is some(status) { rows = rows.where("status = {status}") }
+  db.page<AmendmentView>(rows, "id", paging.page())
+}
+
+type NonzeroAmount = SignedAmount where it != 0, "can't be zero"
+
+// As in a transfer, an existing category isn't a Name. As in an award, `is_restricted` has no
+// default.
+data NewChange is Json { category: Text, amount: NonzeroAmount }
+data NewCategory is Json { name: Name, amount: Amount, is_restricted: Bool }
+type NewChanges = List<NewChange> where it.size <= max_categories
+type NewCategories = List<NewCategory> where it.size <= max_categories
+
+data NewAmendment is Json {
+  reference: Name,
+  justification: Prose,
+  changes: NewChanges = [],
+  new_categories: NewCategories = [],
+}
+
+fn NewAmendment.notice(self) -> Notice {
+  changes = @changes.map(line => NoticeLine {
+    category: line.category,
+    change: Change { target: :existing, amount: line.amount },
+  })
+
+  additions = @new_categories.map(line => NoticeLine {
+    category: line.name,
+    change: Change {
+      target: if line.is_restricted { :new_restricted } else { :new_unrestricted },
+      amount: line.amount,
+    },
+  })
+
+  Notice { reference: @reference, lines: changes + additions }
+}
+
+fn record_amendment(
+  administrator: Administrator,
+  edit tx: Tx,
+  award_id: Int,
+  new: NewAmendment,
+) -> Created<AmendmentView> {
+  notice = new.notice()
+  if notice.lines.is_empty() {
+    fail error.bad_request("an amendment needs a change or a new category")
+  }
+
+  saved = ledger.update(edit tx, administrator.author(), award_id, (budget, by, now) => {
+    budget.amend(notice, by, now)
+  })
+
+  id = maps.last_key(saved.amendments)
+  ledger.complete_amendment(edit tx, award_id, id, new.justification, notice.lines)
+  Created(show_amendment(administrator.viewer(), edit tx, id))
+}
