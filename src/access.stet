@@ -145,7 +145,7 @@ pub type Categories {}
 
 Categories is tables.Shared {
   name = "category"
-  fixed = ["award_id", "name", "starting", "balance", "is_restricted"]
+  fixed = ["award_id", "name", "starting", "amended", "balance", "is_restricted"]
 }
 
 pub fn categories(viewer: Viewer) -> sql.Rows<Categories> {

@@ -97,3 +97,45 @@ fn by_category(categories: Map<Text, Category>, lines: [NoticeLine]) -> Map<Text
 
   changes
 }
+
+// Records the sponsor's reply to the pending amendment, and carries it out if it's an approval.
+pub fn Budget.reply_to_amendment(edit self, id: Int, decision: Decision, by: Actor, now: Moment) {
+  if by != :officer(@award.officer_id) { fail Refusal.not_the_officer }
+  @close_amendment(
+    id,
+    if decision is :approve { :approved } else { :denied },
+    @award.officer_id,
+    now,
+  )
+}
+
+pub fn Budget.withdraw_amendment(edit self, id: Int, by: Actor, now: Moment) {
+  :administrator(closed_by) = by else fail Refusal.wrong_role
+  @close_amendment(id, :withdrawn, closed_by, now)
+}
+
+fn Budget.close_amendment(edit self, id: Int, status: Outcome, by: Int, now: Moment) {
+  amendment = @amendments.get(id) else fail Refusal.unknown_amendment
+  if amendment.status is not :pending { fail Refusal.amendment_not_pending }
+
+  if status is :approved {
+    apply_changes(edit @categories, @proposed)
+    @award.total = amendment.total_after
+  }
+
+  @proposed.clear()
+  @amendments[id] = Amendment { ..amendment, status, closed_by: by, closed_at: now }
+}
+
+fn apply_changes(edit categories: Map<Text, Category>, changes: Map<Text, Change>) {
+  for name, change in changes {
+    edit category = categories.get_or_insert(name, Category {
+      starting: 0,
+      balance: 0,
+      is_restricted: change.target is :new_restricted,
+    })
+
+    category.amended += change.amount
+    category.balance += change.amount
+  }
+}

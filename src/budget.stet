@@ -18,8 +18,10 @@ pub type PositiveAmount = Usd where 0.01 <= it <= 999_999_999_999.99
 pub data Award { title: Text, sponsor: Text, total: PositiveAmount, officer_id: Int }
 pub Award is Row
 
-// `balance` has no range, so that an overdraft is a failed proof and not a panic.
-pub data Category { starting: Amount, balance: Usd, is_restricted: Bool }
+// `balance` has no range, so that an overdraft is a failed proof and not a panic. `amended` is the
+// net of the category's approved lines. Transfers can refill or drain it, so that may pass any
+// total.
+pub data Category { starting: Amount, amended: Usd = 0, balance: Usd, is_restricted: Bool }
 pub Category is Row
 
 // What an administrator asks for.
@@ -68,6 +70,8 @@ pub type Refusal =
   | too_many_transfers
   | unknown_transfer
   | not_pending
+  | unknown_amendment
+  | amendment_not_pending
   | mixed_amendment
   | total_out_of_range
   | amendment_pending
@@ -81,6 +85,11 @@ pub type Refusal =
 pub const max_transfers = 2_000
 
 // ## Totals
+
+// The total that the award was opened with, since a category that's added later starts at zero.
+pub fn Budget.original_cents(self) -> i128 {
+  maps.sum(@categories, category => category.starting.units)
+}
 
 // The award's cumulative movement. Money that's moved back counts again.
 pub fn Budget.moved_cents(self) -> i128 {

@@ -212,3 +212,86 @@ test "an amendment may reach the largest total and 200 categories" {
   id = budget.propose(added[1..] + [change("salaries", 999_999_998_999.99)])
   expect budget.amendments[id].total_after == 999_999_999_999.99
 }
+
+fn Budget.answer(edit self, id: Int, decision: Decision) {
+  @reply_to_amendment(id, decision, :officer(7), Moment.epoch())
+  expect rules.is_sound(self)
+}
+
+fn Budget.enact(edit self, lines: List<NoticeLine>) {
+  id = @propose(lines, "Mod {@amendments.size + 1}")
+  @answer(id, :approve)
+}
+
+test "an approval carries out every line once, and restrictions stay" {
+  var budget = sample()
+  budget.enact([
+    change("participants", 50),
+    change("equipment", 150, :new_unrestricted),
+    change("stipends", 0, :new_restricted),
+  ])
+
+  expect budget.answer(
+    maps.last_key(budget.amendments),
+    each(Decision.all),
+  ) fails :amendment_not_pending
+  expect budget.award.total == 1_200 and budget.original_cents() == 100_000
+  expect budget.categories.values()[2..] == [
+    Category { starting: 100, amended: 50, balance: 150, is_restricted: true },
+    Category { starting: 0, amended: 150, balance: 150, is_restricted: false },
+    Category { starting: 0, amended: 0, balance: 0, is_restricted: true },
+  ]
+
+  expect budget.send("salaries", each("participants", "stipends"), 1) fails :restricted_category
+  expect budget.propose([change("travel", 1)], "Mod 1") fails :duplicate_reference
+  _ = budget.propose([change("travel", 1)], "mod 1")
+}
+
+test "the threshold follows the total, and what was applied or is waiting stays so" {
+  var budget = sample()
+  expect budget.send("salaries", "travel", 100) == :applied
+  expect budget.send("salaries", "travel", 10) == :pending
+  transfers = budget.transfers
+
+  budget.enact([change("salaries", 200)])
+  expect budget.transfers == transfers and budget.moved_cents() == 10_000
+  expect budget.send("salaries", "travel", 20.01) == :pending
+  expect budget.send("salaries", "travel", 20) == :applied
+
+  budget.enact([change("salaries", -800)])
+  expect budget.moved_cents() == 12_000 and budget.threshold_cents() == 4_000
+  expect budget.send("travel", "salaries", 0.01) == :pending
+}
+
+test "a denial or a withdrawal frees the cut and the reference, and changes nothing else" {
+  var budget = sample()
+  lines: List<NoticeLine> = [change("travel", -50), change("stipends", 0, :new_restricted)]
+  for count in 0..100 {
+    id = budget.propose(lines)
+    if count % 2 == 0 {
+      budget.answer(id, :deny)
+    } else {
+      budget.withdraw_amendment(id, administrator, Moment.epoch())
+    }
+
+    expect Budget { ..budget, amendments: Map() } == sample()
+    expect budget.withdraw_amendment(id, administrator, Moment.epoch()) fails :amendment_not_pending
+  }
+
+  expect budget.propose(lines) fails :too_many_amendments
+}
+
+test "only its own officer answers an amendment, and only an administrator withdraws it" {
+  var budget = sample()
+  id = budget.propose([change("travel", 1)])
+  for other in [administrator, :administrator(7), :officer(8), :operator] {
+    expect budget.reply_to_amendment(id, :approve, other, Moment.epoch()) fails :not_the_officer
+  }
+
+  expect budget.withdraw_amendment(
+    id,
+    each(Actor.officer(7), :operator),
+    Moment.epoch(),
+  ) fails :wrong_role
+  expect budget.answer(99, :approve) fails :unknown_amendment
+}

@@ -274,5 +274,8 @@ pub Migrations is db.Schema {
           primary key (award_id, name))
         """,
     ).block_rollback(),
+
+    // A hundred amendments of the largest size need two more digits than one amount.
+    db.step("add_amended", "alter table category add amended numeric(16, 2) not null default 0"),
   ]
 }

@@ -22,6 +22,7 @@ pub fn to_error(refusal: Refusal) -> error.Error {
     :too_many_transfers =>
       error.conflict("the award has as many transfers as it may", code: "too_many_transfers")
     :not_pending => error.conflict("the transfer isn't pending", code: "not_pending")
+    :amendment_not_pending => error.conflict("the amendment isn't pending", code: "not_pending")
     :mixed_amendment =>
       error.new(422, "an amendment can't both add and cut money", code: "mixed_amendment")
     :total_out_of_range => error.new(
@@ -39,7 +40,7 @@ pub fn to_error(refusal: Refusal) -> error.Error {
       error.conflict("the award has as many amendments as it may", code: "too_many_amendments")
     :wrong_role => error.forbidden("your role can't do that")
 
-    // An officer can't learn that another's transfer exists.
-    :unknown_transfer | :not_the_officer => error.not_found()
+    // An officer can't learn that another's transfer or amendment exists.
+    :unknown_transfer | :unknown_amendment | :not_the_officer => error.not_found()
   }
 }

@@ -1,7 +1,7 @@
 // The rules of NOTES.md, stated over a Budget. They use budget.stet's types and none of its
 // functions, so that a slip there can't change the rules too.
 import maps
-import ./budget { Actor, Award, Budget, Refusal, Transfer }
+import ./budget { Actor, Award, Budget, Category, Refusal, Transfer }
 import ./fields { look_key }
 
 // Every change to a stored budget is made through this, so its claims are proved of each one.
@@ -114,6 +114,7 @@ pub spec fn has_no_twins(budget: Budget) -> Bool {
 // What's true of every stored budget.
 pub fn is_sound(budget: Budget) -> Bool {
   adds_up(budget)
+    and total_follows_amendments(budget)
     and has_no_overdraft(budget)
     and respects_restrictions(budget)
     and unapproved_is_within_threshold(budget)
@@ -126,6 +127,23 @@ pub fn is_sound(budget: Budget) -> Bool {
 
 pub fn adds_up(budget: Budget) -> Bool {
   maps.sum(budget.categories, category => category.balance.units) == budget.award.total.units
+}
+
+// The total is the starting budgets, changed once by each approved amendment and by no other.
+pub fn total_follows_amendments(budget: Budget) -> Bool {
+  amended = maps.sum(budget.amendments, amendment => {
+    if amendment.status is :approved {
+      amendment.total_after.units - amendment.total_before.units
+    } else {
+      0
+    }
+  })
+
+  budget.award.total.units == original_cents(budget.categories) + amended
+}
+
+pub fn original_cents(categories: Map<Text, Category>) -> i128 {
+  maps.sum(categories, category => category.starting.units)
 }
 
 pub fn has_no_overdraft(budget: Budget) -> Bool {
@@ -141,19 +159,24 @@ pub fn respects_restrictions(budget: Budget) -> Bool {
   }
 }
 
-// All that has moved with no approval is at most ten percent of the total.
+// All that has moved with no approval is at most ten percent of the total, or of an earlier one,
+// since applied transfers stand after a cut.
 pub fn unapproved_is_within_threshold(budget: Budget) -> Bool {
   unapproved = maps.sum(budget.transfers, transfer => {
     if transfer.status is :applied { transfer.request.amount.units } else { 0 }
   })
 
-  unapproved <= budget.award.total.units / 10
+  unapproved <= budget.award.total.units / 10 or any _, amendment in budget.amendments {
+    amendment.status is :approved and unapproved <= amendment.total_before.units / 10
+  }
 }
 
-// A balance is its starting budget, changed once by each transfer that took effect and by no other.
+// A balance is its starting budget as amended, changed once by each transfer that took effect and
+// by no other.
 pub fn balances_follow_transfers(budget: Budget) -> Bool {
   every name, category in budget.categories {
-    category.balance.units == category.starting.units + net_cents(budget.transfers, name)
+    category.balance.units
+      == category.starting.units + category.amended.units + net_cents(budget.transfers, name)
   }
 }
 
