@@ -7,9 +7,9 @@ import server/db { Page, Tx }
 import server/http { Created }
 import server/row_ids { Id }
 import server/verbs { Verbs }
-import ./access { Administrator, Amendments, Viewer }
+import ./access { Administrator, Amendments, Officer, Viewer }
 import ./budget { Amount, Change, Notice, NoticeLine, SignedAmount, Status, Usd, max_categories }
-import ./fields { Filter, Name, Paging, Prose }
+import ./fields { Filter, Name, NewReply, Paging, Prose }
 import ./ledger
 
 // A page may have 20,000 lines, and a body 400 of the longest names, written as escapes.
@@ -20,6 +20,8 @@ pub fn add_routes(edit router: http.Router<Text>) {
     group.read("GET /amendments", list_amendments)
     group.query("GET /amendments/:id", show_amendment)
     group.change("POST /awards/:award_id/amendments", record_amendment)
+    group.change("POST /amendments/:id/reply", record_reply)
+    group.change("POST /amendments/:id/withdraw", withdraw)
   })
 }
 
@@ -127,4 +129,23 @@ fn record_amendment(
   id = maps.last_key(saved.amendments)
   ledger.complete_amendment(edit tx, award_id, id, new.justification, notice.lines)
   Created(show_amendment(administrator.viewer(), edit tx, id))
+}
+
+fn record_reply(officer: Officer, edit tx: Tx, id: Int, new: NewReply) -> AmendmentView {
+  award_id = show_amendment(officer.viewer(), edit tx, id).award_id
+  _ = ledger.update(edit tx, officer.author(), award_id, (budget, by, now) => {
+    budget.reply_to_amendment(id, new.decision, by, now)
+  })
+
+  if new.note is some(note) { ledger.add_amendment_note(edit tx, id, note) }
+  show_amendment(officer.viewer(), edit tx, id)
+}
+
+fn withdraw(administrator: Administrator, edit tx: Tx, id: Int) -> AmendmentView {
+  award_id = show_amendment(administrator.viewer(), edit tx, id).award_id
+  _ = ledger.update(edit tx, administrator.author(), award_id, (budget, by, now) => {
+    budget.withdraw_amendment(id, by, now)
+  })
+
+  show_amendment(administrator.viewer(), edit tx, id)
 }

@@ -1,9 +1,9 @@
 import keys
-import server/scenarios
+import server/scenarios { Reply }
 import server/test_db
 import ./scene {
   Office, add_award, add_person, amendment_json, balances, change, new_category, office, operator,
-  with_server,
+  reply, reply_to_amendment, with_server,
 }
 
 with scenarios
@@ -104,5 +104,124 @@ test "only an administrator records an amendment, and only on an award that exis
     expect operator().post("{at.award}/amendments", body).status() == 403
     expect at.ann.client.post("/awards/99/amendments", body).status() == 404
     expect operator().get("/amendments").status() == 403
+  })
+}
+
+// ## An award's life, from the ticket's cases 1 to 5
+
+// The award's total, original total, threshold and movement.
+fn totals(at: Office) -> Text {
+  award = at.ann.client.get(at.award)
+  ["total", "original_total", "threshold", "moved"].map(name => award.json_at(name)).join(" ")
+}
+
+// Each category's name, starting budget, amended amount, balance and hold.
+fn categories(at: Office) -> List<Text> {
+  award = at.ann.client.get(at.award)
+  List.filled_by(award.int_at("categories.size"), index => {
+    ["name", "starting", "amended", "balance", "held"]
+      .map(name => award.text_at("categories.{index}.{name}"))
+      .join(" ")
+  })
+}
+
+fn refusal(answer: Reply) -> Text { "{answer.status()} {answer.text_at("code")}" }
+
+fn status_of(at: Office, transfer_id: Int) -> Text {
+  at.ann.client.get("/transfers/{transfer_id}").text_at("status")
+}
+
+// Transfer 1 is applied, and 2 waits.
+fn record_a_supplement(at: Office, other_officer: scene.Person) {
+  expect at.send("salaries", "travel", "8000").text_at("status") == "applied"
+  expect at.send("salaries", "travel", "4000").text_at("status") == "pending"
+  recorded = at.amend(
+    "Mod 1",
+    [change("salaries", "30000"), change("participants", "5000")],
+    [new_category("equipment", "15000")],
+  )
+
+  expect recorded.status() == 201 and recorded.text_at("status") == "pending"
+  expect recorded.json_at("total_before") == "100000.00"
+  expect recorded.json_at("total_after") == "150000.00"
+  expect totals(at) == "100000.00 100000.00 10000.00 8000.00" and categories(at).size == 3
+  expect refusal(at.send("salaries", "equipment", "1")) == "422 unknown_category"
+  expect refusal(at.amend("Mod 2", [change("travel", "1")])) == "409 amendment_pending"
+
+  expect other_officer.client.get("/amendments/1").status() == 404
+  expect reply_to_amendment(other_officer.client, 1, "approve").status() == 404
+  expect other_officer.client.get("/amendments").int_at("items.size") == 0
+  expect reply_to_amendment(at.ann.client, 1, "approve").status() == 403
+}
+
+fn approve_the_supplement(at: Office) {
+  approved = reply_to_amendment(at.oz.client, 1, "approve")
+  expect approved.text_at("status") == "approved" and approved.int_at("closed_by") == at.oz.id
+  expect approved.is_time_near("closed_at", 0s)
+  expect refusal(reply_to_amendment(at.oz.client, 1, "approve")) == "409 not_pending"
+  expect totals(at) == "150000.00 100000.00 15000.00 8000.00"
+  expect categories(at) == [
+    "equipment 0.00 15000.00 15000.00 0.00",
+    "participants 10000.00 5000.00 15000.00 0.00",
+    "salaries 85000.00 30000.00 107000.00 4000.00",
+    "travel 5000.00 0.00 13000.00 0.00",
+  ]
+
+  expect status_of(at, 2) == "pending"
+  expect refusal(at.send("salaries", "participants", "1")) == "422 restricted_category"
+  expect at.send("salaries", "equipment", "7000").text_at("status") == "applied"
+  expect balances(at) == ["22000.00", "15000.00", "100000.00"]
+}
+
+fn withdraw_a_cut(at: Office) {
+  expect refusal(at.amend("Mod 2", [change("salaries", "-96000.01")])) == "409 insufficient_funds"
+  expect at.amend("Mod 2", [change("salaries", "-96000")]).text_at("status") == "pending"
+  expect categories(at)[2] == "salaries 85000.00 30000.00 100000.00 100000.00"
+  expect refusal(at.send("salaries", "travel", "0.01")) == "409 insufficient_funds"
+
+  expect at.oz.client.post("/amendments/2/withdraw", "").status() == 403
+  withdrawn = at.ann.client.post("/amendments/2/withdraw", "")
+  expect withdrawn.text_at("status") == "withdrawn" and withdrawn.int_at("closed_by") == at.ann.id
+  expect categories(at)[2] == "salaries 85000.00 30000.00 100000.00 4000.00"
+}
+
+fn approve_a_cut(at: Office) {
+  at.enact("Mod 2", [change("salaries", "-40000"), change("equipment", "-20000")])
+  expect totals(at) == "90000.00 100000.00 9000.00 15000.00"
+  expect categories(at)[0] == "equipment 0.00 -5000.00 2000.00 0.00"
+  expect categories(at)[2] == "salaries 85000.00 -10000.00 60000.00 4000.00"
+  expect status_of(at, 1) == "applied" and status_of(at, 3) == "applied"
+
+  expect at.send("travel", "salaries", "0.01").text_at("status") == "pending"
+  expect reply(at.oz.client, 2, "approve").status() == 200
+  expect categories(at)[2..]
+    == ["salaries 85000.00 -10000.00 56000.00 0.00", "travel 5000.00 0.00 17000.00 0.01"]
+  expect totals(at) == "90000.00 100000.00 9000.00 19000.00"
+}
+
+fn try_wrong_amendments(at: Office) {
+  (cut, dollar) = (change("salaries", "-1000"), change("salaries", "1"))
+  expect refusal(at.amend("Mod 3", [cut, change("participants", "1000")])) == "422 mixed_amendment"
+  expect refusal(at.amend("Mod 3", [cut], [new_category("rent", "1000")])) == "422 mixed_amendment"
+  expect refusal(at.amend("Mod 3", [change("Travel", "1")])) == "422 unknown_category"
+  expect refusal(at.amend("Mod 3", [], [new_category("Participants", "1")]))
+    == "422 duplicate_category"
+  expect refusal(at.amend("Mod 3", [dollar, dollar])) == "422 duplicate_category"
+  expect refusal(at.amend("Mod 1", [dollar])) == "409 duplicate_reference"
+  expect refusal(at.amend("Mod 3", [change("salaries", "999999910000")]))
+    == "422 total_out_of_range"
+  expect at.amend("Mod 3", [change("salaries", "0")]).status() == 400
+  expect at.amend("Mod 3", []).status() == 400
+  expect at.ann.client.get("/amendments").int_at("items.size") == 3
+}
+
+test "an award is supplemented and then cut, with transfers in between" {
+  with_server(() => {
+    (at, yan) = (office(), add_person("yan", "officer"))
+    record_a_supplement(at, yan)
+    approve_the_supplement(at)
+    withdraw_a_cut(at)
+    approve_a_cut(at)
+    try_wrong_amendments(at)
   })
 }

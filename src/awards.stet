@@ -79,6 +79,7 @@ fn show_award(viewer: Viewer, edit tx: Tx, id: Int) -> AwardView {
 data CategoryView is Json {
   name: Text,
   starting: Usd,
+  amended: Usd,
   balance: Usd,
   held: Usd,
   is_restricted: Bool,
@@ -89,6 +90,7 @@ data AwardView is Json {
   title: Text,
   sponsor: Text,
   total: Usd,
+  original_total: Usd,
   threshold: Usd,
   moved: Usd,
   officer_id: Int,
@@ -103,6 +105,7 @@ fn view(id: Int, shown: Budget) -> AwardView {
   categories = shown.categories.map((name, category) => CategoryView {
     name,
     starting: category.starting,
+    amended: category.amended,
     balance: category.balance,
     held: Usd.units(Int(shown.held_cents(name))),
     is_restricted: category.is_restricted,
@@ -113,6 +116,7 @@ fn view(id: Int, shown: Budget) -> AwardView {
     title,
     sponsor,
     total,
+    original_total: Usd.units(Int(shown.original_cents())),
     threshold: Usd.units(shown.threshold_cents()),
     moved: Usd.units(Int(shown.moved_cents())),
     officer_id,

@@ -16,12 +16,12 @@ test "an award is shown as it was opened" {
     expect opened.status() == 201
     expect opened.body
       == `{"id":1,"title":"Coral reefs","sponsor":"NSF","total":100000.00,`
-        + `"threshold":10000.00,"moved":0.00,"officer_id":2,"categories":[`
-        + `{"name":"participants","starting":10000.00,"balance":10000.00,"held":0.00,`
+        + `"original_total":100000.00,"threshold":10000.00,"moved":0.00,"officer_id":2,"categories":[`
+        + `{"name":"participants","starting":10000.00,"amended":0.00,"balance":10000.00,"held":0.00,`
         + `"is_restricted":true},`
-        + `{"name":"salaries","starting":85000.00,"balance":85000.00,"held":0.00,`
+        + `{"name":"salaries","starting":85000.00,"amended":0.00,"balance":85000.00,"held":0.00,`
         + `"is_restricted":false},`
-        + `{"name":"travel","starting":5000.00,"balance":5000.00,"held":0.00,`
+        + `{"name":"travel","starting":5000.00,"amended":0.00,"balance":5000.00,"held":0.00,`
         + `"is_restricted":false}]}`
     expect ann.client.get("/awards/1").body == opened.body
     expect ann.client.get("/awards/2").status() == 404

@@ -265,7 +265,8 @@ pub Migrations is db.Schema {
           category text not null,
           target text not null check (target in ('existing', 'new_unrestricted', 'new_restricted')),
           amount numeric(14, 2) not null,
-          primary key (amendment_id, position));
+          primary key (amendment_id, position),
+          unique (award_id, category, amendment_id));
         create table proposed_change (
           award_id bigint not null references award,
           name text not null,
@@ -277,5 +278,59 @@ pub Migrations is db.Schema {
 
     // A hundred amendments of the largest size need two more digits than one amount.
     db.step("add_amended", "alter table category add amended numeric(16, 2) not null default 0"),
+
+    // The total and the balances now follow approved amendments too. The starting budgets add up to
+    // the original total, so they can't grow before an approval, by the second rule, or after one.
+    db_rules.always(
+      "total_follows_amendments",
+      "award",
+      """
+        total = (select sum(starting) from category where award_id = award.id)
+          + (select coalesce(sum(total_after - total_before), 0) from amendment
+            where award_id = award.id and status = 'approved')
+        """,
+    ),
+    db_rules.on_update(
+      "award_is_fixed_unless_amended",
+      "award",
+      """
+        (new.id, new.title, new.sponsor) = (old.id, old.title, old.sponsor)
+          and (new.total = old.total
+            or exists (select 1 from amendment where award_id = new.id and status = 'approved'))
+        """,
+    ),
+    db_rules.on_insert(
+      "added_category_starts_at_zero",
+      "category",
+      """
+        new.starting = 0
+          or not exists (select 1 from amendment where award_id = new.award_id and status = 'approved')
+        """,
+    ),
+    db_rules.drop("award_is_fixed"),
+    db_rules.always(
+      "balances_follow_transfers_and_amendments",
+      "category",
+      """
+        balance = starting + amended
+          + (select coalesce(sum(amount), 0) from transfer
+            where award_id = category.award_id and to_category = category.name
+              and status in ('applied', 'approved'))
+          - (select coalesce(sum(amount), 0) from transfer
+            where award_id = category.award_id and from_category = category.name
+              and status in ('applied', 'approved'))
+        """,
+    ),
+    db_rules.always(
+      "amended_follows_lines",
+      "category",
+      """
+        amended = (select coalesce(sum(line.amount), 0)
+          from amendment_line line join amendment on amendment.id = line.amendment_id
+          where line.award_id = category.award_id and line.category = category.name
+            and amendment.award_id = category.award_id and amendment.status = 'approved')
+        """,
+    ),
+    db_rules.drop("balances_follow_transfers"),
   ]
 }

@@ -1,9 +1,10 @@
 // The values that callers send to more than one route.
+import json { Json }
 import smtp
 import unicode
 import server/http
 import server/owned
-import ./budget { Status }
+import ./budget { Decision, Status }
 
 // A list's `after` and `limit`, from the query string.
 pub type Paging = owned.Wanted<100>
@@ -17,6 +18,10 @@ pub type Name = Text
   where is_line(it, 200), "must be one line of 1 to 200 characters, with no space around it"
 
 pub type Prose = Text where is_prose(it), "must be 1 to 2,000 characters of plain text"
+
+// The officer's answer to a transfer or an amendment.
+pub data NewReply { decision: Decision, note: Prose? = none }
+pub NewReply is Json
 
 pub type Email = Text where smtp.Address.parse(it) is not none, "must be an email address"
 

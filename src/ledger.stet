@@ -139,3 +139,9 @@ pub fn complete_amendment(
 
   _ = tx.insert_all(access.lines_for_ledger(), rows)
 }
+
+pub fn add_amendment_note(edit tx: Tx, amendment_id: Int, text: Str) {
+  tx.must_change(
+    "update {access.amendments_for_ledger()} set closed_note = {text} where id = {amendment_id}"
+  )
+}

@@ -25,6 +25,7 @@ claim never uses Db.write except [
   ledger.add_justification,
   ledger.add_note,
   ledger.complete_amendment,
+  ledger.add_amendment_note,
   approval_mail.queue_afresh,
   approval_mail.note_outcome,
   accounts.add_account,

@@ -176,7 +176,8 @@ fn set_up_sponsor(name: Str) -> Customer {
 
   _ = reply(officer.client, ids[0], "approve")
   at = Office { ann, oz: officer, award: "/awards/{award.int_at("id")}" }
-  _ = at.amend("Mod for {name}", [scene.change("travel", "1")], [scene.new_category(name, "1")])
+  at.enact("Mod for {name}", [scene.change("travel", "1")], [scene.new_category(name, "1")])
+  _ = at.amend("Cut for {name}", [scene.change("travel", "-1")])
   Customer {
     people: [officer.client],
     staff: [ann.client],
@@ -186,6 +187,7 @@ fn set_up_sponsor(name: Str) -> Customer {
       "POST /awards/:award_id/transfers",
       "POST /transfers/:id/withdraw",
       "POST /awards/:award_id/amendments",
+      "POST /amendments/:id/withdraw",
     ],
   }
 }

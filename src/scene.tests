@@ -120,3 +120,13 @@ pub fn amendment_json(
 pub fn Office.amend(self, reference: Str, changes: [Text], new_categories: [Text] = []) -> Reply {
   @ann.client.post("{@award}/amendments", amendment_json(reference, changes, new_categories))
 }
+
+pub fn reply_to_amendment(client: TestClient, id: Int, decision: Str) -> Reply {
+  client.post("/amendments/{id}/reply", json.object().put("decision", decision).finish())
+}
+
+// Records an amendment, and has Oz approve it.
+pub fn Office.enact(self, reference: Str, changes: [Text], new_categories: [Text] = []) {
+  id = @amend(reference, changes, new_categories).int_at("id")
+  expect reply_to_amendment(@oz.client, id, "approve").text_at("status") == "approved"
+}

@@ -9,8 +9,8 @@ import server/row_ids { Id }
 import server/verbs { Verbs }
 import ./access { Administrator, Officer, Transfers, Viewer }
 import ./approval_mail
-import ./budget { Budget, Decision, PositiveAmount, Request, Status, Usd }
-import ./fields { Filter, Paging, Prose }
+import ./budget { Budget, PositiveAmount, Request, Status, Usd }
+import ./fields { Filter, NewReply, Paging, Prose }
 import ./ledger
 
 pub fn add_routes(edit router: http.Router<Text>) {
@@ -76,8 +76,6 @@ fn record_transfer(
   if saved.transfers[id].status is :pending { approval_mail.queue(edit tx, award_id, id) }
   Created(show_transfer(administrator.viewer(), edit tx, id))
 }
-
-data NewReply is Json { decision: Decision, note: Prose? = none }
 
 fn record_reply(officer: Officer, edit tx: Tx, id: Int, new: NewReply) -> TransferView {
   // What's recorded is what the officer decided, about the transfer that they named.
