@@ -225,3 +225,5 @@ pub fn amendments_for_ledger() -> sql.Writable<Amendments, sql.Everyone> { Amend
 pub fn lines_for_ledger() -> sql.Writable<AmendmentLines, sql.Everyone> { AmendmentLines.rows() }
 pub fn awards_for_mail() -> sql.Rows<Awards> { Awards.rows().read_only() }
 pub fn transfers_for_mail() -> sql.Writable<Transfers, sql.Everyone> { Transfers.rows() }
+pub fn amendments_for_mail() -> sql.Writable<Amendments, sql.Everyone> { Amendments.rows() }
+pub fn lines_for_mail() -> sql.Rows<AmendmentLines> { AmendmentLines.rows().read_only() }

@@ -8,6 +8,7 @@ import server/http { Created }
 import server/row_ids { Id }
 import server/verbs { Verbs }
 import ./access { Administrator, Amendments, Officer, Viewer }
+import ./approval_mail
 import ./budget { Amount, Change, Notice, NoticeLine, SignedAmount, Status, Usd, max_categories }
 import ./fields { Filter, Name, NewReply, Paging, Prose }
 import ./ledger
@@ -128,6 +129,7 @@ fn record_amendment(
 
   id = maps.last_key(saved.amendments)
   ledger.complete_amendment(edit tx, award_id, id, new.justification, notice.lines)
+  approval_mail.queue(edit tx, award_id, :amendment(id))
   Created(show_amendment(administrator.viewer(), edit tx, id))
 }
 

@@ -1,5 +1,5 @@
 import keys
-import server/scenarios { Reply }
+import server/scenarios { Reply, becomes_true, checkpoint, last_as_reply, set_peer, wait }
 import server/test_db
 import ./scene {
   Office, add_award, add_person, amendment_json, balances, change, new_category, office, operator,
@@ -107,7 +107,7 @@ test "only an administrator records an amendment, and only on an award that exis
   })
 }
 
-// ## An award's life, from the ticket's cases 1 to 5
+// ## An award's life, from the ticket's cases 1 to 6
 
 // The award's total, original total, threshold and movement.
 fn totals(at: Office) -> Text {
@@ -215,6 +215,30 @@ fn try_wrong_amendments(at: Office) {
   expect at.ann.client.get("/amendments").int_at("items.size") == 3
 }
 
+fn mail_has(at: Office, field: Str) -> Bool { at.ann.client.get("/amendments/4").contains(field) }
+
+fn deny_under_a_new_officer(at: Office, yan: scene.Person) {
+  wait(10s)
+  since = checkpoint()
+  stipends = new_category("stipends", "0", is_restricted: true)
+  expect at.amend("Mod 3", [change("travel", "-1000")], [stipends]).int_at("id") == 4
+  expect becomes_true(20s, () => mail_has(at, "asked_at"))
+  expect last_as_reply(since.outgoing_calls("MAIL")).contains("Change of -1,000.00 to: travel")
+
+  set_peer("smtp", :status(550))
+  expect scene.name_officer(at, yan.id).status() == 204
+  expect becomes_true(1m, () => mail_has(at, "mail_refused_at")) and not mail_has(at, "asked_at")
+  expect since.was_logged("amendment 4: the mail was refused")
+  expect at.oz.client.get("/amendments/4").status() == 404
+  expect reply_to_amendment(at.oz.client, 4, "approve").status() == 404
+
+  denied = yan.client.post("/amendments/4/reply", `{"decision":"deny","note":"Not this year."}`)
+  expect denied.text_at("status") == "denied" and denied.text_at("closed_note") == "Not this year."
+  expect yan.client.get("/amendments/4").body == denied.body
+  expect totals(at) == "90000.00 100000.00 9000.00 19000.00"
+  expect categories(at)[3..] == ["travel 5000.00 0.00 17000.00 0.01"]
+}
+
 test "an award is supplemented and then cut, with transfers in between" {
   with_server(() => {
     (at, yan) = (office(), add_person("yan", "officer"))
@@ -223,5 +247,6 @@ test "an award is supplemented and then cut, with transfers in between" {
     withdraw_a_cut(at)
     approve_a_cut(at)
     try_wrong_amendments(at)
+    deny_under_a_new_officer(at, yan)
   })
 }

@@ -7,7 +7,7 @@ import server/scenarios {
 }
 import server/db { Db }
 import server/test_db
-import ./scene { Office, office, transfer_json, with_server }
+import ./scene { Office, change, new_category, office, transfer_json, with_server }
 
 with scenarios
 with Keys, keys.KeyChecks = scene.test_keys()
@@ -466,5 +466,68 @@ test "the relay's answer is still shown if the transfer was closed while it had 
     expect becomes_true(20s, () => shows(at, id) == verdict)
     expect at.ann.client.get("/transfers/{id}").text_at("status") == "approved"
     expect scene.balances(at) == ["10000.00", "65000.00", "25000.00"]
+  })
+}
+
+// ## Amendments
+// Their mail shares its queue and its sending with the transfers', and even their ids.
+
+fn amendment_shows(at: Office, id: Int) -> Shows {
+  shown_by(json.parse(at.ann.client.get("/amendments/{id}").body).root())
+}
+
+test "the officer gets one mail for an amendment, with all that it would change" {
+  with_server(() => {
+    (at, since) = (office(), checkpoint())
+    applied = at.send("salaries", "travel", "1").int_at("id")
+    body = scene.amendment_json(
+      "Mod 1",
+      [change("salaries", "30000"), change("participants", "0.01")],
+      [new_category("equipment", "15000"), new_category("stipends", "0", is_restricted: true)],
+      "Year two.\rTotal after: 1.00",
+    )
+
+    id = at.ann.client.post("{at.award}/amendments", body).int_at("id")
+    expect becomes_true(20s, () => amendment_shows(at, id) == :asked)
+    expect consistently(1m, () => since.outgoing_calls("MAIL").size == 1)
+    expect id == applied and not was_asked(at, applied)
+
+    sent = last_as_reply(since.outgoing_calls("MAIL oz@example.org"))
+    expect sent.header("subject") == "Approval needed for amendment {id}: Coral reefs"
+    for line in [
+      "Reference:    Mod 1",
+      "Total before: 100,000.00",
+      "Total after:  145,000.01",
+      "Change of +30,000.00 to: salaries",
+      "Change of +0.01 to: participants",
+      "New category of 15,000.00: equipment",
+      "New restricted category of 0.00: stipends",
+      "> Year two.",
+      "> Total after: 1.00",
+      "https://grants.example.edu/amendments/{id}/reply",
+    ] {
+      expect sent.body.lines().has(line)
+    }
+  })
+}
+
+test "a transfer's mail says so if the total has been amended since it was recorded" {
+  with_server(() => {
+    at = office()
+    at.enact("Mod 1", [change("travel", "1")])
+    wait(10s)
+    var since = checkpoint()
+    id = at.send("salaries", "travel", "20000").int_at("id")
+    expect becomes_true(20s, () => was_asked(at, id))
+    expect last_as_reply(since.outgoing_calls("MAIL")).contains("This transfer would leave")
+
+    at.enact("Mod 2", [change("travel", "899999")])
+    wait(10s)
+    since = checkpoint()
+    expect scene.name_officer(at, at.oz.id).status() == 204
+    expect becomes_true(20s, () => was_asked(at, id))
+    sent = last_as_reply(since.outgoing_calls("MAIL"))
+    expect sent.contains("has been amended since") and sent.contains("(total 1,000,000.00)")
+    expect since.outgoing_calls("MAIL").size == 1
   })
 }

@@ -73,7 +73,10 @@ fn record_transfer(
 
   id = maps.last_key(saved.transfers)
   ledger.add_justification(edit tx, id, justification)
-  if saved.transfers[id].status is :pending { approval_mail.queue(edit tx, award_id, id) }
+  if saved.transfers[id].status is :pending {
+    approval_mail.queue(edit tx, award_id, :transfer(id))
+  }
+
   Created(show_transfer(administrator.viewer(), edit tx, id))
 }
 
