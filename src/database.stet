@@ -332,5 +332,128 @@ pub Migrations is db.Schema {
         """,
     ),
     db_rules.drop("balances_follow_transfers"),
+
+    // An amendment's record is kept as a transfer's is.
+    db.step(
+      "check_amendment_fields",
+      """
+        alter table amendment
+          add closed_in xid8,
+          add constraint mail_has_one_outcome check (asked_at is null or mail_refused_at is null),
+          add constraint closed_fields_fit_status check (case
+            when status = 'pending' then num_nonnulls(closed_by, closed_at, closed_note) = 0
+            when status in ('approved', 'denied') then num_nulls(closed_by, closed_at) = 0
+            else status = 'withdrawn' and num_nulls(closed_by, closed_at) = 0 and closed_note is null
+          end);
+        create unique index reference_is_approved_once on amendment (award_id, reference)
+          where status = 'approved';
+        create trigger note_comes_with_reply before insert or update on amendment
+          for each row execute function note_comes_with_reply()
+        """,
+    ),
+    db_rules.on_insert("new_amendment_waits", "amendment", "new.status = 'pending'"),
+    db_rules.always("amendment_is_justified", "amendment", "justification <> ''"),
+    db_rules.on_delete("amendment_is_kept", "amendment", "false"),
+    db_rules.on_update(
+      "amendment_is_fixed",
+      "amendment",
+      """
+        (new.id, new.award_id, new.reference, new.total_before, new.total_after)
+          = (old.id, old.award_id, old.reference, old.total_before, old.total_after)
+          and (new.recorded_by, new.recorded_at) = (old.recorded_by, old.recorded_at)
+          and (old.justification = '' or new.justification = old.justification)
+          and (old.closed_note is null or new.closed_note = old.closed_note)
+        """,
+    ),
+    db_rules.on_update(
+      "amendment_closes_once",
+      "amendment",
+      """
+        old.status = 'pending'
+          or (new.status, new.closed_by, new.closed_at) = (old.status, old.closed_by, old.closed_at)
+        """,
+    ),
+    db_rules.on_update(
+      "amendment_reply_names_the_officer",
+      "amendment",
+      """
+        old.status <> 'pending' or new.status not in ('approved', 'denied')
+          or new.closed_by = (select officer_id from award where id = new.award_id)
+        """,
+    ),
+    db_rules.on_delete("line_is_kept", "amendment_line", "false"),
+    db_rules.on_update("line_is_fixed", "amendment_line", "false"),
+    db_rules.on_insert(
+      "line_needs_a_pending_amendment",
+      "amendment_line",
+      """
+        exists (select 1 from amendment
+          where id = new.amendment_id and award_id = new.award_id and status = 'pending')
+        """,
+    ),
+
+    // What the officer is shown is what an approval does, and it moves no money between categories.
+    db_rules.always(
+      "lines_add_up_one_way",
+      "amendment",
+      """
+        total_after - total_before
+          = (select sum(amount) from amendment_line where amendment_id = amendment.id)
+          and (select min(amount) >= 0 or max(amount) <= 0
+            from amendment_line where amendment_id = amendment.id)
+        """,
+    ),
+    db_rules.always(
+      "proposal_is_the_pending_lines",
+      "award",
+      """
+        array(select (name, target, amount) from proposed_change where award_id = award.id order by name)
+          = array(select (line.category, line.target, line.amount)
+            from amendment join amendment_line line on line.amendment_id = amendment.id
+            where amendment.award_id = award.id and line.award_id = award.id
+              and amendment.status = 'pending'
+            order by line.category)
+          and not exists (select 1 from amendment
+            where award_id = award.id and status = 'pending' and total_before <> award.total)
+        """,
+    ),
+    db_rules.on_update(
+      "approval_adds_its_categories",
+      "amendment",
+      """
+        old.status <> 'pending' or new.status <> 'approved'
+          or not exists (select 1 from amendment_line line
+            where line.amendment_id = new.id and line.target <> 'existing'
+              and not exists (select 1 from category
+                where award_id = new.award_id and name = line.category
+                  and is_restricted = (line.target = 'new_restricted')))
+        """,
+    ),
+
+    // A cut holds money too, so either a new transfer or a new cut can uncover a hold.
+    db_rules.on_insert(
+      "holds_are_covered_beside_a_cut",
+      "transfer",
+      """
+        (select balance from category where award_id = new.award_id and name = new.from_category)
+          + (select coalesce(sum(amount), 0) from proposed_change
+            where award_id = new.award_id and name = new.from_category and amount < 0)
+          >= (select coalesce(sum(amount), 0) from transfer
+            where award_id = new.award_id and from_category = new.from_category
+              and status = 'pending')
+        """,
+    ),
+    db_rules.drop("holds_are_covered"),
+    db_rules.on_insert(
+      "cut_is_covered",
+      "proposed_change",
+      """
+        new.amount >= 0
+          or (select balance from category where award_id = new.award_id and name = new.name)
+            + new.amount
+            >= (select coalesce(sum(amount), 0) from transfer
+              where award_id = new.award_id and from_category = new.name and status = 'pending')
+        """,
+    ),
   ]
 }

@@ -5,7 +5,7 @@ import server/db { Db }
 import server/scenarios
 import server/test_db
 import ./budget { Usd }
-import ./scene { Office, balances, office, reply, with_server }
+import ./scene { Office, balances, change, new_category, office, reply, with_server }
 
 with scenarios
 with Keys, keys.KeyChecks = scene.test_keys()
@@ -262,5 +262,145 @@ test "whatever transfers the database lets another program write, the award stil
       // This loads the budget, and is saved only if that keeps every rule.
       expect scene.name_officer(at, at.oz.id).status() == 204
     }
+  })
+}
+
+// ## Amendments
+
+// Amendment 1 is approved, 2 is denied, 3 is withdrawn and 4 is pending. The total is 101,000.
+fn office_with_amendments() -> Office {
+  at = office()
+  at.enact("Mod 1", [change("travel", "1000")])
+  _ = scene.reply_to_amendment(
+    at.oz.client,
+    at.amend("Mod 2", [change("travel", "2")]).int_at("id"),
+    "deny",
+  )
+  _ = at.amend("Mod 3", [change("travel", "3")])
+  _ = at.ann.client.post("/amendments/3/withdraw", "")
+  _ = at.amend("Mod 4", [change("salaries", "-80000")], [new_category("rent", "0")])
+  expect test_db.rows("select status from amendment order by id")
+    == [["approved"], ["denied"], ["withdrawn"], ["pending"]]
+  at
+}
+
+test "the database refuses to delete or rewrite an amendment" {
+  with_server(() => {
+    _ = office_with_amendments()
+    expect refusal_of([
+      "delete from amendment_line where amendment_id = 2",
+      "delete from amendment where id = 2",
+    ]).contains("_is_kept")
+    expect_refused("line_is_kept", ["delete from amendment_line where category = 'rent'"])
+    expect_refused("line_is_fixed", [
+      "update amendment_line set category = 'salaries' where amendment_id = 2",
+    ])
+    expect_refused("line_needs_a_pending_amendment", [
+      "insert into amendment_line values (1, 1, 1, 'boats', 'new_restricted', 0)",
+    ])
+    expect_refused("amendment_is_fixed", [
+      "update amendment set reference = 'Mod 9' where id = 4",
+      "update amendment set justification = 'Other.' where id = 4",
+      "update amendment set total_before = 1, total_after = 3 where id = 2",
+      "update amendment set recorded_by = 2 where id = 4",
+      "update amendment set recorded_at = recorded_at - interval '1 day' where id = 4",
+    ])
+    expect_refused("amendment_closes_once", [
+      "update amendment set status = 'withdrawn' where id = 2",
+      "update amendment set closed_by = 1 where id = 1",
+      "update amendment set closed_at = closed_at - interval '1 day' where id = 1",
+    ])
+    expect_refused("closed_fields_fit_status", [
+      "update amendment set status = 'applied' where id = 4",
+      "update amendment set status = 'denied', closed_by = 2 where id = 4",
+      "update amendment set closed_note = 'Sorry.' where id = 3",
+    ])
+    expect_refused("note_comes_with_reply", [
+      "update amendment set closed_note = 'If.' where id = 1",
+    ])
+    expect_refused("mail_has_one_outcome", [
+      "update amendment set asked_at = now(), mail_refused_at = now()",
+    ])
+  })
+}
+
+test "the database refuses a total or a balance that no approved amendment explains" {
+  with_server(() => {
+    _ = office()
+    raise: sql.Statement = "update award set total = total + 1"
+    add_funded: sql.Statement = "insert into category values (1, 'boats', 1, 1, false)"
+    expect refusal_of([raise, add_funded]).contains("award_is_fixed_unless_amended")
+    expect refusal_of([
+      "update category set amended = 1, balance = balance + 1 where name = 'participants'",
+      "update category set amended = -1, balance = balance - 1 where name = 'travel'",
+    ]).contains("amended_follows_lines")
+  })
+}
+
+test "the database takes an approval only in the officer's name, and with all of its effects" {
+  with_server(() => {
+    _ = office_with_amendments()
+    approver = each(1, 2)
+    approval: List<sql.Statement> = [
+      "update amendment set status = 'approved', closed_by = {approver}, closed_at = now() where id = 4",
+      "update award set total = 21000",
+      "update category set amended = -80000, balance = 5000 where name = 'salaries'",
+      "delete from proposed_change",
+      "insert into category values (1, 'rent', 0, 0, false)",
+    ]
+    if approver == 1 {
+      expect refusal_of(approval).contains("amendment_reply_names_the_officer")
+      return
+    }
+
+    for left_out in 0..approval.size {
+      expect refusal_of(approval[..left_out] + approval[left_out + 1..]) != ""
+    }
+
+    expect refusal_of(approval) == ""
+    expect refusal_of([
+      "update award set total = total + 1",
+      "insert into category values (1, 'boats', 1, 1, false)",
+    ]).contains("added_category_starts_at_zero")
+  })
+}
+
+// These would record amendment 1, with a line for salaries and one for participants.
+fn insert_amendment(salaries: Usd, participants: Usd, total_after: Usd) -> List<sql.Statement> {
+  [
+    """
+      insert into amendment (id, award_id, reference, justification, total_before, total_after,
+        recorded_by, recorded_at, status)
+      values (1, 1, 'Mod 1', 'A notice.', 100000, {total_after}, 1, now(), 'pending')
+      """,
+    """
+      insert into amendment_line values (1, 1, 0, 'salaries', 'existing', {salaries}),
+        (1, 1, 1, 'participants', 'existing', {participants})
+      """,
+    "insert into proposed_change select award_id, category, target, amount from amendment_line",
+  ]
+}
+
+test "the database refuses an amendment that moves money, or isn't what it shows" {
+  with_server(() => {
+    _ = office()
+    expect refusal_of(insert_amendment(-1, 1, 100_000)).contains("lines_add_up_one_way")
+    expect refusal_of(insert_amendment(1, 1, 100_001)).contains("lines_add_up_one_way")
+    expect refusal_of(insert_amendment(1, 2, 100_003)) == ""
+    expect_refused("proposal_is_the_pending_lines", [
+      "update proposed_change set amount = 3 - amount",
+      "update proposed_change set name = 'travel' where name = 'salaries'",
+      "delete from proposed_change",
+    ])
+  })
+}
+
+test "the database won't let a cut and a transfer hold the same money" {
+  with_server(() => {
+    _ = office().send("salaries", "travel", "80000")
+    expect refusal_of(insert_amendment(-5_000.01, -1, 94_998.99)).contains("cut_is_covered")
+    expect refusal_of(insert_amendment(-4_000, -1, 95_999)) == ""
+    expect_refused("holds_are_covered", [insert_transfer("travel", 1_000.01, "pending")])
+    expect refusal_of([insert_transfer("travel", 1_000, "pending")]) == ""
   })
 }
