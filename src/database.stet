@@ -265,8 +265,7 @@ pub Migrations is db.Schema {
           category text not null,
           target text not null check (target in ('existing', 'new_unrestricted', 'new_restricted')),
           amount numeric(14, 2) not null,
-          primary key (amendment_id, position),
-          unique (award_id, category, amendment_id));
+          primary key (amendment_id, position));
         create table proposed_change (
           award_id bigint not null references award,
           name text not null,
@@ -308,27 +307,31 @@ pub Migrations is db.Schema {
         """,
     ),
     db_rules.drop("award_is_fixed"),
+
+    // One approval can change 200 categories, so these two check a whole award in one pass.
     db_rules.always(
       "balances_follow_transfers_and_amendments",
-      "category",
+      "award",
       """
-        balance = starting + amended
-          + (select coalesce(sum(amount), 0) from transfer
-            where award_id = category.award_id and to_category = category.name
-              and status in ('applied', 'approved'))
-          - (select coalesce(sum(amount), 0) from transfer
-            where award_id = category.award_id and from_category = category.name
-              and status in ('applied', 'approved'))
+        not exists (select 1 from (
+            select name, starting + amended - balance as amount from category where award_id = award.id
+            union all select to_category, amount from transfer
+              where award_id = award.id and status in ('applied', 'approved')
+            union all select from_category, -amount from transfer
+              where award_id = award.id and status in ('applied', 'approved')) part
+          group by part.name collate "C" having sum(part.amount) <> 0)
         """,
     ),
     db_rules.always(
       "amended_follows_lines",
-      "category",
+      "award",
       """
-        amended = (select coalesce(sum(line.amount), 0)
-          from amendment_line line join amendment on amendment.id = line.amendment_id
-          where line.award_id = category.award_id and line.category = category.name
-            and amendment.award_id = category.award_id and amendment.status = 'approved')
+        not exists (select 1 from (
+            select name, -amended as amount from category where award_id = award.id
+            union all select category, amount from amendment_line
+              where award_id = award.id and amendment_id = any(array(
+                select id from amendment where award_id = award.id and status = 'approved'))) part
+          group by part.name collate "C" having sum(part.amount) <> 0)
         """,
     ),
     db_rules.drop("balances_follow_transfers"),
@@ -446,13 +449,15 @@ pub Migrations is db.Schema {
     db_rules.drop("holds_are_covered"),
     db_rules.on_insert(
       "cut_is_covered",
-      "proposed_change",
+      "amendment",
       """
-        new.amount >= 0
-          or (select balance from category where award_id = new.award_id and name = new.name)
-            + new.amount
-            >= (select coalesce(sum(amount), 0) from transfer
-              where award_id = new.award_id and from_category = new.name and status = 'pending')
+        not exists (select 1 from (
+            select name, balance as amount from category where award_id = new.award_id
+            union all select name, amount from proposed_change
+              where award_id = new.award_id and amount < 0
+            union all select from_category, -amount from transfer
+              where award_id = new.award_id and status = 'pending') part
+          group by part.name collate "C" having sum(part.amount) < 0)
         """,
     ),
   ]

@@ -1,5 +1,5 @@
 #!/usr/bin/env python3
-"""Runs two copies of the built server on one database: a race, and then the largest awards."""
+"""Runs two copies of the built server on one database: some races, and then the largest awards."""
 import json
 import os
 import subprocess
@@ -13,7 +13,7 @@ from urllib.parse import quote
 
 OPERATOR = "the-operator-token-for-this-script"
 PORTS = [int(os.environ["PORT"]), int(os.environ["PORT"]) + 1]
-MAX_CATEGORIES, MAX_TRANSFERS = 200, 2000
+MAX_CATEGORIES, MAX_TRANSFERS, MAX_AMENDMENTS = 200, 2000, 100
 WIDE = "\U0001F41F"  # Four bytes in UTF-8, and twelve as a JSON escape.
 
 
@@ -47,6 +47,14 @@ def wait_until_up(port):
         except OSError:
             time.sleep(0.1)
     raise SystemExit("the server didn't start")
+
+
+def wait_until_asked(path):
+    for _ in range(300):
+        if "asked_at" in call(oz, "GET", path)[1]:
+            return
+        time.sleep(0.1)
+    raise SystemExit("the officer wasn't mailed")
 
 
 def add_person(name, role):
@@ -91,6 +99,39 @@ def race():
     assert [category["balance"] for category in shown["categories"]] == [0, 1000], shown
 
 
+def amendment(reference, justification, changes, new_categories=()):
+    return dict(
+        reference=reference,
+        justification=justification,
+        changes=[dict(category=name, amount=amount) for name, amount in changes.items()],
+        new_categories=[dict(name=name, amount=0, is_restricted=False) for name in new_categories],
+    )
+
+
+def race_a_cut():
+    award = open_award("Cut", 1000, {"salaries": 300, "travel": 700})
+    cut = (f"/awards/{award}/amendments", amendment("Mod 1", "A cut.", {"salaries": -200}))
+    move = (f"/awards/{award}/transfers", transfer("salaries", "travel", 50, "A boat."))
+    with ThreadPoolExecutor(12) as pool:
+        sent = list(pool.map(lambda n: call(ann, "POST", *[cut, move, move][n % 3], n % 2), range(12)))
+        recorded = [reply for status, reply in sent if status == 201]
+        assert all(status in (201, 409) for status, _ in sent), sent
+
+        # Whichever came first, salaries is used up exactly, and all that waits can be approved.
+        cuts = [reply for reply in recorded if "reference" in reply]
+        assert (len(cuts), len(recorded)) in [(1, 3), (0, 6)], sent
+        approvals = [
+            (oz, "POST", f"/{'amendments' if reply in cuts else 'transfers'}/{reply['id']}/reply",
+             {"decision": "approve"}, copy)
+            for reply in recorded if reply["status"] == "pending" for copy in (0, 1)
+        ]
+        statuses = list(pool.map(lambda request: call(*request)[0], approvals))
+        assert statuses.count(200) == statuses.count(409) == len(approvals) / 2, statuses
+
+    shown = expect(200, ann, "GET", f"/awards/{award}")
+    assert shown["total"] == 1000 - 200 * len(cuts) and shown["categories"][0]["balance"] == 0, shown
+
+
 def run_sql(statements):
     psql = ["psql", "-qX1", "-f", "-", "-v", "ON_ERROR_STOP=1", os.environ["DATABASE_URL"]]
     subprocess.run(psql, input=f"set client_encoding = 'UTF8'; {statements}".encode(), check=True)
@@ -119,13 +160,7 @@ def largest():
     expect(200, ann, "POST", f"/transfers/{first}/withdraw")
     last = expect(201, ann, "POST", path, body)["id"]
     expect(204, OPERATOR, "PUT", f"/awards/{award}/officer", {"officer_id": oz_id})
-    for _ in range(300):
-        if "asked_at" in call(oz, "GET", f"/transfers/{last}")[1]:
-            break
-        time.sleep(0.1)
-    else:
-        raise SystemExit("the officer wasn't mailed")
-
+    wait_until_asked(f"/transfers/{last}")
     expect(200, oz, "POST", f"/transfers/{last}/reply", {"decision": "approve", "note": prose})
     one_more = transfer(names[-1], names[0], 1, "One too many.")
     assert expect(409, ann, "POST", path, one_more)["code"] == "too_many_transfers"
@@ -156,6 +191,70 @@ def most_pending():
         assert len(shown) == MAX_TRANSFERS and not any("mail_refused_at" in item for item in shown)
 
 
+def every_limit():
+    # The names only differ at their ends. Half are added by the first amendment.
+    names, prose = [f"{WIDE * 197}{n:03}" for n in range(MAX_CATEGORIES)], WIDE * 2000
+    award = open_award(WIDE * 200, 100, {name: 1 for name in names[:100]})
+    path, approval = f"/awards/{award}/amendments", {"decision": "approve", "note": prose}
+
+    def to_all(number, amount):
+        return amendment(f"{WIDE * 197}{number:03}", prose, {name: amount for name in names})
+
+    first = amendment("Mod 0", prose, {name: 1 for name in names[:100]}, names[100:])
+    number = expect(201, ann, "POST", path, first)["id"]
+    expect(200, oz, "POST", f"/amendments/{number}/reply", approval)
+
+    # Sending 96 more would take most of a minute. Postgres has to be told to take them as already
+    # approved, but it still checks them against the total and the balances.
+    # The transfers go round in a ring, so approving the first thousand changes no balance.
+    run_sql(f"""
+        alter table amendment disable trigger user;
+        alter table amendment_line disable trigger user;
+        insert into amendment (award_id, reference, justification, total_before, total_after,
+          recorded_by, recorded_at, status, closed_by, closed_at, closed_note)
+        select {award}, '{WIDE * 197}' || n, '{prose}', 200 * n, 200 * (n + 1),
+          {ann_id}, now(), 'approved', {oz_id}, now(), '{prose}'
+        from generate_series(1, {MAX_AMENDMENTS - 4}) n;
+        insert into amendment_line
+        select {award}, id, right(name, 3)::int, name, 'existing', 1
+        from amendment join category using (award_id) where award_id = {award} and id > {number};
+        alter table amendment enable trigger user;
+        alter table amendment_line enable trigger user;
+        update category set amended = amended + 96, balance = balance + 96 where award_id = {award};
+        update award set total = 200 * 97 where id = {award};
+
+        insert into transfer (award_id, from_category, to_category, amount, justification,
+          recorded_by, recorded_at, status)
+        select {award}, '{WIDE * 197}' || to_char(n % 200, 'FM000'),
+          '{WIDE * 197}' || to_char((n + 1) % 200, 'FM000'), 1, '{prose}', {ann_id}, now(), 'pending'
+        from generate_series(1, {MAX_TRANSFERS - 1}) n;
+        update transfer set status = 'approved', closed_by = {oz_id}, closed_at = now()
+        where id in (select id from transfer where award_id = {award} order by id limit 1000)""")
+
+    # The longest body is read, though no award has room for it.
+    longest = amendment(WIDE * 200, prose, {name: -999_999_999_999.99 for name in names},
+                        [f"{WIDE * 196}{n:04}" for n in range(MAX_CATEGORIES)])
+    assert expect(409, ann, "POST", path, longest)["code"] == "too_many_categories"
+
+    number = expect(201, ann, "POST", path, to_all(97, -1))["id"]
+    expect(200, ann, "POST", f"/amendments/{number}/withdraw")
+    number = expect(201, ann, "POST", path, to_all(98, 1))["id"]
+    expect(200, oz, "POST", f"/amendments/{number}/reply", approval)
+    number = expect(201, ann, "POST", path, to_all(99, -1))["id"]
+    last = expect(201, ann, "POST", f"/awards/{award}/transfers", transfer(*names[:2], 1, prose))["id"]
+    expect(200, oz, "POST", f"/transfers/{last - 1}/reply", approval)
+    expect(204, OPERATOR, "PUT", f"/awards/{award}/officer", {"officer_id": oz_id})
+    wait_until_asked(f"/amendments/{number}")
+    expect(200, oz, "POST", f"/amendments/{number}/reply", approval)
+    assert expect(409, ann, "POST", path, to_all(100, 1))["code"] == "too_many_amendments"
+
+    expect(200, oz, "GET", f"/amendments/{number}")
+    listed = expect(200, oz, "GET", f"/amendments?award_id={award}")["items"]
+    assert sum(len(item["changes"] + item["new_categories"]) for item in listed) == 20_000
+    shown = expect(200, oz, "GET", f"/awards/{award}")
+    assert (shown["original_total"], shown["total"]) == (100, 200 * 97)
+
+
 settings = {
     "OPERATOR_TOKEN": OPERATOR,
     "SMTP": "log",
@@ -172,7 +271,9 @@ try:
     ann_id, ann = add_person("ann", "administrator")
     oz_id, oz = add_person("oz", "officer")
     race()
+    race_a_cut()
     largest()
+    every_limit()
     most_pending()
 finally:
     for server in servers:
