@@ -1,6 +1,8 @@
 import keys
+import server/db { Schema }
 import server/scenarios { Reply, becomes_true, checkpoint, last_as_reply, set_peer, wait }
 import server/test_db
+import ./database
 import ./scene {
   Office, add_award, add_person, amendment_json, balances, change, new_category, office, operator,
   reply, reply_to_amendment, with_server,
@@ -248,5 +250,106 @@ test "an award is supplemented and then cut, with transfers in between" {
     approve_a_cut(at)
     try_wrong_amendments(at)
     deny_under_a_new_officer(at, yan)
+  })
+}
+
+// ## Limits, and stored awards
+
+// The same people, with a new award that has 100.00 in each of these categories.
+fn with_award(at: Office, names: [Text]) -> Office {
+  lines = names.map(name => "\{\"name\":\"{name}\",\"starting\":100,\"is_restricted\":false}")
+  body = "\{\"title\":\"Kelp\",\"sponsor\":\"NSF\",\"total\":{100 * names.size},"
+    + "\"officer_id\":{at.oz.id},\"categories\":[{lines.join(",")}]}"
+  Office { ..at, award: "/awards/{at.ann.client.post("/awards", body).int_at("id")}" }
+}
+
+test "an award can be cut to one cent, and a repeated request is recorded once" {
+  with_server(() => {
+    at = with_award(office(), ["salaries"])
+    expect refusal(at.amend("Mod 1", [change("salaries", "-100.00")])) == "422 total_out_of_range"
+
+    keyed = at.ann.client.with_header("idempotency-key", "cut")
+    body = amendment_json("Mod 1", [change("salaries", "-99.99")], [])
+    first = keyed.post("{at.award}/amendments", body)
+    again = keyed.post("{at.award}/amendments", body)
+    expect again.status() == 201 and again.body == first.body
+    expect at.ann.client.get("/amendments").int_at("items.size") == 1
+
+    oz = at.oz.client.with_header("idempotency-key", "yes")
+    for _ in 0..2 { expect reply_to_amendment(oz, 1, "approve").status() == 200 }
+    expect totals(at) == "0.01 100.00 0.00 0.00"
+  })
+}
+
+test "an award may reach 200 categories and 100 amendments, and no more" {
+  set_time_limit(2m)
+  with_server(() => {
+    at = with_award(office(), List.filled_by(199, index => "part {index}"))
+    at.enact("Mod 1", [], [new_category("rent", "0")])
+    expect refusal(at.amend("Mod 2", [], [new_category("boats", "0")])) == "409 too_many_categories"
+    expect at.amend("Mod 2", [change("rent", "1")]).status() == 201
+
+    busy = with_award(at, ["salaries"])
+    for _ in 0..100 {
+      id = busy.amend("Mod 1", [change("salaries", "1")]).int_at("id")
+      expect at.ann.client.post("/amendments/{id}/withdraw", "").status() == 200
+    }
+
+    expect refusal(busy.amend("Mod 1", [change("salaries", "1")])) == "409 too_many_amendments"
+  })
+}
+
+test "what a category has been given may pass the largest total, if it was moved on and cut" {
+  with_server(() => {
+    (at, most) = (with_award(office(), ["salaries", "travel"]), "999999999000")
+    for round in 0..2 {
+      at.enact("Supplement {round}", [change("salaries", most)])
+      _ = reply(at.oz.client, at.send("salaries", "travel", most).int_at("id"), "approve")
+      at.enact("Cut {round}", [change("travel", "-{most}")])
+    }
+
+    expect categories(at) == [
+      "salaries 100.00 1999999998000.00 100.00 0.00",
+      "travel 100.00 -1999999998000.00 100.00 0.00",
+    ]
+  })
+}
+
+const steps_before_amendments = 30
+
+// It has twins, an applied transfer and a pending one. Ann's account is 1, and Oz's is 2. The
+// block makes it one transaction.
+const stored_award: Sql = """
+  do $$ begin
+    insert into account (name, email, role) values
+      ('ann', 'ann@example.org', 'administrator'), ('oz', 'oz@example.org', 'officer');
+    insert into award (title, sponsor, total, officer_id) values ('Coral reefs', 'NSF', 1000, 2);
+    insert into category values
+      (1, 'participants', 900, 800, true), (1, 'Participants', 100, 200, false);
+    insert into transfer
+      (award_id, from_category, to_category, amount, justification, recorded_by, recorded_at, status)
+    values (1, 'participants', 'Participants', 100, 'A boat.', 1, now(), 'applied'),
+      (1, 'participants', 'Participants', 700, 'A ship.', 1, now(), 'pending');
+  end $$
+  """
+
+test "an award that was stored before amendments can be amended, even with twins" {
+  scene.with_stored(database.Migrations.steps[..steps_before_amendments], stored_award, () => {
+    at = Office { ann: scene.sign_in("ann", 1), oz: scene.sign_in("oz", 2), award: "/awards/1" }
+    expect totals(at) == "1000.00 1000.00 100.00 100.00"
+    expect categories(at)
+      == ["Participants 100.00 0.00 200.00 0.00", "participants 900.00 0.00 800.00 700.00"]
+
+    expect refusal(at.amend("Mod 1", [], [new_category("PARTICIPANTS", "1")]))
+      == "422 duplicate_category"
+    at.enact(
+      "Mod 1",
+      [change("participants", "1"), change("Participants", "2")],
+      [new_category("rent", "0")],
+    )
+    at.enact("Mod 2", [change("participants", "-101")])
+    expect reply(at.oz.client, 2, "approve").status() == 200
+    expect totals(at) == "902.00 1000.00 90.20 800.00"
+    expect balances(at) == ["902.00", "0.00", "0.00"]
   })
 }

@@ -1,6 +1,7 @@
 // Helpers for the tests that run the real server beside an empty database.
 import json
 import keys { FakeKeys }
+import sql
 import server/db { Schema }
 import server/scenarios { Reply, TestClient, as_user, mail_relay_address }
 import server/test_db
@@ -17,13 +18,18 @@ pub fn test_keys() -> FakeKeys {
 pub fn with_server(scene: fn()) { with_relay_at(mail_relay_address("smtp"), scene) }
 
 pub fn with_relay_at(address: Str, scene: fn()) {
-  relay = "SMTP={address}"
-  test_db.run(
-    main.main,
-    database.Migrations.steps,
-    settings: [relay, "MAIL_FROM=grants@example.edu", "PUBLIC_URL=https://grants.example.edu/"],
-    scene,
-  )
+  [relay, sender, url] = mail_settings(address)
+  test_db.run(main.main, database.Migrations.steps, settings: [relay, sender, url], scene)
+}
+
+// The database has had only these steps when it gets the rows. The server then runs the rest.
+pub fn with_stored(steps: [db.Step], rows: Sql, scene: fn()) {
+  [relay, sender, url] = mail_settings(mail_relay_address("smtp"))
+  test_db.run(main.main, steps, settings: [relay, sender, url], inserts: [rows], scene)
+}
+
+fn mail_settings(relay: Str) -> [Text; 3] {
+  ["SMTP={relay}", "MAIL_FROM=grants@example.edu", "PUBLIC_URL=https://grants.example.edu/"]
 }
 
 pub fn with_token(name: Str, token: Str) -> TestClient {
@@ -41,7 +47,10 @@ pub data Person { id: Int, client: TestClient }
 
 // Their address is NAME@example.org.
 pub fn add_person(name: Str, role: Str) -> Person {
-  id = post_account(operator(), name, "{name}@example.org", role).int_at("id")
+  sign_in(name, post_account(operator(), name, "{name}@example.org", role).int_at("id"))
+}
+
+pub fn sign_in(name: Str, id: Int) -> Person {
   token = operator().post("/accounts/{id}/token", "").text_at("token")
   Person { id, client: with_token(name, token) }
 }
