@@ -10,9 +10,9 @@ with scenarios
 with Keys, keys.KeyChecks = scene.test_keys()
 
 // ## A plain model, from SPEC.md and NOTES.md
-// It counts in whole dollars, on the award that `office` opens.
+// It counts in whole dollars, on the award that `office` opens. Only an amendment can add vessels.
 
-type Pot = participants | salaries | travel
+type Pot = participants | salaries | travel | vessels
 
 // Sizes that reach the threshold and empty a category in a few steps.
 table Sum | dollars: Int {
@@ -22,11 +22,52 @@ table Sum | dollars: Int {
   large   | 40_000
 }
 
-type Action = send(Pot, Pot, Sum) | approve(u8) | deny(u8) | withdraw(u8) | crash
-type Actions = List<Action> where it.size <= 16
+type Ending = approved | denied | withdrawn
+
+// An amendment changes one or two categories, and may add vessels with no money.
+data Draft { is_cut: Bool, first: (Pot, Sum), second: (Pot, Sum)?, vessels_are_restricted: Bool? }
+
+// `enact` is an amendment that's approved at once.
+type Action =
+  | send(Pot, Pot, Sum)
+  | approve(u8)
+  | deny(u8)
+  | withdraw(u8)
+  | amend(Draft)
+  | enact(Draft)
+  | end_amendment(Ending)
+  | crash
+
+type Actions = List<Action> where it.size <= 32
 
 data Entry { source: Pot, target: Pot, dollars: Int, status: Text }
-data Model { entries: List<Entry> = [] }
+data Amended { draft: Draft, status: Text }
+data Model { entries: List<Entry> = [], amendments: List<Amended> = [] }
+
+fn Draft.lines(self) -> List<(Pot, Int)> {
+  var lines: List<(Pot, Sum)> = [@first]
+  if @second is some(line) { lines.push(line) }
+  lines.map(((pot, sum)) => (pot, if @is_cut { -sum.dollars } else { sum.dollars }))
+}
+
+// The net of a category's lines in the amendments that have this status.
+fn Model.amended(self, pot: Pot, status: Str) -> Int {
+  @amendments
+    .filter(amended => amended.status == status)
+    .flat_map(amended => amended.draft.lines())
+    .sum(((named, dollars)) => if named == pot { dollars } else { 0 })
+}
+
+fn Model.award_total(self) -> Int { 100_000 + Pot.all.sum(pot => @amended(pot, "approved")) }
+
+// It's none if the award has no such category.
+fn Model.is_restricted(self, pot: Pot) -> Bool? {
+  if pot != :vessels { return pot == :participants }
+  @amendments
+    .filter(amended => amended.status == "approved")
+    .filter_map(amended => amended.draft.vessels_are_restricted)
+    .first()
+}
 
 fn Model.total(self, is_counted: fn(Entry) -> Bool) -> Int {
   @entries.filter(is_counted).sum(entry => entry.dollars)
@@ -35,20 +76,24 @@ fn Model.total(self, is_counted: fn(Entry) -> Bool) -> Int {
 fn Entry.has_moved(self) -> Bool { @status == "applied" or @status == "approved" }
 
 fn Model.balance(self, pot: Pot) -> Int {
-  [10_000, 85_000, 5_000][Int(pot)]
+  [10_000, 85_000, 5_000, 0][Int(pot)]
+    + @amended(pot, "approved")
     + @total(entry => entry.has_moved() and entry.target == pot)
     - @total(entry => entry.has_moved() and entry.source == pot)
 }
 
 fn Model.held(self, pot: Pot) -> Int {
   @total(entry => entry.status == "pending" and entry.source == pot)
+    - min(@amended(pot, "pending"), 0)
 }
 
 // Each of these returns the HTTP status that the server should give.
 fn Model.send(edit self, source: Pot, target: Pot, dollars: Int) -> Int {
-  if target == :participants or source == target { return 422 }
+  if @is_restricted(source) is none or @is_restricted(target) != some(false) { return 422 }
+  if source == target { return 422 }
   if dollars > @balance(source) - @held(source) { return 409 }
-  status = if @total(Entry.has_moved) + dollars > 10_000 { "pending" } else { "applied" }
+  is_past = 10 * (@total(Entry.has_moved) + dollars) > @award_total()
+  status = if is_past { "pending" } else { "applied" }
   @entries.push(Entry { source, target, dollars, status })
   201
 }
@@ -60,10 +105,58 @@ fn Model.close(edit self, id: Int, status: Str) -> Int {
   200
 }
 
+// Returns every refusal that fits, since the server may give any of them.
+fn Model.amend(edit self, draft: Draft) -> List<Text> {
+  lines = draft.lines()
+  adds_twin = draft.vessels_are_restricted is not none and @is_restricted(:vessels) is not none
+  reasons: List<(Text, Bool)> = [
+    ("unknown_category", lines.any(((pot, _)) => @is_restricted(pot) is none)),
+    ("duplicate_category", adds_twin or (lines.size == 2 and lines[0].0 == lines[1].0)),
+    ("total_out_of_range", @award_total() + lines.sum(line => line.1) <= 0),
+    ("insufficient_funds", lines.any(((pot, dollars)) => -dollars > @balance(pot) - @held(pot))),
+    ("amendment_pending", @amendments.any(amended => amended.status == "pending")),
+  ]
+
+  codes = reasons.filter(reason => reason.1).map(reason => reason.0)
+  if codes.is_empty() { @amendments.push(Amended { draft, status: "pending" }) }
+  codes
+}
+
+fn try_amendment(at: Office, edit model: Model, draft: Draft) {
+  changes = draft.lines().map(((pot, dollars)) => scene.change(pot.name, "{dollars}"))
+  var added = List<Text>()
+  if draft.vessels_are_restricted is some(is_restricted) {
+    added.push(scene.new_category("vessels", "0", is_restricted))
+  }
+
+  sent = at.amend("Mod {model.amendments.size}", changes, added)
+  codes = model.amend(draft)
+  expect if codes.is_empty() { sent.status() == 201 } else { codes.has(sent.text_at("code")) }
+}
+
+// Tries to end the last amendment, which is the only one that may be pending.
+fn end_amendment(at: Office, edit model: Model, ending: Ending) {
+  id = model.amendments.size
+  status = match ending {
+    :approved => scene.reply_to_amendment(at.oz.client, id, "approve").status()
+    :denied => scene.reply_to_amendment(at.oz.client, id, "deny").status()
+    :withdrawn => at.ann.client.post("/amendments/{id}/withdraw", "").status()
+  }
+
+  edit last = model.amendments.last() else {
+    expect status == 404
+    return
+  }
+
+  expect status == if last.status == "pending" { 200 } else { 409 }
+  if status == 200 { last.status = ending.name }
+}
+
 // Picks a transfer's id, or the one after the last.
 fn Model.pick(self, choice: u8) -> Int { Int(choice) % (@entries.size + 1) + 1 }
 
 test "the server agrees with a plain model" (actions: Actions) {
+  set_time_limit(5m)
   with_server(() => {
     at = office()
     var model = Model {}
@@ -86,6 +179,12 @@ test "the server agrees with a plain model" (actions: Actions) {
           withdrawn = at.ann.client.post("/transfers/{id}/withdraw", "")
           expect withdrawn.status() == model.close(id, "withdrawn")
         }
+        :amend(draft) => try_amendment(at, edit model, draft)
+        :enact(draft) => {
+          try_amendment(at, edit model, draft)
+          end_amendment(at, edit model, :approved)
+        }
+        :end_amendment(ending) => end_amendment(at, edit model, ending)
         :crash => {
           kill()
           start([])
@@ -100,7 +199,12 @@ test "the server agrees with a plain model" (actions: Actions) {
 fn expect_same(at: Office, model: Model) {
   award = at.ann.client.get(at.award)
   expect award.json_at("moved") == "{model.total(Entry.has_moved)}.00"
-  for pot in Pot.all {
+  expect award.json_at("total") == "{model.award_total()}.00"
+  expect award.json_at("original_total") == "100000.00"
+  pots = Pot.all.filter(pot => model.is_restricted(pot) is not none)
+  expect award.int_at("categories.size") == pots.size
+  for pot in pots {
+    expect award.json_at("categories.{Int(pot)}.amended") == "{model.amended(pot, "approved")}.00"
     expect award.json_at("categories.{Int(pot)}.balance") == "{model.balance(pot)}.00"
     expect award.json_at("categories.{Int(pot)}.held") == "{model.held(pot)}.00"
   }
@@ -109,6 +213,12 @@ fn expect_same(at: Office, model: Model) {
   expect listed.int_at("items.size") == model.entries.size
   for index, entry in model.entries {
     expect listed.text_at("items.{index}.status") == entry.status
+  }
+
+  amendments = at.ann.client.get("/amendments")
+  expect amendments.int_at("items.size") == model.amendments.size
+  for index, amended in model.amendments {
+    expect amendments.text_at("items.{index}.status") == amended.status
   }
 }
 
@@ -154,6 +264,20 @@ test "every page keeps to the filter, and to what the caller may see" {
     expect pages(pat.client, "/transfers?award_id=2&limit=1&") == [[3], [4]]
     expect pages(at.ann.client, "/officers?limit=2&") == [[2, 3], [4]]
     expect pages(scene.operator(), "/accounts?limit=3&") == [[1, 2, 3], [4]]
+
+    // Each award also gets a withdrawn amendment, and then a pending one.
+    for id in 1..=5 {
+      award = Office { ..at, award: "/awards/{id}" }
+      withdrawn = award.amend("Mod 1", [scene.change("travel", "1")]).int_at("id")
+      _ = at.ann.client.post("/amendments/{withdrawn}/withdraw", "")
+      _ = award.amend("Mod 1", [scene.change("travel", "1")])
+    }
+
+    expect pages(at.ann.client, "/amendments?status=withdrawn&limit=3&") == [[1, 3, 5], [7, 9]]
+    expect pages(at.oz.client, "/amendments?limit=4&") == [[1, 2, 5, 6], [9, 10]]
+    expect pages(at.oz.client, "/amendments?status=pending&limit=2&") == [[2, 6], [10]]
+    expect pages(pat.client, "/amendments?award_id=2&limit=1&") == [[3], [4]]
+    expect pat.client.get("/amendments?award_id=1").int_at("items.size") == 0
 
     // Nor does an administrator's cursor show an officer any more.
     next = at.ann.client.get("/awards?limit=2").text_at("next")
@@ -203,19 +327,23 @@ test "each route keeps sponsors apart" {
 }
 
 // Ids count up, so the secret comes last. NOTES.md says what their gaps give away.
-test "an officer can't tell that another sponsor's award or transfer exists" {
+test "an officer can't tell that another sponsor's award, transfer or amendment exists" {
   set_time_limit(5m)
   two_worlds.run(with_server, worlds => {
     (at, pat) = (office(), add_person("pat", "officer"))
     _ = at.send("salaries", "travel", "20000")
+    _ = at.amend("Mod 1", [scene.change("travel", "1")])
     wait(10s)
     _ = worlds.secretly(owner: pat.client, outsiders: [at.oz.client, anonymous()], () => {
       award = scene.add_award(at.ann, pat)
+      _ = Office { ..at, award }.amend("Mod 2", [scene.change("travel", "2")])
       at.ann.client.post("{award}/transfers", scene.transfer_json("salaries", "travel", "30000"))
     })
 
     _ = reply(at.oz.client, 2, "approve")
     worlds.also_get(["/awards/2", "/awards?limit=1", "/transfers?limit=1", "/transfers?award_id=2"])
+    _ = scene.reply_to_amendment(at.oz.client, 2, "approve")
+    worlds.also_get(["/amendments/2", "/amendments?limit=1", "/amendments?award_id=2"])
   })
 }
 
@@ -246,12 +374,23 @@ test "tokens are never stored or logged, and a justification goes only to its of
     token = scene.operator().post("/accounts/{at.oz.id}/token", "").text_at("token")
     id = at.send("salaries", "travel", "20000").int_at("id")
     expect at.send("salaries", "participants", "1").status() == 422
+    amendment = scene.amendment_json("Mod 1", [scene.change("travel", "1")], [], "A second year.")
+    expect at.ann.client.post("{at.award}/amendments", amendment).status() == 201
     wait(10s)
     expect reply(scene.with_token("oz", token), id, "deny").status() == 200
-    since.check_places_reached([("a token", token), ("a justification", "Fieldwork moved")], """
-      a token: nowhere
-      a justification: mail to oz@example.org
-      a justification: peer sql
-      """)
+    since.check_places_reached(
+      [
+        ("a token", token),
+        ("a justification", "Fieldwork moved"),
+        ("an amendment's", "A second year"),
+      ],
+      """
+        a token: nowhere
+        a justification: mail to oz@example.org
+        a justification: peer sql
+        an amendment's: mail to oz@example.org
+        an amendment's: peer sql
+        """,
+    )
   })
 }
