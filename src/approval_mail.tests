@@ -531,3 +531,83 @@ test "a transfer's mail says so if the total has been amended since it was recor
     expect since.outgoing_calls("MAIL").size == 1
   })
 }
+
+test "an amendment's mail is dropped if it's closed or has a new officer before the relay takes it" {
+  with_slow_relay(() => {
+    (at, pat) = (office(), scene.add_person("pat", "officer"))
+    (event, slow_step) = (each(Change.all), each(0, relay_lines.size - 1))
+    id = at.amend("Mod 1", [change("travel", "1")]).int_at("id")
+    taken = take_mail(slow_step, () => {
+      answer = match event {
+        :nothing => return
+        :other_transfer => at.send("salaries", "travel", "1")
+        :replaced => scene.name_officer(at, pat.id)
+        :approved => scene.reply_to_amendment(at.oz.client, id, "approve")
+        :denied => scene.reply_to_amendment(at.oz.client, id, "deny")
+        :withdrawn => at.ann.client.post("/amendments/{id}/withdraw", "")
+      }
+
+      expect answer.status() < 300
+    })
+
+    is_wanted = event is :nothing | :other_transfer
+    expect (taken is not none) == is_wanted
+    expect amendment_shows(at, id) == if is_wanted { :asked } else { :neither }
+    if event is :replaced {
+      next = take_mail(0, () => {}) else ""
+      expect next.contains("RCPT TO:<pat@example.org>")
+    }
+
+    expect becomes_true(15m, () => test_db.rows("select id from st_jobs").is_empty())
+  })
+}
+
+test "naming an officer asks again about their pending amendment, and leaves the others as they are" {
+  with_server(() => {
+    (at, pat) = (office(), scene.add_person("pat", "officer"))
+    other = Office { ..at, award: scene.add_award(at.ann, at.oz) }
+    elsewhere = other.amend("Mod 1", [change("travel", "1")]).int_at("id")
+    denied = at.amend("Mod 1", [change("travel", "1")]).int_at("id")
+    expect becomes_true(20s, () => [elsewhere, denied].all(id => amendment_shows(at, id) == :asked))
+    _ = scene.reply_to_amendment(at.oz.client, denied, "deny")
+
+    (relay, verdict) = each((Relay.takes, Shows.asked), (Relay.refuses, Shows.refused))
+    set_peer("smtp", relay.response, optional: true)
+    id = at.amend("Mod 1", [change("travel", "1")]).int_at("id")
+    expect becomes_true(20s, () => amendment_shows(at, id) == verdict)
+
+    since = checkpoint()
+    set_peer("smtp", :down)
+    for officer in [at.oz, pat] { expect scene.name_officer(at, officer.id).status() == 204 }
+    expect amendment_shows(at, id) == :neither
+    expect [elsewhere, denied].all(kept => amendment_shows(at, kept) == :asked)
+
+    wait(10s)
+    set_peer("smtp", :ok)
+    expect becomes_true(15m, () => test_db.rows("select id from st_jobs").is_empty())
+    expect amendment_shows(at, id) == :asked and since.outgoing_calls("MAIL").size == 1
+    expect since.outgoing_calls("MAIL pat@example.org").size == 1
+  })
+}
+
+test "the answer to an amendment's earlier mail never shows once the officer is named" {
+  with_slow_relay(() => {
+    at = office()
+    id = at.amend("Mod 1", [change("travel", "1")]).int_at("id")
+    line = hold_verdict(each(Shows.asked, Shows.refused))
+    expect scene.name_officer(at, at.oz.id).status() == 204
+    _ = write_bytes("relay", line, 100ms)
+    expect consistently(2s, () => amendment_shows(at, id) == :neither)
+  })
+}
+
+test "the longest amendment still makes a mail that the relay takes" {
+  with_server(() => {
+    (at, since) = (office(), checkpoint())
+    names = List.filled_by(197, index => "{"🐟".repeat(197)}{index}")
+    id = at.amend("=?".repeat(100), [], names.map(name => new_category(name, "1"))).int_at("id")
+    expect becomes_true(20s, () => amendment_shows(at, id) == :asked)
+    lines = last_as_reply(since.outgoing_calls("MAIL")).body.lines().map(line => copy line)
+    expect names.all(name => lines.has("New category of 1.00: {name}"))
+  })
+}

@@ -3,7 +3,10 @@ import keys
 import tasks
 import time
 import server/scenarios { becomes_true, checkpoint, set_peer, wait }
-import ./scene { add_person, award_json, balances, office, reply, transfer_json, with_server }
+import ./scene {
+  add_person, award_json, balances, change, new_category, office, reply, reply_to_amendment,
+  transfer_json, with_server,
+}
 
 with scenarios
 with Keys, keys.KeyChecks = scene.test_keys()
@@ -137,5 +140,107 @@ test "whatever fails, an approval and its money are saved together" {
     }
 
     expect balances(at) == ["10000.00", "65000.00", "25000.00"]
+  })
+}
+
+// ## Amendments
+
+test "of amendments sent at once, one waits" {
+  with_server(() => {
+    at = office()
+    answers = tasks.map_index(3, index => at.amend("Mod {index}", [change("travel", "1")]))
+    expect answers.count(answer => answer.status() == 201) == 1
+    expect answers.count(answer => answer.contains("amendment_pending")) == 2
+  })
+}
+
+test "a cut and a transfer that race can't both have the same money" {
+  with_server(() => {
+    at = office()
+    (cut, sent) = simulate(
+      only: [],
+      () => tasks.all(
+        () => at.amend("Mod 1", [change("travel", "-3000")]),
+        () => at.send("travel", "salaries", "3000"),
+      ),
+    )
+
+    expect [cut.status(), sent.status()].sorted() == [201, 409]
+    expect cut.contains("insufficient_funds") or sent.contains("insufficient_funds")
+  })
+}
+
+test "a transfer that races a cut's approval is judged by the total at its own time" {
+  with_server(() => {
+    at = office()
+    id = at.amend("Mod 1", [change("salaries", "-50000")]).int_at("id")
+    set_peer("sql", :slow(20ms))
+    first = each(0, 1)
+    answers = tasks.map_index(2, index => {
+      if index != first { wait(1ms) }
+      if index == 0 {
+        reply_to_amendment(at.oz.client, id, "approve")
+      } else {
+        at.send("salaries", "travel", "8000")
+      }
+    })
+
+    cut_at = time.parse(answers[0].text_at("closed_at")) else panic("it's a time")
+    sent_at = time.parse(answers[1].text_at("recorded_at")) else panic("it's a time")
+    expect answers[1].text_at("status") == if sent_at < cut_at { "applied" } else { "pending" }
+  })
+}
+
+test "when replies to an amendment and its withdrawal race, one of them wins" {
+  with_server(() => {
+    at = office()
+    id = at.amend("Mod 1", [change("travel", "1000")]).int_at("id")
+    first = each(0..4)
+    replies = tasks.map_index(4, index => match (first + index) % 4 {
+      0 | 1 => reply_to_amendment(at.oz.client, id, "approve")
+      2 => reply_to_amendment(at.oz.client, id, "deny")
+      else => at.ann.client.post("/amendments/{id}/withdraw", "")
+    })
+
+    expect replies.map(answer => answer.status()).sorted() == [200, 409, 409, 409]
+    status = at.ann.client.get("/amendments/{id}").text_at("status")
+    expect replies.any(answer => answer.status() == 200 and answer.text_at("status") == status)
+    expect balances(at)[2] == if status == "approved" { "6000.00" } else { "5000.00" }
+  })
+}
+
+test "whatever fails, a retried amendment is recorded once and its officer is asked" {
+  set_time_limit(5m)
+  with_server(() => {
+    (at, since) = (office(), checkpoint())
+    ann = at.ann.client.with_header("idempotency-key", "year two")
+    (path, body) =
+      ("{at.award}/amendments", scene.amendment_json("Mod 1", [change("travel", "1")], []))
+    _ = simulate(() => ann.post(path, body))
+
+    expect ann.post(path, body).int_at("changes.size") == 1
+    expect ann.get("/amendments").int_at("items.size") == 1
+    expect becomes_true(15m, () => not since.outgoing_calls("MAIL oz@example.org").is_empty())
+  })
+}
+
+test "whatever fails, an amendment's approval and all of its lines are saved together" {
+  set_time_limit(5m)
+  with_server(() => {
+    at = office()
+    id = at.amend("Mod 1", [change("travel", "1000")], [new_category("vessels", "500")])
+      .int_at("id")
+    before = at.ann.client.get(at.award).body
+    answer = simulate(() => reply_to_amendment(at.oz.client, id, "approve"))
+
+    if at.ann.client.get("/amendments/{id}").text_at("status") == "pending" {
+      expect answer.end is not :status(200) and at.ann.client.get(at.award).body == before
+      expect reply_to_amendment(at.oz.client, id, "approve").status() == 200
+    }
+
+    award = at.ann.client.get(at.award)
+    expect award.json_at("total") == "101500.00"
+      and award.json_at("categories.3.balance") == "500.00"
+    expect balances(at) == ["10000.00", "85000.00", "6000.00"]
   })
 }
