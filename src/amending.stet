@@ -39,6 +39,29 @@ pub Amendment is Row
 
 // Records an amendment, which waits for the officer however small it is.
 pub fn Budget.amend(edit self, notice: Notice, by: Actor, now: Moment) {
+  claim if succeeds and rules.is_sound(old self) { rules.is_sound(self) }
+  claim if succeeds { rules.proposes_no_twin(self) }
+  claim if rules.is_sound(old self) {
+    succeeds == (by is :administrator(_) and is_amendable(old self, notice))
+  }
+
+  // What waits is what was sent, and nothing else changes.
+  claim if succeeds { has_lines(@proposed, notice.lines) }
+  claim identical(self, Budget { ..old self, amendments: @amendments, proposed: @proposed })
+  claim if succeeds { @amendments.size == (old @amendments).size + 1 }
+  claim every id: Int {
+    if (old @amendments).get(id) is some(was) { @amendments.get(id) == some(was) }
+  }
+
+  claim every id, added in @amendments {
+    if not (old @amendments).has(id) {
+      succeeds
+        and added.reference == notice.reference
+        and added.total_before == @award.total
+        and added.total_after.units == @award.total.units + net_cents(notice.lines)
+    }
+  }
+
   :administrator(recorded_by) = by else fail Refusal.wrong_role
   if @amendments.any((_, other) => other.status is :pending) { fail Refusal.amendment_pending }
   if @amendments.size >= max_amendments { fail Refusal.too_many_amendments }
@@ -64,6 +87,9 @@ pub fn Budget.amend(edit self, notice: Notice, by: Actor, now: Moment) {
   // A new category has nothing to cut.
   for name, change in proposed {
     if change.amount >= 0 { continue }
+    prove if rules.is_sound(old self) { @proposed.is_empty() }
+    prove if rules.is_sound(old self) { @held_cents(name) == rules.pending_cents(@transfers, name) }
+    prove if is_amendable(old self, notice) { is_affordable(old self, name, change) }
     category = @categories.get(name) else fail Refusal.insufficient_funds
     if @held_cents(name) - change.amount.units > category.balance.units {
       fail Refusal.insufficient_funds
@@ -78,13 +104,68 @@ pub fn Budget.amend(edit self, notice: Notice, by: Actor, now: Moment) {
     recorded_by,
     recorded_at: now,
   })
+
+  prove if rules.is_sound(old self) { rules.total_follows_amendments(self) }
+  prove if rules.is_sound(old self) { rules.unapproved_is_within_threshold(self) }
+  prove if rules.is_sound(old self) { rules.pending_is_covered(self) }
+  prove if rules.is_sound(old self) { rules.proposal_is_pending(self) }
+  prove if rules.is_sound(old self) { rules.proposal_fits_categories(self) }
+  prove if rules.is_sound(old self) { rules.proposal_goes_one_way(self) }
+}
+
+// The limits are written out from NOTES.md, so that a slip in a constant shows.
+spec fn is_amendable(budget: Budget, notice: Notice) -> Bool {
+  Notice { reference, lines } = notice
+  budget.amendments.size < 100
+    and (every _, other in budget.amendments {
+      other.status is not :pending
+        and (other.status is not :approved or other.reference != reference)
+    })
+    and names_fit(budget.categories, lines)
+    and not (lines.any(line => line.change.amount > 0)
+      and lines.any(line => line.change.amount < 0))
+    and (new_count(lines) == 0 or budget.categories.size + new_count(lines) <= 200)
+    and 1 <= budget.award.total.units + net_cents(lines) <= 99_999_999_999_999
+    and every line in lines { is_affordable(budget, line.category, line.change) }
+}
+
+spec fn is_affordable(budget: Budget, name: Text, change: Change) -> Bool {
+  change.amount >= 0
+    or (budget.categories.get(name) is some(category)
+      and -change.amount.units
+        <= category.balance.units - rules.pending_cents(budget.transfers, name))
+}
+
+spec fn new_count(lines: [NoticeLine]) -> Int {
+  lines.count(line => line.change.target is not :existing)
 }
 
 // A change has to name its category exactly, even if the award has a twin of it.
 fn by_category(categories: Map<Text, Category>, lines: [NoticeLine]) -> Map<Text, Change> {
+  claim succeeds == names_fit(categories, lines)
+  claim if succeeds { has_lines(result, lines) }
+  claim if succeeds {
+    maps.sum(result, change => change.amount.units) == net_cents(lines)
+  }
+
+  claim if succeeds {
+    maps.count(result, change => change.target is not :existing) == new_count(lines)
+  }
+
   var changes = Map<Text, Change>(), keys = Set<Text>()
   for name, _ in categories { keys.add(look_key(name)) }
-  for line in lines {
+  for at, line in lines {
+    invariant names_fit(categories, lines[..at]) and has_lines(changes, lines[..at])
+    invariant maps.sum(changes, change => change.amount.units) == net_cents(lines[..at])
+    invariant maps.count(changes, change => change.target is not :existing)
+      == new_count(lines[..at])
+    invariant every name, _ in categories { keys.has(look_key(name)) }
+    invariant every done in lines[..at] { keys.has(look_key(done.category)) }
+    invariant every key in keys {
+      (any name, _ in categories { look_key(name) == key })
+        or any done in lines[..at] { look_key(done.category) == key }
+    }
+
     if line.change.target is :existing {
       if not categories.has(line.category) { fail Refusal.unknown_category }
       if changes.has(line.category) { fail Refusal.duplicate_category }
@@ -98,8 +179,38 @@ fn by_category(categories: Map<Text, Category>, lines: [NoticeLine]) -> Map<Text
   changes
 }
 
+// Each change names a different category, and each new name looks like no other.
+spec fn names_fit(categories: Map<Text, Category>, lines: [NoticeLine]) -> Bool {
+  every at in 0..lines.size {
+    name = lines[at].category
+    if lines[at].change.target is :existing {
+      categories.has(name) and every before in 0..at { lines[before].category != name }
+    } else {
+      (every other, _ in categories { look_key(other) != look_key(name) })
+        and every before in 0..at { look_key(lines[before].category) != look_key(name) }
+    }
+  }
+}
+
+spec fn has_lines(changes: Map<Text, Change>, lines: [NoticeLine]) -> Bool {
+  (every line in lines { changes.get(line.category) == some(line.change) })
+    and every name, _ in changes {
+      any line in lines { line.category == name }
+    }
+}
+
+spec fn net_cents(lines: [NoticeLine]) -> Int { lines.sum(line => line.change.amount.units) }
+
 // Records the sponsor's reply to the pending amendment, and carries it out if it's an approval.
 pub fn Budget.reply_to_amendment(edit self, id: Int, decision: Decision, by: Actor, now: Moment) {
+  // The officer can always answer a pending amendment, and nobody else ever can.
+  claim succeeds == (by == :officer(@award.officer_id) and rules.is_waiting(old self, id))
+  claim if succeeds {
+    @amendments.get(id)?.status == some(if decision is :approve { :approved } else { :denied })
+  }
+
+  claim identical(@transfers, old @transfers)
+
   if by != :officer(@award.officer_id) { fail Refusal.not_the_officer }
   @close_amendment(
     id,
@@ -110,11 +221,17 @@ pub fn Budget.reply_to_amendment(edit self, id: Int, decision: Decision, by: Act
 }
 
 pub fn Budget.withdraw_amendment(edit self, id: Int, by: Actor, now: Moment) {
+  claim succeeds == (by is :administrator(_) and rules.is_waiting(old self, id))
+  claim if succeeds { @amendments.get(id)?.status == some(:withdrawn) }
+  claim identical(@transfers, old @transfers)
+
   :administrator(closed_by) = by else fail Refusal.wrong_role
   @close_amendment(id, :withdrawn, closed_by, now)
 }
 
 fn Budget.close_amendment(edit self, id: Int, status: Outcome, by: Int, now: Moment) {
+  claim if succeeds and rules.is_sound(old self) { rules.is_sound(self) }
+
   amendment = @amendments.get(id) else fail Refusal.unknown_amendment
   if amendment.status is not :pending { fail Refusal.amendment_not_pending }
 
@@ -125,10 +242,62 @@ fn Budget.close_amendment(edit self, id: Int, status: Outcome, by: Int, now: Mom
 
   @proposed.clear()
   @amendments[id] = Amendment { ..amendment, status, closed_by: by, closed_at: now }
+
+  prove if rules.is_sound(old self) {
+    maps.count(@amendments, other => other.status is :pending) == 0
+  }
+
+  prove if rules.is_sound(old self) {
+    every _, other in @amendments { other.status is not :pending }
+  }
+
+  prove every name, _ in @categories { rules.pending_cents(@transfers, name) >= 0 }
+  prove if rules.is_sound(old self) {
+    every name, _ in @categories {
+      (old @categories).has(name)
+        or (rules.net_cents(@transfers, name) == 0 and rules.pending_cents(@transfers, name) == 0)
+    }
+  }
+
+  prove if rules.is_sound(old self) { rules.adds_up(self) }
+  prove if rules.is_sound(old self) { rules.total_follows_amendments(self) }
+  prove if rules.is_sound(old self) { rules.respects_restrictions(self) }
+  prove if rules.is_sound(old self) { rules.unapproved_is_within_threshold(self) }
+  prove if rules.is_sound(old self) { rules.balances_follow_transfers(self) }
+  prove if rules.is_sound(old self) { rules.pending_is_covered(self) }
+  prove if rules.is_sound(old self) { rules.has_no_overdraft(self) }
+  prove if rules.is_sound(old self) { rules.proposal_is_pending(self) }
 }
 
 fn apply_changes(edit categories: Map<Text, Category>, changes: Map<Text, Change>) {
+  claim every name: Text {
+    match changes.get(name) {
+      some(change) =>
+        categories.get(name) is some(now) and is_changed((old categories).get(name), now, change)
+      none => categories.get(name) == (old categories).get(name)
+    }
+  }
+
+  claim rules.original_cents(categories) == rules.original_cents(old categories)
+  claim maps.sum(categories, category => category.balance.units)
+    == maps.sum(old categories, category => category.balance.units)
+      + maps.sum(changes, change => change.amount.units)
+
   for name, change in changes {
+    invariant every other: Text {
+      if changes.get(other) is some(done) and not _rest.has(other) {
+        categories.get(other) is some(now) and is_changed((old categories).get(other), now, done)
+      } else {
+        categories.get(other) == (old categories).get(other)
+      }
+    }
+
+    invariant rules.original_cents(categories) == rules.original_cents(old categories)
+    invariant maps.sum(categories, category => category.balance.units)
+        + _rest.entry_list().sum(line => line.value.amount.units)
+      == maps.sum(old categories, category => category.balance.units)
+        + maps.sum(changes, line => line.amount.units)
+
     edit category = categories.get_or_insert(name, Category {
       starting: 0,
       balance: 0,
@@ -138,4 +307,13 @@ fn apply_changes(edit categories: Map<Text, Category>, changes: Map<Text, Change
     category.amended += change.amount
     category.balance += change.amount
   }
+}
+
+spec fn is_changed(before: Category?, after: Category, change: Change) -> Bool {
+  was = before
+    else Category { starting: 0, balance: 0, is_restricted: change.target is :new_restricted }
+  after.starting == was.starting
+    and after.is_restricted == was.is_restricted
+    and after.amended.units == was.amended.units + change.amount.units
+    and after.balance.units == was.balance.units + change.amount.units
 }

@@ -9,7 +9,9 @@ import server/row_ids { Id }
 import server/verbs { Verbs }
 import ./access { Administrator, Amendments, Officer, Viewer }
 import ./approval_mail
-import ./budget { Amount, Change, Notice, NoticeLine, SignedAmount, Status, Usd, max_categories }
+import ./budget {
+  Amount, Budget, Change, Notice, NoticeLine, SignedAmount, Status, Usd, max_categories,
+}
 import ./fields { Filter, Name, NewReply, Paging, Prose }
 import ./ledger
 
@@ -134,6 +136,11 @@ fn record_amendment(
 }
 
 fn record_reply(officer: Officer, edit tx: Tx, id: Int, new: NewReply) -> AmendmentView {
+  // What's recorded is what the officer decided, about the amendment that they named.
+  claim before Budget.reply_to_amendment(_, replied_to, decision, _, _) {
+    replied_to == id and decision == new.decision
+  }
+
   award_id = show_amendment(officer.viewer(), edit tx, id).award_id
   _ = ledger.update(edit tx, officer.author(), award_id, (budget, by, now) => {
     budget.reply_to_amendment(id, new.decision, by, now)

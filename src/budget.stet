@@ -133,13 +133,18 @@ pub fn open(award: Award, lines: [Line]) -> Budget {
   }
 
   claim if succeeds {
-    result.categories.size == lines.size and result.transfers.is_empty()
+    result.categories.size == lines.size
+      and result.transfers.is_empty()
+      and result.amendments.is_empty()
   }
 
   var categories = Map<Text, Category>(), keys = Set<Text>()
   for at, line in lines {
     invariant every done in lines[..at] { has_line(categories, done) }
-    invariant every _, category in categories { category.balance == category.starting }
+    invariant every _, category in categories {
+      category.balance == category.starting and category.amended == 0
+    }
+
     invariant every name, _ in categories {
       any done in lines[..at] { done.name == name }
     }
@@ -152,6 +157,7 @@ pub fn open(award: Award, lines: [Line]) -> Budget {
     invariant has_distinct_names(lines[..at]) and categories.size == at
     invariant maps.sum(categories, category => category.balance.units)
       == starting_cents(lines[..at])
+    invariant rules.original_cents(categories) == starting_cents(lines[..at])
 
     if not keys.add(look_key(line.name)) { fail Refusal.duplicate_category }
     categories[line.name] = Category {
@@ -255,8 +261,15 @@ pub fn Budget.record(edit self, request: Request, by: Actor, now: Moment) -> Sta
 
   prove (old self).held_cents(request.from_category)
     == rules.pending_cents(old @transfers, request.from_category)
+      + rules.cut_cents(old self, request.from_category)
+  prove if rules.is_sound(old self) { rules.adds_up(self) }
+  prove if rules.is_sound(old self) { rules.total_follows_amendments(self) }
+  prove if rules.is_sound(old self) { rules.respects_restrictions(self) }
+  prove if rules.is_sound(old self) { rules.unapproved_is_within_threshold(self) }
   prove if rules.is_sound(old self) { rules.balances_follow_transfers(self) }
   prove if rules.is_sound(old self) { rules.pending_is_covered(self) }
+  prove if rules.is_sound(old self) { rules.has_no_overdraft(self) }
+  prove if rules.is_sound(old self) { rules.proposal_fits_categories(self) }
   status
 }
 
@@ -266,7 +279,9 @@ spec fn is_acceptable(budget: Budget, request: Request) -> Bool {
     and request.from_category != request.to_category
     and not target.is_restricted
     and request.amount.units
-      <= source.balance.units - rules.pending_cents(budget.transfers, request.from_category)
+      <= source.balance.units
+        - rules.pending_cents(budget.transfers, request.from_category)
+        - rules.cut_cents(budget, request.from_category)
     and budget.transfers.size < 2_000  // from NOTES.md, so that a slip in `max_transfers` shows
 }
 

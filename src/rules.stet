@@ -1,7 +1,7 @@
 // The rules of NOTES.md, stated over a Budget. They use budget.stet's types and none of its
 // functions, so that a slip there can't change the rules too.
 import maps
-import ./budget { Actor, Award, Budget, Category, Refusal, Transfer }
+import ./budget { Actor, Amendment, Award, Budget, Category, Refusal, Transfer }
 import ./fields { look_key }
 
 // Every change to a stored budget is made through this, so its claims are proved of each one.
@@ -13,14 +13,37 @@ pub fn keep(
 ) {
   claim if succeeds and is_sound(old budget) { is_sound(budget) }
 
-  // The award stays as it was opened, apart from its officer. No category comes or goes.
+  // The award stays as it was opened, apart from its officer and its total.
   claim if succeeds {
-    budget.award == Award { ..(old budget).award, officer_id: budget.award.officer_id }
+    budget.award == Award {
+      ..(old budget).award,
+      officer_id: budget.award.officer_id,
+      total: budget.award.total,
+    }
   }
 
+  claim if succeeds {
+    original_cents(budget.categories) == original_cents((old budget).categories)
+  }
+
+  // Only an amendment's approval changes the total, and it leaves the one that the officer was
+  // shown.
+  claim if succeeds and not approves(old budget, budget) {
+    budget.award.total == (old budget).award.total
+  }
+
+  claim every id: Int {
+    if succeeds and is_approved_between(old budget, budget, id) {
+      budget.award.total == (old budget).amendments[id].total_after
+    }
+  }
+
+  // No category goes, and one comes only with the approval of an amendment that names it.
   claim every name: Text {
     if succeeds {
-      budget.categories.has(name) == (old budget).categories.has(name)
+      budget.categories.has(name)
+        == ((old budget).categories.has(name)
+          or (approves(old budget, budget) and (old budget).proposed.has(name)))
     }
   }
 
@@ -29,13 +52,76 @@ pub fn keep(
       budget.categories.get(name) is some(now)
         and now.starting == was.starting
         and now.is_restricted == was.is_restricted
+        and now.amended.units
+          == was.amended.units
+            + if approves(old budget, budget) { proposed_cents(old budget, name) } else { 0 }
     }
   }
 
-  // A restricted balance never rises.
+  claim every name: Text {
+    if succeeds
+        and not (old budget).categories.has(name)
+        and budget.categories.get(name) is some(new) {
+      (old budget).proposed.get(name) is some(line)
+        and new.starting == 0
+        and new.amended == line.amount
+        and new.is_restricted == (line.target is :new_restricted)
+    }
+  }
+
+  // A restricted balance never rises, but by the sponsor's own amendment.
   claim if succeeds and is_sound(old budget) {
     every name, was in (old budget).categories {
-      not was.is_restricted or budget.categories[name].balance <= was.balance
+      now = budget.categories[name]
+      not was.is_restricted
+        or now.balance.units - was.balance.units <= now.amended.units - was.amended.units
+    }
+  }
+
+  // No amendment moves money. If its approval lowers any balance, it raises none.
+  claim if succeeds and is_sound(old budget) and approves(old budget, budget) {
+    (every name: Text {
+      balance_cents(budget, name) >= balance_cents(old budget, name)
+    })
+      or every name: Text {
+        balance_cents(budget, name) <= balance_cents(old budget, name)
+      }
+  }
+
+  // An amendment is never removed or rewritten, and is closed just as a transfer is.
+  claim every id: Int {
+    if succeeds and (old budget).amendments.get(id) is some(was) {
+      budget.amendments.get(id) is some(now)
+        and amendment_may_become(was, now, actor, time, (old budget).award.officer_id)
+    }
+  }
+
+  // Its lines stay as they are for as long as it waits.
+  claim every id: Int {
+    if succeeds and is_sound(old budget) and is_waiting(old budget, id) and is_waiting(budget, id) {
+      identical(budget.proposed, (old budget).proposed)
+    }
+  }
+
+  // Every new amendment waits. Only an administrator records one, in their own name and at this
+  // time.
+  claim every id: Int {
+    if succeeds and not (old budget).amendments.has(id) and budget.amendments.get(id) is some(new) {
+      new.status is :pending
+        and new.closed_by is none
+        and new.closed_at is none
+        and actor == :administrator(new.recorded_by)
+        and new.recorded_at == time
+    }
+  }
+
+  // No category that's added looks like another.
+  claim if succeeds and proposes_no_twin(old budget) { proposes_no_twin(budget) }
+  claim if succeeds and is_sound(old budget) and proposes_no_twin(old budget) {
+    every name, _ in budget.categories {
+      (old budget).categories.has(name) or every other, _ in budget.categories {
+        name == other or look_key(name) != look_key(other)
+      }
     }
   }
 
@@ -96,6 +182,40 @@ fn may_become(was: Transfer, now: Transfer, actor: Actor, time: Moment, officer_
   }
 }
 
+spec fn amendment_may_become(
+  was: Amendment,
+  now: Amendment,
+  actor: Actor,
+  time: Moment,
+  officer_id: Int,
+) -> Bool {
+  if was.status is not :pending or now.status is :pending { return now == was }
+
+  now == Amendment { ..was, status: now.status, closed_by: now.closed_by, closed_at: time }
+    and match now.status {
+      :withdrawn => actor is :administrator(id) and now.closed_by == some(id)
+      :approved | :denied => actor == :officer(officer_id) and now.closed_by == some(officer_id)
+      :applied | :pending => false
+    }
+}
+
+pub spec fn is_waiting(budget: Budget, id: Int) -> Bool {
+  budget.amendments.get(id)?.status == some(:pending)
+}
+
+spec fn is_approved_between(before: Budget, after: Budget, id: Int) -> Bool {
+  is_waiting(before, id) and after.amendments.get(id)?.status == some(:approved)
+}
+
+// Whether the change from one budget to the other approves an amendment.
+spec fn approves(before: Budget, after: Budget) -> Bool {
+  any id: Int { is_approved_between(before, after, id) }
+}
+
+spec fn balance_cents(budget: Budget, name: Text) -> Int {
+  if budget.categories.get(name) is some(category) { category.balance.units } else { 0 }
+}
+
 pub fn movement_cents(budget: Budget) -> i128 {
   maps.sum(budget.transfers, transfer => {
     if took_effect(transfer) { transfer.request.amount.units } else { 0 }
@@ -108,6 +228,17 @@ fn took_effect(transfer: Transfer) -> Bool { transfer.status is :applied | :appr
 pub spec fn has_no_twins(budget: Budget) -> Bool {
   every name, _ in budget.categories {
     every other, _ in budget.categories { name == other or look_key(name) != look_key(other) }
+  }
+}
+
+// No category that's waiting to be added looks like another, whether that's there or waiting too.
+pub spec fn proposes_no_twin(budget: Budget) -> Bool {
+  every name, change in budget.proposed {
+    change.target is :existing
+      or ((every other, _ in budget.categories { look_key(name) != look_key(other) })
+        and every other, _ in budget.proposed {
+          name == other or look_key(name) != look_key(other)
+        })
   }
 }
 
@@ -176,7 +307,7 @@ pub fn unapproved_is_within_threshold(budget: Budget) -> Bool {
 pub fn balances_follow_transfers(budget: Budget) -> Bool {
   every name, category in budget.categories {
     category.balance.units
-      == category.starting.units + category.amended.units + net_cents(budget.transfers, name)
+      == net_cents(budget.transfers, name) + category.starting.units + category.amended.units
   }
 }
 
