@@ -84,7 +84,7 @@ pub fn Budget.amend(edit self, notice: Notice, by: Actor, now: Moment) {
   total_cents = @award.total.units + maps.sum(proposed, change => change.amount.units)
   total_after = PositiveAmount.of(Usd.units(Int(total_cents))) else fail Refusal.total_out_of_range
 
-  // A new category has nothing to cut.
+  // A cut has to fit beside what's held. No other cut is waiting, and a new category has nothing.
   for name, change in proposed {
     if change.amount >= 0 { continue }
     prove if rules.is_sound(old self) { @proposed.is_empty() }
@@ -243,6 +243,7 @@ fn Budget.close_amendment(edit self, id: Int, status: Outcome, by: Int, now: Mom
   @proposed.clear()
   @amendments[id] = Amendment { ..amendment, status, closed_by: by, closed_at: now }
 
+  // It was the only one waiting.
   prove if rules.is_sound(old self) {
     maps.count(@amendments, other => other.status is :pending) == 0
   }
@@ -251,6 +252,7 @@ fn Budget.close_amendment(edit self, id: Int, status: Outcome, by: Int, now: Mom
     every _, other in @amendments { other.status is not :pending }
   }
 
+  // A cut was covered along with the pending transfers, and no transfer names a new category.
   prove every name, _ in @categories { rules.pending_cents(@transfers, name) >= 0 }
   prove if rules.is_sound(old self) {
     every name, _ in @categories {
