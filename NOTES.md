@@ -49,7 +49,7 @@ None.
   used until they're approved, and until then transfers are judged by the old total.
 - The threshold follows the total. An amendment isn't movement, and resets nothing. Applied transfers
   stand even if a cut leaves the movement above the threshold, and pending ones still wait even if
-  they'd now fit. A mail about such a transfer says that the total has been amended since.
+  they'd now fit. If the total has changed since a transfer was recorded, its mail says so.
 - A category's starting budget and restriction never change, and one that an amendment adds starts
   at zero. Nothing is ever deleted.
 - Category names are stored and shown as typed, and a transfer or an amendment's change has to give
