@@ -51,8 +51,17 @@ test "an officer's reply that races their replacement counts in full or not at a
   with_server(() => {
     (at, pat) = (office(), add_person("pat", "officer"))
     id = at.send("salaries", "travel", "20000").int_at("id")
+
+    // With no head start, the reply seldom wins in the few orders that are tried.
+    has_head_start = each(false, true)
     (named, answer) = simulate(only: [], () => {
-      tasks.all(() => scene.name_officer(at, pat.id), () => reply(at.oz.client, id, "approve"))
+      tasks.all(
+        () => {
+          if has_head_start { wait(1ms) }
+          scene.name_officer(at, pat.id)
+        },
+        () => reply(at.oz.client, id, "approve"),
+      )
     })
 
     expect named.status() == 204
