@@ -1,15 +1,19 @@
 # Notes
 
 ## Open questions about the spec
-None.
+- **What should happen when a restriction meets a pending transfer into the same category?** The
+  ticket doesn't say. If both could wait, approving the restriction first would break rule 2 or rule 3.
+  So for now whichever comes second is refused, as "Other rules" says. The other way is to have the
+  restriction's approval close those transfers, which would need an exception to rule 2.
 
 ## Rules that must always hold
 1. An award's category balances always add up to its total, which is its original total plus its
    approved amendments.
 2. No transfer or amendment leaves a category below zero. Everything that's pending can be approved,
    in any order.
-3. A restricted category never receives a transfer. Only the sponsor's own money goes there, as its
-   starting budget or by an approved amendment.
+3. A restricted category never receives a transfer, even one that was asked for before it was
+   restricted. Only the sponsor's own money goes there, as its starting budget or by an approved
+   amendment.
 4. Past ten percent of the total as it then stands, money moves only with the recorded approval of
    the award's own sponsor officer.
 5. A transfer or an amendment that's pending, denied or withdrawn never changes a balance, and any
@@ -28,6 +32,9 @@ None.
 12. Only an amendment that the award's own officer approved changes the total or adds a category.
     All its lines take effect together.
 13. No amendment moves money from one category to another.
+14. Only an amendment that the award's own officer approved restricts an existing category, and just
+    the ones that it names.
+15. No restriction is ever lifted.
 
 ## Other rules
 - A transfer waits if it would take the award's movement past ten percent, so the one that crosses
@@ -43,18 +50,24 @@ None.
 - A pending transfer never expires. Any administrator may withdraw it, which is final.
 - Every amendment waits for the officer, however small, and an award has at most one waiting. What
   these notes say of a pending transfer's withdrawal, reply and mail holds for an amendment too.
-- An amendment adds money or cuts it, and never both. A new category of zero goes with either, or
-  alone. No two approved amendments of an award have exactly the same reference.
+- An amendment adds money or cuts it, and never both. A new category of zero or a restriction goes
+  with either, or alone. No two approved amendments of an award have exactly the same reference.
 - A pending cut holds its money as a pending transfer does. New money and new categories can't be
   used until they're approved, and until then transfers are judged by the old total.
 - The threshold follows the total. An amendment isn't movement, and resets nothing. Applied transfers
   stand even if a cut leaves the movement above the threshold, and pending ones still wait even if
   they'd now fit. If the total has changed since a transfer was recorded, its mail says so.
-- A category's starting budget and restriction never change, and one that an amendment adds starts
-  at zero. Nothing is ever deleted.
-- Category names are stored and shown as typed, and a transfer or an amendment's change has to give
-  them exactly, so "Travel" isn't "travel". An award that's already stored with names that look alike
-  works as any other does.
+- A category's starting budget never changes, and one that an amendment adds starts at zero. Nothing
+  is ever deleted.
+- A category that an amendment restricts keeps its balance, and the transfers that it has had stand.
+  From the approval on, it works like one that was restricted from the start.
+- A restriction and a transfer into the same category never wait together. While such a transfer is
+  pending, the amendment gets 409 `transfer_pending`, until the transfer is answered or withdrawn.
+  While the restriction is pending, a transfer that would have to wait gets 409 `restriction_pending`,
+  and one that fits under the threshold still applies. Transfers out of the category aren't affected.
+- Category names are stored and shown as typed, and a transfer or an amendment's change or restriction
+  has to give them exactly, so "Travel" isn't "travel". An award that's already stored with names that
+  look alike works as any other does.
 - A name that's malformed by itself, as with a space at its end, gets 400 even if it has a twin.
 - All administrators work on all awards, and whoever opens one picks its officer. After that only
   the operator can replace the officer, who then gets one mail for each pending transfer. Naming the
