@@ -1,4 +1,4 @@
-// How the sponsor changes an award's total and adds categories.
+// How the sponsor changes an award's total, and adds or restricts categories.
 part of budget
 
 pub const max_categories = 200
@@ -18,12 +18,17 @@ pub Change is Row
 pub data NoticeLine { category: Text, change: Change }
 pub NoticeLine is Row
 
-// The sponsor's notice, as an administrator enters it.
-pub data Notice { reference: Text, lines: List<NoticeLine> }
+// A group keeps its rows in Maps and not Sets, and this row has nothing but its key.
+pub data Restriction {}
+pub Restriction is Row
+
+// The sponsor's notice, as an administrator enters it. `restrict` names existing categories.
+pub data Notice { reference: Text, lines: List<NoticeLine>, restrict: List<Text> = [] }
 
 // It's never `applied`. Only one waits at a time, so `total_before` stays true until it's closed.
-// Its lines are in `Budget.proposed` while it waits. The lasting copy of them is left in the
-// database with its texts, since every change to the award would load up to 20,000 long names.
+// Its lines are in `Budget.proposed` and `Budget.restricting` while it waits. The lasting copy of
+// them is left in the database with its texts, since every change to the award would load up to
+// 40,000 long names.
 pub data Amendment {
   reference: Text,
   total_before: PositiveAmount,
@@ -96,7 +101,16 @@ pub fn Budget.amend(edit self, notice: Notice, by: Actor, now: Moment) {
     }
   }
 
+  // A pending transfer can always be approved, so its category can't be restricted first.
+  restricting = restrictions(@categories, notice.restrict)
+  if @transfers.any(
+    (_, transfer) => transfer.status is :pending and restricting.has(transfer.request.to_category)
+  ) {
+    fail Refusal.transfer_pending
+  }
+
   @proposed = proposed
+  @restricting = restricting
   maps.add(edit @amendments, Amendment {
     reference: notice.reference,
     total_before: @award.total,
@@ -115,7 +129,7 @@ pub fn Budget.amend(edit self, notice: Notice, by: Actor, now: Moment) {
 
 // The limits are written out from NOTES.md, so that a slip in a constant shows.
 spec fn is_amendable(budget: Budget, notice: Notice) -> Bool {
-  Notice { reference, lines } = notice
+  Notice { reference, lines, restrict: _ } = notice
   budget.amendments.size < 100
     and (every _, other in budget.amendments {
       other.status is not :pending
@@ -201,6 +215,18 @@ spec fn has_lines(changes: Map<Text, Change>, lines: [NoticeLine]) -> Bool {
 
 spec fn net_cents(lines: [NoticeLine]) -> Int { lines.sum(line => line.change.amount.units) }
 
+fn restrictions(categories: Map<Text, Category>, names: [Text]) -> Map<Text, Restriction> {
+  var restricting = Map<Text, Restriction>()
+  for name in names {
+    category = categories.get(name) else fail Refusal.unknown_category
+    if category.is_restricted { fail Refusal.already_restricted }
+    if restricting.has(name) { fail Refusal.duplicate_category }
+    restricting[name] = Restriction {}
+  }
+
+  restricting
+}
+
 // Records the sponsor's reply to the pending amendment, and carries it out if it's an approval.
 pub fn Budget.reply_to_amendment(edit self, id: Int, decision: Decision, by: Actor, now: Moment) {
   // The officer can always answer a pending amendment, and nobody else ever can.
@@ -237,10 +263,12 @@ fn Budget.close_amendment(edit self, id: Int, status: Outcome, by: Int, now: Mom
 
   if status is :approved {
     apply_changes(edit @categories, @proposed)
+    apply_restrictions(edit @categories, @restricting)
     @award.total = amendment.total_after
   }
 
   @proposed.clear()
+  @restricting.clear()
   @amendments[id] = Amendment { ..amendment, status, closed_by: by, closed_at: now }
 
   // It was the only one waiting.
@@ -318,4 +346,8 @@ spec fn is_changed(before: Category?, after: Category, change: Change) -> Bool {
     and after.is_restricted == was.is_restricted
     and after.amended.units == was.amended.units + change.amount.units
     and after.balance.units == was.balance.units + change.amount.units
+}
+
+fn apply_restrictions(edit categories: Map<Text, Category>, names: Map<Text, Restriction>) {
+  for name, _ in names { categories[name].is_restricted = true }
 }

@@ -48,13 +48,15 @@ pub data Transfer {
 pub Transfer is Row
 
 // A category's key is its name, and a transfer's or an amendment's is its id. `proposed` has what
-// the pending amendment would do to each category that it names, and is empty if there's none.
+// the pending amendment would do to each category's money, and `restricting` has the categories
+// that it would restrict. Both are empty if there's none.
 pub data Budget {
   award: Award,
   categories: Map<Text, Category> = Map(),
   transfers: Map<Int, Transfer> = Map(),
   amendments: Map<Int, Amendment> = Map(),
   proposed: Map<Text, Change> = Map(),
+  restricting: Map<Text, Restriction> = Map(),
 }
 
 // Who makes a change, with their account's id.
@@ -78,6 +80,9 @@ pub type Refusal =
   | duplicate_reference
   | too_many_categories
   | too_many_amendments
+  | already_restricted
+  | transfer_pending
+  | restriction_pending
   | not_the_officer
   | wrong_role
 
@@ -244,6 +249,12 @@ pub fn Budget.record(edit self, request: Request, by: Actor, now: Moment) -> Sta
   if @transfers.size >= max_transfers { fail Refusal.too_many_transfers }
 
   status: Status = if @moved_cents() + cents > @threshold_cents() { :pending } else { :applied }
+
+  // If both waited, the officer could approve the restriction first and then this.
+  if status is :pending and @restricting.has(request.to_category) {
+    fail Refusal.restriction_pending
+  }
+
   if status is :applied { move_money(edit @categories, request) }
   transfer = Transfer { request, recorded_by, recorded_at: now, status }
   maps.add(edit @transfers, transfer)

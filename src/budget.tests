@@ -295,3 +295,90 @@ test "only its own officer answers an amendment, and only an administrator withd
   ) fails :wrong_role
   expect budget.answer(99, :approve) fails :unknown_amendment
 }
+
+// ## Restricting a category
+
+// Returns the amendment's id.
+fn Budget.restrict(edit self, names: List<Text>, lines: List<NoticeLine> = []) -> Int {
+  notice = Notice { reference: "Mod {@amendments.size + 1}", lines, restrict: names }
+  @amend(notice, administrator, Moment.epoch())
+  expect rules.is_sound(self)
+  maps.last_key(@amendments)
+}
+
+fn Budget.restricted(self) -> List<Text> {
+  @categories.keys().filter(name => @categories[name].is_restricted)
+}
+
+test "a category takes money until its restriction is approved, and then keeps it and only gives" {
+  var budget = sample()
+  id = budget.restrict(["travel"])
+  expect budget.amendments[id].total_after == 1_000 and budget.categories == sample().categories
+  expect budget.send("salaries", "travel", 20) == :applied
+
+  budget.answer(id, :approve)
+  expect budget.restricted() == ["travel", "participants"] and budget.balances() == [830, 70, 100]
+  expect budget.send("salaries", "travel", each(0.01, 500)) fails :restricted_category
+  expect budget.send("travel", "salaries", 10) == :applied
+
+  budget.enact([change("travel", 5)])
+  expect budget.restricted() == ["travel", "participants"] and budget.balances() == [840, 65, 100]
+}
+
+test "a restriction goes with new money, a cut or a new category" {
+  var budget = sample()
+  amount: SignedAmount = each(-50, 50)
+  id = budget.restrict(["travel"], [change("travel", amount), change("rent", 0, :new_unrestricted)])
+  budget.answer(id, :approve)
+  expect budget.restricted() == ["travel", "participants"]
+  expect budget.balances() == [850, 50 + amount, 100, 0]
+}
+
+test "a restriction that's denied or withdrawn is forgotten" {
+  var budget = sample()
+  id = budget.restrict(["travel", "salaries"])
+  if each(true, false) {
+    budget.answer(id, :deny)
+  } else {
+    budget.withdraw_amendment(id, administrator, Moment.epoch())
+  }
+
+  expect Budget { ..budget, amendments: Map() } == sample()
+  budget.enact([change("travel", 1)])
+  expect budget.restricted() == ["participants"]
+}
+
+test "a restriction has to name an unrestricted category exactly, and once" {
+  var budget = sample()
+  expect budget.restrict(["travel", each("Salaries", "")]) fails :unknown_category
+  expect budget.restrict(["rent"], [change("rent", 0, :new_unrestricted)]) fails :unknown_category
+  expect budget.restrict(["travel", "salaries", "travel"]) fails :duplicate_category
+  expect budget.restrict(["travel", "participants"]) fails :already_restricted
+  expect budget == sample()
+}
+
+test "a category can't be restricted while a transfer into it waits" {
+  var budget = sample()
+  expect budget.send("salaries", "travel", 200) == :pending
+  transfer = maps.last_key(budget.transfers)
+  expect budget.restrict(["salaries", "travel"]) fails :transfer_pending
+
+  // The category that it's from can be, and the transfer can still be approved.
+  id = budget.restrict(["salaries"])
+  budget.answer(id, :approve)
+  budget.reply(transfer, each(Decision.all), :officer(7), Moment.epoch())
+  last = budget.restrict(["travel"])
+  budget.answer(last, :approve)
+  expect budget.restricted().size == 3
+}
+
+test "a transfer can't wait to go into a category whose restriction waits" {
+  var budget = sample()
+  id = budget.restrict(["travel"])
+  expect budget.send("salaries", "travel", 100.01) fails :restriction_pending
+  expect budget.send("salaries", "travel", 100) == :applied
+  expect budget.send("travel", "salaries", 1) == :pending
+
+  budget.answer(id, :deny)
+  expect budget.send("salaries", "travel", 100.01) == :pending
+}

@@ -38,6 +38,16 @@ pub fn to_error(refusal: Refusal) -> error.Error {
       error.conflict("the award would have too many categories", code: "too_many_categories")
     :too_many_amendments =>
       error.conflict("the award has as many amendments as it may", code: "too_many_amendments")
+    :already_restricted =>
+      error.conflict("the category is restricted already", code: "already_restricted")
+    :transfer_pending => error.conflict(
+      "a pending transfer into that category has to be answered or withdrawn before it's restricted",
+      code: "transfer_pending",
+    )
+    :restriction_pending => error.conflict(
+      "the transfer would have to wait, and a pending amendment would restrict the category it's to",
+      code: "restriction_pending",
+    )
     :wrong_role => error.forbidden("your role can't do that")
 
     // An officer can't learn that another's transfer or amendment exists.

@@ -254,6 +254,7 @@ pub fn is_sound(budget: Budget) -> Bool {
     and proposal_is_pending(budget)
     and proposal_fits_categories(budget)
     and proposal_goes_one_way(budget)
+    and restrictions_fit_categories(budget)
 }
 
 pub fn adds_up(budget: Budget) -> Bool {
@@ -281,12 +282,14 @@ pub fn has_no_overdraft(budget: Budget) -> Bool {
   every _, category in budget.categories { category.balance >= 0 }
 }
 
-// Not even a pending transfer is into a restricted category.
+// No pending transfer is into a category that's restricted, or is waiting to be. One that's closed
+// may be from before the restriction.
 pub fn respects_restrictions(budget: Budget) -> Bool {
   every _, transfer in budget.transfers {
     budget.categories.has(transfer.request.from_category)
       and budget.categories.get(transfer.request.to_category) is some(target)
-      and not target.is_restricted
+      and (transfer.status is not :pending
+        or not (target.is_restricted or budget.restricting.has(transfer.request.to_category)))
   }
 }
 
@@ -350,7 +353,7 @@ pub fn pending_from(name: Str, transfer: Transfer) -> Int {
 pub fn proposal_is_pending(budget: Budget) -> Bool {
   sum = maps.sum(budget.proposed, change => change.amount.units)
   waiting = maps.count(budget.amendments, amendment => amendment.status is :pending)
-  (waiting == 1 or (waiting == 0 and budget.proposed.is_empty()))
+  (waiting == 1 or (waiting == 0 and budget.proposed.is_empty() and budget.restricting.is_empty()))
     and every _, amendment in budget.amendments {
       amendment.status is not :pending
         or (amendment.total_before == budget.award.total
@@ -372,4 +375,11 @@ pub fn proposal_fits_categories(budget: Budget) -> Bool {
 pub fn proposal_goes_one_way(budget: Budget) -> Bool {
   (every _, change in budget.proposed { change.amount >= 0 })
     or every _, change in budget.proposed { change.amount <= 0 }
+}
+
+// What's waiting to be restricted is there, and isn't restricted yet.
+pub fn restrictions_fit_categories(budget: Budget) -> Bool {
+  every name, _ in budget.restricting {
+    budget.categories.get(name) is some(category) and not category.is_restricted
+  }
 }
