@@ -178,7 +178,7 @@ pub fn transfers(viewer: Viewer) -> sql.Rows<Transfers> {
 
 pub type Amendments {}
 
-// As for a transfer, this leaves the two texts and the times of its mail.
+// This leaves the two texts, the lasting copy of `restrict` and the times of its mail.
 Amendments is tables.Shared {
   name = "amendment"
   fixed = [
@@ -216,6 +216,19 @@ ProposedChanges is tables.Shared {
 
 pub fn proposed_changes(viewer: Viewer) -> sql.Rows<ProposedChanges> {
   ProposedChanges.rows().where("award_id in (select award.id from {awards(viewer)})").read_only()
+}
+
+pub type ProposedRestrictions {}
+
+ProposedRestrictions is tables.Shared {
+  name = "proposed_restriction"
+  fixed = ["award_id", "name"]
+}
+
+pub fn proposed_restrictions(viewer: Viewer) -> sql.Rows<ProposedRestrictions> {
+  ProposedRestrictions.rows()
+    .where("award_id in (select award.id from {awards(viewer)})")
+    .read_only()
 }
 
 // These have no caller. package.stet lets only the module that each names use it.

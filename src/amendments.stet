@@ -15,8 +15,8 @@ import ./budget {
 import ./fields { Filter, Name, NewReply, Paging, Prose }
 import ./ledger
 
-// A page may have 20,000 lines, and a body 400 of the longest names, written as escapes.
-const route_options = http.Options { ..ledger.route_options, max_body: 1 << 20 }
+// A page may have 40,000 lines, and a body 600 of the longest names, written as escapes.
+const route_options = http.Options { ..ledger.route_options, max_body: 2 << 20 }
 
 pub fn add_routes(edit router: http.Router<Text>) {
   router.with(route_options, group => {
@@ -38,6 +38,7 @@ data AmendmentView is Json, Row {
   justification: Text,
   changes: AsText<List<ChangeView>>,
   new_categories: AsText<List<NewCategoryView>>,
+  restrict: List<Text>,
   total_before: Usd,
   total_after: Usd,
   status: Status,
@@ -51,7 +52,7 @@ data AmendmentView is Json, Row {
 }
 
 // A line lasts as long as its amendment.
-AmendmentView is row_ids.Searchable { skip changes, new_categories }
+AmendmentView is row_ids.Searchable { skip changes, new_categories, restrict }
 
 // Each amendment that the viewer may see, with its lines in the order in which they were sent.
 fn views(viewer: Viewer) -> sql.Rows<AmendmentView> {
@@ -89,12 +90,14 @@ data NewChange is Json { category: Text, amount: NonzeroAmount }
 data NewCategory is Json { name: Name, amount: Amount, is_restricted: Bool }
 type NewChanges = List<NewChange> where it.size <= max_categories
 type NewCategories = List<NewCategory> where it.size <= max_categories
+type NamesToRestrict = List<Text> where it.size <= max_categories
 
 data NewAmendment is Json {
   reference: Name,
   justification: Prose,
   changes: NewChanges = [],
   new_categories: NewCategories = [],
+  restrict: NamesToRestrict = [],
 }
 
 fn NewAmendment.notice(self) -> Notice {
@@ -111,7 +114,7 @@ fn NewAmendment.notice(self) -> Notice {
     },
   })
 
-  Notice { reference: @reference, lines: changes + additions }
+  Notice { reference: @reference, lines: changes + additions, restrict: @restrict }
 }
 
 fn record_amendment(
@@ -121,8 +124,8 @@ fn record_amendment(
   new: NewAmendment,
 ) -> Created<AmendmentView> {
   notice = new.notice()
-  if notice.lines.is_empty() {
-    fail error.bad_request("an amendment needs a change or a new category")
+  if notice.lines.is_empty() and notice.restrict.is_empty() {
+    fail error.bad_request("an amendment needs a change, a new category or a restriction")
   }
 
   saved = ledger.update(edit tx, administrator.author(), award_id, (budget, by, now) => {
@@ -130,7 +133,7 @@ fn record_amendment(
   })
 
   id = maps.last_key(saved.amendments)
-  ledger.complete_amendment(edit tx, award_id, id, new.justification, notice.lines)
+  ledger.complete_amendment(edit tx, award_id, id, new.justification, notice)
   approval_mail.queue(edit tx, award_id, :amendment(id))
   Created(show_amendment(administrator.viewer(), edit tx, id))
 }

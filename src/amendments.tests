@@ -1,3 +1,4 @@
+import json
 import keys
 import server/db { Schema }
 import server/scenarios { Reply, becomes_true, checkpoint, last_as_reply, set_peer, wait }
@@ -27,7 +28,7 @@ test "an amendment is shown as it was sent, and waits" {
         + `{"category":"participants","amount":5000.00}],`
         + `"new_categories":[{"name":"stipends","amount":0.00,"is_restricted":true},`
         + `{"name":"équipement","amount":15000.50,"is_restricted":false}],`
-        + `"total_before":100000.00,"total_after":120000.51,"status":"pending",`
+        + `"restrict":[],"total_before":100000.00,"total_after":120000.51,"status":"pending",`
         + `"recorded_by":1,"recorded_at":`
         + "{recorded.json_at("recorded_at")}}"
     expect at.oz.client.get("/amendments/1").json_at("changes") == recorded.json_at("changes")
@@ -55,6 +56,7 @@ test "either list may be left out, and a cut counts in what's held" {
 fn expect_nothing_stored() {
   expect test_db.rows("select id from amendment").is_empty()
   expect test_db.rows("select name from proposed_change").is_empty()
+  expect test_db.rows("select name from proposed_restriction").is_empty()
 }
 
 test "a malformed amendment gets 400" {
@@ -351,5 +353,158 @@ test "an award that was stored before amendments can be amended, even with twins
     expect reply(at.oz.client, 2, "approve").status() == 200
     expect totals(at) == "902.00 1000.00 90.20 800.00"
     expect balances(at) == ["902.00", "0.00", "0.00"]
+  })
+}
+
+// ## Restricting a category
+
+// Its equipment is on top of the usual award's categories, and comes out of salaries.
+fn office_with_equipment() -> Office {
+  (ann, oz) = (add_person("ann", "administrator"), add_person("oz", "officer"))
+  body = scene.award_json(oz.id)
+    .replace("85000", `80000,"is_restricted":false},{"name":"equipment","starting":5000`)
+  Office { award: "/awards/{ann.client.post("/awards", body).int_at("id")}", ann, oz }
+}
+
+fn restricted(at: Office) -> List<Text> {
+  award = at.ann.client.get(at.award)
+  List
+    .filled_by(award.int_at("categories.size"), index => "categories.{index}")
+    .filter(category => award.json_at("{category}.is_restricted") == "true")
+    .map(category => award.text_at("{category}.name"))
+}
+
+fn answer(at: Office, recorded: Reply, decision: Str) {
+  expect reply_to_amendment(at.oz.client, recorded.int_at("id"), decision).status() == 200
+}
+
+fn restrict_equipment(at: Office) {
+  expect at.send("salaries", "equipment", "2000").text_at("status") == "applied"
+  recorded = at.ann.client.post(
+    "{at.award}/amendments",
+    `{"reference":"Mod 1","justification":"The audit.","restrict":["equipment"]}`,
+  )
+
+  expect recorded.status() == 201 and recorded.text_at("status") == "pending"
+  expect recorded.json_at("restrict") == `["equipment"]` and recorded.json_at("changes") == "[]"
+  expect recorded.json_at("total_before") == "100000.00"
+  expect recorded.json_at("total_after") == "100000.00"
+  expect restricted(at) == ["participants"]
+
+  answer(at, recorded, "approve")
+  expect restricted(at) == ["equipment", "participants"]
+  expect categories(at)[0] == "equipment 5000.00 0.00 7000.00 0.00"
+  expect totals(at) == "100000.00 100000.00 10000.00 2000.00"
+  expect refusal(at.send("salaries", "equipment", "0.01")) == "422 restricted_category"
+  expect at.send("equipment", "travel", "1000").text_at("status") == "applied"
+  expect categories(at)[0] == "equipment 5000.00 0.00 6000.00 0.00"
+  expect categories(at)[3] == "travel 5000.00 0.00 6000.00 0.00"
+}
+
+fn withdraw_and_deny_a_restriction(at: Office) {
+  id = at.restrict("Mod 2", ["travel"]).int_at("id")
+  expect at.ann.client.post("/amendments/{id}/withdraw", "").json_at("restrict") == `["travel"]`
+  answer(at, at.restrict("Mod 2", ["travel"]), "deny")
+  expect restricted(at) == ["equipment", "participants"]
+  expect at.send("salaries", "travel", "500").text_at("status") == "applied"
+}
+
+fn try_wrong_restrictions(at: Office) {
+  expect refusal(at.restrict("Mod 2", ["Salaries"])) == "422 unknown_category"
+  expect refusal(at.restrict("Mod 2", ["stipends"], [], [new_category("stipends", "0")]))
+    == "422 unknown_category"
+  expect refusal(at.restrict("Mod 2", ["salaries", "salaries"])) == "422 duplicate_category"
+  expect refusal(at.restrict("Mod 2", ["participants"])) == "409 already_restricted"
+  expect refusal(at.restrict("Mod 2", ["equipment"])) == "409 already_restricted"
+  expect at.restrict("Mod 2", []).status() == 400
+  expect at.restrict("Mod 2", List.filled(201, "travel")).status() == 400
+  expect at.ann.client.get("/amendments").int_at("items.size") == 3
+}
+
+fn restrict_with_money(at: Office) {
+  answer(at, at.restrict("Mod 2", ["travel"], [change("travel", "4000")]), "approve")
+  expect totals(at) == "104000.00 100000.00 10400.00 3500.00"
+  expect categories(at)[3] == "travel 5000.00 4000.00 10500.00 0.00"
+  expect restricted(at) == ["equipment", "participants", "travel"]
+
+  answer(at, at.restrict("Mod 3", ["salaries"], [change("salaries", "-7500")]), "approve")
+  expect totals(at) == "96500.00 100000.00 9650.00 3500.00"
+  expect categories(at)[2] == "salaries 80000.00 -7500.00 70000.00 0.00"
+  expect restricted(at) == ["equipment", "participants", "salaries", "travel"]
+}
+
+test "an award's categories are restricted one by one, each only by an approval" {
+  with_server(() => {
+    at = office_with_equipment()
+    restrict_equipment(at)
+    withdraw_and_deny_a_restriction(at)
+    try_wrong_restrictions(at)
+    restrict_with_money(at)
+  })
+}
+
+test "the names to restrict are shown as they were sent, even those that mean something in SQL" {
+  with_server(() => {
+    names: List<Text> = ["travel", "NULL", "\{a,b}", `back\slash`, `"it's"`, "équipement 🐟"]
+    at = office()
+    at.enact("Mod 1", [], names[1..].map(name => new_category(name, "0")))
+    expect refusal(at.restrict("Mod 2", ["a\u{0}"])) == "422 unknown_category"
+
+    answer(at, at.restrict("Mod 2", names), "approve")
+    expect at.oz.client.get("/amendments").json_at("items.1.restrict") == json.encode(names)
+    expect restricted(at).sorted() == (names + ["participants"]).sorted()
+  })
+}
+
+test "a restriction and a transfer into its category never wait together" {
+  with_server(() => {
+    at = office()
+    waiting = at.send("salaries", "travel", "20000").int_at("id")
+    expect refusal(at.restrict("Mod 1", ["travel"])) == "409 transfer_pending"
+    expect_nothing_stored()
+    expect at.ann.client.post("/transfers/{waiting}/withdraw", "").status() == 200
+
+    recorded = at.restrict("Mod 1", ["travel"])
+    expect refusal(at.send("salaries", "travel", "10000.01")) == "409 restriction_pending"
+    expect at.send("salaries", "travel", "10000").text_at("status") == "applied"
+    leaving = at.send("travel", "salaries", "1").int_at("id")
+    answer(at, recorded, "approve")
+    expect reply(at.oz.client, leaving, "approve").status() == 200
+    expect balances(at) == ["10000.00", "75001.00", "14999.00"]
+  })
+}
+
+const steps_before_restrictions = 55
+
+// Ann's account is 1, and Oz's is 2. It has twins, and its amendment adds to one of them.
+const stored_amendment: Sql = """
+  do $$ begin
+    insert into account (name, email, role) values
+      ('ann', 'ann@example.org', 'administrator'), ('oz', 'oz@example.org', 'officer');
+    insert into award (title, sponsor, total, officer_id) values ('Coral reefs', 'NSF', 1000, 2);
+    insert into category values (1, 'participants', 800, 800, true),
+      (1, 'travel', 100, 100, false), (1, 'Travel', 100, 100, false);
+    insert into amendment
+      (award_id, reference, justification, total_before, total_after, recorded_by, recorded_at, status)
+    values (1, 'Mod 1', 'A notice.', 1000, 1050, 1, now(), 'pending');
+    insert into amendment_line values (1, 1, 0, 'travel', 'existing', 50);
+    insert into proposed_change values (1, 'travel', 'existing', 50);
+  end $$
+  """
+
+test "an amendment that was stored before restrictions restricts nothing" {
+  steps = database.Migrations.steps[..steps_before_restrictions]
+  scene.with_stored(steps, stored_amendment, () => {
+    at = Office { ann: scene.sign_in("ann", 1), oz: scene.sign_in("oz", 2), award: "/awards/1" }
+    stored = at.oz.client.get("/amendments/1")
+    expect stored.json_at("restrict") == "[]"
+    answer(at, stored, "approve")
+    expect restricted(at) == ["participants"] and balances(at) == ["100.00", "800.00", "150.00"]
+
+    left_out = at.amend("Mod 2", [change("travel", "1")])
+    expect left_out.json_at("restrict") == "[]"
+    answer(at, left_out, "approve")
+    answer(at, at.restrict("Mod 3", ["Travel"]), "approve")
+    expect restricted(at) == ["Travel", "participants"]
   })
 }

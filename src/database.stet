@@ -460,5 +460,48 @@ pub Migrations is db.Schema {
           group by part.name collate "C" having sum(part.amount) < 0)
         """,
     ),
+
+    // `restrict` is the record of what was sent, and `proposed_restriction` repeats the pending
+    // amendment's. An older build would approve one and restrict nothing, so it mustn't start.
+    db.step(
+      "add_restrictions",
+      """
+        alter table amendment add restrict text[] not null default array[]::text[];
+        create table proposed_restriction (
+          award_id bigint not null references award,
+          name text not null,
+          primary key (award_id, name),
+          foreign key (award_id, name) references category)
+        """,
+    ).block_rollback(),
+
+    // Only an approved amendment restricts a category, and nothing lifts a restriction.
+    db_rules.on_update(
+      "category_is_fixed_unless_amended",
+      "category",
+      """
+        (new.award_id, new.name, new.starting) = (old.award_id, old.name, old.starting)
+          and (new.is_restricted = old.is_restricted
+            or (new.is_restricted and exists (select 1 from amendment
+              where award_id = new.award_id and status = 'approved' and new.name = any(restrict))))
+        """,
+    ),
+    db_rules.drop("category_is_fixed"),
+
+    // An amendment that restricts a category needs no other line.
+    db_rules.always(
+      "lines_add_up_one_way_or_only_restrict",
+      "amendment",
+      """
+        (select case count(*)
+            when 0 then amendment.total_after = amendment.total_before
+              and cardinality(amendment.restrict) > 0
+            else amendment.total_after - amendment.total_before = sum(amount)
+              and (min(amount) >= 0 or max(amount) <= 0)
+          end
+          from amendment_line where amendment_id = amendment.id)
+        """,
+    ),
+    db_rules.drop("lines_add_up_one_way"),
   ]
 }

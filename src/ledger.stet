@@ -5,7 +5,9 @@ import server/db_group
 import server/http
 import server/row
 import ./access { Administrator, Author, Viewer }
-import ./budget { Actor, Amendment, Award, Budget, Category, NoticeLine, Refusal, Transfer }
+import ./budget {
+  Actor, Amendment, Award, Budget, Category, Notice, NoticeLine, Refusal, Restriction, Transfer,
+}
 import ./refusals
 import ./rules
 
@@ -51,12 +53,16 @@ pub fn find(edit tx: Tx, viewer: Viewer, award_id: Int) -> Budget? {
   proposed = tx.all<ProposedRow>(
     "select * from {access.proposed_changes(viewer)} where award_id = {award_id}"
   )
+  restricting = tx.all<Text>(
+    "select name from {access.proposed_restrictions(viewer)} where award_id = {award_id}"
+  )
   Budget {
     award,
     categories: Map.of(categories, row => (row.name, row.category)),
     transfers: Map.of(transfers, row => (row.id, row.transfer)),
     amendments: Map.of(amendments, row => (row.id, row.amendment)),
     proposed: Map.of(proposed, row => (row.name, row.change)),
+    restricting: Map.of(restricting, name => (name, Restriction {})),
   }
 }
 
@@ -105,6 +111,7 @@ fn declare_tables(edit stored: Budget, edit tables: db_group.Tables) {
   tables.rows("transfer (award_id, id)", edit stored.transfers)
   tables.rows("amendment (award_id, id)", edit stored.amendments)
   tables.rows_by_text("proposed_change (award_id, name)", edit stored.proposed)
+  tables.rows_by_text("proposed_restriction (award_id, name)", edit stored.restricting)
 }
 
 // The database refuses to commit a new transfer until this has been called for it.
@@ -127,14 +134,15 @@ pub fn complete_amendment(
   award_id: Int,
   amendment_id: Int,
   justification: Str,
-  lines: [NoticeLine],
+  notice: Notice,
 ) {
   tx.must_change("""
-    update {access.amendments_for_ledger()} set justification = {justification}
+    update {access.amendments_for_ledger()}
+    set justification = {justification}, restrict = {notice.restrict}::text[]
     where id = {amendment_id}
     """)
-  rows = List.filled_by(lines.size, position => {
-    LineRow { award_id, amendment_id, position, line: lines[position] }
+  rows = List.filled_by(notice.lines.size, position => {
+    LineRow { award_id, amendment_id, position, line: notice.lines[position] }
   })
 
   _ = tx.insert_all(access.lines_for_ledger(), rows)

@@ -301,7 +301,7 @@ fn set_up_sponsor(name: Str) -> Customer {
   _ = reply(officer.client, ids[0], "approve")
   at = Office { ann, oz: officer, award: "/awards/{award.int_at("id")}" }
   at.enact("Mod for {name}", [scene.change("travel", "1")], [scene.new_category(name, "1")])
-  _ = at.amend("Cut for {name}", [scene.change("travel", "-1")])
+  _ = at.restrict("Cut for {name}", [name], [scene.change("travel", "-1")])
   Customer {
     people: [officer.client],
     staff: [ann.client],

@@ -130,6 +130,18 @@ pub fn Office.amend(self, reference: Str, changes: [Text], new_categories: [Text
   @ann.client.post("{@award}/amendments", amendment_json(reference, changes, new_categories))
 }
 
+// Records an amendment that restricts these categories.
+pub fn Office.restrict(
+  self,
+  reference: Str,
+  names: List<Text>,
+  changes: [Text] = [],
+  new_categories: [Text] = [],
+) -> Reply {
+  others = amendment_json(reference, changes, new_categories)
+  @ann.client.post("{@award}/amendments", "\{\"restrict\":{json.encode(names)},{others[1..]}")
+}
+
 pub fn reply_to_amendment(client: TestClient, id: Int, decision: Str) -> Reply {
   client.post("/amendments/{id}/reply", json.object().put("decision", decision).finish())
 }
