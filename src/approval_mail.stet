@@ -189,6 +189,7 @@ data PendingAmendment is Row {
   reference: Text,
   total_before: Usd,
   total_after: Usd,
+  restrict: List<Text>,
 }
 
 // The lines never change, so they can be read first. Its status and officer are then the latest.
@@ -197,13 +198,14 @@ fn about_amendment(id: Int) -> Question? {
     "select * from {access.lines_for_mail()} where amendment_id = {id} order by position"
   )
   pending = try db.one<PendingAmendment>("""
-    select reference, total_before, total_after, justification, title,
+    select reference, total_before, total_after, restrict, justification, title,
       account.name as officer_name, account.email as officer_email
     from {access.amendments_for_mail()}
       join {access.awards_for_mail()} on award.id = amendment.award_id
       join {access.officers()} on account.id = award.officer_id
     where amendment.id = {id} and status = 'pending'
     """)
+  restrictions = pending.restrict.map(name => "Would be restricted: {name}")
   details = """
     This amendment waits for your approval. None of it has taken effect.
 
@@ -212,7 +214,7 @@ fn about_amendment(id: Int) -> Question? {
     Total before: {dollars(pending.total_before)}
     Total after:  {dollars(pending.total_after)}
 
-    {lines.map(describe).join("\n")}
+    {(lines.map(describe) + restrictions).join("\n")}
     """
   Question { kind: :amendment, id, common: pending.common, details }
 }

@@ -611,3 +611,19 @@ test "the longest amendment still makes a mail that the relay takes" {
     expect names.all(name => lines.has("New category of 1.00: {name}"))
   })
 }
+
+test "an amendment's one mail names each category that would be restricted, and no other" {
+  with_server(() => {
+    (at, since) = (office(), checkpoint())
+    changes: List<Text> = if each(false, true) { [change("travel", "1")] } else { [] }
+    names: List<Text> = if each(false, true) { ["travel", "salaries"] } else { ["salaries"] }
+    id = at.restrict("Mod 1", names, changes).int_at("id")
+    expect becomes_true(20s, () => amendment_shows(at, id) == :asked)
+    expect consistently(1m, () => since.outgoing_calls("MAIL").size == 1)
+
+    sent = last_as_reply(since.outgoing_calls("MAIL oz@example.org"))
+    expect sent.body.lines().filter(line => line.contains("restricted")).join("\n")
+      == names.map(name => "Would be restricted: {name}").join("\n")
+    expect sent.contains("Change of +1.00 to: travel") == not changes.is_empty()
+  })
+}
