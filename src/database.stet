@@ -503,5 +503,42 @@ pub Migrations is db.Schema {
         """,
     ),
     db_rules.drop("lines_add_up_one_way"),
+
+    // The list is saved with the justification. What it shows is what an approval restricts.
+    db_rules.on_update(
+      "restrict_is_fixed",
+      "amendment",
+      "old.justification = '' or new.restrict = old.restrict",
+    ),
+    db_rules.always(
+      "restrictions_are_the_pending_list",
+      "award",
+      """
+        array(select name from proposed_restriction where award_id = award.id order by name collate "C")
+          = array(select name from unnest((select restrict from amendment
+              where award_id = award.id and status = 'pending')) name
+            order by name collate "C")
+        """,
+    ),
+    db_rules.on_update(
+      "approval_restricts_its_categories",
+      "amendment",
+      """
+        new.status <> 'approved' or new.restrict
+          <@ array(select name from category where award_id = new.award_id and is_restricted)
+        """,
+    ),
+
+    // Only a new transfer's category is tested above, and it may now be restricted afterwards.
+    db_rules.always(
+      "waiting_transfer_meets_no_restriction",
+      "award",
+      """
+        not exists (
+          select to_category from transfer where award_id = award.id and status = 'pending'
+          intersect (select name from category where award_id = award.id and is_restricted
+            union all select name from proposed_restriction where award_id = award.id))
+        """,
+    ),
   ]
 }

@@ -404,3 +404,82 @@ test "the database won't let a cut and a transfer hold the same money" {
     expect refusal_of([insert_transfer("travel", 1_000, "pending")]) == ""
   })
 }
+
+// ## Restrictions
+
+test "the database lets only an approved amendment restrict a category, and lifts no restriction" {
+  with_server(() => {
+    at = office()
+    _ = scene.reply_to_amendment(
+      at.oz.client,
+      at.restrict("Mod 1", ["salaries"]).int_at("id"),
+      "deny",
+    )
+    _ = at.restrict("Mod 1", ["travel"])
+    expect_refused("category_is_fixed", [
+      "update category set is_restricted = true where name = 'salaries'",
+      "update category set is_restricted = true where name = 'travel'",
+    ])
+
+    approval: List<sql.Statement> = [
+      "update amendment set status = 'approved', closed_by = 2, closed_at = now() where id = 2",
+      "delete from proposed_restriction",
+      "update category set is_restricted = true where name = 'travel'",
+    ]
+    expect refusal_of(approval[..2]).contains("approval_restricts_its_categories")
+    expect refusal_of(approval + ["update category set is_restricted = true"])
+      .contains("category_is_fixed")
+    expect refusal_of(approval) == ""
+    expect_refused("category_is_fixed", [
+      "update category set is_restricted = false where name = 'travel'",
+    ])
+  })
+}
+
+test "the database keeps an amendment's list to restrict as it was sent" {
+  with_server(() => {
+    _ = office().restrict("Mod 1", ["travel"])
+    add_salaries: sql.Statement = "insert into proposed_restriction values (1, 'salaries')"
+    expect refusal_of(["update amendment set restrict = array['travel', 'salaries']", add_salaries])
+      .contains("restrict_is_fixed")
+    expect_refused("restrictions_are_the_pending_list", [
+      add_salaries,
+      "update proposed_restriction set name = 'salaries'",
+      "delete from proposed_restriction",
+      "update amendment set status = 'denied', closed_by = 2, closed_at = now()",
+    ])
+  })
+}
+
+// These would record amendment 1, with no line but its restrictions.
+fn insert_restriction(names: List<Text>, total_after: Usd = 100_000) -> List<sql.Statement> {
+  [
+    """
+      insert into amendment (id, award_id, reference, justification, total_before, total_after,
+        recorded_by, recorded_at, status, restrict)
+      values (1, 1, 'Mod 1', 'A notice.', 100000, {total_after}, 1, now(), 'pending', {names}::text[])
+      """,
+    "insert into proposed_restriction select award_id, unnest(restrict) from amendment",
+  ]
+}
+
+test "the database refuses an amendment with no lines, unless it restricts and keeps the total" {
+  with_server(() => {
+    _ = office()
+    expect refusal_of(insert_restriction([])).contains("lines_add_up_one_way")
+    expect refusal_of(insert_restriction(["travel"], 100_001)).contains("lines_add_up_one_way")
+    expect refusal_of(insert_restriction(["travel"])) == ""
+  })
+}
+
+test "the database won't let a restriction and a transfer into its category wait together" {
+  with_server(() => {
+    _ = office()
+    (restriction, transfer) =
+      (insert_restriction(["travel"]), [insert_transfer("travel", 1, "pending")])
+    is_transfer_first = each(true, false)
+    expect refusal_of(if is_transfer_first { transfer } else { restriction }) == ""
+    expect refusal_of(if is_transfer_first { restriction } else { transfer })
+      .contains("waiting_transfer_meets_no_restriction")
+  })
+}
