@@ -200,6 +200,52 @@ test "a transfer that races a cut's approval is judged by the total at its own t
   })
 }
 
+test "of a restriction and a large transfer into its category that race, just one waits" {
+  with_server(() => {
+    at = office()
+    set_peer("sql", :slow(20ms))
+    first = each(0, 1)
+    answers = tasks.map_index(2, index => {
+      if index != first { wait(1ms) }
+      if index == 0 {
+        at.restrict("Mod 1", ["travel"])
+      } else {
+        at.send("salaries", "travel", "20000")
+      }
+    })
+
+    expect answers[first].text_at("status") == "pending"
+    expect answers[1 - first].text_at("code") == ["restriction_pending", "transfer_pending"][first]
+  })
+}
+
+test "a transfer that races a restriction's approval applies only if it came first" {
+  with_server(() => {
+    at = office()
+    id = at.restrict("Mod 1", ["travel"]).int_at("id")
+    set_peer("sql", :slow(20ms))
+    is_transfer_first = each(true, false)
+    (approved, sent) = tasks.all(
+      () => {
+        if is_transfer_first { wait(1ms) }
+        reply_to_amendment(at.oz.client, id, "approve")
+      },
+      () => {
+        if not is_transfer_first { wait(60ms) }
+        at.send("salaries", "travel", "1000")
+      },
+    )
+
+    approved_at = time.parse(approved.text_at("closed_at")) else panic("it's a time")
+    if is_transfer_first {
+      sent_at = time.parse(sent.text_at("recorded_at")) else panic("it's a time")
+      expect sent_at < approved_at and balances(at)[2] == "6000.00"
+    } else {
+      expect sent.text_at("code") == "restricted_category" and balances(at)[2] == "5000.00"
+    }
+  })
+}
+
 test "when replies to an amendment and its withdrawal race, one of them wins" {
   with_server(() => {
     at = office()
@@ -237,8 +283,12 @@ test "whatever fails, an amendment's approval and all of its lines are saved tog
   set_time_limit(5m)
   with_server(() => {
     at = office()
-    id = at.amend("Mod 1", [change("travel", "1000")], [new_category("vessels", "500")])
-      .int_at("id")
+    id = at.restrict(
+      "Mod 1",
+      ["salaries"],
+      [change("travel", "1000")],
+      [new_category("vessels", "500")],
+    ).int_at("id")
     before = at.ann.client.get(at.award).body
     answer = simulate(() => reply_to_amendment(at.oz.client, id, "approve"))
 
@@ -250,6 +300,7 @@ test "whatever fails, an amendment's approval and all of its lines are saved tog
     award = at.ann.client.get(at.award)
     expect award.json_at("total") == "101500.00"
       and award.json_at("categories.3.balance") == "500.00"
+      and award.json_at("categories.1.is_restricted") == "true"
     expect balances(at) == ["10000.00", "85000.00", "6000.00"]
   })
 }

@@ -24,10 +24,18 @@ table Sum | dollars: Int {
 
 type Ending = approved | denied | withdrawn
 
-// An amendment changes one or two categories, and may add vessels with no money.
-data Draft { is_cut: Bool, first: (Pot, Sum), second: (Pot, Sum)?, vessels_are_restricted: Bool? }
+// An amendment changes up to two categories, and may add vessels with no money.
+data Draft {
+  is_cut: Bool = false,
+  first: (Pot, Sum)? = none,
+  second: (Pot, Sum)? = none,
+  vessels_are_restricted: Bool? = none,
+  restrict: Pots = [],
+}
 
-// `enact` is an amendment that's approved at once.
+type Pots = List<Pot> where it.size <= 2
+
+// `enact` is an amendment that's approved at once, and `restrict` is one that does nothing else.
 type Action =
   | send(Pot, Pot, Sum)
   | approve(u8)
@@ -35,6 +43,7 @@ type Action =
   | withdraw(u8)
   | amend(Draft)
   | enact(Draft)
+  | restrict(Pot)
   | end_amendment(Ending)
   | crash
 
@@ -45,7 +54,8 @@ data Amended { draft: Draft, status: Text }
 data Model { entries: List<Entry> = [], amendments: List<Amended> = [] }
 
 fn Draft.lines(self) -> List<(Pot, Int)> {
-  var lines: List<(Pot, Sum)> = [@first]
+  var lines = List<(Pot, Sum)>()
+  if @first is some(line) { lines.push(line) }
   if @second is some(line) { lines.push(line) }
   lines.map(((pot, sum)) => (pot, if @is_cut { -sum.dollars } else { sum.dollars }))
 }
@@ -60,8 +70,14 @@ fn Model.amended(self, pot: Pot, status: Str) -> Int {
 
 fn Model.award_total(self) -> Int { 100_000 + Pot.all.sum(pot => @amended(pot, "approved")) }
 
+// Whether an amendment that has this status names the category in its `restrict`.
+fn Model.restricts(self, pot: Pot, status: Str) -> Bool {
+  @amendments.any(amended => amended.status == status and amended.draft.restrict.has(pot))
+}
+
 // It's none if the award has no such category.
 fn Model.is_restricted(self, pot: Pot) -> Bool? {
+  if @restricts(pot, "approved") { return true }
   if pot != :vessels { return pot == :participants }
   @amendments
     .filter(amended => amended.status == "approved")
@@ -93,6 +109,7 @@ fn Model.send(edit self, source: Pot, target: Pot, dollars: Int) -> Int {
   if source == target { return 422 }
   if dollars > @balance(source) - @held(source) { return 409 }
   is_past = 10 * (@total(Entry.has_moved) + dollars) > @award_total()
+  if is_past and @restricts(target, "pending") { return 409 }
   status = if is_past { "pending" } else { "applied" }
   @entries.push(Entry { source, target, dollars, status })
   201
@@ -109,12 +126,18 @@ fn Model.close(edit self, id: Int, status: Str) -> Int {
 fn Model.amend(edit self, draft: Draft) -> List<Text> {
   lines = draft.lines()
   adds_twin = draft.vessels_are_restricted is not none and @is_restricted(:vessels) is not none
+  restrict = draft.restrict
+  is_awaited = @entries.any(entry => entry.status == "pending" and restrict.has(entry.target))
   reasons: List<(Text, Bool)> = [
     ("unknown_category", lines.any(((pot, _)) => @is_restricted(pot) is none)),
     ("duplicate_category", adds_twin or (lines.size == 2 and lines[0].0 == lines[1].0)),
     ("total_out_of_range", @award_total() + lines.sum(line => line.1) <= 0),
     ("insufficient_funds", lines.any(((pot, dollars)) => -dollars > @balance(pot) - @held(pot))),
     ("amendment_pending", @amendments.any(amended => amended.status == "pending")),
+    ("unknown_category", restrict.any(pot => @is_restricted(pot) is none)),
+    ("duplicate_category", restrict.size == 2 and restrict[0] == restrict[1]),
+    ("already_restricted", restrict.any(pot => @is_restricted(pot) == some(true))),
+    ("transfer_pending", is_awaited),
   ]
 
   codes = reasons.filter(reason => reason.1).map(reason => reason.0)
@@ -129,7 +152,13 @@ fn try_amendment(at: Office, edit model: Model, draft: Draft) {
     added.push(scene.new_category("vessels", "0", is_restricted))
   }
 
-  sent = at.amend("Mod {model.amendments.size}", changes, added)
+  names = draft.restrict.map(pot => Text(pot.name))
+  sent = at.restrict("Mod {model.amendments.size}", names, changes, added)
+  if changes.is_empty() and added.is_empty() and names.is_empty() {
+    expect sent.status() == 400
+    return
+  }
+
   codes = model.amend(draft)
   expect if codes.is_empty() { sent.status() == 201 } else { codes.has(sent.text_at("code")) }
 }
@@ -184,6 +213,7 @@ test "the server agrees with a plain model" (actions: Actions) {
           try_amendment(at, edit model, draft)
           end_amendment(at, edit model, :approved)
         }
+        :restrict(pot) => try_amendment(at, edit model, Draft { restrict: [pot] })
         :end_amendment(ending) => end_amendment(at, edit model, ending)
         :crash => {
           kill()
@@ -207,6 +237,8 @@ fn expect_same(at: Office, model: Model) {
     expect award.json_at("categories.{Int(pot)}.amended") == "{model.amended(pot, "approved")}.00"
     expect award.json_at("categories.{Int(pot)}.balance") == "{model.balance(pot)}.00"
     expect award.json_at("categories.{Int(pot)}.held") == "{model.held(pot)}.00"
+    expect award.json_at("categories.{Int(pot)}.is_restricted")
+      == "{model.is_restricted(pot) == some(true)}"
   }
 
   listed = at.ann.client.get("/transfers")
@@ -219,6 +251,8 @@ fn expect_same(at: Office, model: Model) {
   expect amendments.int_at("items.size") == model.amendments.size
   for index, amended in model.amendments {
     expect amendments.text_at("items.{index}.status") == amended.status
+    expect amendments.json_at("items.{index}.restrict")
+      == json.encode(amended.draft.restrict.map(pot => Text(pot.name)))
   }
 }
 
@@ -301,7 +335,7 @@ fn set_up_sponsor(name: Str) -> Customer {
   _ = reply(officer.client, ids[0], "approve")
   at = Office { ann, oz: officer, award: "/awards/{award.int_at("id")}" }
   at.enact("Mod for {name}", [scene.change("travel", "1")], [scene.new_category(name, "1")])
-  _ = at.restrict("Cut for {name}", [name], [scene.change("travel", "-1")])
+  _ = at.restrict("Cut for {name}", [name, "salaries"], [scene.change("travel", "-1")])
   Customer {
     people: [officer.client],
     staff: [ann.client],
