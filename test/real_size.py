@@ -99,12 +99,13 @@ def race():
     assert [category["balance"] for category in shown["categories"]] == [0, 1000], shown
 
 
-def amendment(reference, justification, changes, new_categories=()):
+def amendment(reference, justification, changes, new_categories=(), restrict=()):
     return dict(
         reference=reference,
         justification=justification,
         changes=[dict(category=name, amount=amount) for name, amount in changes.items()],
         new_categories=[dict(name=name, amount=0, is_restricted=False) for name in new_categories],
+        restrict=list(restrict),
     )
 
 
@@ -233,7 +234,7 @@ def every_limit():
 
     # The longest body is read, though no award has room for it.
     longest = amendment(WIDE * 200, prose, {name: -999_999_999_999.99 for name in names},
-                        [f"{WIDE * 196}{n:04}" for n in range(MAX_CATEGORIES)])
+                        [f"{WIDE * 196}{n:04}" for n in range(MAX_CATEGORIES)], names)
     assert expect(409, ann, "POST", path, longest)["code"] == "too_many_categories"
 
     number = expect(201, ann, "POST", path, to_all(97, -1))["id"]
@@ -255,6 +256,54 @@ def every_limit():
     assert (shown["original_total"], shown["total"]) == (100, 200 * 97)
 
 
+def most_restrictions():
+    names, prose = [f"{WIDE * 197}{n:03}" for n in range(MAX_CATEGORIES)], WIDE * 2000
+    award = open_award(WIDE * 200, 400_000, {name: 2000 for name in names})
+    path, approval = f"/awards/{award}/amendments", {"decision": "approve", "note": prose}
+
+    def restricting(restrict):
+        return amendment(WIDE * 200, prose, {name: -1 for name in names}, restrict=restrict)
+
+    # Each amendment cuts and restricts every category. The first is withdrawn, and 98 are copies of it.
+    # Half of the transfers have gone round in a ring, and the rest wait to go to the first category.
+    number = expect(201, ann, "POST", path, restricting(names))["id"]
+    expect(200, ann, "POST", f"/amendments/{number}/withdraw")
+    run_sql(f"""
+        alter table amendment disable trigger user;
+        alter table amendment_line disable trigger user;
+        insert into amendment (award_id, reference, justification, total_before, total_after,
+          recorded_by, recorded_at, status, closed_by, closed_at, restrict)
+        select award_id, reference, justification, total_before, total_after,
+          recorded_by, recorded_at, status, closed_by, closed_at, restrict
+        from amendment, generate_series(1, {MAX_AMENDMENTS - 2}) where id = {number};
+        insert into amendment_line
+        select {award}, id, position, category, target, amount
+        from amendment join amendment_line using (award_id) where award_id = {award} and id > {number};
+        alter table amendment enable trigger user;
+        alter table amendment_line enable trigger user;
+
+        insert into transfer (award_id, from_category, to_category, amount, justification,
+          recorded_by, recorded_at, status)
+        select {award}, '{WIDE * 197}' || to_char(case when n < 1000 then n % 200 else 1 + n % 199 end, 'FM000'),
+          '{WIDE * 197}' || to_char(case when n < 1000 then (n + 1) % 200 else 0 end, 'FM000'),
+          1, '{prose}', {ann_id}, now(), 'pending'
+        from generate_series(0, {MAX_TRANSFERS - 2}) n;
+        update transfer set status = 'approved', closed_by = {oz_id}, closed_at = now()
+        where id in (select id from transfer where award_id = {award} order by id limit 1000)""")
+
+    assert expect(409, ann, "POST", path, restricting(names))["code"] == "transfer_pending"
+    number = expect(201, ann, "POST", path, restricting(names[1:]))["id"]
+    last = expect(201, ann, "POST", f"/awards/{award}/transfers", transfer(*names[:2], 1, prose))["id"]
+    wait_until_asked(f"/amendments/{number}")
+    expect(200, oz, "POST", f"/amendments/{number}/reply", approval)
+    expect(200, oz, "POST", f"/transfers/{last - 1}/reply", approval)
+
+    listed = expect(200, oz, "GET", f"/amendments?award_id={award}")["items"]
+    assert sum(len(item["changes"] + item["restrict"]) for item in listed) == 39_999
+    shown = expect(200, oz, "GET", f"/awards/{award}")
+    assert [category["is_restricted"] for category in shown["categories"]] == [False] + [True] * 199
+
+
 settings = {
     "OPERATOR_TOKEN": OPERATOR,
     "SMTP": "log",
@@ -274,6 +323,7 @@ try:
     race_a_cut()
     largest()
     every_limit()
+    most_restrictions()
     most_pending()
 finally:
     for server in servers:
