@@ -52,7 +52,14 @@ pub fn Budget.amend(edit self, notice: Notice, by: Actor, now: Moment) {
 
   // What waits is what was sent, and nothing else changes.
   claim if succeeds { has_lines(@proposed, notice.lines) }
-  claim identical(self, Budget { ..old self, amendments: @amendments, proposed: @proposed })
+  claim if succeeds { has_names(@restricting, notice.restrict) }
+  claim identical(self, Budget {
+    ..old self,
+    amendments: @amendments,
+    proposed: @proposed,
+    restricting: @restricting,
+  })
+
   claim if succeeds { @amendments.size == (old @amendments).size + 1 }
   claim every id: Int {
     if (old @amendments).get(id) is some(was) { @amendments.get(id) == some(was) }
@@ -129,7 +136,7 @@ pub fn Budget.amend(edit self, notice: Notice, by: Actor, now: Moment) {
 
 // The limits are written out from NOTES.md, so that a slip in a constant shows.
 spec fn is_amendable(budget: Budget, notice: Notice) -> Bool {
-  Notice { reference, lines, restrict: _ } = notice
+  Notice { reference, lines, restrict } = notice
   budget.amendments.size < 100
     and (every _, other in budget.amendments {
       other.status is not :pending
@@ -140,7 +147,11 @@ spec fn is_amendable(budget: Budget, notice: Notice) -> Bool {
       and lines.any(line => line.change.amount < 0))
     and (new_count(lines) == 0 or budget.categories.size + new_count(lines) <= 200)
     and 1 <= budget.award.total.units + net_cents(lines) <= 99_999_999_999_999
-    and every line in lines { is_affordable(budget, line.category, line.change) }
+    and (every line in lines { is_affordable(budget, line.category, line.change) })
+    and can_restrict(budget.categories, restrict)
+    and every _, transfer in budget.transfers {
+      transfer.status is not :pending or not restrict.has(transfer.request.to_category)
+    }
 }
 
 spec fn is_affordable(budget: Budget, name: Text, change: Change) -> Bool {
@@ -216,8 +227,13 @@ spec fn has_lines(changes: Map<Text, Change>, lines: [NoticeLine]) -> Bool {
 spec fn net_cents(lines: [NoticeLine]) -> Int { lines.sum(line => line.change.amount.units) }
 
 fn restrictions(categories: Map<Text, Category>, names: [Text]) -> Map<Text, Restriction> {
+  claim succeeds == can_restrict(categories, names)
+  claim if succeeds { has_names(result, names) }
+
   var restricting = Map<Text, Restriction>()
-  for name in names {
+  for at, name in names {
+    invariant can_restrict(categories, names[..at]) and has_names(restricting, names[..at])
+
     category = categories.get(name) else fail Refusal.unknown_category
     if category.is_restricted { fail Refusal.already_restricted }
     if restricting.has(name) { fail Refusal.duplicate_category }
@@ -225,6 +241,20 @@ fn restrictions(categories: Map<Text, Category>, names: [Text]) -> Map<Text, Res
   }
 
   restricting
+}
+
+// Each name is exactly that of a different category, which isn't restricted yet.
+spec fn can_restrict(categories: Map<Text, Category>, names: [Text]) -> Bool {
+  every at in 0..names.size {
+    categories.get(names[at]) is some(category)
+      and not category.is_restricted
+      and every before in 0..at { names[before] != names[at] }
+  }
+}
+
+spec fn has_names(restricting: Map<Text, Restriction>, names: [Text]) -> Bool {
+  (every name in names { restricting.has(name) })
+    and every name, _ in restricting { names.has(name) }
 }
 
 // Records the sponsor's reply to the pending amendment, and carries it out if it's an approval.
@@ -262,8 +292,8 @@ fn Budget.close_amendment(edit self, id: Int, status: Outcome, by: Int, now: Mom
   if amendment.status is not :pending { fail Refusal.amendment_not_pending }
 
   if status is :approved {
-    apply_changes(edit @categories, @proposed)
     apply_restrictions(edit @categories, @restricting)
+    apply_changes(edit @categories, @proposed)
     @award.total = amendment.total_after
   }
 
@@ -282,6 +312,13 @@ fn Budget.close_amendment(edit self, id: Int, status: Outcome, by: Int, now: Mom
 
   // A cut was covered along with the pending transfers, and no transfer names a new category.
   prove every name, _ in @categories { rules.pending_cents(@transfers, name) >= 0 }
+  prove if rules.is_sound(old self) {
+    every _, transfer in @transfers {
+      (old @categories).has(transfer.request.from_category)
+        and (old @categories).has(transfer.request.to_category)
+    }
+  }
+
   prove if rules.is_sound(old self) {
     every name, _ in @categories {
       (old @categories).has(name)
@@ -349,5 +386,29 @@ spec fn is_changed(before: Category?, after: Category, change: Change) -> Bool {
 }
 
 fn apply_restrictions(edit categories: Map<Text, Category>, names: Map<Text, Restriction>) {
-  for name, _ in names { categories[name].is_restricted = true }
+  claim every name: Text {
+    categories.get(name) == restricted_if((old categories).get(name), names.has(name))
+  }
+
+  claim rules.original_cents(categories) == rules.original_cents(old categories)
+  claim maps.sum(categories, category => category.balance.units)
+    == maps.sum(old categories, category => category.balance.units)
+
+  for name, _ in names {
+    invariant every other: Text {
+      is_done = names.has(other) and not _rest.has(other)
+      categories.get(other) == restricted_if((old categories).get(other), is_done)
+    }
+
+    invariant rules.original_cents(categories) == rules.original_cents(old categories)
+    invariant maps.sum(categories, category => category.balance.units)
+      == maps.sum(old categories, category => category.balance.units)
+
+    categories[name].is_restricted = true
+  }
+}
+
+spec fn restricted_if(category: Category?, is_named: Bool) -> Category? {
+  was = try category
+  Category { ..was, is_restricted: was.is_restricted or is_named }
 }

@@ -289,6 +289,8 @@ spec fn is_acceptable(budget: Budget, request: Request) -> Bool {
     and budget.categories.get(request.to_category) is some(target)
     and request.from_category != request.to_category
     and not target.is_restricted
+    and (not budget.restricting.has(request.to_category)
+      or 10 * (rules.movement_cents(budget) + request.amount.units) <= budget.award.total.units)
     and request.amount.units
       <= source.balance.units
         - rules.pending_cents(budget.transfers, request.from_category)

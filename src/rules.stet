@@ -51,10 +51,20 @@ pub fn keep(
     if succeeds and (old budget).categories.get(name) is some(was) {
       budget.categories.get(name) is some(now)
         and now.starting == was.starting
-        and now.is_restricted == was.is_restricted
         and now.amended.units
           == was.amended.units
             + if approves(old budget, budget) { proposed_cents(old budget, name) } else { 0 }
+    }
+  }
+
+  // No restriction is lifted. One comes with the approval of an amendment that names its category,
+  // and in no other way.
+  claim every name: Text {
+    if succeeds and (old budget).categories.get(name) is some(was) {
+      budget.categories.get(name) is some(now)
+        and now.is_restricted
+          == (was.is_restricted
+            or (approves(old budget, budget) and (old budget).restricting.has(name)))
     }
   }
 
@@ -73,8 +83,18 @@ pub fn keep(
   claim if succeeds and is_sound(old budget) {
     every name, was in (old budget).categories {
       now = budget.categories[name]
-      not was.is_restricted
+      not now.is_restricted
         or now.balance.units - was.balance.units <= now.amended.units - was.amended.units
+    }
+  }
+
+  // No transfer is recorded into a restricted category, and none is approved into one.
+  claim every id: Int {
+    if succeeds
+        and is_sound(old budget)
+        and budget.transfers.get(id) is some(now)
+        and (old budget).transfers.get(id) != some(now) {
+      budget.categories.get(now.request.to_category) is some(target) and not target.is_restricted
     }
   }
 
@@ -100,6 +120,7 @@ pub fn keep(
   claim every id: Int {
     if succeeds and is_sound(old budget) and is_waiting(old budget, id) and is_waiting(budget, id) {
       identical(budget.proposed, (old budget).proposed)
+        and identical(budget.restricting, (old budget).restricting)
     }
   }
 
