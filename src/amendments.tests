@@ -508,3 +508,81 @@ test "an amendment that was stored before restrictions restricts nothing" {
     expect restricted(at) == ["Travel", "participants"]
   })
 }
+
+// ## Slips that are refused, one after another on the same award
+
+fn send_a_notice_again(at: Office) {
+  supplement = [change("travel", "4000")]
+  at.enact("Mod 1", supplement)
+  for reference in ["mod 1", "MOD1", "Mod  1", "Mod\u{a0}1", "Mod 1\u{200b}"] {
+    expect refusal(at.amend(reference, supplement)) == "409 duplicate_reference"
+  }
+
+  id = at.amend("Mod 01", supplement).int_at("id")
+  expect at.ann.client.post("/amendments/{id}/withdraw", "").status() == 200
+  again = at.amend("MOD 01", supplement)
+  expect again.status() == 201 and again.text_at("reference") == "MOD 01"
+  answer(at, again, "deny")
+  expect totals(at) == "104000.00 100000.00 10400.00 0.00"
+  expect categories(at)[3] == "travel 5000.00 4000.00 9000.00 0.00"
+
+  other = Office { ..at, award: add_award(at.ann, at.oz) }
+  expect other.amend("mod 1", supplement).status() == 201
+}
+
+test "an administrator's slips are refused, and leave the award as it was" {
+  with_server(() => {
+    at = office_with_equipment()
+    send_a_notice_again(at)
+  })
+}
+
+// ## What was stored before those slips were refused
+
+const steps_before_slips = 64
+
+// Each amendment adds 4,000 to travel. The first two are approved, and the third waits.
+const stored_references: Sql = """
+  do $$ begin
+    insert into account (name, email, role) values
+      ('ann', 'ann@example.org', 'administrator'), ('oz', 'oz@example.org', 'officer');
+    insert into award (title, sponsor, total, officer_id) values ('Coral reefs', 'NSF', 100000, 2);
+    insert into category values (1, 'travel', 100000, 100000, false);
+    for n in 1..3 loop
+      insert into amendment
+        (award_id, reference, justification, total_before, total_after, recorded_by, recorded_at, status)
+      values (1, (array['Mod 1', 'mod 1', 'MOD 1'])[n], 'A notice.',
+        96000 + 4000 * n, 100000 + 4000 * n, 1, now(), 'pending');
+      insert into amendment_line values (1, n, 0, 'travel', 'existing', 4000);
+      insert into proposed_change values (1, 'travel', 'existing', 4000);
+      set constraints all immediate;
+      set constraints all deferred;
+      exit when n = 3;
+
+      update amendment set status = 'approved', closed_by = 2, closed_at = now() where id = n;
+      update award set total = total + 4000;
+      update category set amended = amended + 4000, balance = balance + 4000;
+      delete from proposed_change;
+    end loop;
+  end $$
+  """
+
+fn with_stored_office(rows: Sql, steps: fn(Office)) {
+  scene.with_stored(database.Migrations.steps[..steps_before_slips], rows, () => {
+    steps(Office { ann: scene.sign_in("ann", 1), oz: scene.sign_in("oz", 2), award: "/awards/1" })
+  })
+}
+
+test "stored slips: references that look alike still show, and the one that waits is approved" {
+  with_stored_office(stored_references, at => {
+    expect reply_to_amendment(at.oz.client, 3, "approve").status() == 200
+    listed = at.oz.client.get("/amendments")
+    for index, reference in ["Mod 1", "mod 1", "MOD 1"] {
+      expect listed.text_at("items.{index}.reference") == reference
+      expect listed.text_at("items.{index}.status") == "approved"
+    }
+
+    expect totals(at) == "112000.00 100000.00 11200.00 0.00"
+    expect refusal(at.amend("Mod1", [change("travel", "4000")])) == "409 duplicate_reference"
+  })
+}
