@@ -1,6 +1,7 @@
+import maps
 import sim
 import unicode
-import ./budget { Award, Line }
+import ./budget { Award, Change, Line, Notice, NoticeLine }
 
 // Every character that Unicode calls white space, or says isn't shown.
 fn unseen_chars() -> List<Char> {
@@ -95,4 +96,30 @@ test "an accent, punctuation or a letter of another alphabet makes a new categor
   (one, other) = (each(Letter.all), each(Letter.all))
   expect are_twins("caf{one.spellings[0]}", "caf{other.spellings[1]}") == (one == other)
   expect not are_twins("caf", "caf{one.spellings[0]}")
+}
+
+// Whether an amendment with the second reference is refused, once one with the first has ended.
+fn is_refused_after(first: Str, decision: Decision, second: Str) -> Bool {
+  award = Award { title: "Coral reefs", sponsor: "NSF", total: 1, officer_id: 7 }
+  var amended = budget.open(award, [Line { name: "travel", starting: 1, is_restricted: false }])
+  lines = [NoticeLine { category: "travel", change: Change { target: :existing, amount: 1 } }]
+  amended.amend(Notice { reference: first, lines }, :administrator(3), Moment.epoch())
+  id = maps.last_key(amended.amendments)
+  amended.reply_to_amendment(id, decision, :officer(7), Moment.epoch())
+
+  notice = Notice { reference: second, lines }
+  amended.amend(notice, :administrator(3), Moment.epoch()) catch :duplicate_reference {
+    return true
+  }
+
+  false
+}
+
+test "an approved reference, and no other, rules out those with the same letters" (
+  word: Word,
+  other: Word,
+) {
+  expect is_refused_after(typed_somehow(word), :approve, typed_somehow(word))
+  expect is_refused_after(typed_somehow(word), :approve, typed_somehow(other)) == (word == other)
+  expect not is_refused_after(typed_somehow(word), :deny, typed_somehow(word))
 }

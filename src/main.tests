@@ -35,7 +35,16 @@ data Draft {
 
 type Pots = List<Pot> where it.size <= 2
 
+// Ways to type a notice's reference, before its number. They all look alike.
+table Spelling | prefix: Str {
+  plain        | "Mod "
+  capitals     | "MOD "
+  run_together | "mod"
+  odd_spaces   | "M\u{200b}od\u{a0} "
+}
+
 // `enact` is an amendment that's approved at once, and `restrict` is one that does nothing else.
+// `resend` adds a dollar under a reference that may have been used.
 type Action =
   | send(Pot, Pot, Sum)
   | approve(u8)
@@ -44,13 +53,14 @@ type Action =
   | amend(Draft)
   | enact(Draft)
   | restrict(Pot)
+  | resend(u8, Spelling)
   | end_amendment(Ending)
   | crash
 
 type Actions = List<Action> where it.size <= 32
 
 data Entry { source: Pot, target: Pot, dollars: Int, status: Text }
-data Amended { draft: Draft, status: Text }
+data Amended { number: Int, draft: Draft, status: Text }
 data Model { entries: List<Entry> = [], amendments: List<Amended> = [] }
 
 fn Draft.lines(self) -> List<(Pot, Int)> {
@@ -123,12 +133,14 @@ fn Model.close(edit self, id: Int, status: Str) -> Int {
 }
 
 // Returns every refusal that fits, since the server may give any of them.
-fn Model.amend(edit self, draft: Draft) -> List<Text> {
+fn Model.amend(edit self, number: Int, draft: Draft) -> List<Text> {
   lines = draft.lines()
   adds_twin = draft.vessels_are_restricted is not none and @is_restricted(:vessels) is not none
   restrict = draft.restrict
   is_awaited = @entries.any(entry => entry.status == "pending" and restrict.has(entry.target))
+  is_counted = @amendments.any(amended => amended.status == "approved" and amended.number == number)
   reasons: List<(Text, Bool)> = [
+    ("duplicate_reference", is_counted),
     ("unknown_category", lines.any(((pot, _)) => @is_restricted(pot) is none)),
     ("duplicate_category", adds_twin or (lines.size == 2 and lines[0].0 == lines[1].0)),
     ("total_out_of_range", @award_total() + lines.sum(line => line.1) <= 0),
@@ -141,11 +153,16 @@ fn Model.amend(edit self, draft: Draft) -> List<Text> {
   ]
 
   codes = reasons.filter(reason => reason.1).map(reason => reason.0)
-  if codes.is_empty() { @amendments.push(Amended { draft, status: "pending" }) }
+  if codes.is_empty() {
+    @amendments.push(Amended { number, draft, status: "pending" })
+  }
+
   codes
 }
 
-fn try_amendment(at: Office, edit model: Model, draft: Draft) {
+// Its reference has a new number, unless it's given one.
+fn try_amendment(at: Office, edit model: Model, draft: Draft, typed: (Int, Spelling)? = none) {
+  (number, spelling) = typed else (model.amendments.size, Spelling.plain)
   changes = draft.lines().map(((pot, dollars)) => scene.change(pot.name, "{dollars}"))
   var added = List<Text>()
   if draft.vessels_are_restricted is some(is_restricted) {
@@ -153,13 +170,13 @@ fn try_amendment(at: Office, edit model: Model, draft: Draft) {
   }
 
   names = draft.restrict.map(pot => Text(pot.name))
-  sent = at.restrict("Mod {model.amendments.size}", names, changes, added)
+  sent = at.restrict("{spelling.prefix}{number}", names, changes, added)
   if changes.is_empty() and added.is_empty() and names.is_empty() {
     expect sent.status() == 400
     return
   }
 
-  codes = model.amend(draft)
+  codes = model.amend(number, draft)
   expect if codes.is_empty() { sent.status() == 201 } else { codes.has(sent.text_at("code")) }
 }
 
@@ -214,6 +231,10 @@ test "the server agrees with a plain model" (actions: Actions) {
           end_amendment(at, edit model, :approved)
         }
         :restrict(pot) => try_amendment(at, edit model, Draft { restrict: [pot] })
+        :resend(choice, spelling) => {
+          number = Int(choice) % (model.amendments.size + 1)
+          try_amendment(at, edit model, Draft { first: (:travel, :small) }, (number, spelling))
+        }
         :end_amendment(ending) => end_amendment(at, edit model, ending)
         :crash => {
           kill()

@@ -136,6 +136,16 @@ pub fn keep(
     }
   }
 
+  // No notice counts twice, so no new amendment's reference looks like an approved one's. Stored ones
+  // may look alike, which is why `is_sound` doesn't ask this.
+  claim every id: Int {
+    if succeeds and not (old budget).amendments.has(id) and budget.amendments.get(id) is some(new) {
+      every _, other in budget.amendments {
+        other.status is not :approved or look_key(other.reference) != look_key(new.reference)
+      }
+    }
+  }
+
   // No category that's added looks like another.
   claim if succeeds and proposes_no_twin(old budget) { proposes_no_twin(budget) }
   claim if succeeds and is_sound(old budget) and proposes_no_twin(old budget) {
