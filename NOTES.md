@@ -10,7 +10,7 @@
 1. An award's category balances always add up to its total, which is its original total plus its
    approved amendments.
 2. No transfer or amendment leaves a category below zero. Everything that's pending can be approved,
-   in any order.
+   in any order, even if it was stored by an earlier build and would be refused now.
 3. A restricted category never receives a transfer, even one that was asked for before it was
    restricted. Only the sponsor's own money goes there, as its starting budget or by an approved
    amendment.
@@ -35,6 +35,7 @@
 14. Only an amendment that the award's own officer approved restricts an existing category, and just
     the ones that it names.
 15. No restriction is ever lifted.
+16. No amendment is recorded whose reference looks like that of an approved amendment of its award.
 
 ## Other rules
 - A transfer waits if it would take the award's movement past ten percent, so the one that crosses
@@ -51,7 +52,8 @@
 - Every amendment waits for the officer, however small, and an award has at most one waiting. What
   these notes say of a pending transfer's withdrawal, reply and mail holds for an amendment too.
 - An amendment adds money or cuts it, and never both. A new category of zero or a restriction goes
-  with either, or alone. No two approved amendments of an award have exactly the same reference.
+  with either, or alone.
+- A reference is stored and shown as typed. A denied or withdrawn amendment's can be used again.
 - A pending cut holds its money as a pending transfer does. New money and new categories can't be
   used until they're approved, and until then transfers are judged by the old total.
 - The threshold follows the total. An amendment isn't movement, and resets nothing. Applied transfers

@@ -77,9 +77,9 @@ pub fn Budget.amend(edit self, notice: Notice, by: Actor, now: Moment) {
   :administrator(recorded_by) = by else fail Refusal.wrong_role
   if @amendments.any((_, other) => other.status is :pending) { fail Refusal.amendment_pending }
   if @amendments.size >= max_amendments { fail Refusal.too_many_amendments }
-  if @amendments.any(
-    (_, other) => other.status is :approved and other.reference == notice.reference
-  ) {
+
+  key = look_key(notice.reference)
+  if @amendments.any((_, other) => other.status is :approved and look_key(other.reference) == key) {
     fail Refusal.duplicate_reference
   }
 
@@ -140,7 +140,7 @@ spec fn is_amendable(budget: Budget, notice: Notice) -> Bool {
   budget.amendments.size < 100
     and (every _, other in budget.amendments {
       other.status is not :pending
-        and (other.status is not :approved or other.reference != reference)
+        and (other.status is not :approved or look_key(other.reference) != look_key(reference))
     })
     and names_fit(budget.categories, lines)
     and not (lines.any(line => line.change.amount > 0)

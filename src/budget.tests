@@ -243,8 +243,8 @@ test "an approval carries out every line once, and restrictions stay" {
   ]
 
   expect budget.send("salaries", each("participants", "stipends"), 1) fails :restricted_category
-  expect budget.propose([change("travel", 1)], "Mod 1") fails :duplicate_reference
-  _ = budget.propose([change("travel", 1)], "mod 1")
+  expect budget.propose([change("travel", 1)], each("Mod 1", "mod 1")) fails :duplicate_reference
+  _ = budget.propose([change("travel", 1)], "Mod 01")
 }
 
 test "the threshold follows the total, and what was applied or is waiting stays so" {

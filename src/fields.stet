@@ -45,8 +45,8 @@ fn shows(char: Char) -> Bool {
   not char.is_space() and not unicode.is_default_ignorable(char)
 }
 
-// Two names look alike if they have the same key. What doesn't show is dropped first, since it may
-// stand between a letter and its accent.
+// Two names or references look alike if they have the same key. What doesn't show is dropped first,
+// since it may stand between a letter and its accent.
 pub fn look_key(name: Str) -> Text {
   var seen = ""
   for char in name.chars {

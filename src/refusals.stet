@@ -32,8 +32,10 @@ pub fn to_error(refusal: Refusal) -> error.Error {
     )
     :amendment_pending =>
       error.conflict("the award already has an amendment waiting", code: "amendment_pending")
-    :duplicate_reference =>
-      error.conflict("an approved amendment has that reference", code: "duplicate_reference")
+    :duplicate_reference => error.conflict(
+      "an approved amendment has that reference, or one that looks like it",
+      code: "duplicate_reference",
+    )
     :too_many_categories =>
       error.conflict("the award would have too many categories", code: "too_many_categories")
     :too_many_amendments =>

@@ -136,8 +136,8 @@ pub fn keep(
     }
   }
 
-  // No notice counts twice, so no new amendment's reference looks like an approved one's. Stored ones
-  // may look alike, which is why `is_sound` doesn't ask this.
+  // No notice counts twice, so no new amendment's reference looks like an approved one's. Stored
+  // ones may look alike, which is why `is_sound` doesn't ask this.
   claim every id: Int {
     if succeeds and not (old budget).amendments.has(id) and budget.amendments.get(id) is some(new) {
       every _, other in budget.amendments {
