@@ -530,10 +530,42 @@ fn send_a_notice_again(at: Office) {
   expect other.amend("mod 1", supplement).status() == 201
 }
 
+// Returns the id of the amendment that's left waiting.
+fn try_to_beat_a_restriction(at: Office) -> Int {
+  id = at.restrict("Mod 2", ["equipment"]).int_at("id")
+  for amount in ["0.01", "10000", "10400.01"] {
+    expect refusal(at.send("salaries", "equipment", amount)) == "409 restriction_pending"
+  }
+
+  expect at.ann.client.get("/transfers").int_at("items.size") == 0
+  expect categories(at)[0] == "equipment 5000.00 0.00 5000.00 0.00"
+  expect restricted(at) == ["participants"]
+  expect at.send("equipment", "travel", "1000").text_at("status") == "applied"
+  id
+}
+
+fn withdraw_and_then_restrict(at: Office, id: Int) {
+  expect at.ann.client.post("/amendments/{id}/withdraw", "").status() == 200
+  expect at.send("salaries", "equipment", "500").text_at("status") == "applied"
+  answer(at, at.restrict("Mod 2", ["equipment"]), "approve")
+  expect restricted(at) == ["equipment", "participants"]
+  expect categories(at) == [
+    "equipment 5000.00 0.00 4500.00 0.00",
+    "participants 10000.00 0.00 10000.00 0.00",
+    "salaries 80000.00 0.00 79500.00 0.00",
+    "travel 5000.00 4000.00 10000.00 0.00",
+  ]
+
+  expect totals(at) == "104000.00 100000.00 10400.00 1500.00"
+  expect refusal(at.send("salaries", "equipment", "0.01")) == "422 restricted_category"
+}
+
 test "an administrator's slips are refused, and leave the award as it was" {
   with_server(() => {
     at = office_with_equipment()
     send_a_notice_again(at)
+    restriction = try_to_beat_a_restriction(at)
+    withdraw_and_then_restrict(at, restriction)
   })
 }
 
@@ -584,5 +616,31 @@ test "stored slips: references that look alike still show, and the one that wait
 
     expect totals(at) == "112000.00 100000.00 11200.00 0.00"
     expect refusal(at.amend("Mod1", [change("travel", "4000")])) == "409 duplicate_reference"
+  })
+}
+
+// 10,000 went into equipment while its restriction was waiting, and that still waits.
+const stored_leak: Sql = """
+  do $$ begin
+    insert into account (name, email, role) values
+      ('ann', 'ann@example.org', 'administrator'), ('oz', 'oz@example.org', 'officer');
+    insert into award (title, sponsor, total, officer_id) values ('Coral reefs', 'NSF', 100000, 2);
+    insert into category values
+      (1, 'salaries', 95000, 85000, false), (1, 'equipment', 5000, 15000, false);
+    insert into amendment (award_id, reference, justification, total_before, total_after,
+      recorded_by, recorded_at, status, restrict)
+    values (1, 'Mod 1', 'The audit.', 100000, 100000, 1, now(), 'pending', array['equipment']);
+    insert into proposed_restriction values (1, 'equipment');
+    insert into transfer
+      (award_id, from_category, to_category, amount, justification, recorded_by, recorded_at, status)
+    values (1, 'salaries', 'equipment', 10000, 'A boat.', 1, now(), 'applied');
+  end $$
+  """
+
+test "stored slips: a transfer that beat a restriction stands, and the restriction is approved" {
+  with_stored_office(stored_leak, at => {
+    expect reply_to_amendment(at.oz.client, 1, "approve").status() == 200
+    expect restricted(at) == ["equipment"] and status_of(at, 1) == "applied"
+    expect categories(at)[0] == "equipment 5000.00 0.00 15000.00 0.00"
   })
 }
