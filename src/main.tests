@@ -118,8 +118,8 @@ fn Model.send(edit self, source: Pot, target: Pot, dollars: Int) -> Int {
   if @is_restricted(source) is none or @is_restricted(target) != some(false) { return 422 }
   if source == target { return 422 }
   if dollars > @balance(source) - @held(source) { return 409 }
+  if @restricts(target, "pending") { return 409 }
   is_past = 10 * (@total(Entry.has_moved) + dollars) > @award_total()
-  if is_past and @restricts(target, "pending") { return 409 }
   status = if is_past { "pending" } else { "applied" }
   @entries.push(Entry { source, target, dollars, status })
   201

@@ -79,22 +79,23 @@ pub fn keep(
     }
   }
 
-  // A restricted balance never rises, but by the sponsor's own amendment.
+  // From when a restriction is asked for, its balance never rises but by the sponsor's own
+  // amendment.
   claim if succeeds and is_sound(old budget) {
     every name, was in (old budget).categories {
       now = budget.categories[name]
-      not now.is_restricted
+      is_open_to_transfers(budget, name)
         or now.balance.units - was.balance.units <= now.amended.units - was.amended.units
     }
   }
 
-  // No transfer is recorded into a restricted category, and none is approved into one.
+  // No transfer is recorded or approved into a category that's restricted, or is waiting to be.
   claim every id: Int {
     if succeeds
         and is_sound(old budget)
         and budget.transfers.get(id) is some(now)
         and (old budget).transfers.get(id) != some(now) {
-      budget.categories.get(now.request.to_category) is some(target) and not target.is_restricted
+      is_open_to_transfers(budget, now.request.to_category)
     }
   }
 
@@ -241,6 +242,12 @@ spec fn is_approved_between(before: Budget, after: Budget, id: Int) -> Bool {
 // Whether the change from one budget to the other approves an amendment.
 spec fn approves(before: Budget, after: Budget) -> Bool {
   any id: Int { is_approved_between(before, after, id) }
+}
+
+spec fn is_open_to_transfers(budget: Budget, name: Text) -> Bool {
+  budget.categories.get(name) is some(category)
+    and not category.is_restricted
+    and not budget.restricting.has(name)
 }
 
 spec fn balance_cents(budget: Budget, name: Text) -> Int {
