@@ -1,11 +1,5 @@
 # Notes
 
-## Open questions about the spec
-- **What should happen when a restriction meets a pending transfer into the same category?** The
-  ticket doesn't say. If both could wait, approving the restriction first would break rule 2 or rule 3.
-  So for now whichever comes second is refused, as "Other rules" says. The other way is to have the
-  restriction's approval close those transfers, which would need an exception to rule 2.
-
 ## Rules that must always hold
 1. An award's category balances always add up to its total, which is its original total plus its
    approved amendments.
@@ -36,6 +30,7 @@
     the ones that it names.
 15. No restriction is ever lifted.
 16. No amendment is recorded whose reference looks like that of an approved amendment of its award.
+17. No transfer is recorded into a category that a pending amendment would restrict.
 
 ## Other rules
 - A transfer waits if it would take the award's movement past ten percent, so the one that crosses
@@ -65,8 +60,8 @@
   From the approval on, it works like one that was restricted from the start.
 - A restriction and a transfer into the same category never wait together. While such a transfer is
   pending, the amendment gets 409 `transfer_pending`, until the transfer is answered or withdrawn.
-  While the restriction is pending, a transfer that would have to wait gets 409 `restriction_pending`,
-  and one that fits under the threshold still applies. Transfers out of the category aren't affected.
+  While the restriction is pending, a transfer of any amount into the category gets 409
+  `restriction_pending`. The category shows as unrestricted until the approval, and can still give money.
 - Category names are stored and shown as typed, and a transfer or an amendment's change or restriction
   has to give them exactly, so "Travel" isn't "travel". An award that's already stored with names that
   look alike works as any other does.

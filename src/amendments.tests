@@ -466,11 +466,11 @@ test "a restriction and a transfer into its category never wait together" {
 
     recorded = at.restrict("Mod 1", ["travel"])
     expect refusal(at.send("salaries", "travel", "10000.01")) == "409 restriction_pending"
-    expect at.send("salaries", "travel", "10000").text_at("status") == "applied"
+    expect at.send("participants", "salaries", "10000").text_at("status") == "applied"
     leaving = at.send("travel", "salaries", "1").int_at("id")
     answer(at, recorded, "approve")
     expect reply(at.oz.client, leaving, "approve").status() == 200
-    expect balances(at) == ["10000.00", "75001.00", "14999.00"]
+    expect balances(at) == ["0.00", "95001.00", "4999.00"]
   })
 }
 

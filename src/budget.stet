@@ -240,6 +240,7 @@ pub fn Budget.record(edit self, request: Request, by: Actor, now: Moment) -> Sta
   target = @categories.get(request.to_category) else fail Refusal.unknown_category
   if target.is_restricted { fail Refusal.restricted_category }
   if request.from_category == request.to_category { fail Refusal.same_category }
+  if @restricting.has(request.to_category) { fail Refusal.restriction_pending }
 
   cents = request.amount.units
   if @held_cents(request.from_category) + cents > source.balance.units {
@@ -249,12 +250,6 @@ pub fn Budget.record(edit self, request: Request, by: Actor, now: Moment) -> Sta
   if @transfers.size >= max_transfers { fail Refusal.too_many_transfers }
 
   status: Status = if @moved_cents() + cents > @threshold_cents() { :pending } else { :applied }
-
-  // If both waited, the officer could approve the restriction first and then this.
-  if status is :pending and @restricting.has(request.to_category) {
-    fail Refusal.restriction_pending
-  }
-
   if status is :applied { move_money(edit @categories, request) }
   transfer = Transfer { request, recorded_by, recorded_at: now, status }
   maps.add(edit @transfers, transfer)
@@ -289,8 +284,7 @@ spec fn is_acceptable(budget: Budget, request: Request) -> Bool {
     and budget.categories.get(request.to_category) is some(target)
     and request.from_category != request.to_category
     and not target.is_restricted
-    and (not budget.restricting.has(request.to_category)
-      or 10 * (rules.movement_cents(budget) + request.amount.units) <= budget.award.total.units)
+    and not budget.restricting.has(request.to_category)
     and request.amount.units
       <= source.balance.units
         - rules.pending_cents(budget.transfers, request.from_category)

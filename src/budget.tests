@@ -310,11 +310,12 @@ fn Budget.restricted(self) -> List<Text> {
   @categories.keys().filter(name => @categories[name].is_restricted)
 }
 
-test "a category takes money until its restriction is approved, and then keeps it and only gives" {
+test "a category that's restricted keeps the money that it took before, and then only gives" {
   var budget = sample()
-  id = budget.restrict(["travel"])
-  expect budget.amendments[id].total_after == 1_000 and budget.categories == sample().categories
   expect budget.send("salaries", "travel", 20) == :applied
+  before = budget.categories
+  id = budget.restrict(["travel"])
+  expect budget.amendments[id].total_after == 1_000 and budget.categories == before
 
   budget.answer(id, :approve)
   expect budget.restricted() == ["travel", "participants"] and budget.balances() == [830, 70, 100]
@@ -372,11 +373,12 @@ test "a category can't be restricted while a transfer into it waits" {
   expect budget.restricted().size == 3
 }
 
-test "a transfer can't wait to go into a category whose restriction waits" {
+test "a category whose restriction waits gives money, and takes none" {
   var budget = sample()
   id = budget.restrict(["travel"])
-  expect budget.send("salaries", "travel", 100.01) fails :restriction_pending
-  expect budget.send("salaries", "travel", 100) == :applied
+  expect budget.send("salaries", "travel", each(0.01, 100, 100.01)) fails :restriction_pending
+  expect budget.send("participants", "salaries", 90) == :applied
+  expect budget.send("travel", "salaries", 10) == :applied
   expect budget.send("travel", "salaries", 1) == :pending
 
   budget.answer(id, :deny)

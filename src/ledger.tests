@@ -219,7 +219,33 @@ test "of a restriction and a large transfer into its category that race, just on
   })
 }
 
-test "a transfer that races a restriction's approval applies only if it came first" {
+test "a small transfer that races a restriction applies only if it came first" {
+  with_server(() => {
+    at = office()
+    set_peer("sql", :slow(20ms))
+    is_transfer_first = each(true, false)
+    (restriction, sent) = tasks.all(
+      () => {
+        if is_transfer_first { wait(1ms) }
+        at.restrict("Mod 1", ["travel"])
+      },
+      () => {
+        if not is_transfer_first { wait(1ms) }
+        at.send("salaries", "travel", "1000")
+      },
+    )
+
+    asked_at = time.parse(restriction.text_at("recorded_at")) else panic("it's a time")
+    if is_transfer_first {
+      sent_at = time.parse(sent.text_at("recorded_at")) else panic("it's a time")
+      expect sent_at < asked_at and balances(at)[2] == "6000.00"
+    } else {
+      expect sent.text_at("code") == "restriction_pending" and balances(at)[2] == "5000.00"
+    }
+  })
+}
+
+test "a transfer that races a restriction's approval is refused, whichever comes first" {
   with_server(() => {
     at = office()
     id = at.restrict("Mod 1", ["travel"]).int_at("id")
@@ -236,13 +262,9 @@ test "a transfer that races a restriction's approval applies only if it came fir
       },
     )
 
-    approved_at = time.parse(approved.text_at("closed_at")) else panic("it's a time")
-    if is_transfer_first {
-      sent_at = time.parse(sent.text_at("recorded_at")) else panic("it's a time")
-      expect sent_at < approved_at and balances(at)[2] == "6000.00"
-    } else {
-      expect sent.text_at("code") == "restricted_category" and balances(at)[2] == "5000.00"
-    }
+    expect approved.text_at("status") == "approved" and balances(at)[2] == "5000.00"
+    expect sent.text_at("code")
+      == if is_transfer_first { "restriction_pending" } else { "restricted_category" }
   })
 }
 

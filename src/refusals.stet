@@ -47,7 +47,7 @@ pub fn to_error(refusal: Refusal) -> error.Error {
       code: "transfer_pending",
     )
     :restriction_pending => error.conflict(
-      "the transfer would have to wait, and a pending amendment would restrict the category it's to",
+      "a category can't receive money while an amendment that would restrict it is pending",
       code: "restriction_pending",
     )
     :wrong_role => error.forbidden("your role can't do that")

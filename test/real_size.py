@@ -293,7 +293,9 @@ def most_restrictions():
 
     assert expect(409, ann, "POST", path, restricting(names))["code"] == "transfer_pending"
     number = expect(201, ann, "POST", path, restricting(names[1:]))["id"]
-    last = expect(201, ann, "POST", f"/awards/{award}/transfers", transfer(*names[:2], 1, prose))["id"]
+    transfers = f"/awards/{award}/transfers"
+    assert expect(409, ann, "POST", transfers, transfer(*names[:2], 1, prose))["code"] == "restriction_pending"
+    last = expect(201, ann, "POST", transfers, transfer(names[1], names[0], 1, prose))["id"]
     wait_until_asked(f"/amendments/{number}")
     expect(200, oz, "POST", f"/amendments/{number}/reply", approval)
     expect(200, oz, "POST", f"/transfers/{last - 1}/reply", approval)
