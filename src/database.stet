@@ -540,5 +540,15 @@ pub Migrations is db.Schema {
             union all select name from proposed_restriction where award_id = award.id))
         """,
     ),
+
+    // This is only asked of a new transfer, so the ones that are stored stand.
+    db_rules.on_insert(
+      "new_transfer_meets_no_restriction",
+      "transfer",
+      """
+        not exists (select 1 from proposed_restriction
+          where award_id = new.award_id and name = new.to_category)
+        """,
+    ),
   ]
 }

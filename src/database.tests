@@ -483,3 +483,14 @@ test "the database won't let a restriction and a transfer into its category wait
       .contains("waiting_transfer_meets_no_restriction")
   })
 }
+
+test "the database refuses even a small transfer into a category, until its restriction is withdrawn" {
+  with_server(() => {
+    at = office()
+    _ = at.restrict("Mod 1", ["travel"])
+    transfer = [insert_transfer("travel", 0.01, "applied"), move_to_travel(0.01)]
+    expect refusal_of(transfer).contains("new_transfer_meets_no_restriction")
+    _ = at.ann.client.post("/amendments/1/withdraw", "")
+    expect refusal_of(transfer) == ""
+  })
+}
