@@ -560,12 +560,50 @@ fn withdraw_and_then_restrict(at: Office, id: Int) {
   expect refusal(at.send("salaries", "equipment", "0.01")) == "422 restricted_category"
 }
 
+// Sends the text in each field that has to show something.
+fn expect_refused_everywhere(at: Office, pending_id: Int, text: Str) {
+  (ann, quoted, award) = (at.ann.client, json.quote(text), scene.award_json(at.oz.id))
+  (amendments, dollar) = ("{at.award}/amendments", [change("travel", "1")])
+  approval = json.object().put("decision", "approve").put("note", text).finish()
+  answers = [
+    ann.post("{at.award}/transfers", scene.transfer_json("salaries", "travel", "1", text)),
+    at.oz.client.post("/transfers/{pending_id}/reply", approval),
+    ann.post(amendments, amendment_json(text, dollar, [])),
+    ann.post(amendments, amendment_json("Mod 3", dollar, [], text)),
+    ann.post(amendments, amendment_json("Mod 3", [], [new_category(text, "1")])),
+    ann.post("/awards", award.replace(`"Coral reefs"`, quoted)),
+    ann.post("/awards", award.replace(`"NSF"`, quoted)),
+    ann.post("/awards", award.replace(`"travel"`, quoted)),
+    scene.post_account(operator(), text, "bo@example.edu", "administrator"),
+  ]
+
+  for refused in answers { expect refused.status() == 400 }
+}
+
+// Returns the id of the transfer that's left waiting.
+fn send_blank_texts(at: Office) -> Int {
+  id = at.send("salaries", "travel", "12000").int_at("id")
+  for text in ["\u{2800}", "\u{fff9}", "\u{fffa}", "\u{fffb}", "\u{1d159}", "\u{2800}\u{200b}"] {
+    expect_refused_everywhere(at, id, text)
+  }
+
+  expect status_of(at, id) == "pending"
+  for text in ["\u{2801}", "a\u{2800}"] {
+    body = scene.transfer_json("salaries", "travel", "1", text)
+    sent = at.ann.client.post("{at.award}/transfers", body)
+    expect sent.text_at("status") == "applied" and sent.text_at("justification") == text
+  }
+
+  id
+}
+
 test "an administrator's slips are refused, and leave the award as it was" {
   with_server(() => {
     at = office_with_equipment()
     send_a_notice_again(at)
     restriction = try_to_beat_a_restriction(at)
     withdraw_and_then_restrict(at, restriction)
+    _ = send_blank_texts(at)
   })
 }
 
@@ -642,5 +680,33 @@ test "stored slips: a transfer that beat a restriction stands, and the restricti
     expect reply_to_amendment(at.oz.client, 1, "approve").status() == 200
     expect restricted(at) == ["equipment"] and status_of(at, 1) == "applied"
     expect categories(at)[0] == "equipment 5000.00 0.00 15000.00 0.00"
+  })
+}
+
+// Its title, a category's name and the justification of its pending transfer are all U+2800.
+const stored_blanks: Sql = """
+  do $$ declare blank text := chr(10240); begin
+    insert into account (name, email, role) values
+      ('ann', 'ann@example.org', 'administrator'), (blank, 'oz@example.org', 'officer');
+    insert into award (title, sponsor, total, officer_id) values (blank, 'NSF', 100000, 2);
+    insert into category values (1, 'salaries', 95000, 95000, false), (1, blank, 5000, 5000, false);
+    insert into transfer
+      (award_id, from_category, to_category, amount, justification, recorded_by, recorded_at, status)
+    values (1, 'salaries', blank, 12000, blank, 1, now(), 'pending');
+  end $$
+  """
+
+test "stored slips: blank texts are still shown and mailed, and a blank category takes money" {
+  with_stored_office(stored_blanks, at => {
+    (blank, since, award) = ("\u{2800}", checkpoint(), at.oz.client.get(at.award))
+    expect award.text_at("title") == blank and award.text_at("categories.1.name") == blank
+    expect at.oz.client.get("/transfers/1").text_at("justification") == blank
+
+    expect scene.name_officer(at, at.oz.id).status() == 204
+    expect becomes_true(20s, () => since.outgoing_calls("MAIL oz@example.org").size == 1)
+    expect reply(at.oz.client, 1, "approve").text_at("status") == "approved"
+    expect at.send("salaries", blank, "1").status() == 201
+    at.enact("Mod 1", [change(blank, "4000")])
+    expect categories(at)[1] == "{blank} 5000.00 4000.00 21000.00 0.00"
   })
 }
