@@ -3,9 +3,9 @@ import sim
 import unicode
 import ./budget { Award, Change, Line, Notice, NoticeLine }
 
-// Every character that Unicode calls white space, or says isn't shown.
+// White space and the characters that don't show, as README.md defines those.
 fn unseen_chars() -> List<Char> {
-  var found = List<Char>()
+  var found = "\u{2800}\u{fff9}\u{fffa}\u{fffb}\u{1d159}".char_list()
   for property in ["White_Space", "Default_Ignorable_Code_Point"] {
     ranges = unicode.property_ranges(property) else panic("Unicode has this property")
     for range in ranges.chunks(2) {
@@ -23,6 +23,17 @@ test "no name, justification or note may look empty" {
     for text in ["{char}", "{char} {char}"] {
       expect Name.of(text) is none and Prose.of(text) is none
     }
+  }
+}
+
+test "any character counts as a text, and in comparing names, just when it shows" {
+  unseen = Set.of(unseen_chars())
+  for code in 0..=0x10ffff {
+    char = Char.of(u32(code)) else continue
+    (text, is_seen) = ("{char}", not unseen.has(char))
+    is_allowed = is_seen and not char.is_unsafe_to_print()
+    expect (Name.of(text) is not none) == is_allowed and (Prose.of(text) is not none) == is_allowed
+    expect look_key(text).is_empty() != is_seen
   }
 }
 
@@ -48,8 +59,7 @@ fn are_twins(first: Str, second: Str) -> Bool {
 }
 
 test "no character that doesn't show makes a new category, even between a letter and its accent" {
-  // These are blank too, though Unicode doesn't list them.
-  for char in unseen_chars() + "\u{2800}\u{fff9}\u{fffa}\u{fffb}\u{1d159}".char_list() {
+  for char in unseen_chars() {
     expect are_twins("caf\u{e9}", "{char}ca{char}fe{char}\u{301}{char}")
   }
 }
