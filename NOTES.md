@@ -95,9 +95,12 @@
   Denied and withdrawn ones count, and an award that has used them all can't have another.
 - An amount is whole cents, up to 999,999,999,999.99. That's also the most for a cut, and for a total,
   which is at least 0.01. `moved` and `amended` are running sums, and may be larger.
-- A name or a reference has up to 200 characters, and a justification or a note 2,000. Each needs a
-  character that shows, and can't have control characters or marks that change the direction of text.
-  A justification or a note may have line breaks and tabs.
+- A name, a title, a sponsor or a reference has up to 200 characters, and a justification or a note
+  2,000. Each needs a character that shows, as README.md defines that, and can't have control
+  characters or marks that change the direction of text. A justification or a note may have line
+  breaks and tabs.
+- What an earlier build stored stays as it is and still works, even if it would be refused now, as
+  with a blank text or two references that look alike.
 - At every limit at once, a request takes under a second.
 - Other programs that write to the database are trusted. One can add an empty category, which then
   takes money, or make any account an award's officer.

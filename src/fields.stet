@@ -42,23 +42,23 @@ fn is_prose(text: Str) -> Bool {
 fn shows_something(text: Str) -> Bool { text.char_list().any(shows) }
 
 fn shows(char: Char) -> Bool {
-  not char.is_space() and not unicode.is_default_ignorable(char)
+  not (char.is_space() or unicode.is_default_ignorable(char) or is_drawn_blank(char))
 }
+
+// Unicode doesn't list these as unseen: Braille's blank, the annotation marks and the null
+// notehead.
+fn is_drawn_blank(char: Char) -> Bool { char is '\u{2800}' | '\u{fff9}'..='\u{fffb}' | '\u{1d159}' }
 
 // Two names or references look alike if they have the same key. What doesn't show is dropped first,
 // since it may stand between a letter and its accent.
 pub fn look_key(name: Str) -> Text {
   var seen = ""
   for char in name.chars {
-    if shows(char) and not is_drawn_blank(char) { seen.push_char(char) }
+    if shows(char) { seen.push_char(char) }
   }
 
   unicode.name_key(seen)
 }
-
-// Unicode doesn't list these as unseen: Braille's blank, the annotation marks and the null
-// notehead.
-fn is_drawn_blank(char: Char) -> Bool { char is '\u{2800}' | '\u{fff9}'..='\u{fffb}' | '\u{1d159}' }
 
 expect is_prose("Two lines:\r\n\tthe second.\n") and not is_prose("\u{1b}[2J")
 expect is_line("Participant support", 19) and is_line("é", 1)
