@@ -597,6 +597,22 @@ fn send_blank_texts(at: Office) -> Int {
   id
 }
 
+fn mistype_filters(at: Office) {
+  for client in [at.ann.client, at.oz.client] {
+    for query in ["award=1", "award_id=", "status=", "state=pending"] {
+      expect client.get("/transfers?{query}").status() == 400
+      expect client.get("/amendments?{query}").status() == 400
+    }
+  }
+
+  path = "/transfers?award_id=1&status=applied&limit=3"
+  first = at.ann.client.get(path)
+  last = at.ann.client.get("{path}&after={first.text_at("next").percent_encode()}")
+  expect first.int_at("items.size") == 3 and last.int_at("items.size") == 1
+  expect last.text_at("items.0.justification") == "a\u{2800}"
+  expect json.parse(last.body).at("next").opt_text() is none
+}
+
 test "an administrator's slips are refused, and leave the award as it was" {
   with_server(() => {
     at = office_with_equipment()
@@ -604,6 +620,7 @@ test "an administrator's slips are refused, and leave the award as it was" {
     restriction = try_to_beat_a_restriction(at)
     withdraw_and_then_restrict(at, restriction)
     _ = send_blank_texts(at)
+    mistype_filters(at)
   })
 }
 
