@@ -342,6 +342,90 @@ test "every page keeps to the filter, and to what the caller may see" {
   })
 }
 
+// ## Filters
+
+// Each award gets a withdrawn transfer and amendment, and then pending ones. So in either list, 1
+// and 2 are the first award's, and 2 and 4 are pending.
+fn office_with_two_awards() -> Office {
+  first = office()
+  for at in [first, Office { ..first, award: scene.add_award(first.ann, first.oz) }] {
+    for is_withdrawn in [true, false] {
+      id = at.send("salaries", "travel", "20000").int_at("id")
+      _ = at.amend("Mod 1", [scene.change("travel", "1")])
+      if not is_withdrawn { continue }
+      for list in ["transfers", "amendments"] {
+        _ = at.ann.client.post("/{list}/{id}/withdraw", "")
+      }
+    }
+  }
+
+  first
+}
+
+// Each parameter that's right, with its name and the ids that it lets through.
+const right_parameters: List<(Text, Text, List<Int>)> = [
+  ("award_id=1", "award_id", [1, 2]),
+  ("award%5Fid=%32", "award_id", [3, 4]),
+  ("status=pending", "status", [2, 4]),
+  ("status=denied", "status", []),
+  ("limit=100", "limit", [1, 2, 3, 4]),
+  ("after=", "after", [1, 2, 3, 4]),
+]
+
+// Each name with a character missing, doubled or in capitals, and other ways to get a filter wrong.
+fn wrong_parameters() -> List<Text> {
+  var wrong: List<Text> = ["=1", "1", "x=", "limit=", "%ff=1", "%=1", "?award_id=1", "award_id%3D1"]
+  for (name, value) in [("award_id", "1"), ("status", "pending"), ("limit", "1"), ("after", "")] {
+    for at in 0..name.size {
+      wrong.push("{name[..at]}{name[at + 1..]}={value}")
+      wrong.push("{name[..at + 1]}{name[at..]}={value}")
+    }
+
+    wrong += ["{name.upper_ascii()}={value}", "{name}[]={value}", "{name}+={value}"]
+  }
+
+  for name in ["award_id", "status"] {
+    for rest in ["", "=", "=+", "=%20", "=%00", "=null", "=all", "=1,2", "=1;status=pending"] {
+      wrong.push("{name}{rest}")
+    }
+  }
+
+  wrong
+}
+
+test "a list keeps to every parameter that it's sent, or else refuses the request" {
+  with_server(() => {
+    (ann, list) = (office_with_two_awards().ann.client, each("/transfers", "/amendments"))
+    for (one, name, ids) in right_parameters {
+      for (other, other_name, other_ids) in right_parameters {
+        path = "{list}?{one}&{other}&"
+
+        // An empty `after` counts as left out, so that one isn't given twice.
+        if name == other_name and name != "after" {
+          expect ann.get(path).status() == 400
+        } else {
+          expect pages(ann, path) == [ids.filter(id => other_ids.has(id))]
+        }
+      }
+    }
+
+    for wrong in wrong_parameters() {
+      for query in [wrong, "{wrong}&limit=5", "award_id=1&{wrong}"] {
+        expect ann.get("{list}?{query}").status() == 400
+      }
+    }
+  })
+}
+
+test "the other routes still ignore a parameter that they don't know" {
+  with_server(() => {
+    at = office_with_two_awards()
+    for path in ["/awards", "/awards/1", "/officers", "/transfers/1", "/amendments/1"] {
+      expect at.ann.client.get("{path}?award=1&status=").status() == 200
+    }
+  })
+}
+
 // ## Access
 
 // A sponsor's officer is the customer, and the university's administrators are the staff.
