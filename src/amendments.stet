@@ -12,7 +12,7 @@ import ./approval_mail
 import ./budget {
   Amount, Budget, Change, Notice, NoticeLine, SignedAmount, Status, Usd, max_categories,
 }
-import ./fields { Filter, Name, NewReply, Paging, Prose }
+import ./fields { Filter, Name, NewReply, NoOtherParameters, Paging, Prose }
 import ./ledger
 
 // A page may have 40,000 lines, and a body 600 of the longest names, written as escapes.
@@ -75,7 +75,12 @@ fn show_amendment(viewer: Viewer, edit tx: Tx, id: Int) -> AmendmentView {
   error.found(tx.one<AmendmentView>("select * from {views(viewer)} where id = {id}"))
 }
 
-fn list_amendments(viewer: Viewer, filter: Filter, paging: Paging) -> Page<AmendmentView> {
+fn list_amendments(
+  viewer: Viewer,
+  filter: Filter,
+  paging: Paging,
+  _: NoOtherParameters,
+) -> Page<AmendmentView> {
   var rows = views(viewer)
   if filter.award_id is some(award_id) { rows = rows.where("award_id = {award_id}") }
   if filter.status is some(status) { rows = rows.where("status = {status}") }

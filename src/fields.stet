@@ -1,7 +1,9 @@
 // The values that callers send to more than one route.
+import error
 import json { Json }
 import smtp
 import unicode
+import url
 import server/http
 import server/owned
 import ./budget { Decision, Status }
@@ -9,9 +11,28 @@ import ./budget { Decision, Status }
 // A list's `after` and `limit`, from the query string.
 pub type Paging = owned.Wanted<100>
 
-// Narrows a list of transfers or amendments.
+// Narrows a list of transfers or amendments. An empty value is refused, and not taken as left out.
 pub data Filter { award_id: Int? = none, status: Status? = none }
-pub Filter is http.Query
+pub Filter is http.Query { null_is_none = false }
+
+// A handler that takes this refuses any parameter but a Filter's and Paging's. The library would
+// ignore a mistyped filter, and the list would then have every award.
+pub type NoOtherParameters {}
+
+pub NoOtherParameters is http.Input {
+  source = :request
+  fn read(request: http.Request, _name: Str) -> NoOtherParameters {
+    (_, query) = request.target().cut('?')
+    for parameter in url.parse_query(query else "") {
+      if parameter.name is not "award_id" | "status" | "after" | "limit" {
+        refusal = error.bad_request("this list only takes award_id, status, after and limit")
+        fail error.with_field(refusal, parameter.name)
+      }
+    }
+
+    NoOtherParameters {}
+  }
+}
 
 // One line, which is safe in a mail's subject.
 pub type Name = Text

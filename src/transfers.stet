@@ -10,7 +10,7 @@ import server/verbs { Verbs }
 import ./access { Administrator, Officer, Transfers, Viewer }
 import ./approval_mail
 import ./budget { Budget, PositiveAmount, Request, Status, Usd }
-import ./fields { Filter, NewReply, Paging, Prose }
+import ./fields { Filter, NewReply, NoOtherParameters, Paging, Prose }
 import ./ledger
 
 pub fn add_routes(edit router: http.Router<Text>) {
@@ -44,7 +44,12 @@ fn show_transfer(viewer: Viewer, edit tx: Tx, id: Int) -> TransferView {
   error.found(tx.find<TransferView>(access.transfers(viewer), id))
 }
 
-fn list_transfers(viewer: Viewer, filter: Filter, paging: Paging) -> Page<TransferView> {
+fn list_transfers(
+  viewer: Viewer,
+  filter: Filter,
+  paging: Paging,
+  _: NoOtherParameters,
+) -> Page<TransferView> {
   var rows = access.transfers(viewer)
   if filter.award_id is some(award_id) { rows = rows.where("award_id = {award_id}") }
   if filter.status is some(status) { rows = rows.where("status = {status}") }
