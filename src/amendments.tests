@@ -597,6 +597,19 @@ fn send_blank_texts(at: Office) -> Int {
   id
 }
 
+fn withdraw_with_a_note(at: Office, transfer_id: Int) {
+  (ann, note) = (at.ann.client, `{"note":"Entered twice."}`)
+  expect ann.post("/transfers/{transfer_id}/withdraw", note).status() == 400
+  expect status_of(at, transfer_id) == "pending"
+  expect categories(at)[2] == "salaries 80000.00 0.00 79498.00 12000.00"
+  expect ann.post("/transfers/{transfer_id}/withdraw", `{}`).status() == 200
+  expect categories(at)[2] == "salaries 80000.00 0.00 79498.00 0.00"
+
+  id = at.amend("Mod 3", [change("travel", "1")]).int_at("id")
+  expect ann.post("/amendments/{id}/withdraw", note).status() == 400
+  expect ann.post("/amendments/{id}/withdraw", "").status() == 200
+}
+
 fn mistype_filters(at: Office) {
   for client in [at.ann.client, at.oz.client] {
     for query in ["award=1", "award_id=", "status=", "state=pending"] {
@@ -619,7 +632,8 @@ test "an administrator's slips are refused, and leave the award as it was" {
     send_a_notice_again(at)
     restriction = try_to_beat_a_restriction(at)
     withdraw_and_then_restrict(at, restriction)
-    _ = send_blank_texts(at)
+    transfer = send_blank_texts(at)
+    withdraw_with_a_note(at, transfer)
     mistype_filters(at)
   })
 }
