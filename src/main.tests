@@ -426,6 +426,76 @@ test "the other routes still ignore a parameter that they don't know" {
   })
 }
 
+// ## Bodies
+
+// All that the routes show of the two awards.
+fn all_shown(at: Office) -> List<Text> {
+  ["/awards", "/awards/1", "/awards/2", "/transfers", "/amendments"].map(
+    path => at.ann.client.get(path).body
+  )
+}
+
+test "no change to an award goes through with a field that it would drop" {
+  with_server(() => {
+    (at, denial) = (office_with_two_awards(), `{"decision":"deny"}`)
+    (ann, oz, empty) = (at.ann.client, at.oz.client, Text(`{}`))
+    transfer = scene.transfer_json("salaries", "travel", "1")
+    amendment = scene.amendment_json("Mod 2", [scene.change("travel", "1")], [])
+    officer = json.object().put("officer_id", at.oz.id).finish()
+    for (client, method, path, body) in [
+      (ann, "POST", "/awards", scene.award_json(at.oz.id)),
+      (ann, "POST", "/awards/1/transfers", transfer),
+      (oz, "POST", "/transfers/2/reply", Text(denial)),
+      (oz, "POST", "/amendments/2/reply", Text(denial)),
+      (ann, "POST", "/transfers/4/withdraw", empty),
+      (ann, "POST", "/amendments/4/withdraw", empty),
+      (ann, "POST", "/awards/1/amendments", amendment),
+      (scene.operator(), "PUT", "/awards/1/officer", officer),
+    ] {
+      wait(10s)  // for the mail, which changes what's shown
+      before = all_shown(at)
+      with_reason = `{"reason":"Why."` + if body == empty { "}" } else { ",{body[1..]}" }
+      expect client.call(method, path, with_reason).status() == 400 and all_shown(at) == before
+      expect client.call(method, path, body).status() < 300
+    }
+  })
+}
+
+test "a withdrawal takes no body or an empty object, and any other changes nothing" (
+  samples: List<json.Sample>,
+) {
+  with_server(() => {
+    at = office_with_two_awards()
+    wait(10s)
+    (ann, before) = (at.ann.client, all_shown(at))
+    drawn = samples.map(sample => json.encode(sample.tree())).filter(body => body != `{}`)
+    odd: List<Text> = [
+      "null",
+      "[]",
+      `""`,
+      `{"note":null}`,
+      `{"":{}}`,
+      " ",
+      `{`,
+      `{}{}`,
+      "note=Twice.",
+    ]
+    for list in ["/transfers", "/amendments"] {
+      for body in drawn + odd {
+        for kind in [scenarios.BodyType.json, :form, :text] {
+          expect ann.post("{list}/2/withdraw", body, kind).status() == 400
+        }
+      }
+    }
+
+    expect all_shown(at) == before
+    for list in ["/transfers", "/amendments"] {
+      expect ann.post("{list}/2/withdraw", "").text_at("status") == "withdrawn"
+      expect ann.post("{list}/4/withdraw", " \{ }\n").text_at("status") == "withdrawn"
+    }
+  })
+}
+
 // ## Access
 
 // A sponsor's officer is the customer, and the university's administrators are the staff.
