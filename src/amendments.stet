@@ -158,7 +158,8 @@ fn record_reply(officer: Officer, edit tx: Tx, id: Int, new: NewReply) -> Amendm
   show_amendment(officer.viewer(), edit tx, id)
 }
 
-fn withdraw(administrator: Administrator, edit tx: Tx, id: Int) -> AmendmentView {
+fn withdraw(administrator: Administrator, edit tx: Tx, id: Int, body: http.Body) -> AmendmentView {
+  fields.require_no_fields(body)
   award_id = show_amendment(administrator.viewer(), edit tx, id).award_id
   _ = ledger.update(edit tx, administrator.author(), award_id, (budget, by, now) => {
     budget.withdraw_amendment(id, by, now)

@@ -100,7 +100,8 @@ fn record_reply(officer: Officer, edit tx: Tx, id: Int, new: NewReply) -> Transf
   show_transfer(officer.viewer(), edit tx, id)
 }
 
-fn withdraw(administrator: Administrator, edit tx: Tx, id: Int) -> TransferView {
+fn withdraw(administrator: Administrator, edit tx: Tx, id: Int, body: http.Body) -> TransferView {
+  fields.require_no_fields(body)
   award_id = show_transfer(administrator.viewer(), edit tx, id).award_id
   _ = ledger.update(edit tx, administrator.author(), award_id, (budget, by, now) => {
     budget.withdraw(id, by, now)
