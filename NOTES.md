@@ -81,9 +81,10 @@
   or the transfer stops being pending. Until the moment that the relay takes it, closing the transfer
   or replacing its officer stops it. After a crash it may arrive twice. The officer can reply
   whether or not it arrived.
-- A refusal is for good only if it blames the address or the message, such as a plain 550,
-  "550 5.1.1" or 553. One that may mean a spent quota or a wrong setting, such as "550 5.7.1" or a
-  plain 554, is logged and retried, and sets neither time.
+- The relay's codes, and not its words, decide whether a refusal is for good. It's for good if they're
+  those for a bad address or message, such as a plain 550, "550 5.1.1" or 553. So "552 5.2.2" for a
+  full mailbox is for good, and so is a plain 550 whose words blame a quota. One with other codes,
+  such as "550 5.7.1", "550 5.4.5" or a plain 554, is logged and retried, and sets neither time.
 - A relay that's down, slow or puts a mail off sets neither `asked_at` nor `mail_refused_at`. After a
   refusal, the transfer stays pending and holds its money, and the relay's reason is logged.
 - Naming an award's officer, even the same one, clears both times on its pending transfers at once,

@@ -416,6 +416,29 @@ test "whenever the relay is slow, it's given a mail only if that's still true an
   })
 }
 
+test "the relay's codes, and not its words, decide whether a refusal is for good" {
+  with_slow_relay(() => {
+    (line, is_for_good) = each(
+      ("552 5.2.2 Mailbox over quota", true),
+      ("550 Sending quota exceeded", true),
+      ("550 5.1.1 Try again later", true),
+      ("553 Try again later", true),
+      ("550 5.7.1 No such user", false),
+      ("550 5.4.5 Sending quota exceeded", false),
+      ("554 No such user", false),
+    )
+
+    at = office()
+    id = at.send("salaries", "travel", "20000").int_at("id")
+    _ = hold_verdict(:refused)
+    _ = write_bytes("relay", "{line}\r\n", 2s)
+    close("relay")
+    wait(10s)
+    expect shows(at, id) == if is_for_good { :refused } else { :neither }
+    expect test_db.rows("select id from st_jobs").is_empty() == is_for_good
+  })
+}
+
 // Plays the relay up to where it would take the mail or refuse its address, and returns that line.
 fn hold_verdict(verdict: Shows) -> Text {
   _ = write_bytes("relay", "", 2s)
