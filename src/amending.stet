@@ -108,6 +108,10 @@ pub fn Budget.amend(edit self, notice: Notice, by: Actor, now: Moment) {
     }
   }
 
+  prove if rules.is_sound(old self) {
+    every name, change in proposed { is_affordable(old self, name, change) }
+  }
+
   // A pending transfer can always be approved, so its category can't be restricted first.
   restricting = restrictions(@categories, notice.restrict)
   if @transfers.any(
