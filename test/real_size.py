@@ -237,7 +237,12 @@ def every_limit():
                         [f"{WIDE * 196}{n:04}" for n in range(MAX_CATEGORIES)], names)
     assert expect(409, ann, "POST", path, longest)["code"] == "too_many_categories"
 
+    # This reference is compared with 97 others, and looks like the last.
+    again = {**to_all(97, 1), "reference": f"{WIDE * 197}9 6"}
+    assert expect(409, ann, "POST", path, again)["code"] == "duplicate_reference"
+
     number = expect(201, ann, "POST", path, to_all(97, -1))["id"]
+    expect(400, ann, "POST", f"/amendments/{number}/withdraw", {"note": "a" * 2_000_000})
     expect(200, ann, "POST", f"/amendments/{number}/withdraw")
     number = expect(201, ann, "POST", path, to_all(98, 1))["id"]
     expect(200, oz, "POST", f"/amendments/{number}/reply", approval)
