@@ -133,3 +133,15 @@ test "an approved reference, and no other, rules out those with the same letters
   expect is_refused_after(typed_somehow(word), :approve, typed_somehow(other)) == (word == other)
   expect not is_refused_after(typed_somehow(word), :deny, typed_somehow(word))
 }
+
+// ## A withdrawal's body
+
+test "of all JSON, a withdrawal takes just the empty object" (sample: json.Sample) {
+  text = json.encode(sample.tree())
+  body = http.Body { bytes: text.bytes }
+  if text == `{}` {
+    require_no_fields(body)
+  } else {
+    expect require_no_fields(body) fails error.Error { status: 400, .. }
+  }
+}

@@ -461,14 +461,11 @@ test "no change to an award goes through with a field that it would drop" {
   })
 }
 
-test "a withdrawal takes no body or an empty object, and any other changes nothing" (
-  samples: List<json.Sample>,
-) {
+test "a withdrawal takes no body or an empty object, and any other changes nothing" {
   with_server(() => {
     at = office_with_two_awards()
     wait(10s)
     (ann, before) = (at.ann.client, all_shown(at))
-    drawn = samples.map(sample => json.encode(sample.tree())).filter(body => body != `{}`)
     odd: List<Text> = [
       "null",
       "[]",
@@ -481,7 +478,7 @@ test "a withdrawal takes no body or an empty object, and any other changes nothi
       "note=Twice.",
     ]
     for list in ["/transfers", "/amendments"] {
-      for body in drawn + odd {
+      for body in odd {
         for kind in [scenarios.BodyType.json, :form, :text] {
           expect ann.post("{list}/2/withdraw", body, kind).status() == 400
         }
