@@ -5,8 +5,8 @@ import server/scenarios { Reply, becomes_true, checkpoint, last_as_reply, set_pe
 import server/test_db
 import ./database
 import ./scene {
-  Office, add_award, add_person, amendment_json, balances, change, new_category, office, operator,
-  reply, reply_to_amendment, with_server,
+  Office, add_person, amendment_json, balances, categories_with_equipment, change, equal_categories,
+  new_category, office, add_award, operator, reply, reply_to_amendment, with_server,
 }
 
 with scenarios
@@ -41,14 +41,12 @@ test "either list may be left out, and a cut counts in what's held" {
   with_server(() => {
     at = office()
     _ = at.send("salaries", "travel", "20000")
-    body = amendment_json("Mod 1", [change("salaries", "-65000")], [])
-    cut = at.ann.client.post("{at.award}/amendments", body.replace(`,"new_categories":[]`, ""))
+    cut = at.amend("Mod 1", [change("salaries", "-65000")])
     expect cut.json_at("new_categories") == "[]" and cut.json_at("total_after") == "35000.00"
     expect at.oz.client.get(at.award).json_at("categories.1.held") == "85000.00"
     expect at.send("salaries", "travel", "0.01").text_at("code") == "insufficient_funds"
 
-    only_new = amendment_json("Mod 1", [], [new_category("rent", "0")]).replace(`,"changes":[]`, "")
-    added = at.ann.client.post("{add_award(at.ann, at.oz)}/amendments", only_new)
+    added = add_award(at.ann, at.oz).amend("Mod 1", new_categories: [new_category("rent", "0")])
     expect added.json_at("changes") == "[]" and added.json_at("total_after") == "100000.00"
   })
 }
@@ -257,17 +255,9 @@ test "an award is supplemented and then cut, with transfers in between" {
 
 // ## Limits, and stored awards
 
-// The same people, with a new award that has 100.00 in each of these categories.
-fn with_award(at: Office, names: [Text]) -> Office {
-  lines = names.map(name => "\{\"name\":\"{name}\",\"starting\":100,\"is_restricted\":false}")
-  body = "\{\"title\":\"Kelp\",\"sponsor\":\"NSF\",\"total\":{100 * names.size},"
-    + "\"officer_id\":{at.oz.id},\"categories\":[{lines.join(",")}]}"
-  Office { ..at, award: "/awards/{at.ann.client.post("/awards", body).int_at("id")}" }
-}
-
 test "an award can be cut to one cent, and a repeated request is recorded once" {
   with_server(() => {
-    at = with_award(office(), ["salaries"])
+    at = office(equal_categories(["salaries"], 100))
     expect refusal(at.amend("Mod 1", [change("salaries", "-100.00")])) == "422 total_out_of_range"
 
     keyed = at.ann.client.with_header("idempotency-key", "cut")
@@ -286,12 +276,12 @@ test "an award can be cut to one cent, and a repeated request is recorded once" 
 test "an award may reach 200 categories and 100 amendments, and no more" {
   set_time_limit(2m)
   with_server(() => {
-    at = with_award(office(), List.filled_by(199, index => "part {index}"))
+    at = office(equal_categories(List.filled_by(199, index => "part {index}"), 100))
     at.enact("Mod 1", [], [new_category("rent", "0")])
     expect refusal(at.amend("Mod 2", [], [new_category("boats", "0")])) == "409 too_many_categories"
     expect at.amend("Mod 2", [change("rent", "1")]).status() == 201
 
-    busy = with_award(at, ["salaries"])
+    busy = add_award(at.ann, at.oz, equal_categories(["salaries"], 100))
     for _ in 0..100 {
       id = busy.amend("Mod 1", [change("salaries", "1")]).int_at("id")
       expect at.ann.client.post("/amendments/{id}/withdraw", "").status() == 200
@@ -303,7 +293,7 @@ test "an award may reach 200 categories and 100 amendments, and no more" {
 
 test "what a category has been given may pass the largest total, if it was moved on and cut" {
   with_server(() => {
-    (at, most) = (with_award(office(), ["salaries", "travel"]), "999999999000")
+    (at, most) = (office(equal_categories(["salaries", "travel"], 100)), "999999999000")
     for round in 0..2 {
       at.enact("Supplement {round}", [change("salaries", most)])
       _ = reply(at.oz.client, at.send("salaries", "travel", most).int_at("id"), "approve")
@@ -358,14 +348,6 @@ test "an award that was stored before amendments can be amended, even with twins
 
 // ## Restricting a category
 
-// Its equipment is on top of the usual award's categories, and comes out of salaries.
-fn office_with_equipment() -> Office {
-  (ann, oz) = (add_person("ann", "administrator"), add_person("oz", "officer"))
-  body = scene.award_json(oz.id)
-    .replace("85000", `80000,"is_restricted":false},{"name":"equipment","starting":5000`)
-  Office { award: "/awards/{ann.client.post("/awards", body).int_at("id")}", ann, oz }
-}
-
 fn restricted(at: Office) -> List<Text> {
   award = at.ann.client.get(at.award)
   List
@@ -402,32 +384,32 @@ fn restrict_equipment(at: Office) {
 }
 
 fn withdraw_and_deny_a_restriction(at: Office) {
-  id = at.restrict("Mod 2", ["travel"]).int_at("id")
+  id = at.amend("Mod 2", restrict: ["travel"]).int_at("id")
   expect at.ann.client.post("/amendments/{id}/withdraw", "").json_at("restrict") == `["travel"]`
-  answer(at, at.restrict("Mod 2", ["travel"]), "deny")
+  answer(at, at.amend("Mod 2", restrict: ["travel"]), "deny")
   expect restricted(at) == ["equipment", "participants"]
   expect at.send("salaries", "travel", "500").text_at("status") == "applied"
 }
 
 fn try_wrong_restrictions(at: Office) {
-  expect refusal(at.restrict("Mod 2", ["Salaries"])) == "422 unknown_category"
-  expect refusal(at.restrict("Mod 2", ["stipends"], [], [new_category("stipends", "0")]))
+  expect refusal(at.amend("Mod 2", restrict: ["Salaries"])) == "422 unknown_category"
+  expect refusal(at.amend("Mod 2", [], [new_category("stipends", "0")], restrict: ["stipends"]))
     == "422 unknown_category"
-  expect refusal(at.restrict("Mod 2", ["salaries", "salaries"])) == "422 duplicate_category"
-  expect refusal(at.restrict("Mod 2", ["participants"])) == "409 already_restricted"
-  expect refusal(at.restrict("Mod 2", ["equipment"])) == "409 already_restricted"
-  expect at.restrict("Mod 2", []).status() == 400
-  expect at.restrict("Mod 2", List.filled(201, "travel")).status() == 400
+  expect refusal(at.amend("Mod 2", restrict: ["salaries", "salaries"])) == "422 duplicate_category"
+  expect refusal(at.amend("Mod 2", restrict: ["participants"])) == "409 already_restricted"
+  expect refusal(at.amend("Mod 2", restrict: ["equipment"])) == "409 already_restricted"
+  expect at.amend("Mod 2", restrict: []).status() == 400
+  expect at.amend("Mod 2", restrict: List.filled(201, "travel")).status() == 400
   expect at.ann.client.get("/amendments").int_at("items.size") == 3
 }
 
 fn restrict_with_money(at: Office) {
-  answer(at, at.restrict("Mod 2", ["travel"], [change("travel", "4000")]), "approve")
+  answer(at, at.amend("Mod 2", [change("travel", "4000")], restrict: ["travel"]), "approve")
   expect totals(at) == "104000.00 100000.00 10400.00 3500.00"
   expect categories(at)[3] == "travel 5000.00 4000.00 10500.00 0.00"
   expect restricted(at) == ["equipment", "participants", "travel"]
 
-  answer(at, at.restrict("Mod 3", ["salaries"], [change("salaries", "-7500")]), "approve")
+  answer(at, at.amend("Mod 3", [change("salaries", "-7500")], restrict: ["salaries"]), "approve")
   expect totals(at) == "96500.00 100000.00 9650.00 3500.00"
   expect categories(at)[2] == "salaries 80000.00 -7500.00 70000.00 0.00"
   expect restricted(at) == ["equipment", "participants", "salaries", "travel"]
@@ -435,7 +417,7 @@ fn restrict_with_money(at: Office) {
 
 test "an award's categories are restricted one by one, each only by an approval" {
   with_server(() => {
-    at = office_with_equipment()
+    at = office(categories_with_equipment)
     restrict_equipment(at)
     withdraw_and_deny_a_restriction(at)
     try_wrong_restrictions(at)
@@ -448,9 +430,9 @@ test "the names to restrict are shown as they were sent, even those that mean so
     names: List<Text> = ["travel", "NULL", "\{a,b}", `back\slash`, `"it's"`, "équipement 🐟"]
     at = office()
     at.enact("Mod 1", [], names[1..].map(name => new_category(name, "0")))
-    expect refusal(at.restrict("Mod 2", ["a\u{0}"])) == "422 unknown_category"
+    expect refusal(at.amend("Mod 2", restrict: ["a\u{0}"])) == "422 unknown_category"
 
-    answer(at, at.restrict("Mod 2", names), "approve")
+    answer(at, at.amend("Mod 2", restrict: names), "approve")
     expect at.oz.client.get("/amendments").json_at("items.1.restrict") == json.encode(names)
     expect restricted(at).sorted() == (names + ["participants"]).sorted()
   })
@@ -460,11 +442,11 @@ test "a restriction and a transfer into its category never wait together" {
   with_server(() => {
     at = office()
     waiting = at.send("salaries", "travel", "20000").int_at("id")
-    expect refusal(at.restrict("Mod 1", ["travel"])) == "409 transfer_pending"
+    expect refusal(at.amend("Mod 1", restrict: ["travel"])) == "409 transfer_pending"
     expect_nothing_stored()
     expect at.ann.client.post("/transfers/{waiting}/withdraw", "").status() == 200
 
-    recorded = at.restrict("Mod 1", ["travel"])
+    recorded = at.amend("Mod 1", restrict: ["travel"])
     expect refusal(at.send("salaries", "travel", "10000.01")) == "409 restriction_pending"
     expect at.send("participants", "salaries", "10000").text_at("status") == "applied"
     leaving = at.send("travel", "salaries", "1").int_at("id")
@@ -504,7 +486,7 @@ test "an amendment that was stored before restrictions restricts nothing" {
     left_out = at.amend("Mod 2", [change("travel", "1")])
     expect left_out.json_at("restrict") == "[]"
     answer(at, left_out, "approve")
-    answer(at, at.restrict("Mod 3", ["Travel"]), "approve")
+    answer(at, at.amend("Mod 3", restrict: ["Travel"]), "approve")
     expect restricted(at) == ["Travel", "participants"]
   })
 }
@@ -526,13 +508,13 @@ fn send_a_notice_again(at: Office) {
   expect totals(at) == "104000.00 100000.00 10400.00 0.00"
   expect categories(at)[3] == "travel 5000.00 4000.00 9000.00 0.00"
 
-  other = Office { ..at, award: add_award(at.ann, at.oz) }
+  other = add_award(at.ann, at.oz)
   expect other.amend("mod 1", supplement).status() == 201
 }
 
 // Returns the id of the amendment that's left waiting.
 fn try_to_beat_a_restriction(at: Office) -> Int {
-  id = at.restrict("Mod 2", ["equipment"]).int_at("id")
+  id = at.amend("Mod 2", restrict: ["equipment"]).int_at("id")
   for amount in ["0.01", "10000", "10400.01"] {
     expect refusal(at.send("salaries", "equipment", amount)) == "409 restriction_pending"
   }
@@ -547,7 +529,7 @@ fn try_to_beat_a_restriction(at: Office) -> Int {
 fn withdraw_and_then_restrict(at: Office, id: Int) {
   expect at.ann.client.post("/amendments/{id}/withdraw", "").status() == 200
   expect at.send("salaries", "equipment", "500").text_at("status") == "applied"
-  answer(at, at.restrict("Mod 2", ["equipment"]), "approve")
+  answer(at, at.amend("Mod 2", restrict: ["equipment"]), "approve")
   expect restricted(at) == ["equipment", "participants"]
   expect categories(at) == [
     "equipment 5000.00 0.00 4500.00 0.00",
@@ -562,18 +544,18 @@ fn withdraw_and_then_restrict(at: Office, id: Int) {
 
 // Sends the text in each field that has to show something.
 fn expect_refused_everywhere(at: Office, pending_id: Int, text: Str) {
-  (ann, quoted, award) = (at.ann.client, json.quote(text), scene.award_json(at.oz.id))
+  ann = at.ann.client
   (amendments, dollar) = ("{at.award}/amendments", [change("travel", "1")])
   approval = json.object().put("decision", "approve").put("note", text).finish()
   answers = [
     ann.post("{at.award}/transfers", scene.transfer_json("salaries", "travel", "1", text)),
     at.oz.client.post("/transfers/{pending_id}/reply", approval),
     ann.post(amendments, amendment_json(text, dollar, [])),
-    ann.post(amendments, amendment_json("Mod 3", dollar, [], text)),
+    ann.post(amendments, amendment_json("Mod 3", dollar, justification: text)),
     ann.post(amendments, amendment_json("Mod 3", [], [new_category(text, "1")])),
-    ann.post("/awards", award.replace(`"Coral reefs"`, quoted)),
-    ann.post("/awards", award.replace(`"NSF"`, quoted)),
-    ann.post("/awards", award.replace(`"travel"`, quoted)),
+    ann.post("/awards", scene.award_json(at.oz.id, title: text)),
+    ann.post("/awards", scene.award_json(at.oz.id, sponsor: text)),
+    ann.post("/awards", scene.award_json(at.oz.id, equal_categories(["salaries", text], 100))),
     scene.post_account(operator(), text, "bo@example.edu", "administrator"),
   ]
 
@@ -628,7 +610,7 @@ fn mistype_filters(at: Office) {
 
 test "an administrator's slips are refused, and leave the award as it was" {
   with_server(() => {
-    at = office_with_equipment()
+    at = office(categories_with_equipment)
     send_a_notice_again(at)
     restriction = try_to_beat_a_restriction(at)
     withdraw_and_then_restrict(at, restriction)

@@ -72,7 +72,7 @@ test "the longest and oddest texts still make a mail that the relay takes" {
     (name, prose) = (unit.repeat(200 / unit.char_count()), unit.repeat(2_000 / unit.char_count()))
     officer_id =
       scene.post_account(scene.operator(), name, "pat@example.org", "officer").int_at("id")
-    award = at.ann.client.post("/awards", scene.award_json(officer_id).replace("Coral reefs", name))
+    award = at.ann.client.post("/awards", scene.award_json(officer_id, title: name))
     body = transfer_json("salaries", "travel", "20000", prose)
     id = at.ann.client.post("/awards/{award.int_at("id")}/transfers", body).int_at("id")
 
@@ -139,7 +139,7 @@ test "after an outage, each pending transfer gets one mail, to its award's offic
 ) {
   with_server(() => {
     (at, pat) = (office(), scene.add_person("pat", "officer"))
-    other = Office { ..at, award: scene.add_award(at.ann, scene.add_person("quin", "officer")) }
+    other = scene.add_award(at.ann, scene.add_person("quin", "officer"))
     since = checkpoint()
     set_peer("smtp", :down, optional: true)
 
@@ -293,7 +293,7 @@ test "a transfer shows the last word on its mail since the officer was named, an
   set_time_limit(5m)
   with_server(() => {
     (at, pat) = (office(), scene.add_person("pat", "officer"))
-    other = Office { ..at, award: scene.add_award(at.ann, at.oz) }
+    other = scene.add_award(at.ann, at.oz)
     elsewhere = other.send("salaries", "travel", "11000").int_at("id")
     var model: List<Modeled> = [Modeled { id: at.send("salaries", "travel", "11000").int_at("id") }]
     let_relay_answer(:takes, edit model)
@@ -507,7 +507,7 @@ test "the officer gets one mail for an amendment, with all that it would change"
       "Mod 1",
       [change("salaries", "30000"), change("participants", "0.01")],
       [new_category("equipment", "15000"), new_category("stipends", "0", is_restricted: true)],
-      "Year two.\rTotal after: 1.00",
+      justification: "Year two.\rTotal after: 1.00",
     )
 
     id = at.ann.client.post("{at.award}/amendments", body).int_at("id")
@@ -588,7 +588,7 @@ test "an amendment's mail is dropped if it's closed or has a new officer before 
 test "naming an officer asks again about their pending amendment, and leaves the others as they are" {
   with_server(() => {
     (at, pat) = (office(), scene.add_person("pat", "officer"))
-    other = Office { ..at, award: scene.add_award(at.ann, at.oz) }
+    other = scene.add_award(at.ann, at.oz)
     elsewhere = other.amend("Mod 1", [change("travel", "1")]).int_at("id")
     denied = at.amend("Mod 1", [change("travel", "1")]).int_at("id")
     expect becomes_true(20s, () => [elsewhere, denied].all(id => amendment_shows(at, id) == :asked))
@@ -640,7 +640,7 @@ test "an amendment's one mail names each category that would be restricted, and 
     (at, since) = (office(), checkpoint())
     changes: List<Text> = if each(false, true) { [change("travel", "1")] } else { [] }
     names: List<Text> = if each(false, true) { ["travel", "salaries"] } else { ["salaries"] }
-    id = at.restrict("Mod 1", names, changes).int_at("id")
+    id = at.amend("Mod 1", changes, restrict: names).int_at("id")
     expect becomes_true(20s, () => amendment_shows(at, id) == :asked)
     expect consistently(1m, () => since.outgoing_calls("MAIL").size == 1)
 

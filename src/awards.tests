@@ -4,7 +4,10 @@ import tasks
 import server/db { Db }
 import server/scenarios { anonymous, becomes_true, checkpoint, consistently, wait }
 import server/test_db
-import ./scene { add_person, award_json, add_award, office, operator, reply, with_server }
+import ./scene {
+  Opening, add_person, award_json, equal_categories, office, add_award, operator, reply,
+  with_server,
+}
 
 with scenarios
 with Keys, keys.KeyChecks = scene.test_keys()
@@ -56,13 +59,6 @@ test "an award that's wrong is refused, and nothing is saved" {
   })
 }
 
-// The usual award, with another name for its restricted category and for "travel".
-fn award_with_names(officer_id: Int, restricted: Str, unrestricted: Str) -> Text {
-  award_json(officer_id)
-    .replace(`"participants"`, json.quote(restricted))
-    .replace(`"travel"`, json.quote(unrestricted))
-}
-
 test "an award with two categories that look alike is refused, whatever their restrictions" {
   with_server(() => {
     (ann, oz) = (add_person("ann", "administrator"), add_person("oz", "officer"))
@@ -74,9 +70,14 @@ test "an award with two categories that look alike is refused, whatever their re
       ("participant support", "participantsupport"),
       ("caf\u{e9}", "CAFE\u{301}"),
     ] {
-      body = award_with_names(oz.id, name, twin)
-      for sent in [body, body.replace("true", "false"), body.replace("false", "true")] {
-        refused = ann.client.post("/awards", sent)
+      for (is_restricted, is_twin_restricted) in [(true, false), (false, false), (true, true)] {
+        categories: List<Opening> = [
+          Opening { name: "salaries", starting: 85_000 },
+          Opening { name: twin, starting: 5_000, is_restricted: is_twin_restricted },
+          Opening { name, starting: 10_000, is_restricted },
+        ]
+
+        refused = ann.client.post("/awards", award_json(oz.id, categories))
         expect refused.status() == 422 and refused.text_at("code") == "duplicate_category"
       }
     }
@@ -96,8 +97,7 @@ test "names that differ in any other way are kept as typed, and have to be given
       "travel",
       "travel (foreign)",
     ]
-    id = at.ann.client.post("/awards", award_with_categories(names, at.oz.id)).int_at("id")
-    opened = scene.Office { ..at, award: "/awards/{id}" }
+    opened = add_award(at.ann, at.oz, equal_categories(names, 1))
     shown = at.ann.client.get(opened.award)
     for index, name in names { expect shown.text_at("categories.{index}.name") == name }
 
@@ -129,7 +129,7 @@ test "administrators see every award, and an officer only their own" {
   with_server(() => {
     (ann, bo) = (add_person("ann", "administrator"), add_person("bo", "administrator"))
     (oz, pat) = (add_person("oz", "officer"), add_person("pat", "officer"))
-    (of_oz, of_pat) = (add_award(ann, oz), add_award(ann, pat))
+    (of_oz, of_pat) = (add_award(ann, oz).award, add_award(ann, pat).award)
 
     expect bo.client.get("/awards").int_at("items.size") == 2
     expect oz.client.get("/awards").int_at("items.size") == 1
@@ -164,26 +164,16 @@ test "a new officer takes over the pending transfers, and the last one loses the
   })
 }
 
-// An award with a dollar in each category.
-fn award_with_categories(names: [Text], officer_id: Int) -> Text {
-  categories = names.map(name => {
-    "\{\"name\":{json.quote(name)},\"starting\":1,\"is_restricted\":false}"
-  })
-
-  "\{\"title\":\"Kelp\",\"sponsor\":\"NSF\",\"total\":{names.size},\"officer_id\":{officer_id},"
-    + "\"categories\":[{categories.join(",")}]}"
-}
-
 test "an award may have 200 categories, and not 201" {
   with_server(() => {
     (ann, oz) = (add_person("ann", "administrator"), add_person("oz", "officer"))
     names = List.filled_by(201, index => "part {index}")
-    refused = ann.client.post("/awards", award_with_categories(names, oz.id))
+    refused = ann.client.post("/awards", award_json(oz.id, equal_categories(names, 1)))
     expect refused.status() == 400 and refused.text_at("field") == "categories"
     expect test_db.rows("select id from award").is_empty()
 
-    id = ann.client.post("/awards", award_with_categories(names[..200], oz.id)).int_at("id")
-    expect ann.client.get("/awards/{id}").int_at("categories.size") == 200
+    largest = add_award(ann, oz, equal_categories(names[..200], 1))
+    expect ann.client.get(largest.award).int_at("categories.size") == 200
   })
 }
 

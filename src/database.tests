@@ -412,10 +412,10 @@ test "the database lets only an approved amendment restrict a category, and lift
     at = office()
     _ = scene.reply_to_amendment(
       at.oz.client,
-      at.restrict("Mod 1", ["salaries"]).int_at("id"),
+      at.amend("Mod 1", restrict: ["salaries"]).int_at("id"),
       "deny",
     )
-    _ = at.restrict("Mod 1", ["travel"])
+    _ = at.amend("Mod 1", restrict: ["travel"])
     expect_refused("category_is_fixed", [
       "update category set is_restricted = true where name = 'salaries'",
       "update category set is_restricted = true where name = 'travel'",
@@ -438,7 +438,7 @@ test "the database lets only an approved amendment restrict a category, and lift
 
 test "the database keeps an amendment's list to restrict as it was sent" {
   with_server(() => {
-    _ = office().restrict("Mod 1", ["travel"])
+    _ = office().amend("Mod 1", restrict: ["travel"])
     add_salaries: sql.Statement = "insert into proposed_restriction values (1, 'salaries')"
     expect refusal_of(["update amendment set restrict = array['travel', 'salaries']", add_salaries])
       .contains("restrict_is_fixed")
@@ -487,7 +487,7 @@ test "the database won't let a restriction and a transfer into its category wait
 test "the database refuses even a small transfer into a category, until its restriction is withdrawn" {
   with_server(() => {
     at = office()
-    _ = at.restrict("Mod 1", ["travel"])
+    _ = at.amend("Mod 1", restrict: ["travel"])
     transfer = [insert_transfer("travel", 0.01, "applied"), move_to_travel(0.01)]
     expect refusal_of(transfer).contains("new_transfer_meets_no_restriction")
     _ = at.ann.client.post("/amendments/1/withdraw", "")

@@ -208,7 +208,7 @@ test "of a restriction and a large transfer into its category that race, just on
     answers = tasks.map_index(2, index => {
       if index != first { wait(1ms) }
       if index == 0 {
-        at.restrict("Mod 1", ["travel"])
+        at.amend("Mod 1", restrict: ["travel"])
       } else {
         at.send("salaries", "travel", "20000")
       }
@@ -227,7 +227,7 @@ test "a small transfer that races a restriction applies only if it came first" {
     (restriction, sent) = tasks.all(
       () => {
         if is_transfer_first { wait(1ms) }
-        at.restrict("Mod 1", ["travel"])
+        at.amend("Mod 1", restrict: ["travel"])
       },
       () => {
         if not is_transfer_first { wait(1ms) }
@@ -248,7 +248,7 @@ test "a small transfer that races a restriction applies only if it came first" {
 test "a transfer that races a restriction's approval is refused, whichever comes first" {
   with_server(() => {
     at = office()
-    id = at.restrict("Mod 1", ["travel"]).int_at("id")
+    id = at.amend("Mod 1", restrict: ["travel"]).int_at("id")
     set_peer("sql", :slow(20ms))
     is_transfer_first = each(true, false)
     (approved, sent) = tasks.all(
@@ -305,12 +305,9 @@ test "whatever fails, an amendment's approval and all of its lines are saved tog
   set_time_limit(5m)
   with_server(() => {
     at = office()
-    id = at.restrict(
-      "Mod 1",
-      ["salaries"],
-      [change("travel", "1000")],
-      [new_category("vessels", "500")],
-    ).int_at("id")
+    id = at.amend("Mod 1", [change("travel", "1000")], [new_category("vessels", "500")], restrict: [
+      "salaries",
+    ]).int_at("id")
     before = at.ann.client.get(at.award).body
     answer = simulate(() => reply_to_amendment(at.oz.client, id, "approve"))
 

@@ -170,7 +170,7 @@ fn try_amendment(at: Office, edit model: Model, draft: Draft, typed: (Int, Spell
   }
 
   names = draft.restrict.map(pot => Text(pot.name))
-  sent = at.restrict("{spelling.prefix}{number}", names, changes, added)
+  sent = at.amend("{spelling.prefix}{number}", changes, added, restrict: names)
   if changes.is_empty() and added.is_empty() and names.is_empty() {
     expect sent.status() == 400
     return
@@ -348,7 +348,7 @@ test "every page keeps to the filter, and to what the caller may see" {
 // and 2 are the first award's, and 2 and 4 are pending.
 fn office_with_two_awards() -> Office {
   first = office()
-  for at in [first, Office { ..first, award: scene.add_award(first.ann, first.oz) }] {
+  for at in [first, scene.add_award(first.ann, first.oz)] {
     for is_withdrawn in [true, false] {
       id = at.send("salaries", "travel", "20000").int_at("id")
       _ = at.amend("Mod 1", [scene.change("travel", "1")])
@@ -498,16 +498,13 @@ test "a withdrawal takes no body or an empty object, and any other changes nothi
 // A sponsor's officer is the customer, and the university's administrators are the staff.
 fn set_up_sponsor(name: Str) -> Customer {
   (ann, officer) = (add_person("clerk", "administrator"), add_person(name, "officer"))
-  award = ann.client.post("/awards", scene.award_json(officer.id).replace("Coral", name))
+  at = scene.add_award(ann, officer, title: "{name} reefs")
   body = scene.transfer_json("salaries", "travel", "11000", "A boat for {name}.")
-  ids = [0, 1, 2, 3].map(_ => {
-    ann.client.post("/awards/{award.int_at("id")}/transfers", body).int_at("id")
-  })
+  ids = [0, 1, 2, 3].map(_ => ann.client.post("{at.award}/transfers", body).int_at("id"))
 
   _ = reply(officer.client, ids[0], "approve")
-  at = Office { ann, oz: officer, award: "/awards/{award.int_at("id")}" }
   at.enact("Mod for {name}", [scene.change("travel", "1")], [scene.new_category(name, "1")])
-  _ = at.restrict("Cut for {name}", [name, "salaries"], [scene.change("travel", "-1")])
+  _ = at.amend("Cut for {name}", [scene.change("travel", "-1")], restrict: [name, "salaries"])
   Customer {
     people: [officer.client],
     staff: [ann.client],
@@ -541,9 +538,9 @@ test "an officer can't tell that another sponsor's award, transfer or amendment 
     _ = at.amend("Mod 1", [scene.change("travel", "1")])
     wait(10s)
     _ = worlds.secretly(owner: pat.client, outsiders: [at.oz.client, anonymous()], () => {
-      award = scene.add_award(at.ann, pat)
-      _ = Office { ..at, award }.amend("Mod 2", [scene.change("travel", "2")])
-      at.ann.client.post("{award}/transfers", scene.transfer_json("salaries", "travel", "30000"))
+      secret = scene.add_award(at.ann, pat)
+      _ = secret.amend("Mod 2", [scene.change("travel", "2")])
+      secret.send("salaries", "travel", "30000")
     })
 
     _ = reply(at.oz.client, 2, "approve")
@@ -580,7 +577,8 @@ test "tokens are never stored or logged, and a justification goes only to its of
     token = scene.operator().post("/accounts/{at.oz.id}/token", "").text_at("token")
     id = at.send("salaries", "travel", "20000").int_at("id")
     expect at.send("salaries", "participants", "1").status() == 422
-    amendment = scene.amendment_json("Mod 1", [scene.change("travel", "1")], [], "A second year.")
+    amendment =
+      scene.amendment_json("Mod 1", [scene.change("travel", "1")], justification: "A second year.")
     expect at.ann.client.post("{at.award}/amendments", amendment).status() == 201
     wait(10s)
     expect reply(scene.with_token("oz", token), id, "deny").status() == 200

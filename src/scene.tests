@@ -1,5 +1,5 @@
 // Helpers for the tests that run the real server beside an empty database.
-import json
+import json { Json }
 import keys { FakeKeys }
 import sql
 import server/db { Schema }
@@ -32,6 +32,8 @@ fn mail_settings(relay: Str) -> [Text; 3] {
   ["SMTP={relay}", "MAIL_FROM=grants@example.edu", "PUBLIC_URL=https://grants.example.edu/"]
 }
 
+// ## People
+
 pub fn with_token(name: Str, token: Str) -> TestClient {
   as_user(name).with_header("authorization", "Bearer {token}")
 }
@@ -55,28 +57,64 @@ pub fn sign_in(name: Str, id: Int) -> Person {
   Person { id, client: with_token(name, token) }
 }
 
-// An award of 100,000, so its threshold is 10,000.
-pub fn award_json(officer_id: Int) -> Text {
-  `{"title":"Coral reefs","sponsor":"NSF","total":100000,"categories":[`
-    + `{"name":"salaries","starting":85000,"is_restricted":false},`
-    + `{"name":"travel","starting":5000,"is_restricted":false},`
-    + `{"name":"participants","starting":10000,"is_restricted":true}],`
-    + `"officer_id":`
-    + "{officer_id}}"
+// ## Awards
+
+// A category of a new award, in whole dollars.
+pub data Opening is Json { name: Text, starting: Int, is_restricted: Bool = false }
+
+// Each of these two makes an award of 100,000, so its threshold is 10,000.
+pub const usual_categories: List<Opening> = [
+  Opening { name: "salaries", starting: 85_000 },
+  Opening { name: "travel", starting: 5_000 },
+  Opening { name: "participants", starting: 10_000, is_restricted: true },
+]
+
+pub const categories_with_equipment: List<Opening> = [
+  Opening { name: "salaries", starting: 80_000 },
+  Opening { name: "equipment", starting: 5_000 },
+  Opening { name: "travel", starting: 5_000 },
+  Opening { name: "participants", starting: 10_000, is_restricted: true },
+]
+
+pub fn equal_categories(names: [Text], starting: Int) -> List<Opening> {
+  names.map(name => Opening { name, starting })
 }
 
-// Returns the award's path.
-pub fn add_award(administrator: Person, officer: Person) -> Text {
-  "/awards/{administrator.client.post("/awards", award_json(officer.id)).int_at("id")}"
+// The award's total is the sum of its categories.
+pub fn award_json(
+  officer_id: Int,
+  categories: List<Opening> = usual_categories,
+  title: Str = "Coral reefs",
+  sponsor: Str = "NSF",
+) -> Text {
+  json.object()
+    .put("title", title)
+    .put("sponsor", sponsor)
+    .put("total", categories.sum(category => category.starting))
+    .put("categories", categories)
+    .put("officer_id", officer_id)
+    .finish()
 }
 
 // An administrator, a sponsor's officer, and the path of their award.
 pub data Office { ann: Person, oz: Person, award: Text }
 
-pub fn office() -> Office {
-  (ann, oz) = (add_person("ann", "administrator"), add_person("oz", "officer"))
-  Office { award: add_award(ann, oz), ann, oz }
+// Opens a new award for these two.
+pub fn add_award(
+  ann: Person,
+  oz: Person,
+  categories: List<Opening> = usual_categories,
+  title: Str = "Coral reefs",
+) -> Office {
+  id = ann.client.post("/awards", award_json(oz.id, categories, title)).int_at("id")
+  Office { ann, oz, award: "/awards/{id}" }
 }
+
+pub fn office(categories: List<Opening> = usual_categories) -> Office {
+  add_award(add_person("ann", "administrator"), add_person("oz", "officer"), categories)
+}
+
+// ## Transfers and amendments
 
 // `amount` is JSON, so that a test can send one that's wrong.
 pub fn transfer_json(
@@ -116,30 +154,34 @@ pub fn new_category(name: Str, amount: Str, is_restricted: Bool = false) -> Text
   "\{\"name\":{json.quote(name)},\"amount\":{amount},\"is_restricted\":{is_restricted}}"
 }
 
+// A list that's none is left out.
 pub fn amendment_json(
   reference: Str,
-  changes: [Text],
-  new_categories: [Text],
+  changes: List<Text>? = none,
+  new_categories: List<Text>? = none,
+  restrict: List<Text>? = none,
   justification: Str = "The sponsor's notice.",
 ) -> Text {
-  "\{\"reference\":{json.quote(reference)},\"justification\":{json.quote(justification)},"
-    + "\"changes\":[{changes.join(",")}],\"new_categories\":[{new_categories.join(",")}]}"
+  var members: List<Text> = [
+    "\"reference\":{json.quote(reference)}",
+    "\"justification\":{json.quote(justification)}",
+  ]
+
+  if changes is some(lines) { members.push("\"changes\":[{lines.join(",")}]") }
+  if new_categories is some(lines) { members.push("\"new_categories\":[{lines.join(",")}]") }
+  if restrict is some(names) { members.push("\"restrict\":{json.encode(names)}") }
+  "\{{members.join(",")}}"
 }
 
-pub fn Office.amend(self, reference: Str, changes: [Text], new_categories: [Text] = []) -> Reply {
-  @ann.client.post("{@award}/amendments", amendment_json(reference, changes, new_categories))
-}
-
-// Records an amendment that restricts these categories.
-pub fn Office.restrict(
+pub fn Office.amend(
   self,
   reference: Str,
-  names: List<Text>,
-  changes: [Text] = [],
-  new_categories: [Text] = [],
+  changes: List<Text>? = none,
+  new_categories: List<Text>? = none,
+  restrict: List<Text>? = none,
 ) -> Reply {
-  others = amendment_json(reference, changes, new_categories)
-  @ann.client.post("{@award}/amendments", "\{\"restrict\":{json.encode(names)},{others[1..]}")
+  body = amendment_json(reference, changes, new_categories, restrict)
+  @ann.client.post("{@award}/amendments", body)
 }
 
 pub fn reply_to_amendment(client: TestClient, id: Int, decision: Str) -> Reply {
@@ -147,7 +189,7 @@ pub fn reply_to_amendment(client: TestClient, id: Int, decision: Str) -> Reply {
 }
 
 // Records an amendment, and has Oz approve it.
-pub fn Office.enact(self, reference: Str, changes: [Text], new_categories: [Text] = []) {
+pub fn Office.enact(self, reference: Str, changes: List<Text>, new_categories: List<Text>? = none) {
   id = @amend(reference, changes, new_categories).int_at("id")
   expect reply_to_amendment(@oz.client, id, "approve").text_at("status") == "approved"
 }

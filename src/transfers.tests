@@ -3,7 +3,7 @@ import server/db { Db }
 import server/scenarios
 import server/test_db
 import ./scene {
-  add_award, add_person, balances, office, operator, reply, transfer_json, with_server,
+  add_person, balances, office, add_award, operator, reply, transfer_json, with_server,
 }
 
 with scenarios
@@ -91,7 +91,7 @@ test "transfers are listed by award and status, and an officer sees only their o
     other = add_award(at.ann, pat)
     _ = at.send("salaries", "travel", "10000")
     _ = at.send("salaries", "travel", "1")
-    elsewhere = at.ann.client.post("{other}/transfers", transfer_json("salaries", "travel", "1"))
+    elsewhere = other.send("salaries", "travel", "1")
     expect elsewhere.text_at("status") == "applied"
 
     expect at.ann.client.get("/transfers").int_at("items.size") == 3
