@@ -24,7 +24,7 @@ pub fn add_routes(edit router: http.Router<Text>) {
     group.query("GET /amendments/:id", show_amendment)
     group.change("POST /awards/:award_id/amendments", record_amendment)
     group.change("POST /amendments/:id/reply", record_reply)
-    group.change("POST /amendments/:id/withdraw", withdraw)
+    group.change("POST /amendments/:id/withdraw", record_withdrawal)
   })
 }
 
@@ -158,7 +158,12 @@ fn record_reply(officer: Officer, edit tx: Tx, id: Int, new: NewReply) -> Amendm
   show_amendment(officer.viewer(), edit tx, id)
 }
 
-fn withdraw(administrator: Administrator, edit tx: Tx, id: Int, body: http.Body) -> AmendmentView {
+fn record_withdrawal(
+  administrator: Administrator,
+  edit tx: Tx,
+  id: Int,
+  body: http.Body,
+) -> AmendmentView {
   fields.require_no_fields(body)
   award_id = show_amendment(administrator.viewer(), edit tx, id).award_id
   _ = ledger.update(edit tx, administrator.author(), award_id, (budget, by, now) => {

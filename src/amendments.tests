@@ -5,8 +5,8 @@ import server/scenarios { Reply, becomes_true, checkpoint, last_as_reply, set_pe
 import server/test_db
 import ./database
 import ./scene {
-  Office, add_person, amendment_json, balances, categories_with_equipment, change, equal_categories,
-  new_category, office, add_award, operator, reply, reply_to_amendment, with_server,
+  Office, add_award, add_person, amendment_json, balances, categories_with_equipment, change,
+  equal_categories, new_category, office, operator, reply, shows, with_server, withdraw,
 }
 
 with scenarios
@@ -130,7 +130,7 @@ fn categories(at: Office) -> List<Text> {
 fn refusal(answer: Reply) -> Text { "{answer.status()} {answer.text_at("code")}" }
 
 fn status_of(at: Office, transfer_id: Int) -> Text {
-  at.ann.client.get("/transfers/{transfer_id}").text_at("status")
+  at.show(:transfer(transfer_id)).text_at("status")
 }
 
 // Transfer 1 is applied, and 2 waits.
@@ -151,16 +151,16 @@ fn record_a_supplement(at: Office, other_officer: scene.Person) {
   expect refusal(at.amend("Mod 2", [change("travel", "1")])) == "409 amendment_pending"
 
   expect other_officer.client.get("/amendments/1").status() == 404
-  expect reply_to_amendment(other_officer.client, 1, "approve").status() == 404
+  expect reply(other_officer.client, :amendment(1), "approve").status() == 404
   expect other_officer.client.get("/amendments").int_at("items.size") == 0
-  expect reply_to_amendment(at.ann.client, 1, "approve").status() == 403
+  expect reply(at.ann.client, :amendment(1), "approve").status() == 403
 }
 
 fn approve_the_supplement(at: Office) {
-  approved = reply_to_amendment(at.oz.client, 1, "approve")
+  approved = reply(at.oz.client, :amendment(1), "approve")
   expect approved.text_at("status") == "approved" and approved.int_at("closed_by") == at.oz.id
   expect approved.is_time_near("closed_at", 0s)
-  expect refusal(reply_to_amendment(at.oz.client, 1, "approve")) == "409 not_pending"
+  expect refusal(reply(at.oz.client, :amendment(1), "approve")) == "409 not_pending"
   expect totals(at) == "150000.00 100000.00 15000.00 8000.00"
   expect categories(at) == [
     "equipment 0.00 15000.00 15000.00 0.00",
@@ -181,8 +181,8 @@ fn withdraw_a_cut(at: Office) {
   expect categories(at)[2] == "salaries 85000.00 30000.00 100000.00 100000.00"
   expect refusal(at.send("salaries", "travel", "0.01")) == "409 insufficient_funds"
 
-  expect at.oz.client.post("/amendments/2/withdraw", "").status() == 403
-  withdrawn = at.ann.client.post("/amendments/2/withdraw", "")
+  expect withdraw(at.oz.client, :amendment(2)).status() == 403
+  withdrawn = withdraw(at.ann.client, :amendment(2))
   expect withdrawn.text_at("status") == "withdrawn" and withdrawn.int_at("closed_by") == at.ann.id
   expect categories(at)[2] == "salaries 85000.00 30000.00 100000.00 4000.00"
 }
@@ -195,7 +195,7 @@ fn approve_a_cut(at: Office) {
   expect status_of(at, 1) == "applied" and status_of(at, 3) == "applied"
 
   expect at.send("travel", "salaries", "0.01").text_at("status") == "pending"
-  expect reply(at.oz.client, 2, "approve").status() == 200
+  expect reply(at.oz.client, :transfer(2), "approve").status() == 200
   expect categories(at)[2..]
     == ["salaries 85000.00 -10000.00 56000.00 0.00", "travel 5000.00 0.00 17000.00 0.01"]
   expect totals(at) == "90000.00 100000.00 9000.00 19000.00"
@@ -217,24 +217,22 @@ fn try_wrong_amendments(at: Office) {
   expect at.ann.client.get("/amendments").int_at("items.size") == 3
 }
 
-fn mail_has(at: Office, field: Str) -> Bool { at.ann.client.get("/amendments/4").contains(field) }
-
 fn deny_under_a_new_officer(at: Office, yan: scene.Person) {
   wait(10s)
   since = checkpoint()
   stipends = new_category("stipends", "0", is_restricted: true)
   expect at.amend("Mod 3", [change("travel", "-1000")], [stipends]).int_at("id") == 4
-  expect becomes_true(20s, () => mail_has(at, "asked_at"))
+  expect becomes_true(20s, () => shows(at, :amendment(4)) == :asked)
   expect last_as_reply(since.outgoing_calls("MAIL")).contains("Change of -1,000.00 to: travel")
 
   set_peer("smtp", :status(550))
   expect scene.name_officer(at, yan.id).status() == 204
-  expect becomes_true(1m, () => mail_has(at, "mail_refused_at")) and not mail_has(at, "asked_at")
+  expect becomes_true(1m, () => shows(at, :amendment(4)) == :refused)
   expect since.was_logged("amendment 4: the mail was refused")
   expect at.oz.client.get("/amendments/4").status() == 404
-  expect reply_to_amendment(at.oz.client, 4, "approve").status() == 404
+  expect reply(at.oz.client, :amendment(4), "approve").status() == 404
 
-  denied = yan.client.post("/amendments/4/reply", `{"decision":"deny","note":"Not this year."}`)
+  denied = reply(yan.client, :amendment(4), "deny", note: "Not this year.")
   expect denied.text_at("status") == "denied" and denied.text_at("closed_note") == "Not this year."
   expect yan.client.get("/amendments/4").body == denied.body
   expect totals(at) == "90000.00 100000.00 9000.00 19000.00"
@@ -268,7 +266,7 @@ test "an award can be cut to one cent, and a repeated request is recorded once" 
     expect at.ann.client.get("/amendments").int_at("items.size") == 1
 
     oz = at.oz.client.with_header("idempotency-key", "yes")
-    for _ in 0..2 { expect reply_to_amendment(oz, 1, "approve").status() == 200 }
+    for _ in 0..2 { expect reply(oz, :amendment(1), "approve").status() == 200 }
     expect totals(at) == "0.01 100.00 0.00 0.00"
   })
 }
@@ -284,7 +282,7 @@ test "an award may reach 200 categories and 100 amendments, and no more" {
     busy = add_award(at.ann, at.oz, equal_categories(["salaries"], 100))
     for _ in 0..100 {
       id = busy.amend("Mod 1", [change("salaries", "1")]).int_at("id")
-      expect at.ann.client.post("/amendments/{id}/withdraw", "").status() == 200
+      expect withdraw(at.ann.client, :amendment(id)).status() == 200
     }
 
     expect refusal(busy.amend("Mod 1", [change("salaries", "1")])) == "409 too_many_amendments"
@@ -296,7 +294,8 @@ test "what a category has been given may pass the largest total, if it was moved
     (at, most) = (office(equal_categories(["salaries", "travel"], 100)), "999999999000")
     for round in 0..2 {
       at.enact("Supplement {round}", [change("salaries", most)])
-      _ = reply(at.oz.client, at.send("salaries", "travel", most).int_at("id"), "approve")
+      id = at.send("salaries", "travel", most).int_at("id")
+      _ = reply(at.oz.client, :transfer(id), "approve")
       at.enact("Cut {round}", [change("travel", "-{most}")])
     }
 
@@ -340,7 +339,7 @@ test "an award that was stored before amendments can be amended, even with twins
       [new_category("rent", "0")],
     )
     at.enact("Mod 2", [change("participants", "-101")])
-    expect reply(at.oz.client, 2, "approve").status() == 200
+    expect reply(at.oz.client, :transfer(2), "approve").status() == 200
     expect totals(at) == "902.00 1000.00 90.20 800.00"
     expect balances(at) == ["902.00", "0.00", "0.00"]
   })
@@ -357,7 +356,7 @@ fn restricted(at: Office) -> List<Text> {
 }
 
 fn answer(at: Office, recorded: Reply, decision: Str) {
-  expect reply_to_amendment(at.oz.client, recorded.int_at("id"), decision).status() == 200
+  expect reply(at.oz.client, :amendment(recorded.int_at("id")), decision).status() == 200
 }
 
 fn restrict_equipment(at: Office) {
@@ -385,7 +384,7 @@ fn restrict_equipment(at: Office) {
 
 fn withdraw_and_deny_a_restriction(at: Office) {
   id = at.amend("Mod 2", restrict: ["travel"]).int_at("id")
-  expect at.ann.client.post("/amendments/{id}/withdraw", "").json_at("restrict") == `["travel"]`
+  expect withdraw(at.ann.client, :amendment(id)).json_at("restrict") == `["travel"]`
   answer(at, at.amend("Mod 2", restrict: ["travel"]), "deny")
   expect restricted(at) == ["equipment", "participants"]
   expect at.send("salaries", "travel", "500").text_at("status") == "applied"
@@ -444,14 +443,14 @@ test "a restriction and a transfer into its category never wait together" {
     waiting = at.send("salaries", "travel", "20000").int_at("id")
     expect refusal(at.amend("Mod 1", restrict: ["travel"])) == "409 transfer_pending"
     expect_nothing_stored()
-    expect at.ann.client.post("/transfers/{waiting}/withdraw", "").status() == 200
+    expect withdraw(at.ann.client, :transfer(waiting)).status() == 200
 
     recorded = at.amend("Mod 1", restrict: ["travel"])
     expect refusal(at.send("salaries", "travel", "10000.01")) == "409 restriction_pending"
     expect at.send("participants", "salaries", "10000").text_at("status") == "applied"
     leaving = at.send("travel", "salaries", "1").int_at("id")
     answer(at, recorded, "approve")
-    expect reply(at.oz.client, leaving, "approve").status() == 200
+    expect reply(at.oz.client, :transfer(leaving), "approve").status() == 200
     expect balances(at) == ["0.00", "95001.00", "4999.00"]
   })
 }
@@ -501,7 +500,7 @@ fn send_a_notice_again(at: Office) {
   }
 
   id = at.amend("Mod 01", supplement).int_at("id")
-  expect at.ann.client.post("/amendments/{id}/withdraw", "").status() == 200
+  expect withdraw(at.ann.client, :amendment(id)).status() == 200
   again = at.amend("MOD 01", supplement)
   expect again.status() == 201 and again.text_at("reference") == "MOD 01"
   answer(at, again, "deny")
@@ -527,7 +526,7 @@ fn try_to_beat_a_restriction(at: Office) -> Int {
 }
 
 fn withdraw_and_then_restrict(at: Office, id: Int) {
-  expect at.ann.client.post("/amendments/{id}/withdraw", "").status() == 200
+  expect withdraw(at.ann.client, :amendment(id)).status() == 200
   expect at.send("salaries", "equipment", "500").text_at("status") == "applied"
   answer(at, at.amend("Mod 2", restrict: ["equipment"]), "approve")
   expect restricted(at) == ["equipment", "participants"]
@@ -546,10 +545,9 @@ fn withdraw_and_then_restrict(at: Office, id: Int) {
 fn expect_refused_everywhere(at: Office, pending_id: Int, text: Str) {
   ann = at.ann.client
   (amendments, dollar) = ("{at.award}/amendments", [change("travel", "1")])
-  approval = json.object().put("decision", "approve").put("note", text).finish()
   answers = [
     ann.post("{at.award}/transfers", scene.transfer_json("salaries", "travel", "1", text)),
-    at.oz.client.post("/transfers/{pending_id}/reply", approval),
+    reply(at.oz.client, :transfer(pending_id), "approve", note: text),
     ann.post(amendments, amendment_json(text, dollar, [])),
     ann.post(amendments, amendment_json("Mod 3", dollar, justification: text)),
     ann.post(amendments, amendment_json("Mod 3", [], [new_category(text, "1")])),
@@ -581,15 +579,15 @@ fn send_blank_texts(at: Office) -> Int {
 
 fn withdraw_with_a_note(at: Office, transfer_id: Int) {
   (ann, note) = (at.ann.client, `{"note":"Entered twice."}`)
-  expect ann.post("/transfers/{transfer_id}/withdraw", note).status() == 400
+  expect withdraw(ann, :transfer(transfer_id), note).status() == 400
   expect status_of(at, transfer_id) == "pending"
   expect categories(at)[2] == "salaries 80000.00 0.00 79498.00 12000.00"
-  expect ann.post("/transfers/{transfer_id}/withdraw", `{}`).status() == 200
+  expect withdraw(ann, :transfer(transfer_id), `{}`).status() == 200
   expect categories(at)[2] == "salaries 80000.00 0.00 79498.00 0.00"
 
   id = at.amend("Mod 3", [change("travel", "1")]).int_at("id")
-  expect ann.post("/amendments/{id}/withdraw", note).status() == 400
-  expect ann.post("/amendments/{id}/withdraw", "").status() == 200
+  expect withdraw(ann, :amendment(id), note).status() == 400
+  expect withdraw(ann, :amendment(id)).status() == 200
 }
 
 fn mistype_filters(at: Office) {
@@ -658,7 +656,7 @@ fn with_stored_office(rows: Sql, steps: fn(Office)) {
 
 test "stored slips: references that look alike still show, and the one that waits is approved" {
   with_stored_office(stored_references, at => {
-    expect reply_to_amendment(at.oz.client, 3, "approve").status() == 200
+    expect reply(at.oz.client, :amendment(3), "approve").status() == 200
     listed = at.oz.client.get("/amendments")
     for index, reference in ["Mod 1", "mod 1", "MOD 1"] {
       expect listed.text_at("items.{index}.reference") == reference
@@ -690,7 +688,7 @@ const stored_leak: Sql = """
 
 test "stored slips: a transfer that beat a restriction stands, and the restriction is approved" {
   with_stored_office(stored_leak, at => {
-    expect reply_to_amendment(at.oz.client, 1, "approve").status() == 200
+    expect reply(at.oz.client, :amendment(1), "approve").status() == 200
     expect restricted(at) == ["equipment"] and status_of(at, 1) == "applied"
     expect categories(at)[0] == "equipment 5000.00 0.00 15000.00 0.00"
   })
@@ -717,7 +715,7 @@ test "stored slips: blank texts are still shown and mailed, and a blank category
 
     expect scene.name_officer(at, at.oz.id).status() == 204
     expect becomes_true(20s, () => since.outgoing_calls("MAIL oz@example.org").size == 1)
-    expect reply(at.oz.client, 1, "approve").text_at("status") == "approved"
+    expect reply(at.oz.client, :transfer(1), "approve").text_at("status") == "approved"
     expect at.send("salaries", blank, "1").status() == 201
     at.enact("Mod 1", [change(blank, "4000")])
     expect categories(at)[1] == "{blank} 5000.00 4000.00 21000.00 0.00"

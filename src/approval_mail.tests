@@ -1,4 +1,3 @@
-import json
 import keys
 import tasks
 import server/scenarios {
@@ -7,14 +6,12 @@ import server/scenarios {
 }
 import server/db { Db }
 import server/test_db
-import ./scene { Office, change, new_category, office, transfer_json, with_server }
+import ./scene {
+  Office, Shows, change, new_category, office, reply, shows, transfer_json, with_server, withdraw,
+}
 
 with scenarios
 with Keys, keys.KeyChecks = scene.test_keys()
-
-fn was_asked(at: Office, id: Int) -> Bool {
-  at.ann.client.get("/transfers/{id}").contains("asked_at")
-}
 
 test "the officer gets one mail for a pending transfer, and none for any other" {
   with_server(() => {
@@ -24,9 +21,9 @@ test "the officer gets one mail for a pending transfer, and none for any other" 
     body = transfer_json("salaries", "travel", "12345.60", "A boat\rfor\tPalau.\r\nÇa presse.")
     id = at.ann.client.post("{at.award}/transfers", body).int_at("id")
 
-    expect becomes_true(20s, () => was_asked(at, id))
+    expect becomes_true(20s, () => shows(at, :transfer(id)) == :asked)
     expect consistently(1m, () => since.outgoing_calls("MAIL").size == 1)
-    expect not was_asked(at, applied)
+    expect shows(at, :transfer(applied)) != :asked
 
     sent = last_as_reply(since.outgoing_calls("MAIL oz@example.org"))
     expect sent.header("subject") == "Approval needed for transfer {id}: Coral reefs"
@@ -50,18 +47,18 @@ test "a request outlasts a restart and days with no relay, unless it was withdra
     set_peer("smtp", :down)
     id = at.send("salaries", "travel", "20000").int_at("id")
     withdrawn = at.send("salaries", "travel", "30000").int_at("id")
-    expect at.ann.client.post("/transfers/{withdrawn}/withdraw", "").status() == 200
+    expect withdraw(at.ann.client, :transfer(withdrawn)).status() == 200
 
     kill()
     wait(day * 5)
     start([])
     wait(1m)
-    expect not was_asked(at, id)
+    expect shows(at, :transfer(id)) != :asked
 
     set_peer("smtp", :ok)
-    expect becomes_true(15m, () => was_asked(at, id))
+    expect becomes_true(15m, () => shows(at, :transfer(id)) == :asked)
     expect consistently(1m, () => since.outgoing_calls("MAIL").size == 1)
-    expect not was_asked(at, withdrawn)
+    expect shows(at, :transfer(withdrawn)) != :asked
   })
 }
 
@@ -76,7 +73,7 @@ test "the longest and oddest texts still make a mail that the relay takes" {
     body = transfer_json("salaries", "travel", "20000", prose)
     id = at.ann.client.post("/awards/{award.int_at("id")}/transfers", body).int_at("id")
 
-    expect becomes_true(20s, () => was_asked(at, id))
+    expect becomes_true(20s, () => shows(at, :transfer(id)) == :asked)
     expect last_as_reply(since.outgoing_calls("MAIL pat@example.org")).contains(prose)
   })
 }
@@ -87,21 +84,24 @@ test "a mail that the relay refuses for good is given up, until the officer is n
     set_peer("smtp", :status(550))
     id = at.send("salaries", "travel", "20000").int_at("id")
     answered = at.send("salaries", "travel", "30000").int_at("id")
-    expect becomes_true(1m, () => shows(at, id) == :refused and shows(at, answered) == :refused)
+    expect becomes_true(
+      1m,
+      () => shows(at, :transfer(id)) == :refused and shows(at, :transfer(answered)) == :refused,
+    )
     expect test_db.rows("select id from st_jobs").is_empty()
     expect since.was_logged("transfer {id}: the mail was refused (550 at recipients)")
 
     // A later request isn't held up, and these two aren't tried again.
     set_peer("smtp", :ok)
     later = at.send("salaries", "travel", "11000").int_at("id")
-    expect becomes_true(20s, () => was_asked(at, later))
+    expect becomes_true(20s, () => shows(at, :transfer(later)) == :asked)
     wait(1h, jumps: 10)
-    expect since.outgoing_calls("MAIL").size == 1 and not was_asked(at, id)
-    expect scene.reply(at.oz.client, answered, "approve").text_at("status") == "approved"
+    expect since.outgoing_calls("MAIL").size == 1 and shows(at, :transfer(id)) != :asked
+    expect reply(at.oz.client, :transfer(answered), "approve").text_at("status") == "approved"
 
     expect scene.name_officer(at, at.oz.id).status() == 204
-    expect becomes_true(20s, () => was_asked(at, id))
-    expect not was_asked(at, answered)
+    expect becomes_true(20s, () => shows(at, :transfer(id)) == :asked)
+    expect shows(at, :transfer(answered)) != :asked
   })
 }
 
@@ -110,9 +110,9 @@ test "a mail that the relay only puts off is tried again" {
     at = office()
     set_peer("smtp", :status(451))
     id = at.send("salaries", "travel", "20000").int_at("id")
-    expect consistently(1m, () => not was_asked(at, id))
+    expect consistently(1m, () => shows(at, :transfer(id)) != :asked)
     set_peer("smtp", :ok)
-    expect becomes_true(15m, () => was_asked(at, id))
+    expect becomes_true(15m, () => shows(at, :transfer(id)) == :asked)
   })
 }
 
@@ -126,7 +126,8 @@ test "a mail that's still waiting goes once to the new officer, and not to the o
 
     set_peer("smtp", :ok)
     expect becomes_true(15m, () => test_db.rows("select id from st_jobs").is_empty())
-    expect was_asked(at, id) and since.outgoing_calls("MAIL pat@example.org").size == 1
+    expect shows(at, :transfer(id)) == :asked
+      and since.outgoing_calls("MAIL pat@example.org").size == 1
     expect since.outgoing_calls("MAIL oz@example.org").is_empty()
   })
 }
@@ -149,7 +150,7 @@ test "after an outage, each pending transfer gets one mail, to its award's offic
       match event {
         :send => pending.push(at.send("salaries", "travel", "11000").int_at("id"))
         :withdraw_last => if pending.pop() is some(id) {
-          expect at.ann.client.post("/transfers/{id}/withdraw", "").status() == 200
+          expect withdraw(at.ann.client, :transfer(id)).status() == 200
         }
         :name_oz | :name_pat => {
           officer = if event is :name_oz { "oz" } else { "pat" }
@@ -172,19 +173,6 @@ test "after an outage, each pending transfer gets one mail, to its award's offic
 
 // ## What a transfer shows of its mail
 
-type Shows = neither | asked | refused
-
-fn shown_by(transfer: json.Node) -> Shows {
-  (asked_at, refused_at) =
-    (transfer.at("asked_at").opt_text(), transfer.at("mail_refused_at").opt_text())
-  expect asked_at is none or refused_at is none
-  if asked_at is not none { :asked } else if refused_at is not none { :refused } else { :neither }
-}
-
-fn body_of(at: Office, id: Int) -> Text { at.ann.client.get("/transfers/{id}").body }
-
-fn shows(at: Office, id: Int) -> Shows { shown_by(json.parse(body_of(at, id)).root()) }
-
 // Oz is the first officer. The relay refuses whenever the mail is for Yan.
 test "a transfer shows whether its present officer was reached" {
   with_server(() => {
@@ -192,29 +180,33 @@ test "a transfer shows whether its present officer was reached" {
       (office(), scene.add_person("yan", "officer"), scene.add_person("zoe", "officer"))
     first = at.send("salaries", "travel", "20000").int_at("id")
     denied = at.send("salaries", "travel", "20000").int_at("id")
-    expect becomes_true(20s, () => shows(at, first) == :asked and shows(at, denied) == :asked)
-    as_denied = scene.reply(at.oz.client, denied, "deny").body
+    expect becomes_true(
+      20s,
+      () => shows(at, :transfer(first)) == :asked and shows(at, :transfer(denied)) == :asked,
+    )
+    as_denied = reply(at.oz.client, :transfer(denied), "deny").body
 
     // Naming an officer clears a pending transfer at once, and a relay that's down sets nothing.
     set_peer("smtp", :down)
     expect scene.name_officer(at, yan.id).status() == 204
-    expect shows(at, first) == :neither
-    expect consistently(2m, () => shows(at, first) == :neither)
-    expect body_of(at, denied) == as_denied
+    expect shows(at, :transfer(first)) == :neither
+    expect consistently(2m, () => shows(at, :transfer(first)) == :neither)
+    expect at.show(:transfer(denied)).body == as_denied
 
     // A refusal is shown, and the money stays held.
     set_peer("smtp", :status(550))
-    expect becomes_true(15m, () => shows(at, first) == :refused)
+    expect becomes_true(15m, () => shows(at, :transfer(first)) == :refused)
     listed = at.ann.client.get("/transfers?status=pending")
-    expect listed.int_at("items.size") == 1 and listed.json_at("items.0") == body_of(at, first)
+    expect listed.int_at("items.size") == 1
+      and listed.json_at("items.0") == at.show(:transfer(first)).body
     award = at.ann.client.get(at.award)
     expect award.json_at("categories.1.balance") == "85000.00"
     expect award.json_at("categories.1.held") == "20000.00"
 
     // The officer can still reply, and the closed transfer keeps its refusal.
     approved = at.send("salaries", "travel", "15000").int_at("id")
-    expect becomes_true(20s, () => shows(at, approved) == :refused)
-    as_approved = scene.reply(yan.client, approved, "approve")
+    expect becomes_true(20s, () => shows(at, :transfer(approved)) == :refused)
+    as_approved = reply(yan.client, :transfer(approved), "approve")
     expect as_approved.text_at("status") == "approved"
     expect as_approved.is_time_near("mail_refused_at", 0s)
     expect scene.balances(at) == ["10000.00", "70000.00", "20000.00"]
@@ -222,24 +214,25 @@ test "a transfer shows whether its present officer was reached" {
     set_peer("smtp", :ok)
     since = checkpoint()
     expect scene.name_officer(at, zoe.id).status() == 204
-    expect becomes_true(20s, () => shows(at, first) == :asked)
-    expect at.ann.client.get("/transfers/{first}").is_time_near("asked_at", 0s)
+    expect becomes_true(20s, () => shows(at, :transfer(first)) == :asked)
+    expect at.show(:transfer(first)).is_time_near("asked_at", 0s)
     expect since.outgoing_calls("MAIL zoe@example.org").size == 1
-    expect body_of(at, approved) == as_approved.body
+    expect at.show(:transfer(approved)).body == as_approved.body
 
     // The relay has all of Zoe's mail when Yan is named, and then says that it's taken.
     set_peer("smtp", :slow(5s))
     overtaken = at.send("salaries", "travel", "1000").int_at("id")
     wait(2s)
-    expect shows(at, overtaken) == :neither
+    expect shows(at, :transfer(overtaken)) == :neither
     set_peer("smtp", :status(550))
     expect scene.name_officer(at, yan.id).status() == 204
     wait(10s)
     expect since.outgoing_calls("MAIL zoe@example.org").size == 2
-    expect shows(at, overtaken) == :refused
+    expect shows(at, :transfer(overtaken)) == :refused
 
-    withdrawn = at.ann.client.post("/transfers/{overtaken}/withdraw", "")
-    expect withdrawn.text_at("status") == "withdrawn" and shows(at, overtaken) == :refused
+    withdrawn = withdraw(at.ann.client, :transfer(overtaken))
+    expect withdrawn.text_at("status") == "withdrawn"
+      and shows(at, :transfer(overtaken)) == :refused
   })
 }
 
@@ -253,10 +246,10 @@ test "a stored transfer keeps an earlier officer's time only until its waiting m
       _ = db.execute("update transfer set asked_at = now()")
     }
 
-    expect consistently(10s, () => shows(at, id) == :asked)
+    expect consistently(10s, () => shows(at, :transfer(id)) == :asked)
     set_peer("smtp", :status(550))
     move_clock(10m)
-    expect becomes_true(15m, () => shows(at, id) == :refused)
+    expect becomes_true(15m, () => shows(at, :transfer(id)) == :refused)
   })
 }
 
@@ -306,9 +299,9 @@ test "a transfer shows the last word on its mail since the officer was named, an
         :deny_last | :withdraw_last => if edit model.last_where(transfer => transfer.is_pending)
             is some(last) {
           closed = if step is :deny_last {
-            scene.reply(officer.client, last.id, "deny")
+            reply(officer.client, :transfer(last.id), "deny")
           } else {
-            at.ann.client.post("/transfers/{last.id}/withdraw", "")
+            withdraw(at.ann.client, :transfer(last.id))
           }
 
           expect closed.status() == 200
@@ -325,14 +318,15 @@ test "a transfer shows the last word on its mail since the officer was named, an
 
       let_relay_answer(relay, edit model)
       for transfer in model {
-        expect shows(at, transfer.id) == transfer.shows
-        expect body_of(at, transfer.id).contains(`"status":"pending"`) == transfer.is_pending
+        expect shows(at, :transfer(transfer.id)) == transfer.shows
+        expect at.show(:transfer(transfer.id)).body.contains(`"status":"pending"`)
+          == transfer.is_pending
       }
 
       held = 11_000 * model.count(transfer => transfer.is_pending)
       expect at.ann.client.get(at.award).json_at("categories.1.held") == "{held}.00"
       expect scene.balances(at) == ["10000.00", "85000.00", "5000.00"]
-      expect shows(at, elsewhere) == :asked
+      expect shows(at, :transfer(elsewhere)) == :asked
     }
   })
 }
@@ -395,16 +389,16 @@ test "whenever the relay is slow, it's given a mail only if that's still true an
         :nothing => return
         :other_transfer => at.send("salaries", "travel", "1")
         :replaced => scene.name_officer(at, pat.id)
-        :approved => scene.reply(at.oz.client, id, "approve")
-        :denied => scene.reply(at.oz.client, id, "deny")
-        :withdrawn => at.ann.client.post("/transfers/{id}/withdraw", "")
+        :approved => reply(at.oz.client, :transfer(id), "approve")
+        :denied => reply(at.oz.client, :transfer(id), "deny")
+        :withdrawn => withdraw(at.ann.client, :transfer(id))
       }
 
       expect answer.status() < 300
     })
 
     is_wanted = change is :nothing | :other_transfer
-    expect (taken is not none) == is_wanted and was_asked(at, id) == is_wanted
+    expect (taken is not none) == is_wanted and (shows(at, :transfer(id)) == :asked) == is_wanted
 
     // The new officer's mail comes next, and one that was dropped isn't tried for ever.
     if change is :replaced {
@@ -434,7 +428,7 @@ test "the relay's codes, and not its words, decide whether a refusal is for good
     _ = write_bytes("relay", "{line}\r\n", 2s)
     close("relay")
     wait(10s)
-    expect shows(at, id) == if is_for_good { :refused } else { :neither }
+    expect shows(at, :transfer(id)) == if is_for_good { :refused } else { :neither }
     expect test_db.rows("select id from st_jobs").is_empty() == is_for_good
   })
 }
@@ -473,7 +467,7 @@ test "the answer to an earlier mail never shows once the officer is named, howev
     )
 
     expect named.status() == 204
-    expect consistently(2s, () => shows(at, id) == :neither)
+    expect consistently(2s, () => shows(at, :transfer(id)) == :neither)
   })
 }
 
@@ -482,22 +476,18 @@ test "the relay's answer is still shown if the transfer was closed while it had 
     (at, verdict) = (office(), each(Shows.asked, Shows.refused))
     id = at.send("salaries", "travel", "20000").int_at("id")
     line = hold_verdict(verdict)
-    expect scene.reply(at.oz.client, id, "approve").status() == 200
+    expect reply(at.oz.client, :transfer(id), "approve").status() == 200
     _ = write_bytes("relay", line, 2s)
     close("relay")
 
-    expect becomes_true(20s, () => shows(at, id) == verdict)
-    expect at.ann.client.get("/transfers/{id}").text_at("status") == "approved"
+    expect becomes_true(20s, () => shows(at, :transfer(id)) == verdict)
+    expect at.show(:transfer(id)).text_at("status") == "approved"
     expect scene.balances(at) == ["10000.00", "65000.00", "25000.00"]
   })
 }
 
 // ## Amendments
 // Their mail shares its queue and its sending with the transfers', and even their ids.
-
-fn amendment_shows(at: Office, id: Int) -> Shows {
-  shown_by(json.parse(at.ann.client.get("/amendments/{id}").body).root())
-}
 
 test "the officer gets one mail for an amendment, with all that it would change" {
   with_server(() => {
@@ -511,9 +501,9 @@ test "the officer gets one mail for an amendment, with all that it would change"
     )
 
     id = at.ann.client.post("{at.award}/amendments", body).int_at("id")
-    expect becomes_true(20s, () => amendment_shows(at, id) == :asked)
+    expect becomes_true(20s, () => shows(at, :amendment(id)) == :asked)
     expect consistently(1m, () => since.outgoing_calls("MAIL").size == 1)
-    expect id == applied and not was_asked(at, applied)
+    expect id == applied and shows(at, :transfer(applied)) != :asked
 
     sent = last_as_reply(since.outgoing_calls("MAIL oz@example.org"))
     expect sent.header("subject") == "Approval needed for amendment {id}: Coral reefs"
@@ -541,14 +531,14 @@ test "a transfer's mail says so if the total has been amended since it was recor
     wait(10s)
     var since = checkpoint()
     id = at.send("salaries", "travel", "20000").int_at("id")
-    expect becomes_true(20s, () => was_asked(at, id))
+    expect becomes_true(20s, () => shows(at, :transfer(id)) == :asked)
     expect last_as_reply(since.outgoing_calls("MAIL")).contains("This transfer would leave")
 
     at.enact("Mod 2", [change("travel", "899999")])
     wait(10s)
     since = checkpoint()
     expect scene.name_officer(at, at.oz.id).status() == 204
-    expect becomes_true(20s, () => was_asked(at, id))
+    expect becomes_true(20s, () => shows(at, :transfer(id)) == :asked)
     sent = last_as_reply(since.outgoing_calls("MAIL"))
     expect sent.contains("has been amended since") and sent.contains("(total 1,000,000.00)")
     expect since.outgoing_calls("MAIL").size == 1
@@ -565,9 +555,9 @@ test "an amendment's mail is dropped if it's closed or has a new officer before 
         :nothing => return
         :other_transfer => at.send("salaries", "travel", "1")
         :replaced => scene.name_officer(at, pat.id)
-        :approved => scene.reply_to_amendment(at.oz.client, id, "approve")
-        :denied => scene.reply_to_amendment(at.oz.client, id, "deny")
-        :withdrawn => at.ann.client.post("/amendments/{id}/withdraw", "")
+        :approved => reply(at.oz.client, :amendment(id), "approve")
+        :denied => reply(at.oz.client, :amendment(id), "deny")
+        :withdrawn => withdraw(at.ann.client, :amendment(id))
       }
 
       expect answer.status() < 300
@@ -575,7 +565,7 @@ test "an amendment's mail is dropped if it's closed or has a new officer before 
 
     is_wanted = event is :nothing | :other_transfer
     expect (taken is not none) == is_wanted
-    expect amendment_shows(at, id) == if is_wanted { :asked } else { :neither }
+    expect shows(at, :amendment(id)) == if is_wanted { :asked } else { :neither }
     if event is :replaced {
       next = take_mail(0, () => {}) else ""
       expect next.contains("RCPT TO:<pat@example.org>")
@@ -591,24 +581,27 @@ test "naming an officer asks again about their pending amendment, and leaves the
     other = scene.add_award(at.ann, at.oz)
     elsewhere = other.amend("Mod 1", [change("travel", "1")]).int_at("id")
     denied = at.amend("Mod 1", [change("travel", "1")]).int_at("id")
-    expect becomes_true(20s, () => [elsewhere, denied].all(id => amendment_shows(at, id) == :asked))
-    _ = scene.reply_to_amendment(at.oz.client, denied, "deny")
+    expect becomes_true(
+      20s,
+      () => [elsewhere, denied].all(id => shows(at, :amendment(id)) == :asked),
+    )
+    _ = reply(at.oz.client, :amendment(denied), "deny")
 
     (relay, verdict) = each((Relay.takes, Shows.asked), (Relay.refuses, Shows.refused))
     set_peer("smtp", relay.response, optional: true)
     id = at.amend("Mod 1", [change("travel", "1")]).int_at("id")
-    expect becomes_true(20s, () => amendment_shows(at, id) == verdict)
+    expect becomes_true(20s, () => shows(at, :amendment(id)) == verdict)
 
     since = checkpoint()
     set_peer("smtp", :down)
     for officer in [at.oz, pat] { expect scene.name_officer(at, officer.id).status() == 204 }
-    expect amendment_shows(at, id) == :neither
-    expect [elsewhere, denied].all(kept => amendment_shows(at, kept) == :asked)
+    expect shows(at, :amendment(id)) == :neither
+    expect [elsewhere, denied].all(kept => shows(at, :amendment(kept)) == :asked)
 
     wait(10s)
     set_peer("smtp", :ok)
     expect becomes_true(15m, () => test_db.rows("select id from st_jobs").is_empty())
-    expect amendment_shows(at, id) == :asked and since.outgoing_calls("MAIL").size == 1
+    expect shows(at, :amendment(id)) == :asked and since.outgoing_calls("MAIL").size == 1
     expect since.outgoing_calls("MAIL pat@example.org").size == 1
   })
 }
@@ -620,7 +613,7 @@ test "the answer to an amendment's earlier mail never shows once the officer is 
     line = hold_verdict(each(Shows.asked, Shows.refused))
     expect scene.name_officer(at, at.oz.id).status() == 204
     _ = write_bytes("relay", line, 100ms)
-    expect consistently(2s, () => amendment_shows(at, id) == :neither)
+    expect consistently(2s, () => shows(at, :amendment(id)) == :neither)
   })
 }
 
@@ -629,7 +622,7 @@ test "the longest amendment still makes a mail that the relay takes" {
     (at, since) = (office(), checkpoint())
     names = List.filled_by(197, index => "{"🐟".repeat(197)}{index}")
     id = at.amend("=?".repeat(100), [], names.map(name => new_category(name, "1"))).int_at("id")
-    expect becomes_true(20s, () => amendment_shows(at, id) == :asked)
+    expect becomes_true(20s, () => shows(at, :amendment(id)) == :asked)
     lines = last_as_reply(since.outgoing_calls("MAIL")).body.lines().map(line => copy line)
     expect names.all(name => lines.has("New category of 1.00: {name}"))
   })
@@ -641,7 +634,7 @@ test "an amendment's one mail names each category that would be restricted, and 
     changes: List<Text> = if each(false, true) { [change("travel", "1")] } else { [] }
     names: List<Text> = if each(false, true) { ["travel", "salaries"] } else { ["salaries"] }
     id = at.amend("Mod 1", changes, restrict: names).int_at("id")
-    expect becomes_true(20s, () => amendment_shows(at, id) == :asked)
+    expect becomes_true(20s, () => shows(at, :amendment(id)) == :asked)
     expect consistently(1m, () => since.outgoing_calls("MAIL").size == 1)
 
     sent = last_as_reply(since.outgoing_calls("MAIL oz@example.org"))

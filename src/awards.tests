@@ -5,7 +5,7 @@ import server/db { Db }
 import server/scenarios { anonymous, becomes_true, checkpoint, consistently, wait }
 import server/test_db
 import ./scene {
-  Opening, add_person, award_json, equal_categories, office, add_award, operator, reply,
+  Opening, add_award, add_person, award_json, equal_categories, office, operator, reply,
   with_server,
 }
 
@@ -144,7 +144,7 @@ test "a new officer takes over the pending transfers, and the last one loses the
     (at, pat) = (office(), add_person("pat", "officer"))
     denied = at.send("salaries", "travel", "20000").int_at("id")
     pending = at.send("salaries", "travel", "30000").int_at("id")
-    expect reply(at.oz.client, denied, "deny").status() == 200
+    expect reply(at.oz.client, :transfer(denied), "deny").status() == 200
     wait(10s)
 
     (path, since) = ("{at.award}/officer", checkpoint())
@@ -158,8 +158,8 @@ test "a new officer takes over the pending transfers, and the last one loses the
     expect becomes_true(20s, () => since.outgoing_calls("MAIL pat@example.org").size == 1)
     expect consistently(20s, () => since.outgoing_calls("MAIL").size == 1)
     expect at.oz.client.get(at.award).status() == 404
-    expect reply(at.oz.client, pending, "approve").status() == 404
-    expect reply(pat.client, pending, "approve").int_at("closed_by") == pat.id
+    expect reply(at.oz.client, :transfer(pending), "approve").status() == 404
+    expect reply(pat.client, :transfer(pending), "approve").int_at("closed_by") == pat.id
     expect pat.client.get("/transfers/{denied}").int_at("closed_by") == at.oz.id
   })
 }

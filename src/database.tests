@@ -5,7 +5,7 @@ import server/db { Db }
 import server/scenarios
 import server/test_db
 import ./budget { Usd }
-import ./scene { Office, balances, change, new_category, office, reply, with_server }
+import ./scene { Office, balances, change, new_category, office, reply, with_server, withdraw }
 
 with scenarios
 with Keys, keys.KeyChecks = scene.test_keys()
@@ -37,7 +37,7 @@ test "the database refuses a transfer with no justification, and a text that's r
   with_server(() => {
     at = office()
     id = at.send("salaries", "travel", "20000").int_at("id")
-    _ = at.oz.client.post("/transfers/{id}/reply", `{"decision":"deny","note":"No."}`)
+    _ = reply(at.oz.client, :transfer(id), "deny", note: "No.")
 
     expect refusal_of(["update transfer set justification = 'Other.'"]).contains("texts_are_final")
     expect refusal_of(["update transfer set closed_note = null"]).contains("texts_are_final")
@@ -56,9 +56,9 @@ fn office_with_each_status() -> Office {
   at = office()
   _ = at.send("salaries", "travel", "1000")
   for _ in 0..4 { _ = at.send("salaries", "travel", "10000") }
-  _ = reply(at.oz.client, 3, "approve")
-  _ = reply(at.oz.client, 4, "deny")
-  _ = at.ann.client.post("/transfers/5/withdraw", "")
+  _ = reply(at.oz.client, :transfer(3), "approve")
+  _ = reply(at.oz.client, :transfer(4), "deny")
+  _ = withdraw(at.ann.client, :transfer(5))
   expect test_db.rows("select status from transfer order by id")
     == [["applied"], ["pending"], ["approved"], ["denied"], ["withdrawn"]]
   at
@@ -209,7 +209,7 @@ test "the database refuses a note that's added after its reply" {
 
     // The mail may be taken after the reply, and that's still recorded.
     expect refusal_of(["update transfer set asked_at = now() where id = 3"]) == ""
-    denied = at.oz.client.post("/transfers/2/reply", `{"decision":"deny","note":"No."}`)
+    denied = reply(at.oz.client, :transfer(2), "deny", note: "No.")
     expect denied.text_at("closed_note") == "No."
   })
 }
@@ -271,13 +271,10 @@ test "whatever transfers the database lets another program write, the award stil
 fn office_with_amendments() -> Office {
   at = office()
   at.enact("Mod 1", [change("travel", "1000")])
-  _ = scene.reply_to_amendment(
-    at.oz.client,
-    at.amend("Mod 2", [change("travel", "2")]).int_at("id"),
-    "deny",
-  )
+  _ = at.amend("Mod 2", [change("travel", "2")])
+  _ = reply(at.oz.client, :amendment(2), "deny")
   _ = at.amend("Mod 3", [change("travel", "3")])
-  _ = at.ann.client.post("/amendments/3/withdraw", "")
+  _ = withdraw(at.ann.client, :amendment(3))
   _ = at.amend("Mod 4", [change("salaries", "-80000")], [new_category("rent", "0")])
   expect test_db.rows("select status from amendment order by id")
     == [["approved"], ["denied"], ["withdrawn"], ["pending"]]
@@ -410,11 +407,8 @@ test "the database won't let a cut and a transfer hold the same money" {
 test "the database lets only an approved amendment restrict a category, and lifts no restriction" {
   with_server(() => {
     at = office()
-    _ = scene.reply_to_amendment(
-      at.oz.client,
-      at.amend("Mod 1", restrict: ["salaries"]).int_at("id"),
-      "deny",
-    )
+    _ = at.amend("Mod 1", restrict: ["salaries"])
+    _ = reply(at.oz.client, :amendment(1), "deny")
     _ = at.amend("Mod 1", restrict: ["travel"])
     expect_refused("category_is_fixed", [
       "update category set is_restricted = true where name = 'salaries'",
@@ -490,7 +484,7 @@ test "the database refuses even a small transfer into a category, until its rest
     _ = at.amend("Mod 1", restrict: ["travel"])
     transfer = [insert_transfer("travel", 0.01, "applied"), move_to_travel(0.01)]
     expect refusal_of(transfer).contains("new_transfer_meets_no_restriction")
-    _ = at.ann.client.post("/amendments/1/withdraw", "")
+    _ = withdraw(at.ann.client, :amendment(1))
     expect refusal_of(transfer) == ""
   })
 }

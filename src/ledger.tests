@@ -4,8 +4,8 @@ import tasks
 import time
 import server/scenarios { becomes_true, checkpoint, set_peer, wait }
 import ./scene {
-  add_person, award_json, balances, change, new_category, office, reply, reply_to_amendment,
-  transfer_json, with_server,
+  add_person, award_json, balances, change, new_category, office, reply, transfer_json, with_server,
+  withdraw,
 }
 
 with scenarios
@@ -35,13 +35,13 @@ test "when replies and a withdrawal race, one of them wins" {
     id = at.send("salaries", "travel", "20000").int_at("id")
     first = each(0..4)
     replies = tasks.map_index(4, index => match (first + index) % 4 {
-      0 | 1 => reply(at.oz.client, id, "approve")
-      2 => reply(at.oz.client, id, "deny")
-      else => at.ann.client.post("/transfers/{id}/withdraw", "")
+      0 | 1 => reply(at.oz.client, :transfer(id), "approve")
+      2 => reply(at.oz.client, :transfer(id), "deny")
+      else => withdraw(at.ann.client, :transfer(id))
     })
 
     expect replies.map(answer => answer.status()).sorted() == [200, 409, 409, 409]
-    status = at.ann.client.get("/transfers/{id}").text_at("status")
+    status = at.show(:transfer(id)).text_at("status")
     expect replies.any(answer => answer.status() == 200 and answer.text_at("status") == status)
     expect balances(at)[2] == if status == "approved" { "25000.00" } else { "5000.00" }
   })
@@ -60,7 +60,7 @@ test "an officer's reply that races their replacement counts in full or not at a
           if has_head_start { wait(1ms) }
           scene.name_officer(at, pat.id)
         },
-        () => reply(at.oz.client, id, "approve"),
+        () => reply(at.oz.client, :transfer(id), "approve"),
       )
     })
 
@@ -88,8 +88,8 @@ test "changes that race are dated in the order in which they took effect" {
     dated = tasks.map_index(changes.size, index => {
       answer = match changes[index] {
         :record => at.send("salaries", "travel", "1")
-        :approve | :deny => reply(at.oz.client, ids[index], changes[index].name)
-        :withdraw => at.ann.client.post("/transfers/{ids[index]}/withdraw", "")
+        :approve | :deny => reply(at.oz.client, :transfer(ids[index]), changes[index].name)
+        :withdraw => withdraw(at.ann.client, :transfer(ids[index]))
       }
 
       (
@@ -140,12 +140,12 @@ test "whatever fails, an approval and its money are saved together" {
   with_server(() => {
     at = office()
     id = at.send("salaries", "travel", "20000").int_at("id")
-    answer = simulate(() => reply(at.oz.client, id, "approve"))
+    answer = simulate(() => reply(at.oz.client, :transfer(id), "approve"))
 
-    if at.ann.client.get("/transfers/{id}").text_at("status") == "pending" {
+    if at.show(:transfer(id)).text_at("status") == "pending" {
       expect answer.end is not :status(200)
       expect balances(at) == ["10000.00", "85000.00", "5000.00"]
-      expect reply(at.oz.client, id, "approve").status() == 200
+      expect reply(at.oz.client, :transfer(id), "approve").status() == 200
     }
 
     expect balances(at) == ["10000.00", "65000.00", "25000.00"]
@@ -188,7 +188,7 @@ test "a transfer that races a cut's approval is judged by the total at its own t
     answers = tasks.map_index(2, index => {
       if index != first { wait(1ms) }
       if index == 0 {
-        reply_to_amendment(at.oz.client, id, "approve")
+        reply(at.oz.client, :amendment(id), "approve")
       } else {
         at.send("salaries", "travel", "8000")
       }
@@ -254,7 +254,7 @@ test "a transfer that races a restriction's approval is refused, whichever comes
     (approved, sent) = tasks.all(
       () => {
         if is_transfer_first { wait(1ms) }
-        reply_to_amendment(at.oz.client, id, "approve")
+        reply(at.oz.client, :amendment(id), "approve")
       },
       () => {
         if not is_transfer_first { wait(60ms) }
@@ -274,13 +274,13 @@ test "when replies to an amendment and its withdrawal race, one of them wins" {
     id = at.amend("Mod 1", [change("travel", "1000")]).int_at("id")
     first = each(0..4)
     replies = tasks.map_index(4, index => match (first + index) % 4 {
-      0 | 1 => reply_to_amendment(at.oz.client, id, "approve")
-      2 => reply_to_amendment(at.oz.client, id, "deny")
-      else => at.ann.client.post("/amendments/{id}/withdraw", "")
+      0 | 1 => reply(at.oz.client, :amendment(id), "approve")
+      2 => reply(at.oz.client, :amendment(id), "deny")
+      else => withdraw(at.ann.client, :amendment(id))
     })
 
     expect replies.map(answer => answer.status()).sorted() == [200, 409, 409, 409]
-    status = at.ann.client.get("/amendments/{id}").text_at("status")
+    status = at.show(:amendment(id)).text_at("status")
     expect replies.any(answer => answer.status() == 200 and answer.text_at("status") == status)
     expect balances(at)[2] == if status == "approved" { "6000.00" } else { "5000.00" }
   })
@@ -309,11 +309,11 @@ test "whatever fails, an amendment's approval and all of its lines are saved tog
       "salaries",
     ]).int_at("id")
     before = at.ann.client.get(at.award).body
-    answer = simulate(() => reply_to_amendment(at.oz.client, id, "approve"))
+    answer = simulate(() => reply(at.oz.client, :amendment(id), "approve"))
 
-    if at.ann.client.get("/amendments/{id}").text_at("status") == "pending" {
+    if at.show(:amendment(id)).text_at("status") == "pending" {
       expect answer.end is not :status(200) and at.ann.client.get(at.award).body == before
-      expect reply_to_amendment(at.oz.client, id, "approve").status() == 200
+      expect reply(at.oz.client, :amendment(id), "approve").status() == 200
     }
 
     award = at.ann.client.get(at.award)

@@ -4,7 +4,7 @@ import keys
 import server/access_test { Customer }
 import server/scenarios { TestClient, anonymous, checkpoint, kill, start, wait }
 import server/two_worlds
-import ./scene { Office, add_person, office, reply, with_server }
+import ./scene { Item, Office, add_person, office, reply, with_server, withdraw }
 
 with scenarios
 with Keys, keys.KeyChecks = scene.test_keys()
@@ -184,9 +184,9 @@ fn try_amendment(at: Office, edit model: Model, draft: Draft, typed: (Int, Spell
 fn end_amendment(at: Office, edit model: Model, ending: Ending) {
   id = model.amendments.size
   status = match ending {
-    :approved => scene.reply_to_amendment(at.oz.client, id, "approve").status()
-    :denied => scene.reply_to_amendment(at.oz.client, id, "deny").status()
-    :withdrawn => at.ann.client.post("/amendments/{id}/withdraw", "").status()
+    :approved => reply(at.oz.client, :amendment(id), "approve").status()
+    :denied => reply(at.oz.client, :amendment(id), "deny").status()
+    :withdrawn => withdraw(at.ann.client, :amendment(id)).status()
   }
 
   edit last = model.amendments.last() else {
@@ -214,15 +214,16 @@ test "the server agrees with a plain model" (actions: Actions) {
         }
         :approve(choice) => {
           id = model.pick(choice)
-          expect reply(at.oz.client, id, "approve").status() == model.close(id, "approved")
+          expect reply(at.oz.client, :transfer(id), "approve").status()
+            == model.close(id, "approved")
         }
         :deny(choice) => {
           id = model.pick(choice)
-          expect reply(at.oz.client, id, "deny").status() == model.close(id, "denied")
+          expect reply(at.oz.client, :transfer(id), "deny").status() == model.close(id, "denied")
         }
         :withdraw(choice) => {
           id = model.pick(choice)
-          withdrawn = at.ann.client.post("/transfers/{id}/withdraw", "")
+          withdrawn = withdraw(at.ann.client, :transfer(id))
           expect withdrawn.status() == model.close(id, "withdrawn")
         }
         :amend(draft) => try_amendment(at, edit model, draft)
@@ -324,7 +325,7 @@ test "every page keeps to the filter, and to what the caller may see" {
     for id in 1..=5 {
       award = Office { ..at, award: "/awards/{id}" }
       withdrawn = award.amend("Mod 1", [scene.change("travel", "1")]).int_at("id")
-      _ = at.ann.client.post("/amendments/{withdrawn}/withdraw", "")
+      _ = withdraw(at.ann.client, :amendment(withdrawn))
       _ = award.amend("Mod 1", [scene.change("travel", "1")])
     }
 
@@ -353,9 +354,7 @@ fn office_with_two_awards() -> Office {
       id = at.send("salaries", "travel", "20000").int_at("id")
       _ = at.amend("Mod 1", [scene.change("travel", "1")])
       if not is_withdrawn { continue }
-      for list in ["transfers", "amendments"] {
-        _ = at.ann.client.post("/{list}/{id}/withdraw", "")
-      }
+      for item in [Item.transfer(id), :amendment(id)] { _ = withdraw(at.ann.client, item) }
     }
   }
 
@@ -477,18 +476,19 @@ test "a withdrawal takes no body or an empty object, and any other changes nothi
       `{}{}`,
       "note=Twice.",
     ]
-    for list in ["/transfers", "/amendments"] {
+    for item in [Item.transfer(2), :amendment(2)] {
       for body in odd {
         for kind in [scenarios.BodyType.json, :form, :text] {
-          expect ann.post("{list}/2/withdraw", body, kind).status() == 400
+          expect ann.post("{item.path()}/withdraw", body, kind).status() == 400
         }
       }
     }
 
     expect all_shown(at) == before
-    for list in ["/transfers", "/amendments"] {
-      expect ann.post("{list}/2/withdraw", "").text_at("status") == "withdrawn"
-      expect ann.post("{list}/4/withdraw", " \{ }\n").text_at("status") == "withdrawn"
+    for (id, body) in [(2, ""), (4, " \{ }\n")] {
+      for item in [Item.transfer(id), :amendment(id)] {
+        expect withdraw(ann, item, body).text_at("status") == "withdrawn"
+      }
     }
   })
 }
@@ -502,7 +502,7 @@ fn set_up_sponsor(name: Str) -> Customer {
   body = scene.transfer_json("salaries", "travel", "11000", "A boat for {name}.")
   ids = [0, 1, 2, 3].map(_ => ann.client.post("{at.award}/transfers", body).int_at("id"))
 
-  _ = reply(officer.client, ids[0], "approve")
+  _ = reply(officer.client, :transfer(ids[0]), "approve")
   at.enact("Mod for {name}", [scene.change("travel", "1")], [scene.new_category(name, "1")])
   _ = at.amend("Cut for {name}", [scene.change("travel", "-1")], restrict: [name, "salaries"])
   Customer {
@@ -543,9 +543,9 @@ test "an officer can't tell that another sponsor's award, transfer or amendment 
       secret.send("salaries", "travel", "30000")
     })
 
-    _ = reply(at.oz.client, 2, "approve")
+    _ = reply(at.oz.client, :transfer(2), "approve")
     worlds.also_get(["/awards/2", "/awards?limit=1", "/transfers?limit=1", "/transfers?award_id=2"])
-    _ = scene.reply_to_amendment(at.oz.client, 2, "approve")
+    _ = reply(at.oz.client, :amendment(2), "approve")
     worlds.also_get(["/amendments/2", "/amendments?limit=1", "/amendments?award_id=2"])
   })
 }
@@ -556,16 +556,16 @@ test "an officer who has been replaced can't tell how the next one replied" {
     (at, pat) = (office(), add_person("pat", "officer"))
     answered = at.send("salaries", "travel", "20000").int_at("id")
     pending = at.send("salaries", "travel", "30000").int_at("id")
-    _ = reply(at.oz.client, answered, "deny")
+    _ = reply(at.oz.client, :transfer(answered), "deny")
     expect scene.name_officer(at, pat.id).status() == 204
     _ = worlds.secretly_either(
       owner: pat.client,
       outsiders: [at.oz.client],
-      () => reply(pat.client, pending, "approve"),
-      () => reply(pat.client, pending, "deny"),
+      () => reply(pat.client, :transfer(pending), "approve"),
+      () => reply(pat.client, :transfer(pending), "deny"),
     )
 
-    expect reply(at.oz.client, pending, "approve").status() == 404
+    expect reply(at.oz.client, :transfer(pending), "approve").status() == 404
     expect at.oz.client.get("/transfers").int_at("items.size") == 0
     worlds.also_get(["/transfers?status=approved", "/transfers?award_id=1"])
   })
@@ -581,7 +581,7 @@ test "tokens are never stored or logged, and a justification goes only to its of
       scene.amendment_json("Mod 1", [scene.change("travel", "1")], justification: "A second year.")
     expect at.ann.client.post("{at.award}/amendments", amendment).status() == 201
     wait(10s)
-    expect reply(scene.with_token("oz", token), id, "deny").status() == 200
+    expect reply(scene.with_token("oz", token), :transfer(id), "deny").status() == 200
     since.check_places_reached(
       [
         ("a token", token),

@@ -114,6 +114,10 @@ pub fn office(categories: List<Opening> = usual_categories) -> Office {
   add_award(add_person("ann", "administrator"), add_person("oz", "officer"), categories)
 }
 
+pub fn name_officer(at: Office, officer_id: Int) -> Reply {
+  operator().put("{at.award}/officer", json.object().put("officer_id", officer_id).finish())
+}
+
 // ## Transfers and amendments
 
 // `amount` is JSON, so that a test can send one that's wrong.
@@ -135,14 +139,6 @@ pub fn Office.send(self, from_category: Str, to_category: Str, amount: Str) -> R
 pub fn balances(at: Office) -> List<Text> {
   award = at.ann.client.get(at.award)
   [0, 1, 2].map(index => award.json_at("categories.{index}.balance"))
-}
-
-pub fn reply(client: TestClient, id: Int, decision: Str) -> Reply {
-  client.post("/transfers/{id}/reply", json.object().put("decision", decision).finish())
-}
-
-pub fn name_officer(at: Office, officer_id: Int) -> Reply {
-  operator().put("{at.award}/officer", json.object().put("officer_id", officer_id).finish())
 }
 
 // These two make an amendment's lines. As in a transfer, `amount` is JSON.
@@ -184,12 +180,42 @@ pub fn Office.amend(
   @ann.client.post("{@award}/amendments", body)
 }
 
-pub fn reply_to_amendment(client: TestClient, id: Int, decision: Str) -> Reply {
-  client.post("/amendments/{id}/reply", json.object().put("decision", decision).finish())
+// A transfer or an amendment, with its id.
+pub type Item = transfer(Int) | amendment(Int)
+
+pub fn Item.path(self) -> Text {
+  match self {
+    :transfer(id) => "/transfers/{id}"
+    :amendment(id) => "/amendments/{id}"
+  }
+}
+
+pub fn Office.show(self, item: Item) -> Reply { @ann.client.get(item.path()) }
+
+pub fn reply(client: TestClient, item: Item, decision: Str, note: Str? = none) -> Reply {
+  var body = json.object().put("decision", decision)
+  if note is some(text) { body = body.put("note", text) }
+  client.post("{item.path()}/reply", body.finish())
+}
+
+pub fn withdraw(client: TestClient, item: Item, body: Str = "") -> Reply {
+  client.post("{item.path()}/withdraw", body)
 }
 
 // Records an amendment, and has Oz approve it.
 pub fn Office.enact(self, reference: Str, changes: List<Text>, new_categories: List<Text>? = none) {
   id = @amend(reference, changes, new_categories).int_at("id")
-  expect reply_to_amendment(@oz.client, id, "approve").text_at("status") == "approved"
+  expect reply(@oz.client, :amendment(id), "approve").text_at("status") == "approved"
+}
+
+// ## Mail
+
+// Which time a transfer or an amendment shows of the mail that asks its officer.
+pub type Shows = neither | asked | refused
+
+pub fn shows(at: Office, item: Item) -> Shows {
+  shown = json.parse(at.show(item).body)
+  (asked_at, refused_at) = (shown.at("asked_at").opt_text(), shown.at("mail_refused_at").opt_text())
+  expect asked_at is none or refused_at is none
+  if asked_at is not none { :asked } else if refused_at is not none { :refused } else { :neither }
 }

@@ -19,7 +19,7 @@ pub fn add_routes(edit router: http.Router<Text>) {
   router.with(ledger.route_options, group => {
     group.change("POST /awards/:award_id/transfers", record_transfer)
     group.change("POST /transfers/:id/reply", record_reply)
-    group.change("POST /transfers/:id/withdraw", withdraw)
+    group.change("POST /transfers/:id/withdraw", record_withdrawal)
   })
 }
 
@@ -100,7 +100,12 @@ fn record_reply(officer: Officer, edit tx: Tx, id: Int, new: NewReply) -> Transf
   show_transfer(officer.viewer(), edit tx, id)
 }
 
-fn withdraw(administrator: Administrator, edit tx: Tx, id: Int, body: http.Body) -> TransferView {
+fn record_withdrawal(
+  administrator: Administrator,
+  edit tx: Tx,
+  id: Int,
+  body: http.Body,
+) -> TransferView {
   fields.require_no_fields(body)
   award_id = show_transfer(administrator.viewer(), edit tx, id).award_id
   _ = ledger.update(edit tx, administrator.author(), award_id, (budget, by, now) => {

@@ -3,7 +3,7 @@ import server/db { Db }
 import server/scenarios
 import server/test_db
 import ./scene {
-  add_person, balances, office, add_award, operator, reply, transfer_json, with_server,
+  add_award, add_person, balances, office, operator, reply, transfer_json, with_server, withdraw,
 }
 
 with scenarios
@@ -107,12 +107,12 @@ test "an approval is recorded, moves the money once, and doesn't lift the thresh
   with_server(() => {
     at = office()
     id = at.send("salaries", "travel", "20000").int_at("id")
-    approved = at.oz.client.post("/transfers/{id}/reply", `{"decision":"approve","note":"Fine."}`)
+    approved = reply(at.oz.client, :transfer(id), "approve", note: "Fine.")
     expect approved.text_at("status") == "approved" and approved.text_at("closed_note") == "Fine."
     expect approved.int_at("closed_by") == at.oz.id and approved.is_time_near("closed_at", 0s)
 
     for decision in ["approve", "deny"] {
-      expect reply(at.oz.client, id, decision).text_at("code") == "not_pending"
+      expect reply(at.oz.client, :transfer(id), decision).text_at("code") == "not_pending"
     }
 
     expect at.send("salaries", "travel", "0.01").text_at("status") == "pending"
@@ -127,8 +127,8 @@ test "a denial is final, changes no balance, and frees the money that was held" 
     id = at.send("salaries", "travel", "85000").int_at("id")
     expect at.send("salaries", "travel", "1").text_at("code") == "insufficient_funds"
 
-    expect reply(at.oz.client, id, "deny").text_at("status") == "denied"
-    expect reply(at.oz.client, id, "approve").status() == 409
+    expect reply(at.oz.client, :transfer(id), "deny").text_at("status") == "denied"
+    expect reply(at.oz.client, :transfer(id), "approve").status() == 409
     expect balances(at) == ["10000.00", "85000.00", "5000.00"]
     expect at.send("salaries", "travel", "1").text_at("status") == "applied"
   })
@@ -140,12 +140,13 @@ test "only the award's own officer replies, and only to a pending transfer" {
     applied = at.send("salaries", "travel", "10000").int_at("id")
     pending = at.send("salaries", "travel", "1").int_at("id")
 
-    expect reply(at.ann.client, pending, "approve").status() == 403
-    expect reply(operator(), pending, "approve").status() == 403
-    expect reply(pat.client, pending, "approve").body == reply(pat.client, 99, "approve").body
-    expect reply(pat.client, pending, "approve").status() == 404
-    expect reply(at.oz.client, pending, "maybe").status() == 400
-    expect reply(at.oz.client, applied, "deny").text_at("code") == "not_pending"
+    expect reply(at.ann.client, :transfer(pending), "approve").status() == 403
+    expect reply(operator(), :transfer(pending), "approve").status() == 403
+    expect reply(pat.client, :transfer(pending), "approve").body
+      == reply(pat.client, :transfer(99), "approve").body
+    expect reply(pat.client, :transfer(pending), "approve").status() == 404
+    expect reply(at.oz.client, :transfer(pending), "maybe").status() == 400
+    expect reply(at.oz.client, :transfer(applied), "deny").text_at("code") == "not_pending"
     expect balances(at) == ["10000.00", "75000.00", "15000.00"]
   })
 }
@@ -154,14 +155,14 @@ test "withdrawing a pending transfer frees its money, and it can't then be appro
   with_server(() => {
     (at, bo) = (office(), add_person("bo", "administrator"))
     id = at.send("salaries", "travel", "85000").int_at("id")
-    expect at.oz.client.post("/transfers/{id}/withdraw", "").status() == 403
+    expect withdraw(at.oz.client, :transfer(id)).status() == 403
 
-    withdrawn = bo.client.post("/transfers/{id}/withdraw", "")
+    withdrawn = withdraw(bo.client, :transfer(id))
     expect withdrawn.text_at("status") == "withdrawn" and withdrawn.int_at("closed_by") == bo.id
-    expect reply(at.oz.client, id, "approve").text_at("code") == "not_pending"
+    expect reply(at.oz.client, :transfer(id), "approve").text_at("code") == "not_pending"
     expect balances(at) == ["10000.00", "85000.00", "5000.00"]
 
     applied = at.send("salaries", "travel", "1").int_at("id")
-    expect bo.client.post("/transfers/{applied}/withdraw", "").text_at("code") == "not_pending"
+    expect withdraw(bo.client, :transfer(applied)).text_at("code") == "not_pending"
   })
 }
