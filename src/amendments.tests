@@ -5,8 +5,9 @@ import server/scenarios { Reply, becomes_true, checkpoint, last_as_reply, set_pe
 import server/test_db
 import ./database
 import ./scene {
-  Office, add_award, add_person, amendment_json, balances, categories_with_equipment, change,
-  equal_categories, new_category, office, operator, reply, shows, with_server, withdraw,
+  Office, add_award, add_person, amendment_json, balances, categories, categories_with_equipment,
+  change, equal_categories, new_category, office, operator, refusal, reply, restricted, shows,
+  totals, with_server, withdraw,
 }
 
 with scenarios
@@ -33,7 +34,7 @@ test "an amendment is shown as it was sent, and waits" {
         + "{recorded.json_at("recorded_at")}}"
     expect at.oz.client.get("/amendments/1").json_at("changes") == recorded.json_at("changes")
     expect at.ann.client.get("/amendments/2").status() == 404
-    expect balances(at) == ["10000.00", "85000.00", "5000.00"]
+    expect balances(at) == "participants 10000.00, salaries 85000.00, travel 5000.00"
   })
 }
 
@@ -111,24 +112,6 @@ test "only an administrator records an amendment, and only on an award that exis
 
 // ## An award's life, from the ticket's cases 1 to 6
 
-// The award's total, original total, threshold and movement.
-fn totals(at: Office) -> Text {
-  award = at.ann.client.get(at.award)
-  ["total", "original_total", "threshold", "moved"].map(name => award.json_at(name)).join(" ")
-}
-
-// Each category's name, starting budget, amended amount, balance and hold.
-fn categories(at: Office) -> List<Text> {
-  award = at.ann.client.get(at.award)
-  List.filled_by(award.int_at("categories.size"), index => {
-    ["name", "starting", "amended", "balance", "held"]
-      .map(name => award.text_at("categories.{index}.{name}"))
-      .join(" ")
-  })
-}
-
-fn refusal(answer: Reply) -> Text { "{answer.status()} {answer.text_at("code")}" }
-
 fn status_of(at: Office, transfer_id: Int) -> Text {
   at.show(:transfer(transfer_id)).text_at("status")
 }
@@ -172,7 +155,8 @@ fn approve_the_supplement(at: Office) {
   expect status_of(at, 2) == "pending"
   expect refusal(at.send("salaries", "participants", "1")) == "422 restricted_category"
   expect at.send("salaries", "equipment", "7000").text_at("status") == "applied"
-  expect balances(at) == ["22000.00", "15000.00", "100000.00"]
+  expect balances(at)
+    == "equipment 22000.00, participants 15000.00, salaries 100000.00, travel 13000.00"
 }
 
 fn withdraw_a_cut(at: Office) {
@@ -341,19 +325,11 @@ test "an award that was stored before amendments can be amended, even with twins
     at.enact("Mod 2", [change("participants", "-101")])
     expect reply(at.oz.client, :transfer(2), "approve").status() == 200
     expect totals(at) == "902.00 1000.00 90.20 800.00"
-    expect balances(at) == ["902.00", "0.00", "0.00"]
+    expect balances(at) == "Participants 902.00, participants 0.00, rent 0.00"
   })
 }
 
 // ## Restricting a category
-
-fn restricted(at: Office) -> List<Text> {
-  award = at.ann.client.get(at.award)
-  List
-    .filled_by(award.int_at("categories.size"), index => "categories.{index}")
-    .filter(category => award.json_at("{category}.is_restricted") == "true")
-    .map(category => award.text_at("{category}.name"))
-}
 
 fn answer(at: Office, recorded: Reply, decision: Str) {
   expect reply(at.oz.client, :amendment(recorded.int_at("id")), decision).status() == 200
@@ -451,7 +427,7 @@ test "a restriction and a transfer into its category never wait together" {
     leaving = at.send("travel", "salaries", "1").int_at("id")
     answer(at, recorded, "approve")
     expect reply(at.oz.client, :transfer(leaving), "approve").status() == 200
-    expect balances(at) == ["0.00", "95001.00", "4999.00"]
+    expect balances(at) == "participants 0.00, salaries 95001.00, travel 4999.00"
   })
 }
 
@@ -480,7 +456,8 @@ test "an amendment that was stored before restrictions restricts nothing" {
     stored = at.oz.client.get("/amendments/1")
     expect stored.json_at("restrict") == "[]"
     answer(at, stored, "approve")
-    expect restricted(at) == ["participants"] and balances(at) == ["100.00", "800.00", "150.00"]
+    expect restricted(at) == ["participants"]
+    expect balances(at) == "Travel 100.00, participants 800.00, travel 150.00"
 
     left_out = at.amend("Mod 2", [change("travel", "1")])
     expect left_out.json_at("restrict") == "[]"

@@ -209,7 +209,7 @@ test "a transfer shows whether its present officer was reached" {
     as_approved = reply(yan.client, :transfer(approved), "approve")
     expect as_approved.text_at("status") == "approved"
     expect as_approved.is_time_near("mail_refused_at", 0s)
-    expect scene.balances(at) == ["10000.00", "70000.00", "20000.00"]
+    expect scene.balances(at) == "participants 10000.00, salaries 70000.00, travel 20000.00"
 
     set_peer("smtp", :ok)
     since = checkpoint()
@@ -324,8 +324,8 @@ test "a transfer shows the last word on its mail since the officer was named, an
       }
 
       held = 11_000 * model.count(transfer => transfer.is_pending)
-      expect at.ann.client.get(at.award).json_at("categories.1.held") == "{held}.00"
-      expect scene.balances(at) == ["10000.00", "85000.00", "5000.00"]
+      expect scene.held(at, "salaries") == "{held}.00"
+      expect scene.balances(at) == "participants 10000.00, salaries 85000.00, travel 5000.00"
       expect shows(at, :transfer(elsewhere)) == :asked
     }
   })
@@ -341,23 +341,24 @@ fn with_slow_relay(steps: fn()) {
   })
 }
 
-// What a relay says, from its greeting until it's ready for the mail's text.
-const relay_lines: List<Text> = [
+// What a relay says, from its greeting until it's told the recipient, which it may refuse.
+const lines_before_recipient: List<Text> = [
   "220 hello",
   "250-hello\r\n250 STARTTLS",
   "220 go on",
   "250 hello",
-  "250 ok",
-  "250 ok",
-  "354 go on",
+  "250 sender ok",
 ]
+
+// The same, and on until it's sent the mail's text, which it may take.
+const lines_before_text: List<Text> = lines_before_recipient + ["250 recipient ok", "354 go on"]
 
 // Serves one connection, and calls `meanwhile` before it says the line at `slow_step`. Returns what
 // the server sent, if that was a whole mail.
 fn take_mail(slow_step: Int, meanwhile: fn()) -> Text? {
   _ = write_bytes("relay", "", 2s)
   var heard = ""
-  for step, line in relay_lines {
+  for step, line in lines_before_text {
     if step == slow_step { meanwhile() }
     heard.add(write_bytes("relay", "{line}\r\n", 2s).body)
   }
@@ -366,6 +367,15 @@ fn take_mail(slow_step: Int, meanwhile: fn()) -> Text? {
   if is_whole { _ = write_bytes("relay", "250 taken\r\n", 2s) }
   close("relay")
   if is_whole { heard } else { none }
+}
+
+// Plays the relay up to where it would take the mail or refuse its address, and returns that line.
+fn hold_verdict(verdict: Shows) -> Text {
+  _ = write_bytes("relay", "", 2s)
+  lines = if verdict is :asked { lines_before_text } else { lines_before_recipient }
+  for line in lines { _ = write_bytes("relay", "{line}\r\n", 2s) }
+
+  if verdict is :asked { "250 taken\r\n" } else { "550 no such user\r\n" }
 }
 
 test "an officer who is replaced while the relay is slow to greet isn't mailed" {
@@ -382,7 +392,7 @@ type Change = nothing | other_transfer | replaced | approved | denied | withdraw
 test "whenever the relay is slow, it's given a mail only if that's still true and for its reader" {
   with_slow_relay(() => {
     (at, pat) = (office(), scene.add_person("pat", "officer"))
-    (change, slow_step) = (each(Change.all), each(0..relay_lines.size))
+    (change, slow_step) = (each(Change.all), each(0..lines_before_text.size))
     id = at.send("salaries", "travel", "20000").int_at("id")
     taken = take_mail(slow_step, () => {
       answer = match change {
@@ -433,16 +443,6 @@ test "the relay's codes, and not its words, decide whether a refusal is for good
   })
 }
 
-// Plays the relay up to where it would take the mail or refuse its address, and returns that line.
-fn hold_verdict(verdict: Shows) -> Text {
-  _ = write_bytes("relay", "", 2s)
-  for line in relay_lines[..if verdict is :asked { 7 } else { 5 }] {
-    _ = write_bytes("relay", "{line}\r\n", 2s)
-  }
-
-  if verdict is :asked { "250 taken\r\n" } else { "550 no such user\r\n" }
-}
-
 test "the answer to an earlier mail never shows once the officer is named, however close they are" {
   set_time_limit(5m)
   with_slow_relay(() => {
@@ -482,7 +482,7 @@ test "the relay's answer is still shown if the transfer was closed while it had 
 
     expect becomes_true(20s, () => shows(at, :transfer(id)) == verdict)
     expect at.show(:transfer(id)).text_at("status") == "approved"
-    expect scene.balances(at) == ["10000.00", "65000.00", "25000.00"]
+    expect scene.balances(at) == "participants 10000.00, salaries 65000.00, travel 25000.00"
   })
 }
 
@@ -548,7 +548,7 @@ test "a transfer's mail says so if the total has been amended since it was recor
 test "an amendment's mail is dropped if it's closed or has a new officer before the relay takes it" {
   with_slow_relay(() => {
     (at, pat) = (office(), scene.add_person("pat", "officer"))
-    (event, slow_step) = (each(Change.all), each(0, relay_lines.size - 1))
+    (event, slow_step) = (each(Change.all), each(0, lines_before_text.size - 1))
     id = at.amend("Mod 1", [change("travel", "1")]).int_at("id")
     taken = take_mail(slow_step, () => {
       answer = match event {

@@ -29,7 +29,7 @@ test "the database refuses another program's overdraft, or balances that don't a
       "update category set balance = 90001 where name = 'salaries'",
       "update category set balance = -1 where name = 'travel'",
     ]).contains("no_overdraft")
-    expect balances(at) == ["10000.00", "85000.00", "5000.00"]
+    expect balances(at) == "participants 10000.00, salaries 85000.00, travel 5000.00"
   })
 }
 

@@ -4,8 +4,8 @@ import tasks
 import time
 import server/scenarios { becomes_true, checkpoint, set_peer, wait }
 import ./scene {
-  add_person, award_json, balances, change, new_category, office, reply, transfer_json, with_server,
-  withdraw,
+  add_person, award_json, balance, balances, change, new_category, office, reply, transfer_json,
+  with_server, withdraw,
 }
 
 with scenarios
@@ -16,7 +16,7 @@ test "transfers sent at once can't slip past the threshold together" {
     at = office()
     statuses = tasks.map_index(6, _ => at.send("salaries", "travel", "4000").text_at("status"))
     expect statuses.sorted() == ["applied", "applied", "pending", "pending", "pending", "pending"]
-    expect balances(at) == ["10000.00", "77000.00", "13000.00"]
+    expect balances(at) == "participants 10000.00, salaries 77000.00, travel 13000.00"
   })
 }
 
@@ -25,7 +25,7 @@ test "transfers sent at once can't overdraw a category together" {
     at = office()
     statuses = tasks.map_index(4, _ => at.send("travel", "salaries", "2000").status())
     expect statuses.sorted() == [201, 201, 409, 409]
-    expect balances(at) == ["10000.00", "89000.00", "1000.00"]
+    expect balances(at) == "participants 10000.00, salaries 89000.00, travel 1000.00"
   })
 }
 
@@ -43,7 +43,7 @@ test "when replies and a withdrawal race, one of them wins" {
     expect replies.map(answer => answer.status()).sorted() == [200, 409, 409, 409]
     status = at.show(:transfer(id)).text_at("status")
     expect replies.any(answer => answer.status() == 200 and answer.text_at("status") == status)
-    expect balances(at)[2] == if status == "approved" { "25000.00" } else { "5000.00" }
+    expect balance(at, "travel") == if status == "approved" { "25000.00" } else { "5000.00" }
   })
 }
 
@@ -67,10 +67,10 @@ test "an officer's reply that races their replacement counts in full or not at a
     expect named.status() == 204
     shown = pat.client.get("/transfers/{id}")
     if answer.status() == 200 {
-      expect shown.int_at("closed_by") == at.oz.id and balances(at)[2] == "25000.00"
+      expect shown.int_at("closed_by") == at.oz.id and balance(at, "travel") == "25000.00"
     } else {
       expect answer.status() == 404
-      expect shown.text_at("status") == "pending" and balances(at)[2] == "5000.00"
+      expect shown.text_at("status") == "pending" and balance(at, "travel") == "5000.00"
     }
   })
 }
@@ -144,11 +144,11 @@ test "whatever fails, an approval and its money are saved together" {
 
     if at.show(:transfer(id)).text_at("status") == "pending" {
       expect answer.end is not :status(200)
-      expect balances(at) == ["10000.00", "85000.00", "5000.00"]
+      expect balances(at) == "participants 10000.00, salaries 85000.00, travel 5000.00"
       expect reply(at.oz.client, :transfer(id), "approve").status() == 200
     }
 
-    expect balances(at) == ["10000.00", "65000.00", "25000.00"]
+    expect balances(at) == "participants 10000.00, salaries 65000.00, travel 25000.00"
   })
 }
 
@@ -238,9 +238,9 @@ test "a small transfer that races a restriction applies only if it came first" {
     asked_at = time.parse(restriction.text_at("recorded_at")) else panic("it's a time")
     if is_transfer_first {
       sent_at = time.parse(sent.text_at("recorded_at")) else panic("it's a time")
-      expect sent_at < asked_at and balances(at)[2] == "6000.00"
+      expect sent_at < asked_at and balance(at, "travel") == "6000.00"
     } else {
-      expect sent.text_at("code") == "restriction_pending" and balances(at)[2] == "5000.00"
+      expect sent.text_at("code") == "restriction_pending" and balance(at, "travel") == "5000.00"
     }
   })
 }
@@ -262,7 +262,7 @@ test "a transfer that races a restriction's approval is refused, whichever comes
       },
     )
 
-    expect approved.text_at("status") == "approved" and balances(at)[2] == "5000.00"
+    expect approved.text_at("status") == "approved" and balance(at, "travel") == "5000.00"
     expect sent.text_at("code")
       == if is_transfer_first { "restriction_pending" } else { "restricted_category" }
   })
@@ -282,7 +282,7 @@ test "when replies to an amendment and its withdrawal race, one of them wins" {
     expect replies.map(answer => answer.status()).sorted() == [200, 409, 409, 409]
     status = at.show(:amendment(id)).text_at("status")
     expect replies.any(answer => answer.status() == 200 and answer.text_at("status") == status)
-    expect balances(at)[2] == if status == "approved" { "6000.00" } else { "5000.00" }
+    expect balance(at, "travel") == if status == "approved" { "6000.00" } else { "5000.00" }
   })
 }
 
@@ -318,8 +318,8 @@ test "whatever fails, an amendment's approval and all of its lines are saved tog
 
     award = at.ann.client.get(at.award)
     expect award.json_at("total") == "101500.00"
-      and award.json_at("categories.3.balance") == "500.00"
       and award.json_at("categories.1.is_restricted") == "true"
-    expect balances(at) == ["10000.00", "85000.00", "6000.00"]
+    expect balances(at)
+      == "participants 10000.00, salaries 85000.00, travel 6000.00, vessels 500.00"
   })
 }

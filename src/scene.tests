@@ -32,6 +32,8 @@ fn mail_settings(relay: Str) -> [Text; 3] {
   ["SMTP={relay}", "MAIL_FROM=grants@example.edu", "PUBLIC_URL=https://grants.example.edu/"]
 }
 
+pub fn refusal(answer: Reply) -> Text { "{answer.status()} {answer.text_at("code")}" }
+
 // ## People
 
 pub fn with_token(name: Str, token: Str) -> TestClient {
@@ -83,15 +85,15 @@ pub fn equal_categories(names: [Text], starting: Int) -> List<Opening> {
 // The award's total is the sum of its categories.
 pub fn award_json(
   officer_id: Int,
-  categories: List<Opening> = usual_categories,
+  openings: List<Opening> = usual_categories,
   title: Str = "Coral reefs",
   sponsor: Str = "NSF",
 ) -> Text {
   json.object()
     .put("title", title)
     .put("sponsor", sponsor)
-    .put("total", categories.sum(category => category.starting))
-    .put("categories", categories)
+    .put("total", openings.sum(opening => opening.starting))
+    .put("categories", openings)
     .put("officer_id", officer_id)
     .finish()
 }
@@ -103,19 +105,68 @@ pub data Office { ann: Person, oz: Person, award: Text }
 pub fn add_award(
   ann: Person,
   oz: Person,
-  categories: List<Opening> = usual_categories,
+  openings: List<Opening> = usual_categories,
   title: Str = "Coral reefs",
 ) -> Office {
-  id = ann.client.post("/awards", award_json(oz.id, categories, title)).int_at("id")
+  id = ann.client.post("/awards", award_json(oz.id, openings, title)).int_at("id")
   Office { ann, oz, award: "/awards/{id}" }
 }
 
-pub fn office(categories: List<Opening> = usual_categories) -> Office {
-  add_award(add_person("ann", "administrator"), add_person("oz", "officer"), categories)
+pub fn office(openings: List<Opening> = usual_categories) -> Office {
+  add_award(add_person("ann", "administrator"), add_person("oz", "officer"), openings)
 }
 
 pub fn name_officer(at: Office, officer_id: Int) -> Reply {
   operator().put("{at.award}/officer", json.object().put("officer_id", officer_id).finish())
+}
+
+// ## What an award shows
+
+// Each category's name and these of its fields, in the order of their names.
+fn category_fields(at: Office, fields: [Str]) -> List<Text> {
+  award = at.ann.client.get(at.award)
+  List.filled_by(award.int_at("categories.size"), index => {
+    values = fields.map(field => award.text_at("categories.{index}.{field}"))
+    "{award.text_at("categories.{index}.name")} {values.join(" ")}"
+  })
+}
+
+// Each category's name, starting budget, amended amount, balance and hold.
+pub fn categories(at: Office) -> List<Text> {
+  category_fields(at, ["starting", "amended", "balance", "held"])
+}
+
+// Every category's name and balance.
+pub fn balances(at: Office) -> Text { category_fields(at, ["balance"]).join(", ") }
+
+// One field of the category that has this name.
+fn category_field(at: Office, name: Str, field: Str) -> Text {
+  award = at.ann.client.get(at.award)
+  for index in 0..award.int_at("categories.size") {
+    if award.text_at("categories.{index}.name") == name {
+      return award.text_at("categories.{index}.{field}")
+    }
+  }
+
+  panic("the award has no such category")
+}
+
+pub fn balance(at: Office, name: Str) -> Text { category_field(at, name, "balance") }
+pub fn held(at: Office, name: Str) -> Text { category_field(at, name, "held") }
+
+// The names of the restricted categories.
+pub fn restricted(at: Office) -> List<Text> {
+  award = at.ann.client.get(at.award)
+  List
+    .filled_by(award.int_at("categories.size"), index => "categories.{index}")
+    .filter(category => award.json_at("{category}.is_restricted") == "true")
+    .map(category => award.text_at("{category}.name"))
+}
+
+// The award's total, original total, threshold and movement.
+pub fn totals(at: Office) -> Text {
+  award = at.ann.client.get(at.award)
+  ["total", "original_total", "threshold", "moved"].map(name => award.json_at(name)).join(" ")
 }
 
 // ## Transfers and amendments
@@ -133,12 +184,6 @@ pub fn transfer_json(
 
 pub fn Office.send(self, from_category: Str, to_category: Str, amount: Str) -> Reply {
   @ann.client.post("{@award}/transfers", transfer_json(from_category, to_category, amount))
-}
-
-// Those of participants, salaries and travel.
-pub fn balances(at: Office) -> List<Text> {
-  award = at.ann.client.get(at.award)
-  [0, 1, 2].map(index => award.json_at("categories.{index}.balance"))
 }
 
 // These two make an amendment's lines. As in a transfer, `amount` is JSON.

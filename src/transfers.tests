@@ -18,7 +18,7 @@ test "a transfer within the threshold is saved with its justification, and moves
     expect recorded.text_at("justification") == "Fieldwork moved to Palau."
     expect recorded.is_time_near("recorded_at", 0s)
     expect at.oz.client.get("/transfers/{recorded.int_at("id")}").body == recorded.body
-    expect balances(at) == ["10000.00", "82499.50", "7500.50"]
+    expect balances(at) == "participants 10000.00, salaries 82499.50, travel 7500.50"
   })
 }
 
@@ -27,7 +27,7 @@ test "a transfer past the threshold is pending, and its money is held" {
     at = office()
     expect at.send("salaries", "travel", "10000").text_at("status") == "applied"
     expect at.send("salaries", "travel", "0.01").text_at("status") == "pending"
-    expect balances(at) == ["10000.00", "75000.00", "15000.00"]
+    expect balances(at) == "participants 10000.00, salaries 75000.00, travel 15000.00"
 
     award = at.ann.client.get(at.award)
     expect award.json_at("moved") == "10000.00" and award.json_at("threshold") == "10000.00"
@@ -60,7 +60,7 @@ test "a transfer that's refused leaves no trace" {
     }
 
     expect at.ann.client.get("/transfers").int_at("items.size") == 0
-    expect balances(at) == ["10000.00", "85000.00", "5000.00"]
+    expect balances(at) == "participants 10000.00, salaries 85000.00, travel 5000.00"
   })
 }
 
@@ -116,7 +116,7 @@ test "an approval is recorded, moves the money once, and doesn't lift the thresh
     }
 
     expect at.send("salaries", "travel", "0.01").text_at("status") == "pending"
-    expect balances(at) == ["10000.00", "65000.00", "25000.00"]
+    expect balances(at) == "participants 10000.00, salaries 65000.00, travel 25000.00"
     expect at.ann.client.get(at.award).json_at("moved") == "20000.00"
   })
 }
@@ -129,7 +129,7 @@ test "a denial is final, changes no balance, and frees the money that was held" 
 
     expect reply(at.oz.client, :transfer(id), "deny").text_at("status") == "denied"
     expect reply(at.oz.client, :transfer(id), "approve").status() == 409
-    expect balances(at) == ["10000.00", "85000.00", "5000.00"]
+    expect balances(at) == "participants 10000.00, salaries 85000.00, travel 5000.00"
     expect at.send("salaries", "travel", "1").text_at("status") == "applied"
   })
 }
@@ -147,7 +147,7 @@ test "only the award's own officer replies, and only to a pending transfer" {
     expect reply(pat.client, :transfer(pending), "approve").status() == 404
     expect reply(at.oz.client, :transfer(pending), "maybe").status() == 400
     expect reply(at.oz.client, :transfer(applied), "deny").text_at("code") == "not_pending"
-    expect balances(at) == ["10000.00", "75000.00", "15000.00"]
+    expect balances(at) == "participants 10000.00, salaries 75000.00, travel 15000.00"
   })
 }
 
@@ -160,7 +160,7 @@ test "withdrawing a pending transfer frees its money, and it can't then be appro
     withdrawn = withdraw(bo.client, :transfer(id))
     expect withdrawn.text_at("status") == "withdrawn" and withdrawn.int_at("closed_by") == bo.id
     expect reply(at.oz.client, :transfer(id), "approve").text_at("code") == "not_pending"
-    expect balances(at) == ["10000.00", "85000.00", "5000.00"]
+    expect balances(at) == "participants 10000.00, salaries 85000.00, travel 5000.00"
 
     applied = at.send("salaries", "travel", "1").int_at("id")
     expect withdraw(bo.client, :transfer(applied)).text_at("code") == "not_pending"
