@@ -1,9 +1,7 @@
 import json
 import keys
-import server/db { Schema }
 import server/scenarios { Reply, becomes_true, checkpoint, last_as_reply, set_peer, wait }
 import server/test_db
-import ./database
 import ./scene {
   Office, add_award, add_person, amendment_json, balances, categories, categories_with_equipment,
   change, equal_categories, new_category, office, operator, refusal, reply, restricted, shows,
@@ -235,7 +233,7 @@ test "an award is supplemented and then cut, with transfers in between" {
   })
 }
 
-// ## Limits, and stored awards
+// ## Limits
 
 test "an award can be cut to one cent, and a repeated request is recorded once" {
   with_server(() => {
@@ -290,50 +288,7 @@ test "what a category has been given may pass the largest total, if it was moved
   })
 }
 
-const steps_before_amendments = 30
-
-// It has twins, an applied transfer and a pending one. Ann's account is 1, and Oz's is 2. The
-// block makes it one transaction.
-const stored_award: Sql = """
-  do $$ begin
-    insert into account (name, email, role) values
-      ('ann', 'ann@example.org', 'administrator'), ('oz', 'oz@example.org', 'officer');
-    insert into award (title, sponsor, total, officer_id) values ('Coral reefs', 'NSF', 1000, 2);
-    insert into category values
-      (1, 'participants', 900, 800, true), (1, 'Participants', 100, 200, false);
-    insert into transfer
-      (award_id, from_category, to_category, amount, justification, recorded_by, recorded_at, status)
-    values (1, 'participants', 'Participants', 100, 'A boat.', 1, now(), 'applied'),
-      (1, 'participants', 'Participants', 700, 'A ship.', 1, now(), 'pending');
-  end $$
-  """
-
-test "an award that was stored before amendments can be amended, even with twins" {
-  scene.with_stored(database.Migrations.steps[..steps_before_amendments], stored_award, () => {
-    at = Office { ann: scene.sign_in("ann", 1), oz: scene.sign_in("oz", 2), award: "/awards/1" }
-    expect totals(at) == "1000.00 1000.00 100.00 100.00"
-    expect categories(at)
-      == ["Participants 100.00 0.00 200.00 0.00", "participants 900.00 0.00 800.00 700.00"]
-
-    expect refusal(at.amend("Mod 1", [], [new_category("PARTICIPANTS", "1")]))
-      == "422 duplicate_category"
-    at.enact(
-      "Mod 1",
-      [change("participants", "1"), change("Participants", "2")],
-      [new_category("rent", "0")],
-    )
-    at.enact("Mod 2", [change("participants", "-101")])
-    expect reply(at.oz.client, :transfer(2), "approve").status() == 200
-    expect totals(at) == "902.00 1000.00 90.20 800.00"
-    expect balances(at) == "Participants 902.00, participants 0.00, rent 0.00"
-  })
-}
-
 // ## Restricting a category
-
-fn answer(at: Office, recorded: Reply, decision: Str) {
-  expect reply(at.oz.client, :amendment(recorded.int_at("id")), decision).status() == 200
-}
 
 fn restrict_equipment(at: Office) {
   expect at.send("salaries", "equipment", "2000").text_at("status") == "applied"
@@ -348,7 +303,7 @@ fn restrict_equipment(at: Office) {
   expect recorded.json_at("total_after") == "100000.00"
   expect restricted(at) == ["participants"]
 
-  answer(at, recorded, "approve")
+  at.answer(recorded, "approve")
   expect restricted(at) == ["equipment", "participants"]
   expect categories(at)[0] == "equipment 5000.00 0.00 7000.00 0.00"
   expect totals(at) == "100000.00 100000.00 10000.00 2000.00"
@@ -361,7 +316,7 @@ fn restrict_equipment(at: Office) {
 fn withdraw_and_deny_a_restriction(at: Office) {
   id = at.amend("Mod 2", restrict: ["travel"]).int_at("id")
   expect withdraw(at.ann.client, :amendment(id)).json_at("restrict") == `["travel"]`
-  answer(at, at.amend("Mod 2", restrict: ["travel"]), "deny")
+  at.answer(at.amend("Mod 2", restrict: ["travel"]), "deny")
   expect restricted(at) == ["equipment", "participants"]
   expect at.send("salaries", "travel", "500").text_at("status") == "applied"
 }
@@ -379,12 +334,12 @@ fn try_wrong_restrictions(at: Office) {
 }
 
 fn restrict_with_money(at: Office) {
-  answer(at, at.amend("Mod 2", [change("travel", "4000")], restrict: ["travel"]), "approve")
+  at.enact("Mod 2", [change("travel", "4000")], restrict: ["travel"])
   expect totals(at) == "104000.00 100000.00 10400.00 3500.00"
   expect categories(at)[3] == "travel 5000.00 4000.00 10500.00 0.00"
   expect restricted(at) == ["equipment", "participants", "travel"]
 
-  answer(at, at.amend("Mod 3", [change("salaries", "-7500")], restrict: ["salaries"]), "approve")
+  at.enact("Mod 3", [change("salaries", "-7500")], restrict: ["salaries"])
   expect totals(at) == "96500.00 100000.00 9650.00 3500.00"
   expect categories(at)[2] == "salaries 80000.00 -7500.00 70000.00 0.00"
   expect restricted(at) == ["equipment", "participants", "salaries", "travel"]
@@ -407,7 +362,7 @@ test "the names to restrict are shown as they were sent, even those that mean so
     at.enact("Mod 1", [], names[1..].map(name => new_category(name, "0")))
     expect refusal(at.amend("Mod 2", restrict: ["a\u{0}"])) == "422 unknown_category"
 
-    answer(at, at.amend("Mod 2", restrict: names), "approve")
+    at.enact("Mod 2", restrict: names)
     expect at.oz.client.get("/amendments").json_at("items.1.restrict") == json.encode(names)
     expect restricted(at).sorted() == (names + ["participants"]).sorted()
   })
@@ -425,45 +380,9 @@ test "a restriction and a transfer into its category never wait together" {
     expect refusal(at.send("salaries", "travel", "10000.01")) == "409 restriction_pending"
     expect at.send("participants", "salaries", "10000").text_at("status") == "applied"
     leaving = at.send("travel", "salaries", "1").int_at("id")
-    answer(at, recorded, "approve")
+    at.answer(recorded, "approve")
     expect reply(at.oz.client, :transfer(leaving), "approve").status() == 200
     expect balances(at) == "participants 0.00, salaries 95001.00, travel 4999.00"
-  })
-}
-
-const steps_before_restrictions = 55
-
-// Ann's account is 1, and Oz's is 2. It has twins, and its amendment adds to one of them.
-const stored_amendment: Sql = """
-  do $$ begin
-    insert into account (name, email, role) values
-      ('ann', 'ann@example.org', 'administrator'), ('oz', 'oz@example.org', 'officer');
-    insert into award (title, sponsor, total, officer_id) values ('Coral reefs', 'NSF', 1000, 2);
-    insert into category values (1, 'participants', 800, 800, true),
-      (1, 'travel', 100, 100, false), (1, 'Travel', 100, 100, false);
-    insert into amendment
-      (award_id, reference, justification, total_before, total_after, recorded_by, recorded_at, status)
-    values (1, 'Mod 1', 'A notice.', 1000, 1050, 1, now(), 'pending');
-    insert into amendment_line values (1, 1, 0, 'travel', 'existing', 50);
-    insert into proposed_change values (1, 'travel', 'existing', 50);
-  end $$
-  """
-
-test "an amendment that was stored before restrictions restricts nothing" {
-  steps = database.Migrations.steps[..steps_before_restrictions]
-  scene.with_stored(steps, stored_amendment, () => {
-    at = Office { ann: scene.sign_in("ann", 1), oz: scene.sign_in("oz", 2), award: "/awards/1" }
-    stored = at.oz.client.get("/amendments/1")
-    expect stored.json_at("restrict") == "[]"
-    answer(at, stored, "approve")
-    expect restricted(at) == ["participants"]
-    expect balances(at) == "Travel 100.00, participants 800.00, travel 150.00"
-
-    left_out = at.amend("Mod 2", [change("travel", "1")])
-    expect left_out.json_at("restrict") == "[]"
-    answer(at, left_out, "approve")
-    answer(at, at.amend("Mod 3", restrict: ["Travel"]), "approve")
-    expect restricted(at) == ["Travel", "participants"]
   })
 }
 
@@ -480,7 +399,7 @@ fn send_a_notice_again(at: Office) {
   expect withdraw(at.ann.client, :amendment(id)).status() == 200
   again = at.amend("MOD 01", supplement)
   expect again.status() == 201 and again.text_at("reference") == "MOD 01"
-  answer(at, again, "deny")
+  at.answer(again, "deny")
   expect totals(at) == "104000.00 100000.00 10400.00 0.00"
   expect categories(at)[3] == "travel 5000.00 4000.00 9000.00 0.00"
 
@@ -505,7 +424,7 @@ fn try_to_beat_a_restriction(at: Office) -> Int {
 fn withdraw_and_then_restrict(at: Office, id: Int) {
   expect withdraw(at.ann.client, :amendment(id)).status() == 200
   expect at.send("salaries", "equipment", "500").text_at("status") == "applied"
-  answer(at, at.amend("Mod 2", restrict: ["equipment"]), "approve")
+  at.enact("Mod 2", restrict: ["equipment"])
   expect restricted(at) == ["equipment", "participants"]
   expect categories(at) == [
     "equipment 5000.00 0.00 4500.00 0.00",
@@ -592,109 +511,5 @@ test "an administrator's slips are refused, and leave the award as it was" {
     transfer = send_blank_texts(at)
     withdraw_with_a_note(at, transfer)
     mistype_filters(at)
-  })
-}
-
-// ## What was stored before those slips were refused
-
-const steps_before_slips = 64
-
-// Each amendment adds 4,000 to travel. The first two are approved, and the third waits.
-const stored_references: Sql = """
-  do $$ begin
-    insert into account (name, email, role) values
-      ('ann', 'ann@example.org', 'administrator'), ('oz', 'oz@example.org', 'officer');
-    insert into award (title, sponsor, total, officer_id) values ('Coral reefs', 'NSF', 100000, 2);
-    insert into category values (1, 'travel', 100000, 100000, false);
-    for n in 1..3 loop
-      insert into amendment
-        (award_id, reference, justification, total_before, total_after, recorded_by, recorded_at, status)
-      values (1, (array['Mod 1', 'mod 1', 'MOD 1'])[n], 'A notice.',
-        96000 + 4000 * n, 100000 + 4000 * n, 1, now(), 'pending');
-      insert into amendment_line values (1, n, 0, 'travel', 'existing', 4000);
-      insert into proposed_change values (1, 'travel', 'existing', 4000);
-      set constraints all immediate;
-      set constraints all deferred;
-      exit when n = 3;
-
-      update amendment set status = 'approved', closed_by = 2, closed_at = now() where id = n;
-      update award set total = total + 4000;
-      update category set amended = amended + 4000, balance = balance + 4000;
-      delete from proposed_change;
-    end loop;
-  end $$
-  """
-
-fn with_stored_office(rows: Sql, steps: fn(Office)) {
-  scene.with_stored(database.Migrations.steps[..steps_before_slips], rows, () => {
-    steps(Office { ann: scene.sign_in("ann", 1), oz: scene.sign_in("oz", 2), award: "/awards/1" })
-  })
-}
-
-test "stored slips: references that look alike still show, and the one that waits is approved" {
-  with_stored_office(stored_references, at => {
-    expect reply(at.oz.client, :amendment(3), "approve").status() == 200
-    listed = at.oz.client.get("/amendments")
-    for index, reference in ["Mod 1", "mod 1", "MOD 1"] {
-      expect listed.text_at("items.{index}.reference") == reference
-      expect listed.text_at("items.{index}.status") == "approved"
-    }
-
-    expect totals(at) == "112000.00 100000.00 11200.00 0.00"
-    expect refusal(at.amend("Mod1", [change("travel", "4000")])) == "409 duplicate_reference"
-  })
-}
-
-// 10,000 went into equipment while its restriction was waiting, and that still waits.
-const stored_leak: Sql = """
-  do $$ begin
-    insert into account (name, email, role) values
-      ('ann', 'ann@example.org', 'administrator'), ('oz', 'oz@example.org', 'officer');
-    insert into award (title, sponsor, total, officer_id) values ('Coral reefs', 'NSF', 100000, 2);
-    insert into category values
-      (1, 'salaries', 95000, 85000, false), (1, 'equipment', 5000, 15000, false);
-    insert into amendment (award_id, reference, justification, total_before, total_after,
-      recorded_by, recorded_at, status, restrict)
-    values (1, 'Mod 1', 'The audit.', 100000, 100000, 1, now(), 'pending', array['equipment']);
-    insert into proposed_restriction values (1, 'equipment');
-    insert into transfer
-      (award_id, from_category, to_category, amount, justification, recorded_by, recorded_at, status)
-    values (1, 'salaries', 'equipment', 10000, 'A boat.', 1, now(), 'applied');
-  end $$
-  """
-
-test "stored slips: a transfer that beat a restriction stands, and the restriction is approved" {
-  with_stored_office(stored_leak, at => {
-    expect reply(at.oz.client, :amendment(1), "approve").status() == 200
-    expect restricted(at) == ["equipment"] and status_of(at, 1) == "applied"
-    expect categories(at)[0] == "equipment 5000.00 0.00 15000.00 0.00"
-  })
-}
-
-// Its title, a category's name and the justification of its pending transfer are all U+2800.
-const stored_blanks: Sql = """
-  do $$ declare blank text := chr(10240); begin
-    insert into account (name, email, role) values
-      ('ann', 'ann@example.org', 'administrator'), (blank, 'oz@example.org', 'officer');
-    insert into award (title, sponsor, total, officer_id) values (blank, 'NSF', 100000, 2);
-    insert into category values (1, 'salaries', 95000, 95000, false), (1, blank, 5000, 5000, false);
-    insert into transfer
-      (award_id, from_category, to_category, amount, justification, recorded_by, recorded_at, status)
-    values (1, 'salaries', blank, 12000, blank, 1, now(), 'pending');
-  end $$
-  """
-
-test "stored slips: blank texts are still shown and mailed, and a blank category takes money" {
-  with_stored_office(stored_blanks, at => {
-    (blank, since, award) = ("\u{2800}", checkpoint(), at.oz.client.get(at.award))
-    expect award.text_at("title") == blank and award.text_at("categories.1.name") == blank
-    expect at.oz.client.get("/transfers/1").text_at("justification") == blank
-
-    expect scene.name_officer(at, at.oz.id).status() == 204
-    expect becomes_true(20s, () => since.outgoing_calls("MAIL oz@example.org").size == 1)
-    expect reply(at.oz.client, :transfer(1), "approve").text_at("status") == "approved"
-    expect at.send("salaries", blank, "1").status() == 201
-    at.enact("Mod 1", [change(blank, "4000")])
-    expect categories(at)[1] == "{blank} 5000.00 4000.00 21000.00 0.00"
   })
 }

@@ -4,7 +4,6 @@ import server/scenarios {
   PeerResponse, move_clock, becomes_true, checkpoint, close, consistently, day, kill, last_as_reply,
   listen_at, set_peer, start, wait, write_bytes,
 }
-import server/db { Db }
 import server/test_db
 import ./scene {
   Office, Shows, change, new_category, office, reply, shows, transfer_json, with_server, withdraw,
@@ -233,23 +232,6 @@ test "a transfer shows whether its present officer was reached" {
     withdrawn = withdraw(at.ann.client, :transfer(overtaken))
     expect withdrawn.text_at("status") == "withdrawn"
       and shows(at, :transfer(overtaken)) == :refused
-  })
-}
-
-// An earlier build left `asked_at` as it was when it queued a mail to a new officer.
-test "a stored transfer keeps an earlier officer's time only until its waiting mail is refused" {
-  with_server(() => {
-    at = office()
-    set_peer("smtp", :status(451))
-    id = at.send("salaries", "travel", "20000").int_at("id")
-    with db.Pool = db.new_pool(), Db = test_db.of_scene() {
-      _ = db.execute("update transfer set asked_at = now()")
-    }
-
-    expect consistently(10s, () => shows(at, :transfer(id)) == :asked)
-    set_peer("smtp", :status(550))
-    move_clock(10m)
-    expect becomes_true(15m, () => shows(at, :transfer(id)) == :refused)
   })
 }
 

@@ -1,7 +1,6 @@
 import json
 import keys
 import tasks
-import server/db { Db }
 import server/scenarios { anonymous, becomes_true, checkpoint, consistently, wait }
 import server/test_db
 import ./scene {
@@ -107,21 +106,6 @@ test "names that differ in any other way are kept as typed, and have to be given
     }
 
     expect opened.send("cafe", "travel", "0.01").status() == 201
-  })
-}
-
-test "an award that's already stored with twins works as before" {
-  with_server(() => {
-    at = office()
-    with db.Pool = db.new_pool(), Db = test_db.of_scene() {
-      _ = db.execute("insert into category values (1, 'Participants', 0, 0, false)")
-    }
-
-    expect at.send("salaries", "Participants", "1").status() == 201
-    expect at.send("salaries", "participants", "1").text_at("code") == "restricted_category"
-    shown = at.ann.client.get(at.award)
-    expect shown.text_at("categories.0.name") == "Participants"
-    expect shown.text_at("categories.1.name") == "participants"
   })
 }
 

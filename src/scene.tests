@@ -23,9 +23,9 @@ pub fn with_relay_at(address: Str, scene: fn()) {
 }
 
 // The database has had only these steps when it gets the rows. The server then runs the rest.
-pub fn with_stored(steps: [db.Step], rows: Sql, scene: fn()) {
+pub fn with_stored(steps: [db.Step], rows: [Sql], scene: fn()) {
   [relay, sender, url] = mail_settings(mail_relay_address("smtp"))
-  test_db.run(main.main, steps, settings: [relay, sender, url], inserts: [rows], scene)
+  test_db.run(main.main, steps, settings: [relay, sender, url], inserts: rows, scene)
 }
 
 fn mail_settings(relay: Str) -> [Text; 3] {
@@ -247,10 +247,22 @@ pub fn withdraw(client: TestClient, item: Item, body: Str = "") -> Reply {
   client.post("{item.path()}/withdraw", body)
 }
 
+// Has Oz answer the amendment that this reply shows.
+pub fn Office.answer(self, amendment: Reply, decision: Str) {
+  answered = reply(@oz.client, :amendment(amendment.int_at("id")), decision)
+  expect answered.status() == 200
+  expect answered.text_at("status") == if decision == "approve" { "approved" } else { "denied" }
+}
+
 // Records an amendment, and has Oz approve it.
-pub fn Office.enact(self, reference: Str, changes: List<Text>, new_categories: List<Text>? = none) {
-  id = @amend(reference, changes, new_categories).int_at("id")
-  expect reply(@oz.client, :amendment(id), "approve").text_at("status") == "approved"
+pub fn Office.enact(
+  self,
+  reference: Str,
+  changes: List<Text>? = none,
+  new_categories: List<Text>? = none,
+  restrict: List<Text>? = none,
+) {
+  @answer(@amend(reference, changes, new_categories, restrict), "approve")
 }
 
 // ## Mail

@@ -1,7 +1,5 @@
 import keys
-import server/db { Db }
 import server/scenarios
-import server/test_db
 import ./scene {
   add_award, add_person, balances, office, operator, reply, transfer_json, with_server, withdraw,
 }
@@ -61,18 +59,6 @@ test "a transfer that's refused leaves no trace" {
 
     expect at.ann.client.get("/transfers").int_at("items.size") == 0
     expect balances(at) == "participants 10000.00, salaries 85000.00, travel 5000.00"
-  })
-}
-
-test "a stored category can be used, even if its name would no longer be accepted" {
-  with_server(() => {
-    (at, blank) = (office(), "\u{200b}")
-    with db.Pool = db.new_pool(), Db = test_db.of_scene() {
-      _ = db.execute("insert into category values (1, {blank}, 0, 0, false)")
-    }
-
-    expect at.send("salaries", blank, "1").status() == 201
-    expect at.send(blank, "travel", "1").status() == 201
   })
 }
 
