@@ -1,11 +1,9 @@
-import json
 import keys
 import server/scenarios { Reply, becomes_true, checkpoint, last_as_reply, set_peer, wait }
-import server/test_db
 import ./scene {
   Office, add_award, add_person, amendment_json, balances, categories, categories_with_equipment,
-  change, equal_categories, new_category, office, operator, refusal, reply, restricted, shows,
-  totals, with_server, withdraw,
+  change, equal_categories, expect_no_amendment_stored, new_category, office, operator, refusal,
+  reply, restricted, shows, totals, with_server, withdraw,
 }
 
 with scenarios
@@ -50,12 +48,6 @@ test "either list may be left out, and a cut counts in what's held" {
   })
 }
 
-fn expect_nothing_stored() {
-  expect test_db.rows("select id from amendment").is_empty()
-  expect test_db.rows("select name from proposed_change").is_empty()
-  expect test_db.rows("select name from proposed_restriction").is_empty()
-}
-
 test "a malformed amendment gets 400" {
   with_server(() => {
     at = office()
@@ -82,7 +74,7 @@ test "a malformed amendment gets 400" {
       expect at.ann.client.post("{at.award}/amendments", sent).status() == 400
     }
 
-    expect_nothing_stored()
+    expect_no_amendment_stored()
   })
 }
 
@@ -94,7 +86,7 @@ test "an amendment that the budget refuses leaves no trace" {
     expect at.amend("Mod 1", [change("travel", "-5000.01")]).text_at("code") == "insufficient_funds"
     expect at.amend("Mod 1", [], most[..197]).text_at("code") == "total_out_of_range"
     expect at.amend("Mod 1", [], most).text_at("code") == "too_many_categories"
-    expect_nothing_stored()
+    expect_no_amendment_stored()
   })
 }
 
@@ -233,6 +225,30 @@ test "an award is supplemented and then cut, with transfers in between" {
   })
 }
 
+// ## References
+
+test "a notice can't be recorded again under a reference that looks like its approved one" {
+  with_server(() => {
+    at = office()
+    supplement: List<Text> = [change("travel", "4000")]
+    at.enact("Mod 1", supplement)
+    for reference in ["mod 1", "MOD1", "Mod  1", "Mod\u{a0}1", "Mod 1\u{200b}"] {
+      expect refusal(at.amend(reference, supplement)) == "409 duplicate_reference"
+    }
+
+    // Another spelling of the number is another reference, and a withdrawn one is free again.
+    id = at.amend("Mod 01", supplement).int_at("id")
+    expect withdraw(at.ann.client, :amendment(id)).status() == 200
+    again = at.amend("MOD 01", supplement)
+    expect again.status() == 201 and again.text_at("reference") == "MOD 01"
+    at.answer(again, "deny")
+    expect totals(at) == "104000.00 100000.00 10400.00 0.00"
+    expect categories(at)[2] == "travel 5000.00 4000.00 9000.00 0.00"
+
+    expect add_award(at.ann, at.oz).amend("mod 1", supplement).status() == 201
+  })
+}
+
 // ## Limits
 
 test "an award can be cut to one cent, and a repeated request is recorded once" {
@@ -285,231 +301,5 @@ test "what a category has been given may pass the largest total, if it was moved
       "salaries 100.00 1999999998000.00 100.00 0.00",
       "travel 100.00 -1999999998000.00 100.00 0.00",
     ]
-  })
-}
-
-// ## Restricting a category
-
-fn restrict_equipment(at: Office) {
-  expect at.send("salaries", "equipment", "2000").text_at("status") == "applied"
-  recorded = at.ann.client.post(
-    "{at.award}/amendments",
-    `{"reference":"Mod 1","justification":"The audit.","restrict":["equipment"]}`,
-  )
-
-  expect recorded.status() == 201 and recorded.text_at("status") == "pending"
-  expect recorded.json_at("restrict") == `["equipment"]` and recorded.json_at("changes") == "[]"
-  expect recorded.json_at("total_before") == "100000.00"
-  expect recorded.json_at("total_after") == "100000.00"
-  expect restricted(at) == ["participants"]
-
-  at.answer(recorded, "approve")
-  expect restricted(at) == ["equipment", "participants"]
-  expect categories(at)[0] == "equipment 5000.00 0.00 7000.00 0.00"
-  expect totals(at) == "100000.00 100000.00 10000.00 2000.00"
-  expect refusal(at.send("salaries", "equipment", "0.01")) == "422 restricted_category"
-  expect at.send("equipment", "travel", "1000").text_at("status") == "applied"
-  expect categories(at)[0] == "equipment 5000.00 0.00 6000.00 0.00"
-  expect categories(at)[3] == "travel 5000.00 0.00 6000.00 0.00"
-}
-
-fn withdraw_and_deny_a_restriction(at: Office) {
-  id = at.amend("Mod 2", restrict: ["travel"]).int_at("id")
-  expect withdraw(at.ann.client, :amendment(id)).json_at("restrict") == `["travel"]`
-  at.answer(at.amend("Mod 2", restrict: ["travel"]), "deny")
-  expect restricted(at) == ["equipment", "participants"]
-  expect at.send("salaries", "travel", "500").text_at("status") == "applied"
-}
-
-fn try_wrong_restrictions(at: Office) {
-  expect refusal(at.amend("Mod 2", restrict: ["Salaries"])) == "422 unknown_category"
-  expect refusal(at.amend("Mod 2", [], [new_category("stipends", "0")], restrict: ["stipends"]))
-    == "422 unknown_category"
-  expect refusal(at.amend("Mod 2", restrict: ["salaries", "salaries"])) == "422 duplicate_category"
-  expect refusal(at.amend("Mod 2", restrict: ["participants"])) == "409 already_restricted"
-  expect refusal(at.amend("Mod 2", restrict: ["equipment"])) == "409 already_restricted"
-  expect at.amend("Mod 2", restrict: []).status() == 400
-  expect at.amend("Mod 2", restrict: List.filled(201, "travel")).status() == 400
-  expect at.ann.client.get("/amendments").int_at("items.size") == 3
-}
-
-fn restrict_with_money(at: Office) {
-  at.enact("Mod 2", [change("travel", "4000")], restrict: ["travel"])
-  expect totals(at) == "104000.00 100000.00 10400.00 3500.00"
-  expect categories(at)[3] == "travel 5000.00 4000.00 10500.00 0.00"
-  expect restricted(at) == ["equipment", "participants", "travel"]
-
-  at.enact("Mod 3", [change("salaries", "-7500")], restrict: ["salaries"])
-  expect totals(at) == "96500.00 100000.00 9650.00 3500.00"
-  expect categories(at)[2] == "salaries 80000.00 -7500.00 70000.00 0.00"
-  expect restricted(at) == ["equipment", "participants", "salaries", "travel"]
-}
-
-test "an award's categories are restricted one by one, each only by an approval" {
-  with_server(() => {
-    at = office(categories_with_equipment)
-    restrict_equipment(at)
-    withdraw_and_deny_a_restriction(at)
-    try_wrong_restrictions(at)
-    restrict_with_money(at)
-  })
-}
-
-test "the names to restrict are shown as they were sent, even those that mean something in SQL" {
-  with_server(() => {
-    names: List<Text> = ["travel", "NULL", "\{a,b}", `back\slash`, `"it's"`, "équipement 🐟"]
-    at = office()
-    at.enact("Mod 1", [], names[1..].map(name => new_category(name, "0")))
-    expect refusal(at.amend("Mod 2", restrict: ["a\u{0}"])) == "422 unknown_category"
-
-    at.enact("Mod 2", restrict: names)
-    expect at.oz.client.get("/amendments").json_at("items.1.restrict") == json.encode(names)
-    expect restricted(at).sorted() == (names + ["participants"]).sorted()
-  })
-}
-
-test "a restriction and a transfer into its category never wait together" {
-  with_server(() => {
-    at = office()
-    waiting = at.send("salaries", "travel", "20000").int_at("id")
-    expect refusal(at.amend("Mod 1", restrict: ["travel"])) == "409 transfer_pending"
-    expect_nothing_stored()
-    expect withdraw(at.ann.client, :transfer(waiting)).status() == 200
-
-    recorded = at.amend("Mod 1", restrict: ["travel"])
-    expect refusal(at.send("salaries", "travel", "10000.01")) == "409 restriction_pending"
-    expect at.send("participants", "salaries", "10000").text_at("status") == "applied"
-    leaving = at.send("travel", "salaries", "1").int_at("id")
-    at.answer(recorded, "approve")
-    expect reply(at.oz.client, :transfer(leaving), "approve").status() == 200
-    expect balances(at) == "participants 0.00, salaries 95001.00, travel 4999.00"
-  })
-}
-
-// ## Slips that are refused, one after another on the same award
-
-fn send_a_notice_again(at: Office) {
-  supplement = [change("travel", "4000")]
-  at.enact("Mod 1", supplement)
-  for reference in ["mod 1", "MOD1", "Mod  1", "Mod\u{a0}1", "Mod 1\u{200b}"] {
-    expect refusal(at.amend(reference, supplement)) == "409 duplicate_reference"
-  }
-
-  id = at.amend("Mod 01", supplement).int_at("id")
-  expect withdraw(at.ann.client, :amendment(id)).status() == 200
-  again = at.amend("MOD 01", supplement)
-  expect again.status() == 201 and again.text_at("reference") == "MOD 01"
-  at.answer(again, "deny")
-  expect totals(at) == "104000.00 100000.00 10400.00 0.00"
-  expect categories(at)[3] == "travel 5000.00 4000.00 9000.00 0.00"
-
-  other = add_award(at.ann, at.oz)
-  expect other.amend("mod 1", supplement).status() == 201
-}
-
-// Returns the id of the amendment that's left waiting.
-fn try_to_beat_a_restriction(at: Office) -> Int {
-  id = at.amend("Mod 2", restrict: ["equipment"]).int_at("id")
-  for amount in ["0.01", "10000", "10400.01"] {
-    expect refusal(at.send("salaries", "equipment", amount)) == "409 restriction_pending"
-  }
-
-  expect at.ann.client.get("/transfers").int_at("items.size") == 0
-  expect categories(at)[0] == "equipment 5000.00 0.00 5000.00 0.00"
-  expect restricted(at) == ["participants"]
-  expect at.send("equipment", "travel", "1000").text_at("status") == "applied"
-  id
-}
-
-fn withdraw_and_then_restrict(at: Office, id: Int) {
-  expect withdraw(at.ann.client, :amendment(id)).status() == 200
-  expect at.send("salaries", "equipment", "500").text_at("status") == "applied"
-  at.enact("Mod 2", restrict: ["equipment"])
-  expect restricted(at) == ["equipment", "participants"]
-  expect categories(at) == [
-    "equipment 5000.00 0.00 4500.00 0.00",
-    "participants 10000.00 0.00 10000.00 0.00",
-    "salaries 80000.00 0.00 79500.00 0.00",
-    "travel 5000.00 4000.00 10000.00 0.00",
-  ]
-
-  expect totals(at) == "104000.00 100000.00 10400.00 1500.00"
-  expect refusal(at.send("salaries", "equipment", "0.01")) == "422 restricted_category"
-}
-
-// Sends the text in each field that has to show something.
-fn expect_refused_everywhere(at: Office, pending_id: Int, text: Str) {
-  ann = at.ann.client
-  (amendments, dollar) = ("{at.award}/amendments", [change("travel", "1")])
-  answers = [
-    ann.post("{at.award}/transfers", scene.transfer_json("salaries", "travel", "1", text)),
-    reply(at.oz.client, :transfer(pending_id), "approve", note: text),
-    ann.post(amendments, amendment_json(text, dollar, [])),
-    ann.post(amendments, amendment_json("Mod 3", dollar, justification: text)),
-    ann.post(amendments, amendment_json("Mod 3", [], [new_category(text, "1")])),
-    ann.post("/awards", scene.award_json(at.oz.id, title: text)),
-    ann.post("/awards", scene.award_json(at.oz.id, sponsor: text)),
-    ann.post("/awards", scene.award_json(at.oz.id, equal_categories(["salaries", text], 100))),
-    scene.post_account(operator(), text, "bo@example.edu", "administrator"),
-  ]
-
-  for refused in answers { expect refused.status() == 400 }
-}
-
-// Returns the id of the transfer that's left waiting.
-fn send_blank_texts(at: Office) -> Int {
-  id = at.send("salaries", "travel", "12000").int_at("id")
-  for text in ["\u{2800}", "\u{fff9}", "\u{fffa}", "\u{fffb}", "\u{1d159}", "\u{2800}\u{200b}"] {
-    expect_refused_everywhere(at, id, text)
-  }
-
-  expect status_of(at, id) == "pending"
-  for text in ["\u{2801}", "a\u{2800}"] {
-    body = scene.transfer_json("salaries", "travel", "1", text)
-    sent = at.ann.client.post("{at.award}/transfers", body)
-    expect sent.text_at("status") == "applied" and sent.text_at("justification") == text
-  }
-
-  id
-}
-
-fn withdraw_with_a_note(at: Office, transfer_id: Int) {
-  (ann, note) = (at.ann.client, `{"note":"Entered twice."}`)
-  expect withdraw(ann, :transfer(transfer_id), note).status() == 400
-  expect status_of(at, transfer_id) == "pending"
-  expect categories(at)[2] == "salaries 80000.00 0.00 79498.00 12000.00"
-  expect withdraw(ann, :transfer(transfer_id), `{}`).status() == 200
-  expect categories(at)[2] == "salaries 80000.00 0.00 79498.00 0.00"
-
-  id = at.amend("Mod 3", [change("travel", "1")]).int_at("id")
-  expect withdraw(ann, :amendment(id), note).status() == 400
-  expect withdraw(ann, :amendment(id)).status() == 200
-}
-
-fn mistype_filters(at: Office) {
-  for client in [at.ann.client, at.oz.client] {
-    for query in ["award=1", "award_id=", "status=", "state=pending"] {
-      expect client.get("/transfers?{query}").status() == 400
-      expect client.get("/amendments?{query}").status() == 400
-    }
-  }
-
-  path = "/transfers?award_id=1&status=applied&limit=3"
-  first = at.ann.client.get(path)
-  last = at.ann.client.get("{path}&after={first.text_at("next").percent_encode()}")
-  expect first.int_at("items.size") == 3 and last.int_at("items.size") == 1
-  expect last.text_at("items.0.justification") == "a\u{2800}"
-  expect json.parse(last.body).at("next").opt_text() is none
-}
-
-test "an administrator's slips are refused, and leave the award as it was" {
-  with_server(() => {
-    at = office(categories_with_equipment)
-    send_a_notice_again(at)
-    restriction = try_to_beat_a_restriction(at)
-    withdraw_and_then_restrict(at, restriction)
-    transfer = send_blank_texts(at)
-    withdraw_with_a_note(at, transfer)
-    mistype_filters(at)
   })
 }

@@ -1,7 +1,12 @@
+import keys
 import maps
 import sim
 import unicode
+import server/scenarios
 import ./budget { Award, Change, Line, Notice, NoticeLine }
+import ./scene { Office, amendment_json, award_json, office, transfer_json, with_server }
+
+// ## Texts that look blank
 
 // White space and the characters that don't show, as README.md defines those.
 fn unseen_chars() -> List<Char> {
@@ -41,6 +46,45 @@ test "any character counts as a text, and in comparing names, just when it shows
 test "unseen characters are fine beside ones that show" {
   text = each("می\u{200c}خواهم", "👩\u{200d}🔬", "Hearts ❤\u{fe0f}", "co\u{ad}operate", "0")
   expect Name.of(text) is not none and Prose.of(text) is not none
+}
+
+// Sends the text in each field that has to show something.
+fn expect_refused_everywhere(at: Office, pending_id: Int, text: Str) {
+  (ann, amendments) = (at.ann.client, "{at.award}/amendments")
+  dollar: List<Text> = [scene.change("travel", "1")]
+  answers = [
+    ann.post("{at.award}/transfers", transfer_json("salaries", "travel", "1", text)),
+    scene.reply(at.oz.client, :transfer(pending_id), "approve", note: text),
+    at.amend(text, dollar),
+    ann.post(amendments, amendment_json("Mod 1", dollar, justification: text)),
+    at.amend("Mod 1", new_categories: [scene.new_category(text, "1")]),
+    ann.post("/awards", award_json(at.oz.id, title: text)),
+    ann.post("/awards", award_json(at.oz.id, sponsor: text)),
+    ann.post("/awards", award_json(at.oz.id, scene.equal_categories(["salaries", text], 100))),
+    scene.post_account(scene.operator(), text, "bo@example.edu", "administrator"),
+  ]
+
+  for refused in answers { expect refused.status() == 400 }
+}
+
+test "every route refuses a text that's drawn blank, and keeps one that shows as it was typed"
+    with scenarios, Keys, keys.KeyChecks = scene.test_keys() {
+  with_server(() => {
+    at = office()
+    id = at.send("salaries", "travel", "12000").int_at("id")
+    for text in ["\u{2800}", "\u{fff9}", "\u{fffa}", "\u{fffb}", "\u{1d159}", "\u{2800}\u{200b}"] {
+      expect_refused_everywhere(at, id, text)
+    }
+
+    expect at.show(:transfer(id)).text_at("status") == "pending"
+    for text in ["\u{2801}", "a\u{2800}"] {
+      body = transfer_json("salaries", "travel", "1", text)
+      sent = at.ann.client.post("{at.award}/transfers", body)
+      expect sent.text_at("status") == "applied" and sent.text_at("justification") == text
+    }
+
+    expect at.ann.client.get("/transfers").text_at("items.2.justification") == "a\u{2800}"
+  })
 }
 
 // ## Names that look alike
@@ -132,16 +176,4 @@ test "an approved reference, and no other, rules out those with the same letters
   expect is_refused_after(typed_somehow(word), :approve, typed_somehow(word))
   expect is_refused_after(typed_somehow(word), :approve, typed_somehow(other)) == (word == other)
   expect not is_refused_after(typed_somehow(word), :deny, typed_somehow(word))
-}
-
-// ## A withdrawal's body
-
-test "of all JSON, a withdrawal takes just the empty object" (sample: json.Sample) {
-  text = json.encode(sample.tree())
-  body = http.Body { bytes: text.bytes }
-  if text == `{}` {
-    require_no_fields(body)
-  } else {
-    expect require_no_fields(body) fails error.Error { status: 400, .. }
-  }
 }

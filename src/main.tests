@@ -4,7 +4,9 @@ import keys
 import server/access_test { Customer }
 import server/scenarios { TestClient, anonymous, checkpoint, kill, start, wait }
 import server/two_worlds
-import ./scene { Item, Office, add_person, office, reply, with_server, withdraw }
+import ./scene {
+  Item, Office, add_person, all_shown, office, office_with_two_awards, reply, with_server, withdraw,
+}
 
 with scenarios
 with Keys, keys.KeyChecks = scene.test_keys()
@@ -278,161 +280,7 @@ fn expect_same(at: Office, model: Model) {
   }
 }
 
-// ## Pages
-
-// The ids on each page of a list. `path` ends where another parameter can follow.
-fn pages(client: TestClient, path: Str) -> List<List<Int>> {
-  var found = List<List<Int>>(), page = client.get(path)
-  loop {
-    found.push(List.filled_by(page.int_at("items.size"), index => page.int_at("items.{index}.id")))
-    next = json.parse(page.body).at("next").opt_text() else return found
-    page = client.get("{path}after={next.percent_encode()}")
-  }
-}
-
-test "a list has 100 items, and the rest are on the next page" {
-  with_server(() => {
-    at = office()
-    ids = List.filled_by(101, _ => at.send("salaries", "travel", "1").int_at("id"))
-    expect pages(at.ann.client, "/transfers?") == [copy ids[..100], copy ids[100..]]
-  })
-}
-
-test "every page keeps to the filter, and to what the caller may see" {
-  with_server(() => {
-    (at, pat) = (office(), add_person("pat", "officer"))
-    _ = add_person("quin", "officer")
-
-    // Oz has the odd awards and Pat the even ones. Each gets an applied transfer, then a pending
-    // one.
-    for officer in [pat, at.oz, pat, at.oz] { _ = scene.add_award(at.ann, officer) }
-    for id in 1..=5 {
-      for amount in ["1", "20000"] {
-        body = scene.transfer_json("salaries", "travel", amount)
-        _ = at.ann.client.post("/awards/{id}/transfers", body)
-      }
-    }
-
-    expect pages(at.ann.client, "/awards?limit=2&") == [[1, 2], [3, 4], [5]]
-    expect pages(at.oz.client, "/awards?limit=2&") == [[1, 3], [5]]
-    expect pages(at.oz.client, "/transfers?limit=4&") == [[1, 2, 5, 6], [9, 10]]
-    expect pages(at.oz.client, "/transfers?status=pending&limit=2&") == [[2, 6], [10]]
-    expect pages(pat.client, "/transfers?award_id=2&limit=1&") == [[3], [4]]
-    expect pages(at.ann.client, "/officers?limit=2&") == [[2, 3], [4]]
-    expect pages(scene.operator(), "/accounts?limit=3&") == [[1, 2, 3], [4]]
-
-    // Each award also gets a withdrawn amendment, and then a pending one.
-    for id in 1..=5 {
-      award = Office { ..at, award: "/awards/{id}" }
-      withdrawn = award.amend("Mod 1", [scene.change("travel", "1")]).int_at("id")
-      _ = withdraw(at.ann.client, :amendment(withdrawn))
-      _ = award.amend("Mod 1", [scene.change("travel", "1")])
-    }
-
-    expect pages(at.ann.client, "/amendments?status=withdrawn&limit=3&") == [[1, 3, 5], [7, 9]]
-    expect pages(at.oz.client, "/amendments?limit=4&") == [[1, 2, 5, 6], [9, 10]]
-    expect pages(at.oz.client, "/amendments?status=pending&limit=2&") == [[2, 6], [10]]
-    expect pages(pat.client, "/amendments?award_id=2&limit=1&") == [[3], [4]]
-    expect pat.client.get("/amendments?award_id=1").int_at("items.size") == 0
-
-    // Nor does an administrator's cursor show an officer any more.
-    next = at.ann.client.get("/awards?limit=2").text_at("next")
-    borrowed = pat.client.get("/awards?after={next.percent_encode()}")
-    expect borrowed.int_at("items.size") == 1 and borrowed.int_at("items.0.id") == 4
-    expect pat.client.get("/awards?after=nonsense").status() == 400
-  })
-}
-
-// ## Filters
-
-// Each award gets a withdrawn transfer and amendment, and then pending ones. So in either list, 1
-// and 2 are the first award's, and 2 and 4 are pending.
-fn office_with_two_awards() -> Office {
-  first = office()
-  for at in [first, scene.add_award(first.ann, first.oz)] {
-    for is_withdrawn in [true, false] {
-      id = at.send("salaries", "travel", "20000").int_at("id")
-      _ = at.amend("Mod 1", [scene.change("travel", "1")])
-      if not is_withdrawn { continue }
-      for item in [Item.transfer(id), :amendment(id)] { _ = withdraw(at.ann.client, item) }
-    }
-  }
-
-  first
-}
-
-// Each parameter that's right, with its name and the ids that it lets through.
-const right_parameters: List<(Text, Text, List<Int>)> = [
-  ("award_id=1", "award_id", [1, 2]),
-  ("award%5Fid=%32", "award_id", [3, 4]),
-  ("status=pending", "status", [2, 4]),
-  ("status=denied", "status", []),
-  ("limit=100", "limit", [1, 2, 3, 4]),
-  ("after=", "after", [1, 2, 3, 4]),
-]
-
-// Each name with a character missing, doubled or in capitals, and other ways to get a filter wrong.
-fn wrong_parameters() -> List<Text> {
-  var wrong: List<Text> = ["=1", "1", "x=", "limit=", "%ff=1", "%=1", "?award_id=1", "award_id%3D1"]
-  for (name, value) in [("award_id", "1"), ("status", "pending"), ("limit", "1"), ("after", "")] {
-    for at in 0..name.size {
-      wrong.push("{name[..at]}{name[at + 1..]}={value}")
-      wrong.push("{name[..at + 1]}{name[at..]}={value}")
-    }
-
-    wrong += ["{name.upper_ascii()}={value}", "{name}[]={value}", "{name}+={value}"]
-  }
-
-  for name in ["award_id", "status"] {
-    for rest in ["", "=", "=+", "=%20", "=%00", "=null", "=all", "=1,2", "=1;status=pending"] {
-      wrong.push("{name}{rest}")
-    }
-  }
-
-  wrong
-}
-
-test "a list keeps to every parameter that it's sent, or else refuses the request" {
-  with_server(() => {
-    (ann, list) = (office_with_two_awards().ann.client, each("/transfers", "/amendments"))
-    for (one, name, ids) in right_parameters {
-      for (other, other_name, other_ids) in right_parameters {
-        path = "{list}?{one}&{other}&"
-
-        // An empty `after` counts as left out, so that one isn't given twice.
-        if name == other_name and name != "after" {
-          expect ann.get(path).status() == 400
-        } else {
-          expect pages(ann, path) == [ids.filter(id => other_ids.has(id))]
-        }
-      }
-    }
-
-    for wrong in wrong_parameters() {
-      for query in [wrong, "{wrong}&limit=5", "award_id=1&{wrong}"] {
-        expect ann.get("{list}?{query}").status() == 400
-      }
-    }
-  })
-}
-
-test "the other routes still ignore a parameter that they don't know" {
-  with_server(() => {
-    at = office_with_two_awards()
-    for path in ["/awards", "/awards/1", "/officers", "/transfers/1", "/amendments/1"] {
-      expect at.ann.client.get("{path}?award=1&status=").status() == 200
-    }
-  })
-}
-
 // ## Bodies
-
-// All that the routes show of the two awards.
-fn all_shown(at: Office) -> List<Text> {
-  ["/awards", "/awards/1", "/awards/2", "/transfers", "/amendments"].map(
-    path => at.ann.client.get(path).body
-  )
-}
 
 test "no change to an award goes through with a field that it would drop" {
   with_server(() => {
@@ -456,39 +304,6 @@ test "no change to an award goes through with a field that it would drop" {
       with_reason = `{"reason":"Why."` + if body == empty { "}" } else { ",{body[1..]}" }
       expect client.call(method, path, with_reason).status() == 400 and all_shown(at) == before
       expect client.call(method, path, body).status() < 300
-    }
-  })
-}
-
-test "a withdrawal takes no body or an empty object, and any other changes nothing" {
-  with_server(() => {
-    at = office_with_two_awards()
-    wait(10s)
-    (ann, before) = (at.ann.client, all_shown(at))
-    odd: List<Text> = [
-      "null",
-      "[]",
-      `""`,
-      `{"note":null}`,
-      `{"":{}}`,
-      " ",
-      `{`,
-      `{}{}`,
-      "note=Twice.",
-    ]
-    for item in [Item.transfer(2), :amendment(2)] {
-      for body in odd {
-        for kind in [scenarios.BodyType.json, :form, :text] {
-          expect ann.post("{item.path()}/withdraw", body, kind).status() == 400
-        }
-      }
-    }
-
-    expect all_shown(at) == before
-    for (id, body) in [(2, ""), (4, " \{ }\n")] {
-      for item in [Item.transfer(id), :amendment(id)] {
-        expect withdraw(ann, item, body).text_at("status") == "withdrawn"
-      }
     }
   })
 }

@@ -265,6 +265,35 @@ pub fn Office.enact(
   @answer(@amend(reference, changes, new_categories, restrict), "approve")
 }
 
+pub fn expect_no_amendment_stored() {
+  expect test_db.rows("select id from amendment").is_empty()
+  expect test_db.rows("select name from proposed_change").is_empty()
+  expect test_db.rows("select name from proposed_restriction").is_empty()
+}
+
+// Each award gets a withdrawn transfer and amendment, and then pending ones. So in either list, 1
+// and 2 are the first award's, and 2 and 4 are pending.
+pub fn office_with_two_awards() -> Office {
+  first = office()
+  for at in [first, add_award(first.ann, first.oz)] {
+    for is_withdrawn in [true, false] {
+      id = at.send("salaries", "travel", "20000").int_at("id")
+      _ = at.amend("Mod 1", [change("travel", "1")])
+      if not is_withdrawn { continue }
+      for item in [Item.transfer(id), :amendment(id)] { _ = withdraw(at.ann.client, item) }
+    }
+  }
+
+  first
+}
+
+// All that the routes show of the two awards.
+pub fn all_shown(at: Office) -> List<Text> {
+  ["/awards", "/awards/1", "/awards/2", "/transfers", "/amendments"].map(
+    path => at.ann.client.get(path).body
+  )
+}
+
 // ## Mail
 
 // Which time a transfer or an amendment shows of the mail that asks its officer.

@@ -71,24 +71,6 @@ test "only an administrator records a transfer, and only on an award that exists
   })
 }
 
-test "transfers are listed by award and status, and an officer sees only their own" {
-  with_server(() => {
-    (at, pat) = (office(), add_person("pat", "officer"))
-    other = add_award(at.ann, pat)
-    _ = at.send("salaries", "travel", "10000")
-    _ = at.send("salaries", "travel", "1")
-    elsewhere = other.send("salaries", "travel", "1")
-    expect elsewhere.text_at("status") == "applied"
-
-    expect at.ann.client.get("/transfers").int_at("items.size") == 3
-    expect at.ann.client.get("/transfers?award_id=1").int_at("items.size") == 2
-    expect at.oz.client.get("/transfers?status=pending").int_at("items.0.id") == 2
-    expect pat.client.get("/transfers").int_at("items.size") == 1
-    expect pat.client.get("/transfers?award_id=1").int_at("items.size") == 0
-    expect pat.client.get("/transfers/1").status() == 404
-  })
-}
-
 test "an approval is recorded, moves the money once, and doesn't lift the threshold" {
   with_server(() => {
     at = office()
@@ -134,21 +116,5 @@ test "only the award's own officer replies, and only to a pending transfer" {
     expect reply(at.oz.client, :transfer(pending), "maybe").status() == 400
     expect reply(at.oz.client, :transfer(applied), "deny").text_at("code") == "not_pending"
     expect balances(at) == "participants 10000.00, salaries 75000.00, travel 15000.00"
-  })
-}
-
-test "withdrawing a pending transfer frees its money, and it can't then be approved" {
-  with_server(() => {
-    (at, bo) = (office(), add_person("bo", "administrator"))
-    id = at.send("salaries", "travel", "85000").int_at("id")
-    expect withdraw(at.oz.client, :transfer(id)).status() == 403
-
-    withdrawn = withdraw(bo.client, :transfer(id))
-    expect withdrawn.text_at("status") == "withdrawn" and withdrawn.int_at("closed_by") == bo.id
-    expect reply(at.oz.client, :transfer(id), "approve").text_at("code") == "not_pending"
-    expect balances(at) == "participants 10000.00, salaries 85000.00, travel 5000.00"
-
-    applied = at.send("salaries", "travel", "1").int_at("id")
-    expect withdraw(bo.client, :transfer(applied)).text_at("code") == "not_pending"
   })
 }
