@@ -1,13 +1,15 @@
 import keys
-import server/scenarios { Reply, becomes_true, checkpoint, last_as_reply, set_peer, wait }
+import server/scenarios { wait }
 import ./scene {
-  Office, add_award, add_person, amendment_json, balances, categories, categories_with_equipment,
-  change, equal_categories, expect_no_amendment_stored, new_category, office, operator, refusal,
-  reply, restricted, shows, totals, with_server, withdraw,
+  Office, add_award, add_person, amendment_json, balances, categories, change, equal_categories,
+  expect_no_amendment_stored, new_category, office, operator, refusal, reply, totals, with_server,
+  withdraw,
 }
 
 with scenarios
 with Keys, keys.KeyChecks = scene.test_keys()
+
+// ## Recording
 
 test "an amendment is shown as it was sent, and waits" {
   with_server(() => {
@@ -90,6 +92,26 @@ test "an amendment that the budget refuses leaves no trace" {
   })
 }
 
+test "an amendment's lines have to go one way, name each category once and keep the total in range" {
+  with_server(() => {
+    (at, cut, dollar) = (office(), change("salaries", "-1000"), change("salaries", "1"))
+    at.enact("Mod 1", [change("salaries", "-10000")])
+    expect refusal(at.amend("Mod 2", [cut, change("participants", "1000")]))
+      == "422 mixed_amendment"
+    expect refusal(at.amend("Mod 2", [cut], [new_category("rent", "1000")]))
+      == "422 mixed_amendment"
+    expect refusal(at.amend("Mod 2", [change("Travel", "1")])) == "422 unknown_category"
+    expect refusal(at.amend("Mod 2", [], [new_category("Participants", "1")]))
+      == "422 duplicate_category"
+    expect refusal(at.amend("Mod 2", [dollar, dollar])) == "422 duplicate_category"
+    expect refusal(at.amend("Mod 2", [change("salaries", "999999910000")]))
+      == "422 total_out_of_range"
+    expect at.amend("Mod 2", [change("salaries", "0")]).status() == 400
+    expect at.amend("Mod 2", []).status() == 400
+    expect at.ann.client.get("/amendments").int_at("items.size") == 1
+  })
+}
+
 test "only an administrator records an amendment, and only on an award that exists" {
   with_server(() => {
     (at, body) = (office(), amendment_json("Mod 1", [change("travel", "1")], []))
@@ -100,14 +122,11 @@ test "only an administrator records an amendment, and only on an award that exis
   })
 }
 
-// ## An award's life, from the ticket's cases 1 to 6
+// ## New money
 
-fn status_of(at: Office, transfer_id: Int) -> Text {
-  at.show(:transfer(transfer_id)).text_at("status")
-}
-
-// Transfer 1 is applied, and 2 waits.
-fn record_a_supplement(at: Office, other_officer: scene.Person) {
+// Transfer 1 is applied and 2 waits. So does amendment 1, which adds 50,000.
+fn office_with_a_pending_supplement() -> Office {
+  at = office()
   expect at.send("salaries", "travel", "8000").text_at("status") == "applied"
   expect at.send("salaries", "travel", "4000").text_at("status") == "pending"
   recorded = at.amend(
@@ -119,109 +138,114 @@ fn record_a_supplement(at: Office, other_officer: scene.Person) {
   expect recorded.status() == 201 and recorded.text_at("status") == "pending"
   expect recorded.json_at("total_before") == "100000.00"
   expect recorded.json_at("total_after") == "150000.00"
-  expect totals(at) == "100000.00 100000.00 10000.00 8000.00" and categories(at).size == 3
-  expect refusal(at.send("salaries", "equipment", "1")) == "422 unknown_category"
-  expect refusal(at.amend("Mod 2", [change("travel", "1")])) == "409 amendment_pending"
-
-  expect other_officer.client.get("/amendments/1").status() == 404
-  expect reply(other_officer.client, :amendment(1), "approve").status() == 404
-  expect other_officer.client.get("/amendments").int_at("items.size") == 0
-  expect reply(at.ann.client, :amendment(1), "approve").status() == 403
+  at
 }
 
-fn approve_the_supplement(at: Office) {
-  approved = reply(at.oz.client, :amendment(1), "approve")
-  expect approved.text_at("status") == "approved" and approved.int_at("closed_by") == at.oz.id
-  expect approved.is_time_near("closed_at", 0s)
-  expect refusal(reply(at.oz.client, :amendment(1), "approve")) == "409 not_pending"
-  expect totals(at) == "150000.00 100000.00 15000.00 8000.00"
-  expect categories(at) == [
-    "equipment 0.00 15000.00 15000.00 0.00",
-    "participants 10000.00 5000.00 15000.00 0.00",
-    "salaries 85000.00 30000.00 107000.00 4000.00",
-    "travel 5000.00 0.00 13000.00 0.00",
-  ]
-
-  expect status_of(at, 2) == "pending"
-  expect refusal(at.send("salaries", "participants", "1")) == "422 restricted_category"
-  expect at.send("salaries", "equipment", "7000").text_at("status") == "applied"
-  expect balances(at)
-    == "equipment 22000.00, participants 15000.00, salaries 100000.00, travel 13000.00"
+fn status_of(at: Office, transfer_id: Int) -> Text {
+  at.show(:transfer(transfer_id)).text_at("status")
 }
 
-fn withdraw_a_cut(at: Office) {
-  expect refusal(at.amend("Mod 2", [change("salaries", "-96000.01")])) == "409 insufficient_funds"
-  expect at.amend("Mod 2", [change("salaries", "-96000")]).text_at("status") == "pending"
-  expect categories(at)[2] == "salaries 85000.00 30000.00 100000.00 100000.00"
-  expect refusal(at.send("salaries", "travel", "0.01")) == "409 insufficient_funds"
-
-  expect withdraw(at.oz.client, :amendment(2)).status() == 403
-  withdrawn = withdraw(at.ann.client, :amendment(2))
-  expect withdrawn.text_at("status") == "withdrawn" and withdrawn.int_at("closed_by") == at.ann.id
-  expect categories(at)[2] == "salaries 85000.00 30000.00 100000.00 4000.00"
+test "a supplement changes nothing while it waits, and no other amendment can wait beside it" {
+  with_server(() => {
+    at = office_with_a_pending_supplement()
+    expect totals(at) == "100000.00 100000.00 10000.00 8000.00" and categories(at).size == 3
+    expect refusal(at.send("salaries", "equipment", "1")) == "422 unknown_category"
+    expect refusal(at.amend("Mod 2", [change("travel", "1")])) == "409 amendment_pending"
+  })
 }
 
-fn approve_a_cut(at: Office) {
-  at.enact("Mod 2", [change("salaries", "-40000"), change("equipment", "-20000")])
-  expect totals(at) == "90000.00 100000.00 9000.00 15000.00"
-  expect categories(at)[0] == "equipment 0.00 -5000.00 2000.00 0.00"
-  expect categories(at)[2] == "salaries 85000.00 -10000.00 60000.00 4000.00"
-  expect status_of(at, 1) == "applied" and status_of(at, 3) == "applied"
+test "an approved supplement raises the total and the threshold, once" {
+  with_server(() => {
+    at = office_with_a_pending_supplement()
+    approved = reply(at.oz.client, :amendment(1), "approve")
+    expect approved.text_at("status") == "approved" and approved.int_at("closed_by") == at.oz.id
+    expect approved.is_time_near("closed_at", 0s)
+    expect refusal(reply(at.oz.client, :amendment(1), "approve")) == "409 not_pending"
+    expect totals(at) == "150000.00 100000.00 15000.00 8000.00"
+    expect categories(at) == [
+      "equipment 0.00 15000.00 15000.00 0.00",
+      "participants 10000.00 5000.00 15000.00 0.00",
+      "salaries 85000.00 30000.00 107000.00 4000.00",
+      "travel 5000.00 0.00 13000.00 0.00",
+    ]
 
-  expect at.send("travel", "salaries", "0.01").text_at("status") == "pending"
-  expect reply(at.oz.client, :transfer(2), "approve").status() == 200
-  expect categories(at)[2..]
-    == ["salaries 85000.00 -10000.00 56000.00 0.00", "travel 5000.00 0.00 17000.00 0.01"]
-  expect totals(at) == "90000.00 100000.00 9000.00 19000.00"
+    expect status_of(at, 2) == "pending"
+    expect refusal(at.send("salaries", "participants", "1")) == "422 restricted_category"
+    expect at.send("salaries", "equipment", "7000").text_at("status") == "applied"
+    expect balances(at)
+      == "equipment 22000.00, participants 15000.00, salaries 100000.00, travel 13000.00"
+  })
 }
 
-fn try_wrong_amendments(at: Office) {
-  (cut, dollar) = (change("salaries", "-1000"), change("salaries", "1"))
-  expect refusal(at.amend("Mod 3", [cut, change("participants", "1000")])) == "422 mixed_amendment"
-  expect refusal(at.amend("Mod 3", [cut], [new_category("rent", "1000")])) == "422 mixed_amendment"
-  expect refusal(at.amend("Mod 3", [change("Travel", "1")])) == "422 unknown_category"
-  expect refusal(at.amend("Mod 3", [], [new_category("Participants", "1")]))
-    == "422 duplicate_category"
-  expect refusal(at.amend("Mod 3", [dollar, dollar])) == "422 duplicate_category"
-  expect refusal(at.amend("Mod 1", [dollar])) == "409 duplicate_reference"
-  expect refusal(at.amend("Mod 3", [change("salaries", "999999910000")]))
-    == "422 total_out_of_range"
-  expect at.amend("Mod 3", [change("salaries", "0")]).status() == 400
-  expect at.amend("Mod 3", []).status() == 400
-  expect at.ann.client.get("/amendments").int_at("items.size") == 3
+// ## Cuts
+
+// The supplement is approved, and transfer 3 has applied. Salaries has 100,000, with 4,000 held.
+fn supplemented_office() -> Office {
+  at = office_with_a_pending_supplement()
+  at.answer(at.show(:amendment(1)), "approve")
+  _ = at.send("salaries", "equipment", "7000")
+  at
 }
 
-fn deny_under_a_new_officer(at: Office, yan: scene.Person) {
-  wait(10s)
-  since = checkpoint()
-  stipends = new_category("stipends", "0", is_restricted: true)
-  expect at.amend("Mod 3", [change("travel", "-1000")], [stipends]).int_at("id") == 4
-  expect becomes_true(20s, () => shows(at, :amendment(4)) == :asked)
-  expect last_as_reply(since.outgoing_calls("MAIL")).contains("Change of -1,000.00 to: travel")
+test "a cut has to fit beside what's held, and holds its own money until it's withdrawn" {
+  with_server(() => {
+    at = supplemented_office()
+    expect refusal(at.amend("Mod 2", [change("salaries", "-96000.01")])) == "409 insufficient_funds"
+    expect at.amend("Mod 2", [change("salaries", "-96000")]).text_at("status") == "pending"
+    expect categories(at)[2] == "salaries 85000.00 30000.00 100000.00 100000.00"
+    expect refusal(at.send("salaries", "travel", "0.01")) == "409 insufficient_funds"
 
-  set_peer("smtp", :status(550))
-  expect scene.name_officer(at, yan.id).status() == 204
-  expect becomes_true(1m, () => shows(at, :amendment(4)) == :refused)
-  expect since.was_logged("amendment 4: the mail was refused")
-  expect at.oz.client.get("/amendments/4").status() == 404
-  expect reply(at.oz.client, :amendment(4), "approve").status() == 404
-
-  denied = reply(yan.client, :amendment(4), "deny", note: "Not this year.")
-  expect denied.text_at("status") == "denied" and denied.text_at("closed_note") == "Not this year."
-  expect yan.client.get("/amendments/4").body == denied.body
-  expect totals(at) == "90000.00 100000.00 9000.00 19000.00"
-  expect categories(at)[3..] == ["travel 5000.00 0.00 17000.00 0.01"]
+    expect withdraw(at.ann.client, :amendment(2)).text_at("status") == "withdrawn"
+    expect categories(at)[2] == "salaries 85000.00 30000.00 100000.00 4000.00"
+  })
 }
 
-test "an award is supplemented and then cut, with transfers in between" {
+test "an approved cut lowers the threshold, and what was applied or is waiting stands" {
+  with_server(() => {
+    at = supplemented_office()
+    at.enact("Mod 2", [change("salaries", "-40000"), change("equipment", "-20000")])
+    expect totals(at) == "90000.00 100000.00 9000.00 15000.00"
+    expect categories(at)[0] == "equipment 0.00 -5000.00 2000.00 0.00"
+    expect categories(at)[2] == "salaries 85000.00 -10000.00 60000.00 4000.00"
+    expect status_of(at, 1) == "applied" and status_of(at, 3) == "applied"
+
+    expect at.send("travel", "salaries", "0.01").text_at("status") == "pending"
+    expect reply(at.oz.client, :transfer(2), "approve").status() == 200
+    expect categories(at)[2..]
+      == ["salaries 85000.00 -10000.00 56000.00 0.00", "travel 5000.00 0.00 17000.00 0.01"]
+    expect totals(at) == "90000.00 100000.00 9000.00 19000.00"
+  })
+}
+
+// ## Who answers
+
+test "only the award's own officer sees an amendment or replies to it" {
+  with_server(() => {
+    (at, yan) = (office_with_a_pending_supplement(), add_person("yan", "officer"))
+    expect yan.client.get("/amendments/1").status() == 404
+    expect reply(yan.client, :amendment(1), "approve").status() == 404
+    expect yan.client.get("/amendments").int_at("items.size") == 0
+    expect reply(at.ann.client, :amendment(1), "approve").status() == 403
+  })
+}
+
+test "a new officer takes over a pending amendment, and their denial changes nothing" {
   with_server(() => {
     (at, yan) = (office(), add_person("yan", "officer"))
-    record_a_supplement(at, yan)
-    approve_the_supplement(at)
-    withdraw_a_cut(at)
-    approve_a_cut(at)
-    try_wrong_amendments(at)
-    deny_under_a_new_officer(at, yan)
+    before = at.ann.client.get(at.award)
+    stipends = new_category("stipends", "0", is_restricted: true)
+    expect at.amend("Mod 1", [change("travel", "-1000")], [stipends]).int_at("id") == 1
+    expect scene.name_officer(at, yan.id).status() == 204
+    expect at.oz.client.get("/amendments/1").status() == 404
+    expect reply(at.oz.client, :amendment(1), "approve").status() == 404
+
+    wait(10s)  // for the mail, which changes what's shown
+    denied = reply(yan.client, :amendment(1), "deny", note: "Not this year.")
+    expect denied.text_at("status") == "denied"
+      and denied.text_at("closed_note") == "Not this year."
+    expect yan.client.get("/amendments/1").body == denied.body
+    expect totals(at) == "100000.00 100000.00 10000.00 0.00"
+    expect at.ann.client.get(at.award).json_at("categories") == before.json_at("categories")
   })
 }
 
@@ -232,7 +256,7 @@ test "a notice can't be recorded again under a reference that looks like its app
     at = office()
     supplement: List<Text> = [change("travel", "4000")]
     at.enact("Mod 1", supplement)
-    for reference in ["mod 1", "MOD1", "Mod  1", "Mod\u{a0}1", "Mod 1\u{200b}"] {
+    for reference in ["Mod 1", "mod 1", "MOD1", "Mod  1", "Mod\u{a0}1", "Mod 1\u{200b}"] {
       expect refusal(at.amend(reference, supplement)) == "409 duplicate_reference"
     }
 

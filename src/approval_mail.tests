@@ -6,7 +6,7 @@ import server/scenarios {
 }
 import server/test_db
 import ./scene {
-  Office, Shows, change, new_category, office, reply, shows, transfer_json, with_server, withdraw,
+  Shows, change, new_category, office, reply, shows, transfer_json, with_server, withdraw,
 }
 
 with scenarios
@@ -585,6 +585,21 @@ test "naming an officer asks again about their pending amendment, and leaves the
     expect becomes_true(15m, () => test_db.rows("select id from st_jobs").is_empty())
     expect shows(at, :amendment(id)) == :asked and since.outgoing_calls("MAIL").size == 1
     expect since.outgoing_calls("MAIL pat@example.org").size == 1
+  })
+}
+
+test "an amendment whose new officer's mail is refused shows that, and can still be answered" {
+  with_server(() => {
+    (at, yan, since) = (office(), scene.add_person("yan", "officer"), checkpoint())
+    id = at.amend("Mod 1", [change("travel", "-1000")]).int_at("id")
+    expect becomes_true(20s, () => shows(at, :amendment(id)) == :asked)
+    expect last_as_reply(since.outgoing_calls("MAIL")).contains("Change of -1,000.00 to: travel")
+
+    set_peer("smtp", :status(550))
+    expect scene.name_officer(at, yan.id).status() == 204
+    expect becomes_true(1m, () => shows(at, :amendment(id)) == :refused)
+    expect since.was_logged("amendment {id}: the mail was refused")
+    expect reply(yan.client, :amendment(id), "deny").text_at("status") == "denied"
   })
 }
 

@@ -2,10 +2,10 @@
 import json
 import keys
 import server/access_test { Customer }
-import server/scenarios { TestClient, anonymous, checkpoint, kill, start, wait }
+import server/scenarios { anonymous, checkpoint, kill, start, wait }
 import server/two_worlds
 import ./scene {
-  Item, Office, add_person, all_shown, office, office_with_two_awards, reply, with_server, withdraw,
+  Office, add_person, all_shown, office, office_with_two_awards, reply, with_server, withdraw,
 }
 
 with scenarios

@@ -1,8 +1,6 @@
 import keys
 import server/scenarios
-import ./scene {
-  add_award, add_person, balances, office, operator, reply, transfer_json, with_server, withdraw,
-}
+import ./scene { add_person, balances, office, operator, reply, transfer_json, with_server }
 
 with scenarios
 with Keys, keys.KeyChecks = scene.test_keys()

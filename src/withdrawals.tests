@@ -29,6 +29,18 @@ test "withdrawing a pending transfer frees its money, and it can't then be appro
   })
 }
 
+test "only an administrator withdraws an amendment, and its reference can then be approved" {
+  with_server(() => {
+    at = office()
+    id = at.amend("Mod 1", [change("salaries", "-1000")]).int_at("id")
+    expect withdraw(at.oz.client, :amendment(id)).status() == 403
+    withdrawn = withdraw(at.ann.client, :amendment(id))
+    expect withdrawn.text_at("status") == "withdrawn" and withdrawn.int_at("closed_by") == at.ann.id
+    expect held(at, "salaries") == "0.00"
+    at.enact("Mod 1", [change("salaries", "-1000")])
+  })
+}
+
 // ## A withdrawal's body
 
 test "a withdrawal with a note is refused, and its money stays held" {
