@@ -46,6 +46,18 @@ test "a new token ends the last one" {
   })
 }
 
+test "each request for a token makes a new one, whatever its key and its body" {
+  with_server(() => {
+    (at, keyed) = (scene.office(), operator().with_header("idempotency-key", "lost"))
+    (path, body) = ("/accounts/{at.oz.id}/token", `{"note":"Lost."}`)
+    (first, second) = (keyed.post(path, body), keyed.post(path, body))
+    expect first.status() == 201 and second.status() == 201
+    expect at.oz.client.get(at.award).status() == 401
+    expect with_token("oz", first.text_at("token")).get(at.award).status() == 401
+    expect with_token("oz", second.text_at("token")).get(at.award).status() == 200
+  })
+}
+
 test "only administrators list the officers" {
   with_server(() => {
     (ann, oz) = (add_person("ann", "administrator"), add_person("oz", "officer"))

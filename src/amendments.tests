@@ -1,9 +1,9 @@
 import keys
 import server/scenarios { wait }
 import ./scene {
-  Office, add_award, add_person, amendment_json, balances, categories, change, equal_categories,
-  expect_no_amendment_stored, new_category, office, operator, refusal, reply, totals, with_server,
-  withdraw,
+  Office, add_award, add_person, amendment_json, balance, balances, categories, change,
+  equal_categories, expect_no_amendment_stored, held, new_category, office, operator, refusal,
+  reply, totals, with_server, withdraw,
 }
 
 with scenarios
@@ -214,6 +214,23 @@ test "an approved cut lowers the threshold, and what was applied or is waiting s
     expect categories(at)[2..]
       == ["salaries 85000.00 -10000.00 56000.00 0.00", "travel 5000.00 0.00 17000.00 0.01"]
     expect totals(at) == "90000.00 100000.00 9000.00 19000.00"
+  })
+}
+
+test "while a cut waits, a transfer is judged by the old total" {
+  with_server(() => {
+    at = office(scene.categories_with_equipment)
+    expect at.send("salaries", "travel", "12000").text_at("status") == "pending"
+    at.enact("Mod 1", new_categories: [new_category("stipends", "0")], restrict: ["equipment"])
+    cut = at.amend("Mod 2", [change("salaries", "-50000")])
+    expect cut.text_at("status") == "pending" and held(at, "salaries") == "62000.00"
+    expect totals(at) == "100000.00 100000.00 10000.00 0.00"
+    expect at.send("salaries", "travel", "10000").text_at("status") == "applied"
+
+    at.answer(cut, "approve")
+    expect totals(at) == "50000.00 100000.00 5000.00 10000.00"
+    expect balance(at, "salaries") == "20000.00" and held(at, "salaries") == "12000.00"
+    expect balance(at, "travel") == "15000.00"
   })
 }
 

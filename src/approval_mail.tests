@@ -527,6 +527,22 @@ test "a transfer's mail says so if the total has been amended since it was recor
   })
 }
 
+test "a transfer's mail says nothing of an amendment that left the total as it was" {
+  with_server(() => {
+    at = office(scene.categories_with_equipment)
+    id = at.send("salaries", "travel", "12000").int_at("id")
+    at.enact("Mod 1", new_categories: [new_category("stipends", "0")], restrict: ["equipment"])
+    wait(10s)
+
+    since = checkpoint()
+    expect scene.name_officer(at, at.oz.id).status() == 204
+    expect becomes_true(20s, () => shows(at, :transfer(id)) == :asked)
+    sent = last_as_reply(since.outgoing_calls("MAIL oz@example.org"))
+    expect sent.contains("This transfer would leave") and sent.contains("(total 100,000.00)")
+    expect not sent.contains("amended since")
+  })
+}
+
 test "an amendment's mail is dropped if it's closed or has a new officer before the relay takes it" {
   with_slow_relay(() => {
     (at, pat) = (office(), scene.add_person("pat", "officer"))

@@ -5,9 +5,9 @@ import server/scenarios { wait }
 import ./scene { all_shown, office_with_two_awards, with_server }
 
 with scenarios
-with Keys, keys.KeyChecks = scene.test_keys()
 
-test "no change to an award goes through with a field that it would drop" {
+test "no change to an award goes through with a field that it would drop"
+    with Keys, keys.KeyChecks = scene.test_keys() {
   with_server(() => {
     (at, denial) = (office_with_two_awards(), `{"decision":"deny"}`)
     (ann, oz, empty) = (at.ann.client, at.oz.client, Text(`{}`))
@@ -30,5 +30,23 @@ test "no change to an award goes through with a field that it would drop" {
       expect client.call(method, path, with_reason).status() == 400 and all_shown(at) == before
       expect client.call(method, path, body).status() < 300
     }
+  })
+}
+
+// Nothing listens where DATABASE_URL points.
+test "the server doesn't start if a setting is missing or wrong, and names it before the database" {
+  (token, sender, url) =
+    ("OPERATOR_TOKEN=sixteen bytes ok", "MAIL_FROM=grants@example.edu", "PUBLIC_URL=https://a.edu")
+  (name, given): (Str, List<Str>) = each(
+    ("OPERATOR_TOKEN", [sender, url]),
+    ("OPERATOR_TOKEN", ["OPERATOR_TOKEN=fifteen bytes..", sender, url]),
+    ("MAIL_FROM", [token, url]),
+    ("PUBLIC_URL", [token, sender]),
+  )
+
+  others: List<Str> = ["SMTP=log", "DATABASE_URL=postgres://app@127.0.0.1:1/app?sslmode=disable"]
+  scenarios.run(main, autostart: false, settings: given + others, () => {
+    ended = scenarios.run_command("")
+    expect ended.exit_code == 2 and ended.stderr.contains(name)
   })
 }

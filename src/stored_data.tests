@@ -1,13 +1,13 @@
 // What earlier builds stored still works, even where this one would refuse it.
 import keys
 import sql
-import server/db { Db }
-import server/scenarios { becomes_true, checkpoint, consistently, move_clock, set_peer }
+import server/db { Db, Schema }
+import server/scenarios { Checkpoint, becomes_true, checkpoint, consistently, move_clock, set_peer }
 import server/test_db
 import ./database
 import ./scene {
-  Office, balances, categories, change, new_category, office, refusal, reply, restricted, shows,
-  totals, with_server,
+  Item, Office, balances, categories, change, new_category, office, refusal, reply, restricted,
+  shows, totals, with_server,
 }
 
 with scenarios
@@ -217,6 +217,42 @@ test "a stored category can be used, even if its name would no longer be accepte
 }
 
 // ## Mail
+
+// Transfer 1 and amendment 1 wait, and so does the mail for each, since the relay was down. The
+// rows of st_call are the queue's, with the name and the values that earlier builds saved.
+const stored_mail: Sql = """
+  do $$ declare ms bigint := extract(epoch from now()) * 1000; begin
+    insert into award (title, sponsor, total, officer_id) values ('Coral reefs', 'NSF', 100000, 2);
+    insert into category values (1, 'salaries', 95000, 95000, false), (1, 'travel', 5000, 5000, false);
+    insert into transfer
+      (award_id, from_category, to_category, amount, justification, recorded_by, recorded_at, status)
+    values (1, 'salaries', 'travel', 12000, 'A boat.', 1, now(), 'pending');
+    insert into amendment
+      (award_id, reference, justification, total_before, total_after, recorded_by, recorded_at, status)
+    values (1, 'Mod 1', 'A notice.', 100000, 100050, 1, now(), 'pending');
+    insert into amendment_line values (1, 1, 0, 'travel', 'existing', 50);
+    insert into proposed_change values (1, 'travel', 'existing', 50);
+    insert into st_call (queue, key, owner, body, added, next, tries, last_error, failing_since) values
+      ('approval_requests/', gen_random_uuid(), '1', '1', ms, ms, 2, 'refused', ms),
+      ('approval_requests/', gen_random_uuid(), '1', 'amendment 1', ms, ms, 2, 'refused', ms);
+  end $$
+  """
+
+test "mail that an earlier build left waiting is sent once, and what it asks can be approved" {
+  with_stored_office(database.Migrations.steps, stored_mail, at => {
+    items = [Item.transfer(1), :amendment(1)]
+    expect becomes_true(20s, () => items.all(item => shows(at, item) == :asked))
+    since_start = Checkpoint {}
+    expect consistently(1m, () => since_start.outgoing_calls("MAIL").size == 2)
+    for item in items {
+      mails = since_start.outgoing_calls("MAIL oz@example.org")
+      expect mails.count(mail => mail.contains("{item.path()}/reply")) == 1
+      expect reply(at.oz.client, item, "approve").text_at("status") == "approved"
+    }
+
+    expect balances(at) == "salaries 83000.00, travel 17050.00"
+  })
+}
 
 // An earlier build left `asked_at` as it was when it queued a mail to a new officer.
 test "a stored transfer keeps an earlier officer's time only until its waiting mail is refused" {

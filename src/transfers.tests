@@ -1,6 +1,8 @@
 import keys
 import server/scenarios
-import ./scene { add_person, balances, office, operator, reply, transfer_json, with_server }
+import ./scene {
+  Office, add_person, balance, balances, office, operator, reply, transfer_json, with_server,
+}
 
 with scenarios
 with Keys, keys.KeyChecks = scene.test_keys()
@@ -114,5 +116,44 @@ test "only the award's own officer replies, and only to a pending transfer" {
     expect reply(at.oz.client, :transfer(pending), "maybe").status() == 400
     expect reply(at.oz.client, :transfer(applied), "deny").text_at("code") == "not_pending"
     expect balances(at) == "participants 10000.00, salaries 75000.00, travel 15000.00"
+  })
+}
+
+// Transfer 1, of 12,000 from salaries to travel, still waits after a cut. Salaries has 20,000 and
+// travel 15,000.
+fn office_with_a_pending_transfer() -> Office {
+  at = office(scene.categories_with_equipment)
+  _ = at.send("salaries", "travel", "12000")
+  _ = at.send("salaries", "travel", "10000")
+  at.enact("Mod 1", [scene.change("salaries", "-50000")])
+  at
+}
+
+test "a reply's note may have 2,000 characters, however many bytes they take" {
+  with_server(() => {
+    (at, longest) = (office_with_a_pending_transfer(), "é".repeat(2_000))
+    refused = reply(at.oz.client, :transfer(1), "approve", note: "{longest}é")
+    expect refused.status() == 400 and refused.text_at("field") == "note"
+
+    keyed = at.oz.client.with_header("idempotency-key", "yes")
+    approved = reply(keyed, :transfer(1), "approve", note: longest)
+    expect approved.text_at("status") == "approved" and approved.text_at("closed_note") == longest
+    expect balance(at, "salaries") == "8000.00" and balance(at, "travel") == "27000.00"
+  })
+}
+
+test "a replaced officer who repeats a reply under its key gets the same answer, and nothing else" {
+  with_server(() => {
+    (at, yan) = (office_with_a_pending_transfer(), add_person("yan", "officer"))
+    (keyed, note) = (at.oz.client.with_header("idempotency-key", "yes"), "é".repeat(2_000))
+    first = reply(keyed, :transfer(1), "approve", note)
+    before = balances(at)
+    expect scene.name_officer(at, yan.id).status() == 204
+
+    again = reply(keyed, :transfer(1), "approve", note)
+    expect again.status() == 200 and again.body == first.body
+    expect reply(at.oz.client, :transfer(1), "approve", note).status() == 404
+    expect at.oz.client.get("/transfers/1").status() == 404
+    expect balances(at) == before
   })
 }

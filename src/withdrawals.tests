@@ -41,6 +41,22 @@ test "only an administrator withdraws an amendment, and its reference can then b
   })
 }
 
+test "a withdrawal that's repeated under its key gets the same answer, and otherwise 409" {
+  with_server(() => {
+    at = office()
+    _ = at.send("salaries", "travel", "10000")
+    transfer = at.send("travel", "salaries", "1").int_at("id")
+    amendment = at.amend("Mod 1", [change("travel", "1")]).int_at("id")
+    for item in [Item.transfer(transfer), :amendment(amendment)] {
+      keyed = at.ann.client.with_header("idempotency-key", item.path())
+      (first, again) = (withdraw(keyed, item), withdraw(keyed, item))
+      expect first.status() == 200 and first.text_at("status") == "withdrawn"
+      expect again.status() == 200 and again.body == first.body
+      expect scene.refusal(withdraw(at.ann.client, item)) == "409 not_pending"
+    }
+  })
+}
+
 // ## A withdrawal's body
 
 test "a withdrawal with a note is refused, and its money stays held" {
