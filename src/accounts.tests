@@ -1,3 +1,4 @@
+// Accounts and their tokens.
 import keys
 import server/scenarios { anonymous }
 import ./scene { add_person, operator, post_account, with_server, with_token }

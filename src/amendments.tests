@@ -1,3 +1,5 @@
+// Amendments that add money or categories, or cut money. restrictions.tests has those that
+// restrict.
 import keys
 import server/scenarios { wait }
 import ./scene {

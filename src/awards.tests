@@ -1,3 +1,4 @@
+// Opening and showing awards, and replacing their officers.
 import json
 import keys
 import tasks

@@ -1,6 +1,6 @@
 // One award's budget as a plain value, and the changes that can be made to it. rules.stet says what
 // every change has to keep true.
-part amending
+part budget_amendments
 
 import json { Json }
 import maps
@@ -24,10 +24,10 @@ pub Award is Row
 pub data Category { starting: Amount, amended: Usd = 0, balance: Usd, is_restricted: Bool }
 pub Category is Row
 
-// What an administrator asks for.
-pub data Request { from_category: Text, to_category: Text, amount: PositiveAmount }
+// The transfer that an administrator asks for.
+pub data TransferRequest { from_category: Text, to_category: Text, amount: PositiveAmount }
 
-pub Request is Row
+pub TransferRequest is Row
 
 // An `applied` transfer was within the threshold, and moved its money with no approval.
 pub type Status = applied | pending | approved | denied | withdrawn
@@ -37,7 +37,7 @@ pub Status is Row
 // The `closed_` fields say who ended a pending transfer's wait, and when. Its justification and the
 // officer's note are left in the database, since every change to the award would load them all.
 pub data Transfer {
-  request: Request,
+  request: TransferRequest,
   recorded_by: Int,
   recorded_at: Moment,
   status: Status,
@@ -71,7 +71,7 @@ pub type Refusal =
   | insufficient_funds
   | too_many_transfers
   | unknown_transfer
-  | not_pending
+  | transfer_not_pending
   | unknown_amendment
   | amendment_not_pending
   | mixed_amendment
@@ -207,9 +207,14 @@ pub fn Budget.replace_officer(edit self, officer_id: Int, by: Actor) {
 // ## Transfers
 
 // Moves the money at once, unless that would take the award's movement past its threshold.
-pub fn Budget.record(edit self, request: Request, by: Actor, now: Moment) -> Status {
+pub fn Budget.record_transfer(
+  edit self,
+  request: TransferRequest,
+  by: Actor,
+  now: Moment,
+) -> Status {
   claim if succeeds and rules.is_sound(old self) { rules.is_sound(self) }
-  claim succeeds == (by is :administrator(_) and is_acceptable(old self, request))
+  claim succeeds == (by is :administrator(_) and is_acceptable_transfer(old self, request))
   claim if succeeds {
     movement = rules.movement_cents(old self) + request.amount.units
     result == if 10 * movement > @award.total.units { :pending } else { :applied }
@@ -256,8 +261,8 @@ pub fn Budget.record(edit self, request: Request, by: Actor, now: Moment) -> Sta
 
   // Each category's sums grow by just this transfer's part, which keeps the rules about them.
   prove every name, _ in @categories {
-    rules.net_cents(@transfers, name)
-      == rules.net_cents(old @transfers, name) + rules.effect_on(name, transfer)
+    rules.net_transferred_cents(@transfers, name)
+      == rules.net_transferred_cents(old @transfers, name) + rules.effect_on(name, transfer)
   }
 
   prove every name, _ in @categories {
@@ -279,7 +284,7 @@ pub fn Budget.record(edit self, request: Request, by: Actor, now: Moment) -> Sta
   status
 }
 
-spec fn is_acceptable(budget: Budget, request: Request) -> Bool {
+spec fn is_acceptable_transfer(budget: Budget, request: TransferRequest) -> Bool {
   budget.categories.get(request.from_category) is some(source)
     and budget.categories.get(request.to_category) is some(target)
     and request.from_category != request.to_category
@@ -296,36 +301,41 @@ pub type Decision = approve | deny
 pub Decision is Json
 
 // Records the sponsor's reply to a pending transfer, and moves the money if it's an approval.
-pub fn Budget.reply(edit self, id: Int, decision: Decision, by: Actor, now: Moment) {
+pub fn Budget.reply_to_transfer(edit self, id: Int, decision: Decision, by: Actor, now: Moment) {
   // The officer can always answer a pending transfer, and nobody else ever can.
   claim succeeds
     == (by == :officer(@award.officer_id) and (old @transfers).get(id)?.status == some(:pending))
   claim if succeeds {
     status: Status = if decision is :approve { :approved } else { :denied }
-    is_closed(old self, self, id, status, @award.officer_id, now)
+    is_transfer_closed(old self, self, id, status, @award.officer_id, now)
   }
 
   claim if decision is :deny { identical(@categories, old @categories) }
 
   if by != :officer(@award.officer_id) { fail Refusal.not_the_officer }
-  @close(id, if decision is :approve { :approved } else { :denied }, @award.officer_id, now)
+  @close_transfer(
+    id,
+    if decision is :approve { :approved } else { :denied },
+    @award.officer_id,
+    now,
+  )
 }
 
 // Takes back a transfer that the sponsor hasn't answered, which frees the money that it held.
-pub fn Budget.withdraw(edit self, id: Int, by: Actor, now: Moment) {
+pub fn Budget.withdraw_transfer(edit self, id: Int, by: Actor, now: Moment) {
   claim succeeds == (by is :administrator(_) and (old @transfers).get(id)?.status == some(:pending))
   claim if succeeds and by is :administrator(closed_by) {
-    is_closed(old self, self, id, :withdrawn, closed_by, now)
+    is_transfer_closed(old self, self, id, :withdrawn, closed_by, now)
   }
 
   claim identical(@categories, old @categories)
 
   :administrator(closed_by) = by else fail Refusal.wrong_role
-  @close(id, :withdrawn, closed_by, now)
+  @close_transfer(id, :withdrawn, closed_by, now)
 }
 
 // This transfer has ended in this way, and every other is as it was.
-spec fn is_closed(
+spec fn is_transfer_closed(
   before: Budget,
   after: Budget,
   id: Int,
@@ -340,13 +350,13 @@ spec fn is_closed(
     }
 }
 
-type Outcome = Status where it is :approved | :denied | :withdrawn
+type ClosedStatus = Status where it is :approved | :denied | :withdrawn
 
-fn Budget.close(edit self, id: Int, status: Outcome, by: Int, now: Moment) {
+fn Budget.close_transfer(edit self, id: Int, status: ClosedStatus, by: Int, now: Moment) {
   claim if succeeds and rules.is_sound(old self) { rules.is_sound(self) }
 
   transfer = @transfers.get(id) else fail Refusal.unknown_transfer
-  if transfer.status is not :pending { fail Refusal.not_pending }
+  if transfer.status is not :pending { fail Refusal.transfer_not_pending }
 
   if status is :approved { move_money(edit @categories, transfer.request) }
   @transfers[id] = Transfer { ..transfer, status, closed_by: by, closed_at: now }
@@ -354,8 +364,8 @@ fn Budget.close(edit self, id: Int, status: Outcome, by: Int, now: Moment) {
   // The amount leaves the pending sum as it leaves the balance. That sum was covered and stays at
   // or above zero, so there's no overdraft.
   prove every name, _ in @categories {
-    rules.net_cents(@transfers, name)
-      == rules.net_cents(old @transfers, name) + rules.effect_on(name, @transfers[id])
+    rules.net_transferred_cents(@transfers, name)
+      == rules.net_transferred_cents(old @transfers, name) + rules.effect_on(name, @transfers[id])
   }
 
   prove every name, _ in @categories {
@@ -372,7 +382,7 @@ fn Budget.close(edit self, id: Int, status: Outcome, by: Int, now: Moment) {
   prove if rules.is_sound(old self) { rules.has_no_overdraft(self) }
 }
 
-fn move_money(edit categories: Map<Text, Category>, request: Request) {
+fn move_money(edit categories: Map<Text, Category>, request: TransferRequest) {
   categories[request.from_category].balance -= request.amount
   categories[request.to_category].balance += request.amount
 }

@@ -33,8 +33,8 @@ fn sample() -> Budget {
 }
 
 fn Budget.send(edit self, from_category: Str, to_category: Str, amount: PositiveAmount) -> Status {
-  request = Request { from_category, to_category, amount }
-  status = @record(request, administrator, Moment.epoch())
+  request = TransferRequest { from_category, to_category, amount }
+  status = @record_transfer(request, administrator, Moment.epoch())
   expect rules.is_sound(self)
   status
 }
@@ -104,10 +104,10 @@ test "a budget takes a reply only from its own officer" {
   expect budget.send("salaries", "travel", 200) == :pending
   id = maps.last_key(budget.transfers)
   for other in [administrator, :administrator(7), :officer(8), :operator] {
-    expect budget.reply(id, :approve, other, Moment.epoch()) fails :not_the_officer
+    expect budget.reply_to_transfer(id, :approve, other, Moment.epoch()) fails :not_the_officer
   }
 
-  budget.reply(id, :approve, :officer(7), Moment.epoch())
+  budget.reply_to_transfer(id, :approve, :officer(7), Moment.epoch())
   expect budget.balances() == [650, 250, 100]
 }
 
@@ -117,22 +117,26 @@ test "only a pending transfer is withdrawn, and that moves no money" {
   applied = maps.last_key(budget.transfers)
   expect budget.send("salaries", "travel", 200) == :pending
   id = maps.last_key(budget.transfers)
-  expect budget.withdraw(applied, administrator, Moment.epoch()) fails :not_pending
-  expect budget.withdraw(99, administrator, Moment.epoch()) fails :unknown_transfer
+  expect budget.withdraw_transfer(
+    applied,
+    administrator,
+    Moment.epoch(),
+  ) fails :transfer_not_pending
+  expect budget.withdraw_transfer(99, administrator, Moment.epoch()) fails :unknown_transfer
 
-  budget.withdraw(id, administrator, Moment.epoch())
+  budget.withdraw_transfer(id, administrator, Moment.epoch())
   expect budget.transfers[id].status == :withdrawn and budget.held_cents("salaries") == 0
   expect budget.balances() == [840, 60, 100]
 }
 
 test "nobody does another role's job" {
   var budget = sample()
-  request = Request { from_category: "salaries", to_category: "travel", amount: 200 }
-  expect budget.record(request, administrator, Moment.epoch()) == :pending
+  request = TransferRequest { from_category: "salaries", to_category: "travel", amount: 200 }
+  expect budget.record_transfer(request, administrator, Moment.epoch()) == :pending
   id = maps.last_key(budget.transfers)
   for other in [Actor.officer(7), :operator] {
-    expect budget.record(request, other, Moment.epoch()) fails :wrong_role
-    expect budget.withdraw(id, other, Moment.epoch()) fails :wrong_role
+    expect budget.record_transfer(request, other, Moment.epoch()) fails :wrong_role
+    expect budget.withdraw_transfer(id, other, Moment.epoch()) fails :wrong_role
   }
 
   expect budget.replace_officer(8, each(administrator, :officer(7))) fails :wrong_role
@@ -367,7 +371,7 @@ test "a category can't be restricted while a transfer into it waits" {
   // The category that it's from can be, and the transfer can still be approved.
   id = budget.restrict(["salaries"])
   budget.answer(id, :approve)
-  budget.reply(transfer, each(Decision.all), :officer(7), Moment.epoch())
+  budget.reply_to_transfer(transfer, each(Decision.all), :officer(7), Moment.epoch())
   last = budget.restrict(["travel"])
   budget.answer(last, :approve)
   expect budget.restricted().size == 3

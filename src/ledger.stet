@@ -115,14 +115,14 @@ fn declare_tables(edit stored: Budget, edit tables: db_group.Tables) {
 }
 
 // The database refuses to commit a new transfer until this has been called for it.
-pub fn add_justification(edit tx: Tx, transfer_id: Int, text: Str) {
+pub fn add_transfer_justification(edit tx: Tx, transfer_id: Int, text: Str) {
   tx.must_change(
     "update {access.transfers_for_ledger()} set justification = {text} where id = {transfer_id}"
   )
 }
 
 // The database refuses this unless the same transaction recorded the reply.
-pub fn add_note(edit tx: Tx, transfer_id: Int, text: Str) {
+pub fn add_transfer_note(edit tx: Tx, transfer_id: Int, text: Str) {
   tx.must_change(
     "update {access.transfers_for_ledger()} set closed_note = {text} where id = {transfer_id}"
   )

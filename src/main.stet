@@ -10,33 +10,33 @@ import server/db { Db }
 import server/http
 import server/mail
 import ./access { Role }
-import ./accounts
-import ./amendments
+import ./account_routes
+import ./amendment_routes
 import ./approval_mail
-import ./awards
+import ./award_routes
 import ./database
 import ./ledger
-import ./transfers
+import ./transfer_routes
 
 // Only these write to the database, so no route can change a balance but through `ledger.update`.
 claim never uses Db.write except [
   ledger.open,
   ledger.update,
-  ledger.add_justification,
-  ledger.add_note,
+  ledger.add_transfer_justification,
+  ledger.add_transfer_note,
   ledger.complete_amendment,
   ledger.add_amendment_note,
   approval_mail.queue_afresh,
   approval_mail.note_outcome,
-  accounts.add_account,
-  accounts.replace_token,
+  account_routes.add_account,
+  account_routes.replace_token,
 ]
 
 fn add_routes(edit router: http.Router<Text>) {
-  accounts.add_routes(edit router)
-  awards.add_routes(edit router)
-  transfers.add_routes(edit router)
-  amendments.add_routes(edit router)
+  account_routes.add_routes(edit router)
+  award_routes.add_routes(edit router)
+  transfer_routes.add_routes(edit router)
+  amendment_routes.add_routes(edit router)
   router.health("/healthz", () => true)
 }
 

@@ -21,7 +21,7 @@ pub fn to_error(refusal: Refusal) -> error.Error {
     )
     :too_many_transfers =>
       error.conflict("the award has as many transfers as it may", code: "too_many_transfers")
-    :not_pending => error.conflict("the transfer isn't pending", code: "not_pending")
+    :transfer_not_pending => error.conflict("the transfer isn't pending", code: "not_pending")
     :amendment_not_pending => error.conflict("the amendment isn't pending", code: "not_pending")
     :mixed_amendment =>
       error.new(422, "an amendment can't both add and cut money", code: "mixed_amendment")

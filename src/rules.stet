@@ -119,7 +119,10 @@ pub fn keep(
 
   // Its lines stay as they are for as long as it waits.
   claim every id: Int {
-    if succeeds and is_sound(old budget) and is_waiting(old budget, id) and is_waiting(budget, id) {
+    if succeeds
+        and is_sound(old budget)
+        and is_pending_amendment(old budget, id)
+        and is_pending_amendment(budget, id) {
       identical(budget.proposed, (old budget).proposed)
         and identical(budget.restricting, (old budget).restricting)
     }
@@ -231,12 +234,12 @@ spec fn amendment_may_become(
     }
 }
 
-pub spec fn is_waiting(budget: Budget, id: Int) -> Bool {
+pub spec fn is_pending_amendment(budget: Budget, id: Int) -> Bool {
   budget.amendments.get(id)?.status == some(:pending)
 }
 
 spec fn is_approved_between(before: Budget, after: Budget, id: Int) -> Bool {
-  is_waiting(before, id) and after.amendments.get(id)?.status == some(:approved)
+  is_pending_amendment(before, id) and after.amendments.get(id)?.status == some(:approved)
 }
 
 // Whether the change from one budget to the other approves an amendment.
@@ -348,11 +351,13 @@ pub fn unapproved_is_within_threshold(budget: Budget) -> Bool {
 pub fn balances_follow_transfers(budget: Budget) -> Bool {
   every name, category in budget.categories {
     category.balance.units
-      == net_cents(budget.transfers, name) + category.starting.units + category.amended.units
+      == net_transferred_cents(budget.transfers, name)
+        + category.starting.units
+        + category.amended.units
   }
 }
 
-pub fn net_cents(transfers: Map<Int, Transfer>, name: Str) -> i128 {
+pub fn net_transferred_cents(transfers: Map<Int, Transfer>, name: Str) -> i128 {
   maps.sum(transfers, transfer => effect_on(name, transfer))
 }
 

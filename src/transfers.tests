@@ -1,3 +1,4 @@
+// Recording transfers, and the officer's replies to them.
 import keys
 import server/scenarios
 import ./scene {

@@ -1,4 +1,5 @@
-// How the sponsor changes an award's total, and adds or restricts categories.
+// The part of a budget that's about amendments, by which the sponsor changes an award's total, and
+// adds or restricts categories.
 part of budget
 
 pub const max_categories = 200
@@ -70,7 +71,7 @@ pub fn Budget.amend(edit self, notice: Notice, by: Actor, now: Moment) {
       succeeds
         and added.reference == notice.reference
         and added.total_before == @award.total
-        and added.total_after.units == @award.total.units + net_cents(notice.lines)
+        and added.total_after.units == @award.total.units + net_change_cents(notice.lines)
     }
   }
 
@@ -150,7 +151,7 @@ spec fn is_amendable(budget: Budget, notice: Notice) -> Bool {
     and not (lines.any(line => line.change.amount > 0)
       and lines.any(line => line.change.amount < 0))
     and (new_count(lines) == 0 or budget.categories.size + new_count(lines) <= 200)
-    and 1 <= budget.award.total.units + net_cents(lines) <= 99_999_999_999_999
+    and 1 <= budget.award.total.units + net_change_cents(lines) <= 99_999_999_999_999
     and (every line in lines { is_affordable(budget, line.category, line.change) })
     and can_restrict(budget.categories, restrict)
     and every _, transfer in budget.transfers {
@@ -174,7 +175,7 @@ fn by_category(categories: Map<Text, Category>, lines: [NoticeLine]) -> Map<Text
   claim succeeds == names_fit(categories, lines)
   claim if succeeds { has_lines(result, lines) }
   claim if succeeds {
-    maps.sum(result, change => change.amount.units) == net_cents(lines)
+    maps.sum(result, change => change.amount.units) == net_change_cents(lines)
   }
 
   claim if succeeds {
@@ -185,7 +186,7 @@ fn by_category(categories: Map<Text, Category>, lines: [NoticeLine]) -> Map<Text
   for name, _ in categories { keys.add(look_key(name)) }
   for at, line in lines {
     invariant names_fit(categories, lines[..at]) and has_lines(changes, lines[..at])
-    invariant maps.sum(changes, change => change.amount.units) == net_cents(lines[..at])
+    invariant maps.sum(changes, change => change.amount.units) == net_change_cents(lines[..at])
     invariant maps.count(changes, change => change.target is not :existing)
       == new_count(lines[..at])
     invariant every name, _ in categories { keys.has(look_key(name)) }
@@ -228,7 +229,7 @@ spec fn has_lines(changes: Map<Text, Change>, lines: [NoticeLine]) -> Bool {
     }
 }
 
-spec fn net_cents(lines: [NoticeLine]) -> Int { lines.sum(line => line.change.amount.units) }
+spec fn net_change_cents(lines: [NoticeLine]) -> Int { lines.sum(line => line.change.amount.units) }
 
 fn restrictions(categories: Map<Text, Category>, names: [Text]) -> Map<Text, Restriction> {
   claim succeeds == can_restrict(categories, names)
@@ -264,7 +265,7 @@ spec fn has_names(restricting: Map<Text, Restriction>, names: [Text]) -> Bool {
 // Records the sponsor's reply to the pending amendment, and carries it out if it's an approval.
 pub fn Budget.reply_to_amendment(edit self, id: Int, decision: Decision, by: Actor, now: Moment) {
   // The officer can always answer a pending amendment, and nobody else ever can.
-  claim succeeds == (by == :officer(@award.officer_id) and rules.is_waiting(old self, id))
+  claim succeeds == (by == :officer(@award.officer_id) and rules.is_pending_amendment(old self, id))
   claim if succeeds {
     @amendments.get(id)?.status == some(if decision is :approve { :approved } else { :denied })
   }
@@ -281,7 +282,7 @@ pub fn Budget.reply_to_amendment(edit self, id: Int, decision: Decision, by: Act
 }
 
 pub fn Budget.withdraw_amendment(edit self, id: Int, by: Actor, now: Moment) {
-  claim succeeds == (by is :administrator(_) and rules.is_waiting(old self, id))
+  claim succeeds == (by is :administrator(_) and rules.is_pending_amendment(old self, id))
   claim if succeeds { @amendments.get(id)?.status == some(:withdrawn) }
   claim identical(@transfers, old @transfers)
 
@@ -289,7 +290,7 @@ pub fn Budget.withdraw_amendment(edit self, id: Int, by: Actor, now: Moment) {
   @close_amendment(id, :withdrawn, closed_by, now)
 }
 
-fn Budget.close_amendment(edit self, id: Int, status: Outcome, by: Int, now: Moment) {
+fn Budget.close_amendment(edit self, id: Int, status: ClosedStatus, by: Int, now: Moment) {
   claim if succeeds and rules.is_sound(old self) { rules.is_sound(self) }
 
   amendment = @amendments.get(id) else fail Refusal.unknown_amendment
@@ -326,7 +327,8 @@ fn Budget.close_amendment(edit self, id: Int, status: Outcome, by: Int, now: Mom
   prove if rules.is_sound(old self) {
     every name, _ in @categories {
       (old @categories).has(name)
-        or (rules.net_cents(@transfers, name) == 0 and rules.pending_cents(@transfers, name) == 0)
+        or (rules.net_transferred_cents(@transfers, name) == 0
+          and rules.pending_cents(@transfers, name) == 0)
     }
   }
 

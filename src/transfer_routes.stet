@@ -9,7 +9,7 @@ import server/row_ids { Id }
 import server/verbs { Verbs }
 import ./access { Administrator, Officer, Transfers, Viewer }
 import ./approval_mail
-import ./budget { Budget, PositiveAmount, Request, Status, Usd }
+import ./budget { Budget, PositiveAmount, TransferRequest, Status, Usd }
 import ./fields { Filter, NewReply, NoOtherParameters, Paging, Prose }
 import ./ledger
 
@@ -71,13 +71,13 @@ fn record_transfer(
   new: NewTransfer,
 ) -> Created<TransferView> {
   NewTransfer { from_category, to_category, amount, justification } = new
-  request = Request { from_category, to_category, amount }
+  request = TransferRequest { from_category, to_category, amount }
   saved = ledger.update(edit tx, administrator.author(), award_id, (budget, by, now) => {
-    _ = budget.record(request, by, now)
+    _ = budget.record_transfer(request, by, now)
   })
 
   id = maps.last_key(saved.transfers)
-  ledger.add_justification(edit tx, id, justification)
+  ledger.add_transfer_justification(edit tx, id, justification)
   if saved.transfers[id].status is :pending {
     approval_mail.queue(edit tx, award_id, :transfer(id))
   }
@@ -87,16 +87,16 @@ fn record_transfer(
 
 fn record_reply(officer: Officer, edit tx: Tx, id: Int, new: NewReply) -> TransferView {
   // What's recorded is what the officer decided, about the transfer that they named.
-  claim before Budget.reply(_, replied_to, decision, _, _) {
+  claim before Budget.reply_to_transfer(_, replied_to, decision, _, _) {
     replied_to == id and decision == new.decision
   }
 
   award_id = show_transfer(officer.viewer(), edit tx, id).award_id
   _ = ledger.update(edit tx, officer.author(), award_id, (budget, by, now) => {
-    budget.reply(id, new.decision, by, now)
+    budget.reply_to_transfer(id, new.decision, by, now)
   })
 
-  if new.note is some(note) { ledger.add_note(edit tx, id, note) }
+  if new.note is some(note) { ledger.add_transfer_note(edit tx, id, note) }
   show_transfer(officer.viewer(), edit tx, id)
 }
 
@@ -109,7 +109,7 @@ fn record_withdrawal(
   fields.require_no_fields(body)
   award_id = show_transfer(administrator.viewer(), edit tx, id).award_id
   _ = ledger.update(edit tx, administrator.author(), award_id, (budget, by, now) => {
-    budget.withdraw(id, by, now)
+    budget.withdraw_transfer(id, by, now)
   })
 
   show_transfer(administrator.viewer(), edit tx, id)
