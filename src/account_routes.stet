@@ -7,7 +7,9 @@ import server/http { Created }
 import server/row
 import server/verbs { Verbs }
 import ./access { Administrator, Operator, Role }
-import ./fields { Email, Name, Paging }
+import ./fields { Email }
+import ./lists { Paging }
+import ./text_rules { Name }
 
 pub fn add_routes(edit router: http.Router<Text>) {
   router.change("POST /accounts", add_account)

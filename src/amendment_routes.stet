@@ -12,8 +12,10 @@ import ./approval_mail
 import ./budget {
   Amount, Budget, Change, Notice, NoticeLine, SignedAmount, Status, Usd, max_categories,
 }
-import ./fields { Filter, Name, NewReply, NoOtherParameters, Paging, Prose }
+import ./fields { NewReply }
 import ./ledger
+import ./lists { ListQuery }
+import ./text_rules { Name, Prose }
 
 // A page may have 40,000 lines, and a body 600 of the longest names, written as escapes.
 const route_options = http.Options { ..ledger.route_options, max_body: 2 << 20 }
@@ -75,16 +77,8 @@ fn show_amendment(viewer: Viewer, edit tx: Tx, id: Int) -> AmendmentView {
   error.found(tx.one<AmendmentView>("select * from {views(viewer)} where id = {id}"))
 }
 
-fn list_amendments(
-  viewer: Viewer,
-  filter: Filter,
-  paging: Paging,
-  _: NoOtherParameters,
-) -> Page<AmendmentView> {
-  var rows = views(viewer)
-  if filter.award_id is some(award_id) { rows = rows.where("award_id = {award_id}") }
-  if filter.status is some(status) { rows = rows.where("status = {status}") }
-  db.page<AmendmentView>(rows, "id", paging.page())
+fn list_amendments(viewer: Viewer, query: ListQuery, request: http.Request) -> Page<AmendmentView> {
+  query.page(views(viewer), request)
 }
 
 type NonzeroAmount = SignedAmount where it != 0, "can't be zero"

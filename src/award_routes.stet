@@ -9,9 +9,10 @@ import server/verbs { Verbs }
 import ./access { Administrator, Awards, Operator, Viewer }
 import ./approval_mail
 import ./budget { Amount, Award, Budget, PositiveAmount, Usd, max_categories }
-import ./fields { Name, Paging }
 import ./ledger
+import ./lists { Paging }
 import ./refusals
+import ./text_rules { Name }
 
 pub fn add_routes(edit router: http.Router<Text>) {
   router.change("POST /awards", open_award)

@@ -5,7 +5,7 @@ part budget_amendments
 import json { Json }
 import maps
 import sql { Row }
-import ./fields { look_key }
+import ./text_rules { look_key }
 import ./rules
 
 pub type Usd = Decimal(2)

@@ -2,7 +2,7 @@
 // functions, so that a slip there can't change the rules too.
 import maps
 import ./budget { Actor, Amendment, Award, Budget, Category, Refusal, Transfer }
-import ./fields { look_key }
+import ./text_rules { look_key }
 
 // Every change to a stored budget is made through this, so its claims are proved of each one.
 pub fn keep(

@@ -10,8 +10,10 @@ import server/verbs { Verbs }
 import ./access { Administrator, Officer, Transfers, Viewer }
 import ./approval_mail
 import ./budget { Budget, PositiveAmount, TransferRequest, Status, Usd }
-import ./fields { Filter, NewReply, NoOtherParameters, Paging, Prose }
+import ./fields { NewReply }
 import ./ledger
+import ./lists { ListQuery }
+import ./text_rules { Prose }
 
 pub fn add_routes(edit router: http.Router<Text>) {
   router.read("GET /transfers", list_transfers)
@@ -44,16 +46,8 @@ fn show_transfer(viewer: Viewer, edit tx: Tx, id: Int) -> TransferView {
   error.found(tx.find<TransferView>(access.transfers(viewer), id))
 }
 
-fn list_transfers(
-  viewer: Viewer,
-  filter: Filter,
-  paging: Paging,
-  _: NoOtherParameters,
-) -> Page<TransferView> {
-  var rows = access.transfers(viewer)
-  if filter.award_id is some(award_id) { rows = rows.where("award_id = {award_id}") }
-  if filter.status is some(status) { rows = rows.where("status = {status}") }
-  db.page<TransferView>(rows, "id", paging.page())
+fn list_transfers(viewer: Viewer, query: ListQuery, request: http.Request) -> Page<TransferView> {
+  query.page(access.transfers(viewer), request)
 }
 
 // The categories aren't Names, since a stored one has to stay usable if that type gets stricter.
