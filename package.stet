@@ -11,6 +11,7 @@ limits src/main.stet
   only src/ledger may use src/access.new_awards, src/access.new_categories
   only src/ledger may use src/access.awards_for_ledger, src/access.transfers_for_ledger
   only src/ledger may use src/access.amendments_for_ledger, src/access.lines_for_ledger
-  only src/approval_mail may use src/access.awards_for_mail, src/access.transfers_for_mail
-  only src/approval_mail may use src/access.amendments_for_mail, src/access.lines_for_mail
+  only src/mail_queue, src/mail_sending may use src/access.transfers_for_mail
+  only src/mail_queue, src/mail_sending may use src/access.amendments_for_mail
+  only src/mail_sending may use src/access.awards_for_mail, src/access.lines_for_mail
   only src/ledger may use db.unchecked

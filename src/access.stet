@@ -231,7 +231,7 @@ pub fn proposed_restrictions(viewer: Viewer) -> sql.Rows<ProposedRestrictions> {
     .read_only()
 }
 
-// These have no caller. package.stet lets only the module that each names use it.
+// These have no caller. package.stet lets only the ledger, or the mail's modules, use each.
 pub fn awards_for_ledger() -> sql.Writable<Awards, sql.Everyone> { Awards.rows() }
 pub fn transfers_for_ledger() -> sql.Writable<Transfers, sql.Everyone> { Transfers.rows() }
 pub fn amendments_for_ledger() -> sql.Writable<Amendments, sql.Everyone> { Amendments.rows() }

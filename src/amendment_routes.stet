@@ -8,13 +8,13 @@ import server/http { Created }
 import server/row_ids { Id }
 import server/verbs { Verbs }
 import ./access { Administrator, Amendments, Officer, Viewer }
-import ./approval_mail
 import ./budget {
   Amount, Budget, Change, Notice, NoticeLine, SignedAmount, Status, Usd, max_categories,
 }
 import ./fields { NewReply }
 import ./ledger
 import ./lists { ListQuery }
+import ./mail_queue { Subject }
 import ./text_rules { Name, Prose }
 
 // A page may have 40,000 lines, and a body 600 of the longest names, written as escapes.
@@ -133,7 +133,7 @@ fn record_amendment(
 
   id = maps.last_key(saved.amendments)
   ledger.complete_amendment(edit tx, award_id, id, new.justification, notice)
-  approval_mail.queue(edit tx, award_id, :amendment(id))
+  mail_queue.queue(edit tx, award_id, Subject { kind: :amendment, id })
   Created(show_amendment(administrator.viewer(), edit tx, id))
 }
 

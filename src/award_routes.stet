@@ -7,10 +7,10 @@ import server/http { Created }
 import server/row_ids { Id }
 import server/verbs { Verbs }
 import ./access { Administrator, Awards, Operator, Viewer }
-import ./approval_mail
 import ./budget { Amount, Award, Budget, PositiveAmount, Usd, max_categories }
 import ./ledger
 import ./lists { Paging }
+import ./mail_queue
 import ./refusals
 import ./text_rules { Name }
 
@@ -58,7 +58,7 @@ fn replace_officer(operator: Operator, edit tx: Tx, id: Int, new: NewOfficer) {
     stored.replace_officer(new.officer_id, by)
   })
 
-  approval_mail.queue_afresh(edit tx, id, saved)
+  mail_queue.queue_afresh(edit tx, id, saved)
 }
 
 fn require_officer(edit tx: Tx, id: Int) {

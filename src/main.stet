@@ -12,10 +12,11 @@ import server/mail
 import ./access { Role }
 import ./account_routes
 import ./amendment_routes
-import ./approval_mail
 import ./award_routes
 import ./database
 import ./ledger
+import ./mail_queue
+import ./mail_sending
 import ./transfer_routes
 
 // Only these write to the database, so no route can change a balance but through `ledger.update`.
@@ -26,8 +27,8 @@ claim never uses Db.write except [
   ledger.add_transfer_note,
   ledger.complete_amendment,
   ledger.add_amendment_note,
-  approval_mail.queue_afresh,
-  approval_mail.note_outcome,
+  mail_queue.queue_afresh,
+  mail_queue.note_delivery,
   account_routes.add_account,
   account_routes.replace_token,
 ]
@@ -56,7 +57,7 @@ pub fn main() {
     fail config.invalid("OPERATOR_TOKEN", "it's under 16 bytes, so it could be guessed")
   }
 
-  mail_config = approval_mail.config_from_settings()
+  mail_config = mail_sending.config_from_settings()
   _ = mail_relay()  // This only checks its settings. Each core makes its own.
   http_config = http.Config { max_body: 524_288, staff_role: Int(Role.operator) }
 
@@ -78,7 +79,7 @@ pub fn main() {
         http.json_errors,
         router => {
           add_routes(edit router)
-          router.background(() => approval_mail.send_queued(relay, mail_config))
+          router.background(() => mail_sending.send_queued(relay, mail_config))
         },
       )
     }

@@ -8,11 +8,11 @@ import server/http { Created }
 import server/row_ids { Id }
 import server/verbs { Verbs }
 import ./access { Administrator, Officer, Transfers, Viewer }
-import ./approval_mail
 import ./budget { Budget, PositiveAmount, TransferRequest, Status, Usd }
 import ./fields { NewReply }
 import ./ledger
 import ./lists { ListQuery }
+import ./mail_queue { Subject }
 import ./text_rules { Prose }
 
 pub fn add_routes(edit router: http.Router<Text>) {
@@ -73,7 +73,7 @@ fn record_transfer(
   id = maps.last_key(saved.transfers)
   ledger.add_transfer_justification(edit tx, id, justification)
   if saved.transfers[id].status is :pending {
-    approval_mail.queue(edit tx, award_id, :transfer(id))
+    mail_queue.queue(edit tx, award_id, Subject { kind: :transfer, id })
   }
 
   Created(show_transfer(administrator.viewer(), edit tx, id))
