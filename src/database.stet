@@ -1,9 +1,12 @@
-// The tables.
+// The tables, and the rules that Postgres holds them to. Every rule that's written out here is in
+// force today. One that's dropped moves to retired_rules.stet, and only its place in the order
+// stays. database.tests lists those in force by subject, and checks that against Postgres.
 import server/db
 import server/db_group
 import server/db_rules
 import server/idempotency_sql
 import server/jobs_sql
+import ./retired_rules
 
 pub type Migrations {}
 
@@ -103,19 +106,8 @@ pub const transfer_steps: List<db.Step> = [
   db_rules.on_delete("award_is_kept", "award", "false"),
   db_rules.on_delete("category_is_kept", "category", "false"),
   db_rules.on_delete("transfer_is_kept", "transfer", "false"),
-  db_rules.on_update(
-    "award_is_fixed",
-    "award",
-    "(new.id, new.title, new.sponsor, new.total) = (old.id, old.title, old.sponsor, old.total)",
-  ),
-  db_rules.on_update(
-    "category_is_fixed",
-    "category",
-    """
-      (new.award_id, new.name, new.starting, new.is_restricted)
-        = (old.award_id, old.name, old.starting, old.is_restricted)
-      """,
-  ),
+  retired_rules.award_is_fixed,
+  retired_rules.category_is_fixed,
   db_rules.on_update(
     "transfer_is_fixed",
     "transfer",
@@ -149,20 +141,10 @@ pub const transfer_steps: List<db.Step> = [
     "alter table transfer validate constraint closed_fields_fit_status",
   ),
 
-  // Money moves only by a transfer that's within the threshold, or that the officer approved.
-  db_rules.always(
-    "balances_follow_transfers",
-    "category",
-    """
-      balance = starting
-        + (select coalesce(sum(amount), 0) from transfer
-          where award_id = category.award_id and to_category = category.name
-            and status in ('applied', 'approved'))
-        - (select coalesce(sum(amount), 0) from transfer
-          where award_id = category.award_id and from_category = category.name
-            and status in ('applied', 'approved'))
-      """,
-  ),
+  retired_rules.balances_follow_transfers,
+
+  // A transfer moves money only if it's within the threshold or the officer approved it, and never
+  // into a restricted category.
   db_rules.on_insert(
     "new_transfer_waits",
     "transfer",
@@ -215,17 +197,7 @@ pub const transfer_steps: List<db.Step> = [
       """,
   ),
 
-  // Only a new transfer can uncover a hold. An approval lowers the hold as much as the balance.
-  db_rules.on_insert(
-    "holds_are_covered",
-    "transfer",
-    """
-      (select balance from category where award_id = new.award_id and name = new.from_category)
-        >= (select coalesce(sum(amount), 0) from transfer
-          where award_id = new.award_id and from_category = new.from_category
-            and status = 'pending')
-      """,
-  ),
+  retired_rules.holds_are_covered,
   db.step(
     "add_mail_refused_at",
     """
@@ -288,7 +260,7 @@ pub const amendment_steps: List<db.Step> = [
   // A hundred amendments of the largest size need two more digits than one amount.
   db.step("add_amended", "alter table category add amended numeric(16, 2) not null default 0"),
 
-  // The total and the balances now follow approved amendments too. The starting budgets add up to
+  // The total and the balances follow approved amendments. The starting budgets add up to
   // the original total, so they can't grow before an approval, by the second rule, or after one.
   db_rules.always(
     "total_follows_amendments",
@@ -405,17 +377,9 @@ pub const amendment_steps: List<db.Step> = [
       """,
   ),
 
-  // What the officer is shown is what an approval does, and it moves no money between categories.
-  db_rules.always(
-    "lines_add_up_one_way",
-    "amendment",
-    """
-      total_after - total_before
-        = (select sum(amount) from amendment_line where amendment_id = amendment.id)
-        and (select min(amount) >= 0 or max(amount) <= 0
-          from amendment_line where amendment_id = amendment.id)
-      """,
-  ),
+  retired_rules.lines_add_up_one_way,
+
+  // What the officer is shown is what an approval does.
   db_rules.always(
     "proposal_is_the_pending_lines",
     "award",
@@ -443,7 +407,8 @@ pub const amendment_steps: List<db.Step> = [
       """,
   ),
 
-  // A cut holds money too, so either a new transfer or a new cut can uncover a hold.
+  // Only a new transfer or a new cut can uncover a hold. An approval lowers the hold as much as the
+  // balance.
   db_rules.on_insert(
     "holds_are_covered_beside_a_cut",
     "transfer",
@@ -502,7 +467,7 @@ pub const restriction_steps: List<db.Step> = [
   ),
   db_rules.drop("category_is_fixed"),
 
-  // An amendment that restricts a category needs no other line.
+  // An amendment moves no money between categories. One that restricts a category needs no line.
   db_rules.always(
     "lines_add_up_one_way_or_only_restrict",
     "amendment",

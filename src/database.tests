@@ -10,25 +10,92 @@ import ./scene { Office, balances, change, new_category, office, reply, with_ser
 with scenarios
 with Keys, keys.KeyChecks = scene.test_keys()
 
-// Why the scene's database refuses these as one transaction, or "" if it doesn't.
+// The name of the rule or constraint by which the scene's database refuses these as one
+// transaction, or "" if it takes them.
 fn refusal_of(statements: [sql.Statement]) -> Text {
   with db.Pool = db.new_pool(), Db = test_db.of_scene() {
     db.transaction(tx => for statement in statements { tx.execute(statement) }) catch e {
-      return "{e.detail()}"
+      if e.cause is :constraint(name) { return name }
+      return "{e.detail()}".trim_prefix("it broke the rule ")
     }
   }
 
   ""
 }
 
+fn expect_refused(rule: Str, statements: [sql.Statement]) {
+  for statement in statements { expect refusal_of([statement]) == rule }
+}
+
+// The rules of server/db_rules that hold today. The tables also have constraints, and the trigger
+// note_comes_with_reply.
+const rules_in_force: List<Text> = [
+  // Awards and categories
+  "award_is_kept",
+  "award_is_fixed_unless_amended",
+  "category_is_kept",
+  "category_is_fixed_unless_amended",
+  "added_category_starts_at_zero",
+
+  // Sums
+  "award_adds_up",
+  "total_follows_amendments",
+  "balances_follow_transfers_and_amendments",
+  "amended_follows_lines",
+  "holds_are_covered_beside_a_cut",
+  "cut_is_covered",
+
+  // Transfers
+  "new_transfer_waits",
+  "transfer_is_justified",
+  "transfer_is_kept",
+  "transfer_is_fixed",
+  "transfer_texts_are_final",
+  "transfer_closes_once",
+  "reply_names_the_officer",
+
+  // Amendments
+  "new_amendment_waits",
+  "amendment_is_justified",
+  "amendment_is_kept",
+  "amendment_is_fixed",
+  "amendment_closes_once",
+  "amendment_reply_names_the_officer",
+  "line_is_kept",
+  "line_is_fixed",
+  "line_needs_a_pending_amendment",
+  "lines_add_up_one_way_or_only_restrict",
+  "proposal_is_the_pending_lines",
+  "approval_adds_its_categories",
+
+  // Restrictions
+  "restricted_never_receives",
+  "new_transfer_meets_no_restriction",
+  "waiting_transfer_meets_no_restriction",
+  "restrict_is_fixed",
+  "restrictions_are_the_pending_list",
+  "approval_restricts_its_categories",
+]
+
+// The library names a rule's triggers st_rule_NAME_0 and so on.
+test "the database has just the rules that are listed as in force" {
+  with_server(() => {
+    found = test_db.rows("""
+      select distinct substring(tgname from '^st_rule_(.*)_[0-9]+$') from pg_trigger
+      where tgname like 'st_rule_%'
+      """)
+    expect found.filter_map(row => row[0]).sorted() == rules_in_force.sorted()
+  })
+}
+
 test "the database refuses another program's overdraft, or balances that don't add up" {
   with_server(() => {
     at = office()
-    expect refusal_of(["update category set balance = balance + 1"]).contains("award_adds_up")
+    expect refusal_of(["update category set balance = balance + 1"]) == "award_adds_up"
     expect refusal_of([
       "update category set balance = 90001 where name = 'salaries'",
       "update category set balance = -1 where name = 'travel'",
-    ]).contains("no_overdraft")
+    ]) == "no_overdraft"
     expect balances(at) == "participants 10000.00, salaries 85000.00, travel 5000.00"
   })
 }
@@ -39,14 +106,15 @@ test "the database refuses a transfer with no justification, and a text that's r
     id = at.send("salaries", "travel", "20000").int_at("id")
     _ = reply(at.oz.client, :transfer(id), "deny", note: "No.")
 
-    expect refusal_of(["update transfer set justification = 'Other.'"]).contains("texts_are_final")
-    expect refusal_of(["update transfer set closed_note = null"]).contains("texts_are_final")
+    expect refusal_of(["update transfer set justification = 'Other.'"])
+      == "transfer_texts_are_final"
+    expect refusal_of(["update transfer set closed_note = null"]) == "transfer_texts_are_final"
     unjustified: sql.Statement = """
       insert into transfer
         (award_id, from_category, to_category, amount, recorded_by, recorded_at, status)
       values (1, 'salaries', 'travel', 1, 1, now(), 'pending')
       """
-    expect refusal_of([unjustified]).contains("transfer_is_justified")
+    expect refusal_of([unjustified]) == "transfer_is_justified"
   })
 }
 
@@ -64,23 +132,19 @@ fn office_with_each_status() -> Office {
   at
 }
 
-fn expect_refused(rule: Str, statements: [sql.Statement]) {
-  for statement in statements { expect refusal_of([statement]).contains(rule) }
-}
-
 test "the database refuses to delete anything of an award, or to change its terms" {
   with_server(() => {
     _ = office()
-    expect refusal_of(["delete from category", "delete from award"]).contains("_is_kept")
+    expect refusal_of(["delete from category", "delete from award"]) == "award_is_kept"
     expect refusal_of([
       "insert into category values (1, 'rent', 0, 0, false)",
       "delete from category where name = 'rent'",
-    ]).contains("category_is_kept")
-    expect_refused("award_is_fixed", [
+    ]) == "category_is_kept"
+    expect_refused("award_is_fixed_unless_amended", [
       "update award set title = 'Kelp'",
       "update award set sponsor = 'NIH'",
     ])
-    expect_refused("category_is_fixed", [
+    expect_refused("category_is_fixed_unless_amended", [
       "update category set is_restricted = false",
       "update category set name = 'trips' where name = 'travel'",
     ])
@@ -89,7 +153,7 @@ test "the database refuses to delete anything of an award, or to change its term
     expect refusal_of([
       "update award set total = total * 2",
       "update category set starting = starting * 2, balance = balance * 2",
-    ]).contains("_is_fixed")
+    ]) == "award_is_fixed_unless_amended"
   })
 }
 
@@ -151,7 +215,7 @@ test "the database refuses money with no transfer, and a transfer with no money"
     _ = at.send("salaries", "travel", "20000")
     approve: sql.Statement =
       "update transfer set status = 'approved', closed_by = 2, closed_at = now()"
-    expect_refused("balances_follow_transfers", [
+    expect_refused("balances_follow_transfers_and_amendments", [
       move_to_travel(20_000),
       insert_transfer("travel", 1, "applied"),
       approve,
@@ -166,7 +230,7 @@ test "the database refuses a transfer into a restricted category, or unapproved 
     _ = at.send("salaries", "travel", "4000")
     expect_refused("restricted_never_receives", [insert_transfer("participants", 1, "pending")])
     expect refusal_of([insert_transfer("travel", 6_000.01, "applied"), move_to_travel(6_000.01)])
-      .contains("new_transfer_waits")
+      == "new_transfer_waits"
     expect refusal_of([insert_transfer("travel", 6_000, "applied"), move_to_travel(6_000)]) == ""
 
     born_approved: sql.Statement = """
@@ -174,14 +238,16 @@ test "the database refuses a transfer into a restricted category, or unapproved 
         recorded_by, recorded_at, status, closed_by, closed_at)
       values (1, 'salaries', 'travel', 1, 'A boat.', 1, now(), 'approved', 1, now())
       """
-    expect refusal_of([born_approved, move_to_travel(1)]).contains("new_transfer_waits")
+    expect refusal_of([born_approved, move_to_travel(1)]) == "new_transfer_waits"
   })
 }
 
 test "the database refuses to hold more than a category has" {
   with_server(() => {
     _ = office().send("salaries", "travel", "80000")
-    expect_refused("holds_are_covered", [insert_transfer("travel", 5_000.01, "pending")])
+    expect_refused("holds_are_covered_beside_a_cut", [
+      insert_transfer("travel", 5_000.01, "pending"),
+    ])
     expect refusal_of([insert_transfer("travel", 5_000, "pending")]) == ""
   })
 }
@@ -194,7 +260,7 @@ test "the database refuses a reply in any name but the officer's" {
     expect refusal_of([
       "update transfer set status = {status}, closed_by = 1, closed_at = now()",
       move_to_travel(amount),
-    ]).contains("reply_names_the_officer")
+    ]) == "reply_names_the_officer"
   })
 }
 
@@ -287,7 +353,7 @@ test "the database refuses to delete or rewrite an amendment" {
     expect refusal_of([
       "delete from amendment_line where amendment_id = 2",
       "delete from amendment where id = 2",
-    ]).contains("_is_kept")
+    ]) == "amendment_is_kept"
     expect_refused("line_is_kept", ["delete from amendment_line where category = 'rent'"])
     expect_refused("line_is_fixed", [
       "update amendment_line set category = 'salaries' where amendment_id = 2",
@@ -326,11 +392,11 @@ test "the database refuses a total or a balance that no approved amendment expla
     _ = office()
     raise: sql.Statement = "update award set total = total + 1"
     add_funded: sql.Statement = "insert into category values (1, 'boats', 1, 1, false)"
-    expect refusal_of([raise, add_funded]).contains("award_is_fixed_unless_amended")
+    expect refusal_of([raise, add_funded]) == "award_is_fixed_unless_amended"
     expect refusal_of([
       "update category set amended = 1, balance = balance + 1 where name = 'participants'",
       "update category set amended = -1, balance = balance - 1 where name = 'travel'",
-    ]).contains("amended_follows_lines")
+    ]) == "amended_follows_lines"
   })
 }
 
@@ -346,7 +412,7 @@ test "the database takes an approval only in the officer's name, and with all of
       "insert into category values (1, 'rent', 0, 0, false)",
     ]
     if approver == 1 {
-      expect refusal_of(approval).contains("amendment_reply_names_the_officer")
+      expect refusal_of(approval) == "amendment_reply_names_the_officer"
       return
     }
 
@@ -358,7 +424,7 @@ test "the database takes an approval only in the officer's name, and with all of
     expect refusal_of([
       "update award set total = total + 1",
       "insert into category values (1, 'boats', 1, 1, false)",
-    ]).contains("added_category_starts_at_zero")
+    ]) == "added_category_starts_at_zero"
   })
 }
 
@@ -381,8 +447,8 @@ fn insert_amendment(salaries: Usd, participants: Usd, total_after: Usd) -> List<
 test "the database refuses an amendment that moves money, or isn't what it shows" {
   with_server(() => {
     _ = office()
-    expect refusal_of(insert_amendment(-1, 1, 100_000)).contains("lines_add_up_one_way")
-    expect refusal_of(insert_amendment(1, 1, 100_001)).contains("lines_add_up_one_way")
+    expect refusal_of(insert_amendment(-1, 1, 100_000)) == "lines_add_up_one_way_or_only_restrict"
+    expect refusal_of(insert_amendment(1, 1, 100_001)) == "lines_add_up_one_way_or_only_restrict"
     expect refusal_of(insert_amendment(1, 2, 100_003)) == ""
     expect_refused("proposal_is_the_pending_lines", [
       "update proposed_change set amount = 3 - amount",
@@ -395,9 +461,11 @@ test "the database refuses an amendment that moves money, or isn't what it shows
 test "the database won't let a cut and a transfer hold the same money" {
   with_server(() => {
     _ = office().send("salaries", "travel", "80000")
-    expect refusal_of(insert_amendment(-5_000.01, -1, 94_998.99)).contains("cut_is_covered")
+    expect refusal_of(insert_amendment(-5_000.01, -1, 94_998.99)) == "cut_is_covered"
     expect refusal_of(insert_amendment(-4_000, -1, 95_999)) == ""
-    expect_refused("holds_are_covered", [insert_transfer("travel", 1_000.01, "pending")])
+    expect_refused("holds_are_covered_beside_a_cut", [
+      insert_transfer("travel", 1_000.01, "pending"),
+    ])
     expect refusal_of([insert_transfer("travel", 1_000, "pending")]) == ""
   })
 }
@@ -410,7 +478,7 @@ test "the database lets only an approved amendment restrict a category, and lift
     _ = at.amend("Mod 1", restrict: ["salaries"])
     _ = reply(at.oz.client, :amendment(1), "deny")
     _ = at.amend("Mod 1", restrict: ["travel"])
-    expect_refused("category_is_fixed", [
+    expect_refused("category_is_fixed_unless_amended", [
       "update category set is_restricted = true where name = 'salaries'",
       "update category set is_restricted = true where name = 'travel'",
     ])
@@ -420,11 +488,11 @@ test "the database lets only an approved amendment restrict a category, and lift
       "delete from proposed_restriction",
       "update category set is_restricted = true where name = 'travel'",
     ]
-    expect refusal_of(approval[..2]).contains("approval_restricts_its_categories")
+    expect refusal_of(approval[..2]) == "approval_restricts_its_categories"
     expect refusal_of(approval + ["update category set is_restricted = true"])
-      .contains("category_is_fixed")
+      == "category_is_fixed_unless_amended"
     expect refusal_of(approval) == ""
-    expect_refused("category_is_fixed", [
+    expect_refused("category_is_fixed_unless_amended", [
       "update category set is_restricted = false where name = 'travel'",
     ])
   })
@@ -435,7 +503,7 @@ test "the database keeps an amendment's list to restrict as it was sent" {
     _ = office().amend("Mod 1", restrict: ["travel"])
     add_salaries: sql.Statement = "insert into proposed_restriction values (1, 'salaries')"
     expect refusal_of(["update amendment set restrict = array['travel', 'salaries']", add_salaries])
-      .contains("restrict_is_fixed")
+      == "restrict_is_fixed"
     expect_refused("restrictions_are_the_pending_list", [
       add_salaries,
       "update proposed_restriction set name = 'salaries'",
@@ -460,8 +528,9 @@ fn insert_restriction(names: List<Text>, total_after: Usd = 100_000) -> List<sql
 test "the database refuses an amendment with no lines, unless it restricts and keeps the total" {
   with_server(() => {
     _ = office()
-    expect refusal_of(insert_restriction([])).contains("lines_add_up_one_way")
-    expect refusal_of(insert_restriction(["travel"], 100_001)).contains("lines_add_up_one_way")
+    expect refusal_of(insert_restriction([])) == "lines_add_up_one_way_or_only_restrict"
+    expect refusal_of(insert_restriction(["travel"], 100_001))
+      == "lines_add_up_one_way_or_only_restrict"
     expect refusal_of(insert_restriction(["travel"])) == ""
   })
 }
@@ -474,7 +543,7 @@ test "the database won't let a restriction and a transfer into its category wait
     is_transfer_first = each(true, false)
     expect refusal_of(if is_transfer_first { transfer } else { restriction }) == ""
     expect refusal_of(if is_transfer_first { restriction } else { transfer })
-      .contains("waiting_transfer_meets_no_restriction")
+      == "waiting_transfer_meets_no_restriction"
   })
 }
 
@@ -483,7 +552,7 @@ test "the database refuses even a small transfer into a category, until its rest
     at = office()
     _ = at.amend("Mod 1", restrict: ["travel"])
     transfer = [insert_transfer("travel", 0.01, "applied"), move_to_travel(0.01)]
-    expect refusal_of(transfer).contains("new_transfer_meets_no_restriction")
+    expect refusal_of(transfer) == "new_transfer_meets_no_restriction"
     _ = withdraw(at.ann.client, :amendment(1))
     expect refusal_of(transfer) == ""
   })
