@@ -1,7 +1,11 @@
 // The rules of NOTES.md, stated over a Budget. They use budget.stet's types and none of its
 // functions, so that a slip there can't change the rules too.
+//
+// To find a rule, search for its number, as in "Rule 4.". It heads the rule's claims in `keep`,
+// about how a budget may change, and again the rule's functions, such as its parts of `is_sound`.
+// Rules 12 and 13 aren't about a Budget, so they aren't here.
 import maps
-import ./budget { Actor, Amendment, Award, Budget, Category, Refusal, Transfer }
+import ./budget { Actor, Amendment, Award, Budget, Category, Refusal, Status, Transfer }
 import ./text_rules { look_key }
 
 // Every change to a stored budget is made through this, so its claims are proved of each one.
@@ -11,19 +15,74 @@ pub fn keep(
   time: Moment,
   change: pure fn(edit Budget, Actor, Moment) fails Refusal,
 ) {
+  // ## Rule 1. Balances add up, and Rule 2. No overdraft
+
+  // This has the whole of those two rules, and parts of rules 3 to 7.
   claim if succeeds and is_sound(old budget) { is_sound(budget) }
 
-  // The award stays as it was opened, apart from its officer and its total.
-  claim if succeeds {
-    budget.award == Award {
-      ..(old budget).award,
-      officer_id: budget.award.officer_id,
-      total: budget.award.total,
+  // ## Rule 3. The threshold
+
+  // A new transfer waits, unless the movement is still within ten percent once it's counted.
+  claim every id: Int {
+    if succeeds and new_transfer(old budget, budget, id) is some(new) {
+      new.status is :pending
+        or (new.status is :applied and 10 * movement_cents(budget) <= budget.award.total.units)
     }
   }
 
-  claim if succeeds {
-    original_cents(budget.categories) == original_cents((old budget).categories)
+  // ## Rule 4. No transfer into a restricted category
+
+  // No transfer is recorded or approved into a category that's restricted, or is waiting to be.
+  claim every id: Int {
+    if succeeds
+        and is_sound(old budget)
+        and budget.transfers.get(id) is some(now)
+        and (old budget).transfers.get(id) != some(now) {
+      is_open_to_transfers(budget, now.request.to_category)
+    }
+  }
+
+  // From when a restriction is asked for, its category's balance never rises but by the sponsor's
+  // own amendment.
+  claim if succeeds and is_sound(old budget) {
+    every name, was in (old budget).categories {
+      now = budget.categories[name]
+      is_open_to_transfers(budget, name)
+        or now.balance.units - was.balance.units <= now.amended.units - was.amended.units
+    }
+  }
+
+  // ## Rule 5. Restrictions are approved and final
+
+  // No restriction is lifted. One comes with the approval of an amendment that names its category,
+  // and in no other way.
+  claim every name: Text {
+    if succeeds and (old budget).categories.get(name) is some(was) {
+      budget.categories.get(name) is some(now)
+        and now.is_restricted
+          == (was.is_restricted
+            or (approves(old budget, budget) and (old budget).restricting.has(name)))
+    }
+  }
+
+  // ## Rule 6. Money moves once
+
+  // An amendment's line counts when it's approved, and at no other time.
+  // `balances_follow_transfers` ties each balance to that and to the transfers.
+  claim every name: Text {
+    if succeeds and (old budget).categories.get(name) is some(was) {
+      budget.categories.get(name) is some(now)
+        and now.amended.units
+          == was.amended.units
+            + if approves(old budget, budget) { proposed_cents(old budget, name) } else { 0 }
+    }
+  }
+
+  // ## Rule 7. Only approved amendments change the total
+
+  // Every new amendment waits.
+  claim every id: Int {
+    if succeeds and new_amendment(old budget, budget, id) is some(new) { new.status is :pending }
   }
 
   // Only an amendment's approval changes the total, and it leaves the one that the officer was
@@ -47,27 +106,7 @@ pub fn keep(
     }
   }
 
-  claim every name: Text {
-    if succeeds and (old budget).categories.get(name) is some(was) {
-      budget.categories.get(name) is some(now)
-        and now.starting == was.starting
-        and now.amended.units
-          == was.amended.units
-            + if approves(old budget, budget) { proposed_cents(old budget, name) } else { 0 }
-    }
-  }
-
-  // No restriction is lifted. One comes with the approval of an amendment that names its category,
-  // and in no other way.
-  claim every name: Text {
-    if succeeds and (old budget).categories.get(name) is some(was) {
-      budget.categories.get(name) is some(now)
-        and now.is_restricted
-          == (was.is_restricted
-            or (approves(old budget, budget) and (old budget).restricting.has(name)))
-    }
-  }
-
+  // A new category starts at zero, with its line's money and restriction.
   claim every name: Text {
     if succeeds
         and not (old budget).categories.has(name)
@@ -79,26 +118,6 @@ pub fn keep(
     }
   }
 
-  // From when a restriction is asked for, its balance never rises but by the sponsor's own
-  // amendment.
-  claim if succeeds and is_sound(old budget) {
-    every name, was in (old budget).categories {
-      now = budget.categories[name]
-      is_open_to_transfers(budget, name)
-        or now.balance.units - was.balance.units <= now.amended.units - was.amended.units
-    }
-  }
-
-  // No transfer is recorded or approved into a category that's restricted, or is waiting to be.
-  claim every id: Int {
-    if succeeds
-        and is_sound(old budget)
-        and budget.transfers.get(id) is some(now)
-        and (old budget).transfers.get(id) != some(now) {
-      is_open_to_transfers(budget, now.request.to_category)
-    }
-  }
-
   // No amendment moves money. If its approval lowers any balance, it raises none.
   claim if succeeds and is_sound(old budget) and approves(old budget, budget) {
     (every name: Text {
@@ -107,6 +126,36 @@ pub fn keep(
       or every name: Text {
         balance_cents(budget, name) <= balance_cents(old budget, name)
       }
+  }
+
+  // ## Rule 8. The record is never rewritten
+
+  // The award stays as it was opened, apart from its officer and its total.
+  claim if succeeds {
+    budget.award == Award {
+      ..(old budget).award,
+      officer_id: budget.award.officer_id,
+      total: budget.award.total,
+    }
+  }
+
+  claim if succeeds {
+    original_cents(budget.categories) == original_cents((old budget).categories)
+  }
+
+  claim every name: Text {
+    if succeeds and (old budget).categories.get(name) is some(was) {
+      budget.categories.get(name) is some(now) and now.starting == was.starting
+    }
+  }
+
+  // A transfer is never removed or rewritten. All that can happen to one is that it's closed while
+  // it's pending, at this time, by someone who may close it and in their own name.
+  claim every id: Int {
+    if succeeds and (old budget).transfers.get(id) is some(was) {
+      budget.transfers.get(id) is some(now)
+        and transfer_may_become(was, now, actor, time, (old budget).award.officer_id)
+    }
   }
 
   // An amendment is never removed or rewritten, and is closed just as a transfer is.
@@ -128,27 +177,31 @@ pub fn keep(
     }
   }
 
-  // Every new amendment waits. Only an administrator records one, in their own name and at this
-  // time.
+  // ## Rule 9. Each change has a name and a time
+
+  // Only an administrator records a transfer, in their own name and at this time, and it doesn't
+  // say that anyone has closed it. `is_proper_closing` has the name and time of a reply or a
+  // withdrawal.
   claim every id: Int {
-    if succeeds and not (old budget).amendments.has(id) and budget.amendments.get(id) is some(new) {
-      new.status is :pending
+    if succeeds and new_transfer(old budget, budget, id) is some(new) {
+      actor == :administrator(new.recorded_by)
+        and new.recorded_at == time
         and new.closed_by is none
         and new.closed_at is none
-        and actor == :administrator(new.recorded_by)
-        and new.recorded_at == time
     }
   }
 
-  // No notice counts twice, so no new amendment's reference looks like an approved one's. Stored
-  // ones may look alike, which is why `is_sound` doesn't ask this.
+  // The same goes for an amendment.
   claim every id: Int {
-    if succeeds and not (old budget).amendments.has(id) and budget.amendments.get(id) is some(new) {
-      every _, other in budget.amendments {
-        other.status is not :approved or look_key(other.reference) != look_key(new.reference)
-      }
+    if succeeds and new_amendment(old budget, budget, id) is some(new) {
+      actor == :administrator(new.recorded_by)
+        and new.recorded_at == time
+        and new.closed_by is none
+        and new.closed_at is none
     }
   }
+
+  // ## Rule 10. No look-alikes
 
   // No category that's added looks like another.
   claim if succeeds and proposes_no_twin(old budget) { proposes_no_twin(budget) }
@@ -160,36 +213,17 @@ pub fn keep(
     }
   }
 
-  // A transfer is never removed or rewritten. All that can happen to one is that it's closed while
-  // it's pending, at this time, by someone who may close it and in their own name.
+  // No notice counts twice, so no new amendment's reference looks like an approved one's. Stored
+  // ones may look alike, which is why `is_sound` doesn't ask this.
   claim every id: Int {
-    if succeeds and (old budget).transfers.get(id) is some(was) {
-      budget.transfers.get(id) is some(now)
-        and may_become(was, now, actor, time, (old budget).award.officer_id)
+    if succeeds and new_amendment(old budget, budget, id) is some(new) {
+      every _, other in budget.amendments {
+        other.status is not :approved or look_key(other.reference) != look_key(new.reference)
+      }
     }
   }
 
-  // A new transfer waits, unless the movement is still within ten percent once it's counted.
-  claim every id: Int {
-    if succeeds and not (old budget).transfers.has(id) and budget.transfers.get(id) is some(new) {
-      new.status is :pending
-        or (new.status is :applied and 10 * movement_cents(budget) <= budget.award.total.units)
-    }
-  }
-
-  // A new transfer doesn't say that anyone has closed it.
-  claim every id: Int {
-    if succeeds and not (old budget).transfers.has(id) and budget.transfers.get(id) is some(new) {
-      new.closed_by is none and new.closed_at is none
-    }
-  }
-
-  // Only an administrator records a transfer, and only in their own name and at this time.
-  claim every id: Int {
-    if succeeds and not (old budget).transfers.has(id) and budget.transfers.get(id) is some(new) {
-      actor == :administrator(new.recorded_by) and new.recorded_at == time
-    }
-  }
+  // ## Rule 11. An award has one officer
 
   // Only the operator replaces the officer.
   claim if succeeds and actor is not :operator {
@@ -202,85 +236,6 @@ pub fn keep(
 
   if actor is :officer(id) and id != budget.award.officer_id { fail Refusal.not_the_officer }
   change(edit budget, actor, time)
-}
-
-fn may_become(was: Transfer, now: Transfer, actor: Actor, time: Moment, officer_id: Int) -> Bool {
-  if was.status is not :pending or now.status is :pending { return now == was }
-
-  is_same_request = now.request == was.request
-    and now.recorded_by == was.recorded_by
-    and now.recorded_at == was.recorded_at
-  is_same_request and now.closed_at == some(time) and match now.status {
-    :withdrawn => actor is :administrator(id) and now.closed_by == some(id)
-    :approved | :denied => actor == :officer(officer_id) and now.closed_by == some(officer_id)
-    :applied | :pending => false
-  }
-}
-
-spec fn amendment_may_become(
-  was: Amendment,
-  now: Amendment,
-  actor: Actor,
-  time: Moment,
-  officer_id: Int,
-) -> Bool {
-  if was.status is not :pending or now.status is :pending { return now == was }
-
-  now == Amendment { ..was, status: now.status, closed_by: now.closed_by, closed_at: time }
-    and match now.status {
-      :withdrawn => actor is :administrator(id) and now.closed_by == some(id)
-      :approved | :denied => actor == :officer(officer_id) and now.closed_by == some(officer_id)
-      :applied | :pending => false
-    }
-}
-
-pub spec fn is_pending_amendment(budget: Budget, id: Int) -> Bool {
-  budget.amendments.get(id)?.status == some(:pending)
-}
-
-spec fn is_approved_between(before: Budget, after: Budget, id: Int) -> Bool {
-  is_pending_amendment(before, id) and after.amendments.get(id)?.status == some(:approved)
-}
-
-// Whether the change from one budget to the other approves an amendment.
-spec fn approves(before: Budget, after: Budget) -> Bool {
-  any id: Int { is_approved_between(before, after, id) }
-}
-
-spec fn is_open_to_transfers(budget: Budget, name: Text) -> Bool {
-  budget.categories.get(name) is some(category)
-    and not category.is_restricted
-    and not budget.restricting.has(name)
-}
-
-spec fn balance_cents(budget: Budget, name: Text) -> Int {
-  if budget.categories.get(name) is some(category) { category.balance.units } else { 0 }
-}
-
-pub fn movement_cents(budget: Budget) -> i128 {
-  maps.sum(budget.transfers, transfer => {
-    if took_effect(transfer) { transfer.request.amount.units } else { 0 }
-  })
-}
-
-fn took_effect(transfer: Transfer) -> Bool { transfer.status is :applied | :approved }
-
-// This is only asked of a new budget, since an older one may have twins and has to keep working.
-pub spec fn has_no_twins(budget: Budget) -> Bool {
-  every name, _ in budget.categories {
-    every other, _ in budget.categories { name == other or look_key(name) != look_key(other) }
-  }
-}
-
-// No category that's waiting to be added looks like another, whether that's there or waiting too.
-pub spec fn proposes_no_twin(budget: Budget) -> Bool {
-  every name, change in budget.proposed {
-    change.target is :existing
-      or ((every other, _ in budget.categories { look_key(name) != look_key(other) })
-        and every other, _ in budget.proposed {
-          name == other or look_key(name) != look_key(other)
-        })
-  }
 }
 
 // What's true of every stored budget.
@@ -297,6 +252,8 @@ pub fn is_sound(budget: Budget) -> Bool {
     and proposal_goes_one_way(budget)
     and restrictions_fit_categories(budget)
 }
+
+// ## Rule 1. Balances add up
 
 pub fn adds_up(budget: Budget) -> Bool {
   maps.sum(budget.categories, category => category.balance.units) == budget.award.total.units
@@ -319,20 +276,32 @@ pub fn original_cents(categories: Map<Text, Category>) -> i128 {
   maps.sum(categories, category => category.starting.units)
 }
 
+// ## Rule 2. No overdraft
+
 pub fn has_no_overdraft(budget: Budget) -> Bool {
   every _, category in budget.categories { category.balance >= 0 }
 }
 
-// No pending transfer is into a category that's restricted, or is waiting to be. One that's closed
-// may be from before the restriction.
-pub fn respects_restrictions(budget: Budget) -> Bool {
-  every _, transfer in budget.transfers {
-    budget.categories.has(transfer.request.from_category)
-      and budget.categories.get(transfer.request.to_category) is some(target)
-      and (transfer.status is not :pending
-        or not (target.is_restricted or budget.restricting.has(transfer.request.to_category)))
+// The sponsor could approve everything that's pending, in any order, with no overdraft.
+pub fn pending_is_covered(budget: Budget) -> Bool {
+  every name, category in budget.categories {
+    pending_cents(budget.transfers, name) + cut_cents(budget, name) <= category.balance.units
   }
 }
+
+pub fn cut_cents(budget: Budget, name: Str) -> Int { max(-proposed_cents(budget, name), 0) }
+
+pub fn pending_cents(transfers: Map<Int, Transfer>, name: Str) -> i128 {
+  maps.sum(transfers, transfer => pending_from(name, transfer))
+}
+
+pub fn pending_from(name: Str, transfer: Transfer) -> Int {
+  request = transfer.request
+  is_pending = transfer.status is :pending and request.from_category == name
+  if is_pending { request.amount.units } else { 0 }
+}
+
+// ## Rule 3. The threshold
 
 // All that has moved with no approval is at most ten percent of the total, or of an earlier one,
 // since applied transfers stand after a cut.
@@ -345,6 +314,42 @@ pub fn unapproved_is_within_threshold(budget: Budget) -> Bool {
     amendment.status is :approved and unapproved <= amendment.total_before.units / 10
   }
 }
+
+pub fn movement_cents(budget: Budget) -> i128 {
+  maps.sum(budget.transfers, transfer => {
+    if took_effect(transfer) { transfer.request.amount.units } else { 0 }
+  })
+}
+
+// ## Rule 4. No transfer into a restricted category
+
+// No pending transfer is into a category that's restricted, or is waiting to be. One that's closed
+// may be from before the restriction.
+pub fn respects_restrictions(budget: Budget) -> Bool {
+  every _, transfer in budget.transfers {
+    budget.categories.has(transfer.request.from_category)
+      and budget.categories.get(transfer.request.to_category) is some(target)
+      and (transfer.status is not :pending
+        or not (target.is_restricted or budget.restricting.has(transfer.request.to_category)))
+  }
+}
+
+spec fn is_open_to_transfers(budget: Budget, name: Text) -> Bool {
+  budget.categories.get(name) is some(category)
+    and not category.is_restricted
+    and not budget.restricting.has(name)
+}
+
+// ## Rule 5. Restrictions are approved and final
+
+// What's waiting to be restricted is there, and isn't restricted yet.
+pub fn restrictions_fit_categories(budget: Budget) -> Bool {
+  every name, _ in budget.restricting {
+    budget.categories.get(name) is some(category) and not category.is_restricted
+  }
+}
+
+// ## Rule 6. Money moves once
 
 // A balance is its starting budget as amended, changed once by each transfer that took effect and
 // by no other.
@@ -369,28 +374,7 @@ pub fn effect_on(name: Str, transfer: Transfer) -> Int {
   received - given
 }
 
-// The sponsor could approve everything that's pending, in any order, with no overdraft.
-pub fn pending_is_covered(budget: Budget) -> Bool {
-  every name, category in budget.categories {
-    pending_cents(budget.transfers, name) + cut_cents(budget, name) <= category.balance.units
-  }
-}
-
-pub fn cut_cents(budget: Budget, name: Str) -> Int { max(-proposed_cents(budget, name), 0) }
-
-pub fn proposed_cents(budget: Budget, name: Str) -> Int {
-  if budget.proposed.get(name) is some(change) { change.amount.units } else { 0 }
-}
-
-pub fn pending_cents(transfers: Map<Int, Transfer>, name: Str) -> i128 {
-  maps.sum(transfers, transfer => pending_from(name, transfer))
-}
-
-pub fn pending_from(name: Str, transfer: Transfer) -> Int {
-  request = transfer.request
-  is_pending = transfer.status is :pending and request.from_category == name
-  if is_pending { request.amount.units } else { 0 }
-}
+// ## Rule 7. Only approved amendments change the total
 
 // The proposed changes belong to the one pending amendment, whose totals say what they'd do.
 pub fn proposal_is_pending(budget: Budget) -> Bool {
@@ -420,9 +404,106 @@ pub fn proposal_goes_one_way(budget: Budget) -> Bool {
     or every _, change in budget.proposed { change.amount <= 0 }
 }
 
-// What's waiting to be restricted is there, and isn't restricted yet.
-pub fn restrictions_fit_categories(budget: Budget) -> Bool {
-  every name, _ in budget.restricting {
-    budget.categories.get(name) is some(category) and not category.is_restricted
+spec fn balance_cents(budget: Budget, name: Text) -> Int {
+  if budget.categories.get(name) is some(category) { category.balance.units } else { 0 }
+}
+
+// ## Rule 8. The record is never rewritten
+
+// It's as it was, or it was pending and has only been closed.
+spec fn transfer_may_become(
+  was: Transfer,
+  now: Transfer,
+  actor: Actor,
+  time: Moment,
+  officer_id: Int,
+) -> Bool {
+  Transfer { status, closed_by, closed_at, .. } = now
+  now == was
+    or (was.status is :pending
+      and now == Transfer { ..was, status, closed_by, closed_at }
+      and is_proper_closing(status, closed_by, closed_at, actor, time, officer_id))
+}
+
+spec fn amendment_may_become(
+  was: Amendment,
+  now: Amendment,
+  actor: Actor,
+  time: Moment,
+  officer_id: Int,
+) -> Bool {
+  Amendment { status, closed_by, closed_at, .. } = now
+  now == was
+    or (was.status is :pending
+      and now == Amendment { ..was, status, closed_by, closed_at }
+      and is_proper_closing(status, closed_by, closed_at, actor, time, officer_id))
+}
+
+// ## Rule 9. Each change has a name and a time
+
+// An administrator withdraws a transfer or an amendment, and the award's officer approves or denies
+// it. Each does so in their own name, and at this time.
+spec fn is_proper_closing(
+  status: Status,
+  closed_by: Int?,
+  closed_at: Moment?,
+  actor: Actor,
+  time: Moment,
+  officer_id: Int,
+) -> Bool {
+  closed_at == some(time) and match status {
+    :withdrawn => actor is :administrator(id) and closed_by == some(id)
+    :approved | :denied => actor == :officer(officer_id) and closed_by == some(officer_id)
+    :applied | :pending => false
   }
+}
+
+// ## Rule 10. No look-alikes
+
+// This is only asked of a new budget, since an older one may have twins and has to keep working.
+pub spec fn has_no_twins(budget: Budget) -> Bool {
+  every name, _ in budget.categories {
+    every other, _ in budget.categories { name == other or look_key(name) != look_key(other) }
+  }
+}
+
+// No category that's waiting to be added looks like another, whether that's there or waiting too.
+pub spec fn proposes_no_twin(budget: Budget) -> Bool {
+  every name, change in budget.proposed {
+    change.target is :existing
+      or ((every other, _ in budget.categories { look_key(name) != look_key(other) })
+        and every other, _ in budget.proposed {
+          name == other or look_key(name) != look_key(other)
+        })
+  }
+}
+
+// ## Terms that several rules use
+
+// The transfer with this id, if the change from one budget to the other adds it.
+spec fn new_transfer(before: Budget, after: Budget, id: Int) -> Transfer? {
+  if before.transfers.has(id) { none } else { after.transfers.get(id) }
+}
+
+spec fn new_amendment(before: Budget, after: Budget, id: Int) -> Amendment? {
+  if before.amendments.has(id) { none } else { after.amendments.get(id) }
+}
+
+fn took_effect(transfer: Transfer) -> Bool { transfer.status is :applied | :approved }
+
+pub spec fn is_pending_amendment(budget: Budget, id: Int) -> Bool {
+  budget.amendments.get(id)?.status == some(:pending)
+}
+
+spec fn is_approved_between(before: Budget, after: Budget, id: Int) -> Bool {
+  is_pending_amendment(before, id) and after.amendments.get(id)?.status == some(:approved)
+}
+
+// Whether the change from one budget to the other approves an amendment.
+spec fn approves(before: Budget, after: Budget) -> Bool {
+  any id: Int { is_approved_between(before, after, id) }
+}
+
+pub fn proposed_cents(budget: Budget, name: Str) -> Int {
+  if budget.proposed.get(name) is some(change) { change.amount.units } else { 0 }
 }
