@@ -40,13 +40,6 @@
 ## Other rules
 
 ### Transfers
-- A transfer waits if it would take the award's movement past ten percent, so the one that crosses
-  the line waits too. One that lands exactly on the line doesn't.
-- Movement is gross: the sum of every transfer that has changed balances, approved ones included.
-  Moving money back counts again, and nothing resets the count. Pending, denied and withdrawn
-  transfers don't count.
-- A pending transfer or cut *holds* its amount in the category that it's from. The balance doesn't
-  change, but nothing else can take that money, so an approval never finds it gone.
 - Money or a category that's on its way in can't be used until it's approved.
 - While a large transfer is pending, a smaller one that still fits under the threshold applies at
   once.
@@ -101,5 +94,5 @@
 - An award has at most 200 categories, and 2,000 transfers and 100 amendments in its whole life.
   Denied and withdrawn ones count, and an award that has used them all can't have another.
 - An amount is whole cents, up to 999,999,999,999.99, which is also the most for a cut or a total.
-  `moved` and `amended` are running sums, and may be larger.
+  A total is at least 0.01. `moved` and `amended` are running sums, and may be larger.
 - At every limit at once, a request takes under a second.
