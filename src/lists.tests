@@ -175,3 +175,13 @@ test "the other routes ignore a parameter that they don't know" {
     }
   })
 }
+
+test "the refusal of another parameter names just those that a list takes" {
+  with_server(() => {
+    refused = office().ann.client.get("/transfers?filter=1")
+    expect refused.status() == 400 and refused.text_at("field") == "filter"
+    [.., last] = parameter_names else panic("a list has parameters")
+    others = parameter_names[..parameter_names.size - 1].join(", ")
+    expect refused.text_at("error").ends_with("only takes {others} and {last}")
+  })
+}
